@@ -1,0 +1,31 @@
+// Tests of the whole server. Each module in routes/ has the scenes for its own routes.
+import server/access_test { Customer }
+import server/request_search
+import server/scenarios { day, wait }
+import ./scenes { log_in, open_trial, sign_up, with_server }
+
+fn set_up_customer(name: Str) -> Customer {
+  (owner, team) = (sign_up(name), log_in("team"))
+  _ = open_trial(team, name)
+  Customer { people: [owner], staff: [team], staff_only: ["POST /trials"] }
+}
+
+test "each route keeps site owners apart" with scenarios {
+  set_time_limit(5m)
+  access_test.run(with_server, set_up_customer)
+}
+
+// This sends thousands of generated requests, and fails if one breaks a rule in state.stet, causes
+// a panic or gets a 500.
+test "no sequence of requests breaks a rule" (seed: request_search.Seed) with scenarios {
+  request_search.run(with_server, seed, set_up_customer)
+}
+
+test "an old session needs the password to delete the account" with scenarios {
+  with_server(() => {
+    ann = sign_up("ann")
+    wait(day)
+    expect ann.delete("/me").status() == 403
+    expect ann.call("DELETE", "/me", `{"password":"ann password"}`).status() == 204
+  })
+}

@@ -1,0 +1,26 @@
+// Helpers for the tests that run the real server on a simulated network, disk and clock.
+import json
+import server/scenarios { Reply, TestClient, anonymous, as_user }
+import ./main
+
+pub fn with_server(scene: fn()) {
+  scenarios.run(main.main, settings: ["ADMIN_NAME=team", "ADMIN_PASSWORD=team password"], scene)
+}
+
+pub fn sign_up(name: Str) -> TestClient {
+  as_user(name).with_login(anonymous().post("/join", "name={name}&password={name}+password", :form))
+}
+
+pub fn log_in(name: Str) -> TestClient {
+  as_user(name)
+    .with_login(anonymous().post("/login", "name={name}&password={name}+password", :form))
+}
+
+// A reply's status and error code, as in "409 trial_exists".
+pub fn refusal(reply: Reply) -> Text { "{reply.status()} {reply.text_at("error")}" }
+
+// Opens a trial for releases 120 to 130, with terms of 4 releases and a ceiling of 0.5%.
+pub fn open_trial(team: TestClient, feature: Str) -> Reply {
+  body = json.object().put("feature", feature).put("first_release", 120).put("last_release", 130)
+  team.post("/trials", body.put("ceiling_ppm", 5000).finish())
+}

@@ -1,0 +1,50 @@
+// Runs the built server on real sockets and files.
+import exec
+import json { Json }
+import settings
+import unix
+import web
+
+data Login is Json { name: Text, password: Text }
+data Joined is Json { token: Text }
+
+// Starts the server, and waits until it says that it's ready.
+fn start() -> exec.Child {
+  program = settings.program("PROGRAM") else panic("PROGRAM isn't set")
+  options = exec.Start {
+    settings: [
+      exec.EnvVar { name: "ADMIN_NAME", value: "team" },
+      exec.EnvVar { name: "ADMIN_PASSWORD", value: "a long password" },
+    ],
+    output: :pipe,
+    error: :inherit,
+    overrides: exec.any_environment(),
+  }
+
+  :started(server) = exec.start(program, options) else panic("the server didn't start")
+  if Exec.stream(server, :output)?.next() is none { panic("the server didn't start") }
+  server
+}
+
+fn main() {
+  url = settings.url("URL") else panic("URL isn't set")
+  var api = web.Client { site: web.site(url) }, server = start()
+  login = Login { name: "team", password: "a long password" }
+  token = api.post_json<Joined>("/login", json.encode(login)).token
+  api.auth = web.bearer_from_secret(copy token, url)
+  trial = `{"feature":"portals","first_release":120,"last_release":130,"ceiling_ppm":5000}`
+  request = web.Request { method: "POST", body: :bytes("application/json", trial.bytes) }
+  _ = api.request("/trials", request)
+
+  // The trial is really on the disk.
+  _ = exec.stop(server, :kill, 0s)
+  server = start()
+  :response(again) = api.send("/trials", request) else panic("the server didn't answer")
+  if again.status != 409 { panic("the trial is lost") }
+
+  // On Windows, :term is a kill.
+  stopped = exec.stop(server, :term, 10s)
+  if stopped is not :exited(0) and Process.system() is not :windows {
+    panic("the server didn't stop cleanly")
+  }
+}
