@@ -6,8 +6,15 @@ import ./scenes { log_in, open_trial, sign_up, with_server }
 
 fn set_up_customer(name: Str) -> Customer {
   (owner, team) = (sign_up(name), log_in("team"))
-  _ = open_trial(team, name)
-  Customer { people: [owner], staff: [team], staff_only: ["POST /trials"] }
+
+  // Trials are public, so this one mustn't have the owner's name in it.
+  feature = "feature-{team.get("/trials").int_at("items.size")}"
+  _ = open_trial(team, feature)
+  Customer {
+    people: [owner],
+    staff: [team],
+    staff_only: ["PUT /release", "POST /trials", "PATCH /trials/:feature"],
+  }
 }
 
 test "each route keeps site owners apart" with scenarios {

@@ -23,7 +23,8 @@ fn broken_rule(user_id: Str, make_edit: fn(edit State)) -> Text? {
 }
 
 test "only the team runs trials" {
+  rule = "only the team runs trials"
   expect broken_rule("team", state => state.trials.insert("popups", portals())) is none
-  expect broken_rule("ann", state => state.trials.insert("popups", portals()))
-    == "only the team runs trials"
+  expect broken_rule("ann", state => state.trials.insert("popups", portals())) == rule
+  expect broken_rule("ann", state => { state.current_release = 121 }) == rule
 }

@@ -21,3 +21,34 @@ test "a trial can't end before it starts" with scenarios {
     expect log_in("team").post("/trials", body).text_at("field") == "last_release"
   })
 }
+
+test "anyone can page through the trials" with scenarios {
+  with_server(() => {
+    team = log_in("team")
+    for feature in ["c", "a", "b"] { _ = open_trial(team, feature) }
+    first = anonymous().get("/trials?limit=2")
+    expect first.text_at("items.0.feature") == "a" and first.int_at("items.size") == 2
+    second = anonymous().get("/trials?from={first.text_at("next")}")
+    expect second.text_at("items.0.feature") == "c" and second.json_at("next") == "null"
+    expect anonymous().get("/trials/d").status() == 404
+  })
+}
+
+test "a change to a trial keeps what it doesn't name" with scenarios {
+  with_server(() => {
+    team = log_in("team")
+    _ = open_trial(team, "portals")
+    expect team.patch("/trials/portals", `{"last_release":119}`).status() == 400
+    expect team.patch("/trials/portals", `{"last_release":125}`).status() == 200
+    trial = anonymous().get("/trials/portals")
+    expect trial.int_at("last_release") == 125 and trial.int_at("ceiling_ppm") == 5000
+  })
+}
+
+test "the team says which release is current" with scenarios {
+  with_server(() => {
+    expect sign_up("ann").put("/release", `{"release":122}`).status() == 403
+    expect log_in("team").put("/release", `{"release":121}`).status() == 200
+    expect anonymous().get("/release").int_at("release") == 121
+  })
+}
