@@ -1,0 +1,34 @@
+// Host names. Each has one spelling, so that no rule can be dodged by writing it another way.
+
+pub type Host = distinct Text where is_canonical(it)
+
+const label_characters = ascii_set_where(c => c is 'a'..='z' | '0'..='9' | '-' | '_')
+
+fn is_canonical(name: Str) -> Bool { name.size <= 253 and name.split('.').all(is_label) }
+
+fn is_label(label: Str) -> Bool {
+  1 <= label.size <= 63 and label.bytes.all(c => label_characters.has(c))
+}
+
+pub Host is Shown {
+  fn text(self) -> Text { Text(self) }
+}
+
+pub Host is FromText {
+  misfit = "must be a host name in ASCII, with no scheme, port or path"
+
+  fn read(text: Str) -> Host? { Host.of(text.trim_suffix(".").lower_ascii()) }
+}
+
+// False for an IP address, and for a single label such as "com" or "localhost".
+pub fn Host.is_site_name(self) -> Bool {
+  (_, last_label) = Str(self).cut_last('.')
+  last_label?.get(0) is some('a'..='z')
+}
+
+// Whether this is `domain` itself or one of its subdomains, at any depth.
+pub fn Host.is_within(self, domain: Host) -> Bool {
+  (name, tail) = (Str(self).bytes, Str(domain).bytes)
+  start = name.size - tail.size
+  start >= 0 and name[start..] == tail and (start == 0 or name[start - 1] == '.')
+}
