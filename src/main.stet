@@ -9,12 +9,14 @@ import server/http
 import server/members
 import server/saved_state
 import ./routes/accounts
+import ./routes/enrollments
 import ./routes/trials
 import ./state { database, team_role }
 
 fn add_routes(edit router: http.Router<Text>) {
   accounts.add_routes(edit router)
   trials.add_routes(edit router)
+  enrollments.add_routes(edit router)
   router.health("/healthz", () => true)
 }
 

@@ -2,24 +2,37 @@
 import server/access_test { Customer }
 import server/request_search
 import server/scenarios { day, wait }
-import ./scenes { log_in, open_trial, sign_up, with_server }
+import ./scenes { enroll, log_in, open_trial, sign_up, with_server }
 
 fn set_up_customer(name: Str) -> Customer {
-  (owner, team) = (sign_up(name), log_in("team"))
+  (owner, spare, team) = (sign_up(name), log_in(name), log_in("team"))
 
   // Trials are public, so this one mustn't have the owner's name in it.
   feature = "feature-{team.get("/trials").int_at("items.size")}"
   _ = open_trial(team, feature)
+  _ = enroll(owner, "domain", "{name}.example", feature)
   Customer {
     people: [owner],
+    leavers: [(spare, spare.new_request("POST", "/logout", ""))],
     staff: [team],
-    staff_only: ["PUT /release", "POST /trials", "PATCH /trials/:feature"],
+    staff_only: [
+      "PUT /release",
+      "POST /trials",
+      "PATCH /trials/:feature",
+      "GET /trials/:feature/enrollments",
+    ],
   }
 }
 
 test "each route keeps site owners apart" with scenarios {
   set_time_limit(5m)
-  access_test.run(with_server, set_up_customer)
+
+  // Trials are public, and anyone may enroll in any of them.
+  access_test.run(with_server, set_up_customer, [
+    :shared("GET /trials"),
+    :shared("GET /trials/:feature"),
+    :shared_input("POST /trials/:feature/enrollments", "feature"),
+  ])
 }
 
 // This sends thousands of generated requests, and fails if one breaks a rule in state.stet, causes

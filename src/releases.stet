@@ -9,3 +9,5 @@ pub data Span { first: Release, last: Release } where first <= last
 pub fn Span.between(first: Release, last: Release) -> Span? {
   if first <= last { Span { first, last } } else { none }
 }
+
+pub fn Span.contains(self, other: Span) -> Bool { @first <= other.first and other.last <= @last }

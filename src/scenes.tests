@@ -24,3 +24,22 @@ pub fn open_trial(team: TestClient, feature: Str) -> Reply {
   body = json.object().put("feature", feature).put("first_release", 120).put("last_release", 130)
   team.post("/trials", body.put("ceiling_ppm", 5000).finish())
 }
+
+// Runs a scene in release 120, with the trial "portals" open. It's given the team and a site owner.
+pub fn with_trial(scene: fn(TestClient, TestClient)) {
+  with_server(() => {
+    team = log_in("team")
+    expect open_trial(team, "portals").status() == 201
+    set_release(team, 120)
+    scene(team, sign_up("ann"))
+  })
+}
+
+pub fn set_release(team: TestClient, release: Int) {
+  expect team.put("/release", json.object().put("release", release).finish()).status() == 200
+}
+
+pub fn enroll(owner: TestClient, kind: Str, host: Str, feature: Str = "portals") -> Reply {
+  body = json.object().put("kind", kind).put("host", host).finish()
+  owner.post("/trials/{feature}/enrollments", body)
+}

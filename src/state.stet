@@ -1,15 +1,32 @@
 // The stored data, and the rules that every change to it has to follow.
 import server/saved_state { Tx }
 import server/store
+import ./enrollment { Enrollment, Refusal }
 import ./releases { Release }
 import ./trial { Trial }
 
 // The role of the browser team's accounts. Site owners have role 0.
 pub const team_role = 1
 
+// The most enrollments that one account may make in one trial.
+const max_enrollments = 1_000
+
+pub data EnrollmentIndexes {
+  feature: store.Index<Text>,
+  owner_and_feature: store.Index<(Text, Text)>,
+}
+
+pub EnrollmentIndexes is store.Indexes<Text, Enrollment> {
+  fn add_keys(edit self, _id: Text, row: Enrollment) {
+    @feature.add(row.feature)
+    @owner_and_feature.add((row.owner, row.feature))
+  }
+}
+
 pub type State {
   pub current_release: Release = 1,
   pub trials: store.Table<Text, Trial> = store.Table(),  // by feature
+  pub enrollments: store.Table<Text, Enrollment, store.InMemory, EnrollmentIndexes> = store.Table(),
 }
 
 pub State is store.Tables
@@ -20,11 +37,43 @@ pub State is saved_state.Stored {
   keeps_members = true
 
   fn rules(before: State, after: State, edit tx: Tx) {
-    State { current_release, trials } = after  // A new table won't compile until it's listed here.
+    // A new table won't compile until it's listed here.
+    State { current_release, trials, enrollments } = after
     is_team = tx.role >= team_role
 
     same_trials = trials.all_changes(before.trials, (_, _, _) => false)
       and current_release == before.current_release
     tx.guard_rule("only the team runs trials", is_team or same_trials)
+
+    only_own = enrollments.all_old_rows(before.enrollments, row => row.owner == tx.user_id)
+      and enrollments.all_new_values(before.enrollments, row => row.owner, id => id == tx.user_id)
+    tx.guard_rule("an owner changes only their own enrollments", is_team or only_own)
+
+    within_trial = enrollments.all_new_values(
+      before.enrollments,
+      row => (row.feature, row.span.last),
+      ((feature, last)) => {
+        trials.get(feature) is some(trial) and last <= trial.span.last
+      },
+    )
+    tx.guard_rule("no span is given past the trial's last release", within_trial)
+  }
+}
+
+pub fn State.trial_of(self, row: Enrollment) -> Trial {
+  @trials.get(row.feature) else panic("a trial is never removed")
+}
+
+pub fn State.enroll(edit self, id: Str, new: Enrollment) {
+  earlier = @enrollments.all_with_key(it => it.owner_and_feature, (new.owner, new.feature)).values()
+  if earlier.any(row => row.scope == new.scope) { fail Refusal.already_enrolled }
+  if earlier.size >= max_enrollments { fail Refusal.over_quota }
+  @enrollments.insert(id, new)
+}
+
+// Deletes what a closed account leaves behind. The library calls it as that member.
+pub fn State.remove_member(edit self, edit tx: Tx, _member_id: Str) {
+  for id in @enrollments.all_by(it => it.owner_and_feature).under(tx.user_id).keys() {
+    @enrollments.remove(id)
   }
 }

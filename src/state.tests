@@ -1,14 +1,12 @@
 // These tests break each rule in `State.rules` on purpose. The routes never do, so nothing else
 // would notice if a rule were weakened or removed.
-import ./releases { Span }
+import ./fixtures { enrolled, portals, span_of }
 
-fn portals() -> Trial {
-  Trial { description: "", span: Span { first: 120, last: 130 }, term: 4, ceiling: 5000 }
-}
-
+// Ann has enrolled the domain a.com, with the id "a".
 fn starting_state() -> State {
   var state = State {}
   state.trials.insert("portals", portals())
+  state.enrollments.insert("a", enrolled("ann", :domain, "a.com"))
   state
 }
 
@@ -27,4 +25,36 @@ test "only the team runs trials" {
   expect broken_rule("team", state => state.trials.insert("popups", portals())) is none
   expect broken_rule("ann", state => state.trials.insert("popups", portals())) == rule
   expect broken_rule("ann", state => { state.current_release = 121 }) == rule
+}
+
+test "an owner changes only their own enrollments" {
+  rule = "an owner changes only their own enrollments"
+  expect broken_rule("ann", state => state.enrollments.remove("a")) is none
+  expect broken_rule("bo", state => state.enrollments.remove("a")) == rule
+  expect broken_rule("bo", state => state.enrollments.put("b", enrolled("ann", :host, "b.com")))
+    == rule
+}
+
+test "no span is given past the trial's last release" {
+  late = Enrollment { ..enrolled("ann", :host, "b.com"), span: span_of(130, 131) }
+  expect broken_rule("ann", state => state.enrollments.put("b", late))
+    == "no span is given past the trial's last release"
+}
+
+test "an owner may make 1,000 enrollments in a trial" {
+  var state = starting_state()
+  for i in 2..1_000 {
+    state.enrollments.insert("{i}", enrolled("ann", :host, "{i}.com"))
+  }
+
+  state.enroll("last", enrolled("ann", :host, "last.com"))
+  expect state.enroll("over", enrolled("ann", :host, "over.com")) fails :over_quota
+  state.enroll("other", enrolled("bo", :host, "over.com"))
+}
+
+test "a closed account's enrollments are deleted, and nobody else's are" {
+  var state = starting_state(), tx = saved_state.fake_tx("ann", Moment.epoch())
+  state.enroll("b", enrolled("anna", :host, "b.com"))
+  state.remove_member(edit tx, "ann")
+  expect state.enrollments.all().keys() == ["b"]
 }

@@ -1,0 +1,40 @@
+// One owner's use of a trial, for one scope and a span of releases.
+import ./releases { Release, Span }
+import ./scope { Scope }
+import ./trial { Feature, Trial }
+
+pub data Enrollment { owner: Text, feature: Feature, scope: Scope, span: Span }
+
+// Why an owner can't have what they asked for.
+pub type Refusal = trial_over | bad_span | span_too_long | already_enrolled | over_quota
+
+// The span of a new enrollment. An end that isn't given is as early, or as late, as it can be.
+pub fn first_span(trial: Trial, current: Release, first: Release?, last: Release?) -> Span {
+  claim if succeeds {
+    trial.span.first <= result.first and current <= result.last <= trial.span.last
+  }
+
+  claim if succeeds { result.last - result.first < trial.term }
+  claim if first is none and last is none { succeeds == (current <= trial.span.last) }
+
+  if current > trial.span.last { fail Refusal.trial_over }
+  start = first else max(current, trial.span.first)
+  end = last else min(start + trial.term - 1, trial.span.last)
+  span = Span.between(start, end) else fail Refusal.bad_span
+  if not trial.span.contains(span) or end < current { fail Refusal.bad_span }
+  if end - start >= trial.term { fail Refusal.span_too_long }
+  span
+}
+
+// The releases that it's good for, which are fewer than its own if the team has cut the trial
+// short.
+pub fn Enrollment.span_in(self, trial: Trial) -> Span? {
+  Span.between(@span.first, min(@span.last, trial.span.last))
+}
+
+pub type Status = upcoming | active | expired
+
+pub fn Enrollment.status(self, trial: Trial, current: Release) -> Status {
+  span = @span_in(trial) else return :expired
+  if current < span.first { :upcoming } else if current <= span.last { :active } else { :expired }
+}

@@ -1,0 +1,100 @@
+// The routes by which site owners enroll in trials.
+import error
+import json { Json }
+import server/http { Created, Reply, Request, Response, SignedIn, Staff }
+import server/verbs { Verbs }
+import ./paging { Page, Paging }
+import ./refusals
+import ../access
+import ../enrollment { Enrollment, first_span, Status }
+import ../host { Host }
+import ../releases { Release }
+import ../scope { Kind, Scope }
+import ../state { database, State }
+import ../trial { Feature }
+
+pub fn add_routes(edit router: http.Router<Text>) {
+  router.write("POST /trials/:feature/enrollments", create)
+  router.read("GET /trials/:feature/enrollments", list_in_trial)
+  router.read("GET /enrollments", list_own)
+  router.read("GET /enrollments/:id", show)
+}
+
+data EnrollmentView is Json {
+  id: Text,
+  feature: Text,
+  kind: Kind,
+  host: Host,
+  first_release: Release,
+  last_release: Release,
+  status: Status,
+}
+
+fn view(state: State, id: Str, row: Enrollment) -> EnrollmentView {
+  trial = state.trial_of(row)
+  EnrollmentView {
+    id,
+    feature: row.feature,
+    kind: row.scope.kind,
+    host: row.scope.host,
+    first_release: row.span.first,
+    last_release: min(row.span.last, trial.span.last),
+    status: row.status(trial, state.current_release),
+  }
+}
+
+data NewEnrollment is Json {
+  kind: Kind,
+  host: Host,
+  first_release: Release?,
+  last_release: Release?,
+}
+
+fn create(
+  caller: SignedIn<Text>,
+  request: Request,
+  feature: Feature,
+  new: NewEnrollment,
+) -> Response {
+  if not new.host.is_site_name() {
+    fail error.with_field(error.bad_request("can't be an IP address or a single label"), "host")
+  }
+
+  scope = Scope { kind: new.kind, host: new.host }
+  database.write(request, caller, (state, tx) => {
+    trial = error.found(state.trials.get(feature))
+    span = first_span(
+      trial, state.current_release, new.first_release, new.last_release,
+    ) catch refusal {
+      fail refusals.to_error(refusal)
+    }
+
+    (id, row) = (tx.new_id(), Enrollment { owner: tx.user_id, feature, scope, span })
+    state.enroll(id, row) catch refusal { fail refusals.to_error(refusal) }
+    Created(view(state, id, row)).respond()
+  })
+}
+
+fn show(caller: SignedIn<Text>, request: Request, id: Str) -> EnrollmentView {
+  database.read(request, state => view(state, id, access.own_enrollment(state, caller.id, id)))
+}
+
+fn list_own(caller: SignedIn<Text>, request: Request, wanted: Paging) -> Page<EnrollmentView> {
+  database.read(request, state => {
+    rows = state.enrollments.all_by(it => it.owner_and_feature).under(caller.id)
+    Page(rows.page(wanted.from, wanted.limit, (id, row) => view(state, id, row)))
+  })
+}
+
+fn list_in_trial(
+  _: Staff<Text>,
+  request: Request,
+  feature: Feature,
+  wanted: Paging,
+) -> Page<EnrollmentView> {
+  database.read(request, state => {
+    if not state.trials.has(feature) { fail error.not_found() }
+    rows = state.enrollments.all_with_key(it => it.feature, feature)
+    Page(rows.page(wanted.from, wanted.limit, (id, row) => view(state, id, row)))
+  })
+}

@@ -1,0 +1,29 @@
+import tasks
+import server/scenarios
+import ../scenes { enroll, refusal, sign_up, with_trial }
+
+test "an enrollment is shown to its owner and the team" with scenarios {
+  with_trial((team, ann) => {
+    made = enroll(ann, "domain", "Example.COM.")
+    expect made.text_at("host") == "example.com" and made.int_at("last_release") == 123
+    path = "/enrollments/{made.text_at("id")}"
+    expect ann.get(path).text_at("status") == "active"
+    expect ann.get("/enrollments").int_at("items.size") == 1
+    expect team.get("/trials/portals/enrollments").int_at("items.size") == 1
+
+    bo = sign_up("bo")
+    expect bo.get(path).status() == 404 and bo.get("/enrollments").int_at("items.size") == 0
+    expect enroll(bo, "domain", "example.com").status() == 201
+  })
+}
+
+test "only a site's name can be enrolled, and only once by one owner" with scenarios {
+  with_trial((_, ann) => {
+    for host in ["com", "10.0.0.1", "https://a.com"] {
+      expect enroll(ann, "domain", host).text_at("field") == "host"
+    }
+
+    replies = simulate(only: [], () => tasks.map_index(2, _ => enroll(ann, "host", "a.com")))
+    expect replies.filter(reply => reply.status() != 201).map(refusal) == ["409 already_enrolled"]
+  })
+}
