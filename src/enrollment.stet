@@ -3,7 +3,25 @@ import ./releases { Release, Span }
 import ./scope { Scope }
 import ./trial { Feature, Trial }
 
-pub data Enrollment { owner: Text, feature: Feature, scope: Scope, span: Span }
+pub data Enrollment {
+  owner: Text,
+  feature: Feature,
+  scope: Scope,
+  span: Span,
+  ending: Ending? = none,
+}
+
+// An enrollment that has been ended stays that way. One that has only expired has no Ending.
+pub data Ending { cause: EndCause, at: Moment }
+
+// Its owner withdraws it, and the team revokes it.
+pub type EndCause = withdrawn | revoked
+
+pub fn Enrollment.is_live(self) -> Bool { @ending is none }
+
+pub fn Enrollment.end(edit self, ending: Ending) {
+  if @is_live() { @ending = ending }
+}
 
 // Why an owner can't have what they asked for.
 pub type Refusal = trial_over | bad_span | span_too_long | already_enrolled | over_quota
@@ -32,9 +50,15 @@ pub fn Enrollment.span_in(self, trial: Trial) -> Span? {
   Span.between(@span.first, min(@span.last, trial.span.last))
 }
 
-pub type Status = upcoming | active | expired
+pub type Status = upcoming | active | expired | withdrawn | revoked
 
 pub fn Enrollment.status(self, trial: Trial, current: Release) -> Status {
+  match @ending?.cause {
+    some(:withdrawn) => return :withdrawn
+    some(:revoked) => return :revoked
+    none => {}
+  }
+
   span = @span_in(trial) else return :expired
   if current < span.first { :upcoming } else if current <= span.last { :active } else { :expired }
 }

@@ -1,5 +1,5 @@
 // Short ways to write the values that tests need.
-import ./enrollment { Enrollment }
+import ./enrollment { Ending, Enrollment }
 import ./host { Host }
 import ./releases { Release, Span }
 import ./scope { Kind, Scope }
@@ -17,4 +17,8 @@ pub fn portals() -> Trial {
 
 pub fn enrolled(owner: Str, kind: Kind, name: Str) -> Enrollment {
   Enrollment { owner, feature: "portals", scope: scope_of(kind, name), span: span_of(120, 123) }
+}
+
+pub fn withdrawn(row: Enrollment) -> Enrollment {
+  Enrollment { ..row, ending: Ending { cause: :withdrawn, at: Moment.epoch() } }
 }

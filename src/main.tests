@@ -20,6 +20,7 @@ fn set_up_customer(name: Str) -> Customer {
       "POST /trials",
       "PATCH /trials/:feature",
       "GET /trials/:feature/enrollments",
+      "POST /enrollments/:id/revoke",
     ],
   }
 }

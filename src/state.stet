@@ -8,7 +8,7 @@ import ./trial { Trial }
 // The role of the browser team's accounts. Site owners have role 0.
 pub const team_role = 1
 
-// The most enrollments that one account may make in one trial.
+// The most enrollments that one account may make in one trial, including those that have ended.
 const max_enrollments = 1_000
 
 pub data EnrollmentIndexes {
@@ -57,6 +57,12 @@ pub State is saved_state.Stored {
       },
     )
     tx.guard_rule("no span is given past the trial's last release", within_trial)
+
+    stays_ended = enrollments.all_changes(before.enrollments, (_, was, now) => {
+      not (was is some(old_row) and now is some(row) and row.is_live() and not old_row.is_live())
+    })
+
+    tx.guard_rule("an enrollment that has ended stays ended", stays_ended)
   }
 }
 
@@ -66,7 +72,7 @@ pub fn State.trial_of(self, row: Enrollment) -> Trial {
 
 pub fn State.enroll(edit self, id: Str, new: Enrollment) {
   earlier = @enrollments.all_with_key(it => it.owner_and_feature, (new.owner, new.feature)).values()
-  if earlier.any(row => row.scope == new.scope) { fail Refusal.already_enrolled }
+  if earlier.any(row => row.is_live() and row.scope == new.scope) { fail Refusal.already_enrolled }
   if earlier.size >= max_enrollments { fail Refusal.over_quota }
   @enrollments.insert(id, new)
 }

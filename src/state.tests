@@ -1,6 +1,6 @@
 // These tests break each rule in `State.rules` on purpose. The routes never do, so nothing else
 // would notice if a rule were weakened or removed.
-import ./fixtures { enrolled, portals, span_of }
+import ./fixtures { enrolled, portals, span_of, withdrawn }
 
 // Ann has enrolled the domain a.com, with the id "a".
 fn starting_state() -> State {
@@ -11,8 +11,7 @@ fn starting_state() -> State {
 }
 
 // Returns the name of the rule that `user_id` would break with this edit.
-fn broken_rule(user_id: Str, make_edit: fn(edit State)) -> Text? {
-  before = starting_state()
+fn broken_rule(user_id: Str, make_edit: fn(edit State), before: State = starting_state()) -> Text? {
   role = if user_id == "team" { team_role } else { 0 }
   var after = copy before, tx = saved_state.fake_tx(user_id, Moment.epoch(), role)
   make_edit(edit after)
@@ -57,4 +56,12 @@ test "a closed account's enrollments are deleted, and nobody else's are" {
   state.enroll("b", enrolled("anna", :host, "b.com"))
   state.remove_member(edit tx, "ann")
   expect state.enrollments.all().keys() == ["b"]
+}
+
+test "an enrollment that has ended stays ended" {
+  row = enrolled("ann", :host, "b.com")
+  var before = starting_state()
+  before.enrollments.put("b", withdrawn(row))
+  expect broken_rule("team", state => state.enrollments.put("b", row), before)
+    == "an enrollment that has ended stays ended"
 }

@@ -6,7 +6,7 @@ import server/verbs { Verbs }
 import ./paging { Page, Paging }
 import ./refusals
 import ../access
-import ../enrollment { Enrollment, first_span, Status }
+import ../enrollment { Ending, Enrollment, first_span, Status }
 import ../host { Host }
 import ../releases { Release }
 import ../scope { Kind, Scope }
@@ -18,6 +18,8 @@ pub fn add_routes(edit router: http.Router<Text>) {
   router.read("GET /trials/:feature/enrollments", list_in_trial)
   router.read("GET /enrollments", list_own)
   router.read("GET /enrollments/:id", show)
+  router.write("POST /enrollments/:id/withdraw", withdraw)
+  router.write("POST /enrollments/:id/revoke", revoke)
 }
 
 data EnrollmentView is Json {
@@ -96,5 +98,23 @@ fn list_in_trial(
     if not state.trials.has(feature) { fail error.not_found() }
     rows = state.enrollments.all_with_key(it => it.feature, feature)
     Page(rows.page(wanted.from, wanted.limit, (id, row) => view(state, id, row)))
+  })
+}
+
+fn withdraw(caller: SignedIn<Text>, request: Request, id: Str) -> Response {
+  database.write(request, caller, (state, tx) => {
+    var row = access.own_enrollment(state, tx.user_id, id)
+    row.end(Ending { cause: :withdrawn, at: tx.now })
+    state.enrollments.put(id, row)
+    http.json_of(200, view(state, id, row))
+  })
+}
+
+fn revoke(caller: Staff<Text>, request: Request, id: Str) -> Response {
+  database.write(request, caller, (state, tx) => {
+    var row = error.found(state.enrollments.get(id))
+    row.end(Ending { cause: :revoked, at: tx.now })
+    state.enrollments.put(id, row)
+    http.json_of(200, view(state, id, row))
   })
 }

@@ -27,3 +27,15 @@ test "only a site's name can be enrolled, and only once by one owner" with scena
     expect replies.filter(reply => reply.status() != 201).map(refusal) == ["409 already_enrolled"]
   })
 }
+
+test "an owner withdraws an enrollment, and the team revokes one" with scenarios {
+  with_trial((team, ann) => {
+    first = enroll(ann, "host", "a.com").text_at("id")
+    expect sign_up("bo").post("/enrollments/{first}/withdraw", "").status() == 404
+    expect ann.post("/enrollments/{first}/withdraw", "").text_at("status") == "withdrawn"
+
+    second = enroll(ann, "host", "a.com").text_at("id")
+    expect team.post("/enrollments/{second}/revoke", "").text_at("status") == "revoked"
+    expect ann.post("/enrollments/{second}/withdraw", "").text_at("status") == "revoked"
+  })
+}
