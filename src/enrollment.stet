@@ -24,7 +24,13 @@ pub fn Enrollment.end(edit self, ending: Ending) {
 }
 
 // Why an owner can't have what they asked for.
-pub type Refusal = trial_over | bad_span | span_too_long | already_enrolled | over_quota
+pub type Refusal =
+  | trial_over
+  | bad_span
+  | span_too_long
+  | shared_suffix
+  | already_enrolled
+  | over_quota
 
 // The span of a new enrollment. An end that isn't given is as early, or as late, as it can be.
 pub fn first_span(trial: Trial, current: Release, first: Release?, last: Release?) -> Span {

@@ -32,3 +32,19 @@ pub fn Host.is_within(self, domain: Host) -> Bool {
   start = name.size - tail.size
   start >= 0 and name[start..] == tail and (start == 0 or name[start - 1] == '.')
 }
+
+// The names of all the domains that it's within, as in "a.b.com", "b.com" and "com". Looking these
+// up finds whatever includes this host, with no search.
+pub fn Host.enclosing_names(self) -> List<Text> {
+  claim every domain: Host {
+    if @is_within(domain) { result.has(Text(domain)) }
+  }
+
+  name = Str(self)
+  var names = List<Text>()
+  for start in 0..name.size {
+    if start == 0 or name[start - 1] == '.' { names.push(name[start..]) }
+  }
+
+  names
+}

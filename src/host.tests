@@ -38,3 +38,5 @@ test "a subdomain begins at a dot" {
   expect host_named(each("example.com", "a.example.com", "a.b.example.com")).is_within(domain)
   expect not host_named(each("com", "badexample.com", "example.com.evil.org")).is_within(domain)
 }
+
+expect host_named("a.b.com").enclosing_names() == ["a.b.com", "b.com", "com"]

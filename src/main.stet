@@ -10,12 +10,14 @@ import server/members
 import server/saved_state
 import ./routes/accounts
 import ./routes/enrollments
+import ./routes/suffixes
 import ./routes/trials
 import ./state { database, team_role }
 
 fn add_routes(edit router: http.Router<Text>) {
   accounts.add_routes(edit router)
   trials.add_routes(edit router)
+  suffixes.add_routes(edit router)
   enrollments.add_routes(edit router)
   router.health("/healthz", () => true)
 }
@@ -33,7 +35,7 @@ fn main() {
   http_config = http.Config {
     max_body: 65_536,
     staff_role: team_role,
-    logged_params: ["feature", "id"],
+    logged_params: ["feature", "id", "suffix"],
   }
 
   // Check the settings first, since opening the data may upgrade it, and that can't be undone.

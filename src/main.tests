@@ -10,6 +10,7 @@ fn set_up_customer(name: Str) -> Customer {
   // Trials are public, so this one mustn't have the owner's name in it.
   feature = "feature-{team.get("/trials").int_at("items.size")}"
   _ = open_trial(team, feature)
+  _ = team.put("/suffixes/{feature}.example", "")
   _ = enroll(owner, "domain", "{name}.example", feature)
   Customer {
     people: [owner],
@@ -17,6 +18,7 @@ fn set_up_customer(name: Str) -> Customer {
     staff: [team],
     staff_only: [
       "PUT /release",
+      "/suffixes/:suffix",
       "POST /trials",
       "PATCH /trials/:feature",
       "GET /trials/:feature/enrollments",
@@ -28,8 +30,9 @@ fn set_up_customer(name: Str) -> Customer {
 test "each route keeps site owners apart" with scenarios {
   set_time_limit(5m)
 
-  // Trials are public, and anyone may enroll in any of them.
+  // Suffixes and trials are public, and anyone may enroll in any trial.
   access_test.run(with_server, set_up_customer, [
+    :shared("GET /suffixes"),
     :shared("GET /trials"),
     :shared("GET /trials/:feature"),
     :shared_input("POST /trials/:feature/enrollments", "feature"),

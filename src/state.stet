@@ -1,8 +1,10 @@
 // The stored data, and the rules that every change to it has to follow.
 import server/saved_state { Tx }
 import server/store
-import ./enrollment { Enrollment, Refusal }
+import ./enrollment { Ending, Enrollment, Refusal }
+import ./host { Host }
 import ./releases { Release }
+import ./scope { Scope }
 import ./trial { Trial }
 
 // The role of the browser team's accounts. Site owners have role 0.
@@ -13,19 +15,22 @@ const max_enrollments = 1_000
 
 pub data EnrollmentIndexes {
   feature: store.Index<Text>,
+  host: store.Index<Text>,
   owner_and_feature: store.Index<(Text, Text)>,
 }
 
 pub EnrollmentIndexes is store.Indexes<Text, Enrollment> {
   fn add_keys(edit self, _id: Text, row: Enrollment) {
     @feature.add(row.feature)
+    @host.add(Text(row.scope.host))
     @owner_and_feature.add((row.owner, row.feature))
   }
 }
 
 pub type State {
   pub current_release: Release = 1,
-  pub trials: store.Table<Text, Trial> = store.Table(),  // by feature
+  pub trials: store.Table<Text, Trial> = store.Table(),     // by feature
+  pub suffixes: store.Table<Host, Moment> = store.Table(),  // with when each was listed
   pub enrollments: store.Table<Text, Enrollment, store.InMemory, EnrollmentIndexes> = store.Table(),
 }
 
@@ -38,10 +43,11 @@ pub State is saved_state.Stored {
 
   fn rules(before: State, after: State, edit tx: Tx) {
     // A new table won't compile until it's listed here.
-    State { current_release, trials, enrollments } = after
+    State { current_release, trials, suffixes, enrollments } = after
     is_team = tx.role >= team_role
 
     same_trials = trials.all_changes(before.trials, (_, _, _) => false)
+      and suffixes.all_changes(before.suffixes, (_, _, _) => false)
       and current_release == before.current_release
     tx.guard_rule("only the team runs trials", is_team or same_trials)
 
@@ -63,6 +69,18 @@ pub State is saved_state.Stored {
     })
 
     tx.guard_rule("an enrollment that has ended stays ended", stays_ended)
+
+    // This takes two tests, since either the enrollment or the suffix may come second.
+    keeps_off_suffixes = enrollments.all_new_values(
+      before.enrollments,
+      row => row.scope,
+      scope => not after.includes_suffix(scope),
+    )
+      and suffixes.all_changes(before.suffixes, (suffix, _, listed) => {
+        listed is none or after.live_enrollments_over(suffix).is_empty()
+      })
+
+    tx.guard_rule("no enrollment covers a shared suffix", keeps_off_suffixes)
   }
 }
 
@@ -71,10 +89,43 @@ pub fn State.trial_of(self, row: Enrollment) -> Trial {
 }
 
 pub fn State.enroll(edit self, id: Str, new: Enrollment) {
+  claim if succeeds {
+    every suffix: Host {
+      if @suffixes.has(suffix) { not new.scope.includes(suffix) }
+    }
+  }
+
+  if @includes_suffix(new.scope) { fail Refusal.shared_suffix }
   earlier = @enrollments.all_with_key(it => it.owner_and_feature, (new.owner, new.feature)).values()
   if earlier.any(row => row.is_live() and row.scope == new.scope) { fail Refusal.already_enrolled }
   if earlier.size >= max_enrollments { fail Refusal.over_quota }
   @enrollments.insert(id, new)
+}
+
+fn State.includes_suffix(self, scope: Scope) -> Bool {
+  @suffixes.all().keys().any(suffix => scope.includes(suffix))
+}
+
+fn State.live_enrollments_over(self, suffix: Host) -> List<Text> {
+  var ids = List<Text>()
+  for name in suffix.enclosing_names() {
+    for (id, row) in @enrollments.all_with_key(it => it.host, name).to_list() {
+      if row.is_live() and row.scope.includes(suffix) { ids.push(id) }
+    }
+  }
+
+  ids
+}
+
+// Adds a suffix to the list, and revokes the enrollments that cover it. Returns how many did.
+pub fn State.list_suffix(edit self, suffix: Host, now: Moment) -> Int {
+  if not @suffixes.has(suffix) { @suffixes.insert(suffix, now) }
+  ids = @live_enrollments_over(suffix)
+  for id in ids {
+    _ = @enrollments.update(id, row => row.end(Ending { cause: :revoked, at: now }))
+  }
+
+  ids.size
 }
 
 // Deletes what a closed account leaves behind. The library calls it as that member.

@@ -1,6 +1,6 @@
 // These tests break each rule in `State.rules` on purpose. The routes never do, so nothing else
 // would notice if a rule were weakened or removed.
-import ./fixtures { enrolled, portals, span_of, withdrawn }
+import ./fixtures { enrolled, host_named, portals, span_of, withdrawn }
 
 // Ann has enrolled the domain a.com, with the id "a".
 fn starting_state() -> State {
@@ -24,6 +24,8 @@ test "only the team runs trials" {
   expect broken_rule("team", state => state.trials.insert("popups", portals())) is none
   expect broken_rule("ann", state => state.trials.insert("popups", portals())) == rule
   expect broken_rule("ann", state => { state.current_release = 121 }) == rule
+  expect broken_rule("ann", state => state.suffixes.put(host_named("b.com"), Moment.epoch()))
+    == rule
 }
 
 test "an owner changes only their own enrollments" {
@@ -64,4 +66,15 @@ test "an enrollment that has ended stays ended" {
   before.enrollments.put("b", withdrawn(row))
   expect broken_rule("team", state => state.enrollments.put("b", row), before)
     == "an enrollment that has ended stays ended"
+}
+
+test "no enrollment covers a shared suffix" {
+  rule = "no enrollment covers a shared suffix"
+  var before = starting_state()
+  before.suffixes.put(host_named("pages.b.com"), Moment.epoch())
+  over_suffix = enrolled("ann", :domain, "b.com")
+  expect broken_rule("ann", state => state.enrollments.put("b", over_suffix), before) == rule
+
+  covered = host_named("pages.a.com")
+  expect broken_rule("team", state => state.suffixes.put(covered, Moment.epoch())) == rule
 }

@@ -8,6 +8,7 @@ pub fn to_error(refusal: Refusal) -> error.Error {
     :trial_over => error.conflict("the trial is over", code)
     :bad_span => error.bad_request("the span is backward, outside the trial or already past", code)
     :span_too_long => error.bad_request("the span is longer than the trial's term", code)
+    :shared_suffix => error.conflict("that would cover a shared hosting suffix", code)
     :already_enrolled => error.conflict("you have enrolled that already", code)
     :over_quota => error.conflict("you have too many enrollments in this trial", code)
   }

@@ -1,0 +1,38 @@
+// The routes for the team's list of shared hosting suffixes, under which unrelated people have
+// their sites.
+import json { Json }
+import server/http { Anyone, Request, Response, Staff }
+import server/verbs { Verbs }
+import ./paging { Page, Paging }
+import ../host { Host }
+import ../state { database }
+
+pub fn add_routes(edit router: http.Router<Text>) {
+  router.read("GET /suffixes", list)
+  router.write("PUT /suffixes/:suffix", add)
+  router.write("DELETE /suffixes/:suffix", remove)
+}
+
+data SuffixView is Json { suffix: Host, listed_at: Moment }
+
+fn list(_: Anyone, request: Request, wanted: Paging) -> Page<SuffixView> {
+  database.read(request, state => {
+    rows = state.suffixes.all()
+    Page(rows.page(wanted.from, wanted.limit, (suffix, at) => SuffixView { suffix, listed_at: at }))
+  })
+}
+
+data Listed is Json { suffix: Host, revoked_enrollments: Int }
+
+fn add(caller: Staff<Text>, request: Request, suffix: Host) -> Response {
+  database.write(request, caller, (state, tx) => {
+    http.json_of(200, Listed { suffix, revoked_enrollments: state.list_suffix(suffix, tx.now) })
+  })
+}
+
+fn remove(caller: Staff<Text>, request: Request, suffix: Host) -> Response {
+  database.write(request, caller, (state, _) => {
+    state.suffixes.remove(suffix)
+    http.empty(204)
+  })
+}
