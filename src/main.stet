@@ -9,6 +9,7 @@ import server/http
 import server/members
 import server/saved_state
 import ./routes/accounts
+import ./routes/checks
 import ./routes/enrollments
 import ./routes/suffixes
 import ./routes/trials
@@ -19,6 +20,7 @@ fn add_routes(edit router: http.Router<Text>) {
   trials.add_routes(edit router)
   suffixes.add_routes(edit router)
   enrollments.add_routes(edit router)
+  checks.add_routes(edit router)
   router.health("/healthz", () => true)
 }
 

@@ -2,7 +2,7 @@
 import server/access_test { Customer }
 import server/request_search
 import server/scenarios { day, wait }
-import ./scenes { enroll, log_in, open_trial, sign_up, with_server }
+import ./scenes { ask, enroll, log_in, open_trial, sign_up, with_server }
 
 fn set_up_customer(name: Str) -> Customer {
   (owner, spare, team) = (sign_up(name), log_in(name), log_in("team"))
@@ -11,7 +11,8 @@ fn set_up_customer(name: Str) -> Customer {
   feature = "feature-{team.get("/trials").int_at("items.size")}"
   _ = open_trial(team, feature)
   _ = team.put("/suffixes/{feature}.example", "")
-  _ = enroll(owner, "domain", "{name}.example", feature)
+  id = enroll(owner, "domain", "{name}.example", feature).text_at("id")
+  _ = ask(id, "{name}.example", 120)
   Customer {
     people: [owner],
     leavers: [(spare, spare.new_request("POST", "/logout", ""))],
@@ -30,8 +31,9 @@ fn set_up_customer(name: Str) -> Customer {
 test "each route keeps site owners apart" with scenarios {
   set_time_limit(5m)
 
-  // Suffixes and trials are public, and anyone may enroll in any trial.
+  // Tokens, suffixes and trials are public, and anyone may enroll in any trial.
   access_test.run(with_server, set_up_customer, [
+    :shared("GET /check/:id"),
     :shared("GET /suffixes"),
     :shared("GET /trials"),
     :shared("GET /trials/:feature"),

@@ -10,4 +10,6 @@ pub fn Span.between(first: Release, last: Release) -> Span? {
   if first <= last { Span { first, last } } else { none }
 }
 
+pub fn Span.has(self, release: Release) -> Bool { @first <= release <= @last }
+
 pub fn Span.contains(self, other: Span) -> Bool { @first <= other.first and other.last <= @last }

@@ -43,3 +43,8 @@ pub fn enroll(owner: TestClient, kind: Str, host: Str, feature: Str = "portals")
   body = json.object().put("kind", kind).put("host", host).finish()
   owner.post("/trials/{feature}/enrollments", body)
 }
+
+// Asks as a browser would, and returns the reason that it's given.
+pub fn ask(id: Str, page: Str, release: Int) -> Text {
+  anonymous().get("/check/{id}?page={page}&release={release}").text_at("reason")
+}
