@@ -31,6 +31,11 @@ pub type Refusal =
   | shared_suffix
   | already_enrolled
   | over_quota
+  | ended
+  | at_last_release
+  | too_early
+  | feedback_needed
+  | overlap_needs_feedback
 
 // The span of a new enrollment. An end that isn't given is as early, or as late, as it can be.
 pub fn first_span(trial: Trial, current: Release, first: Release?, last: Release?) -> Span {

@@ -11,6 +11,7 @@ import server/saved_state
 import ./routes/accounts
 import ./routes/checks
 import ./routes/enrollments
+import ./routes/feedback
 import ./routes/suffixes
 import ./routes/trials
 import ./state { database, team_role }
@@ -20,6 +21,7 @@ fn add_routes(edit router: http.Router<Text>) {
   trials.add_routes(edit router)
   suffixes.add_routes(edit router)
   enrollments.add_routes(edit router)
+  feedback.add_routes(edit router)
   checks.add_routes(edit router)
   router.health("/healthz", () => true)
 }

@@ -2,7 +2,9 @@
 import server/access_test { Customer }
 import server/request_search
 import server/scenarios { day, wait }
-import ./scenes { ask, enroll, log_in, open_trial, sign_up, with_server }
+import ./scenes {
+  ask, enroll, give_feedback, log_in, open_trial, set_release, sign_up, with_server,
+}
 
 fn set_up_customer(name: Str) -> Customer {
   (owner, spare, team) = (sign_up(name), log_in(name), log_in("team"))
@@ -10,9 +12,12 @@ fn set_up_customer(name: Str) -> Customer {
   // Trials are public, so this one mustn't have the owner's name in it.
   feature = "feature-{team.get("/trials").int_at("items.size")}"
   _ = open_trial(team, feature)
+  _ = team.patch("/trials/{feature}", `{"last_release":126}`)
+  set_release(team, 120)
   _ = team.put("/suffixes/{feature}.example", "")
   id = enroll(owner, "domain", "{name}.example", feature).text_at("id")
   _ = ask(id, "{name}.example", 120)
+  _ = give_feedback(owner, id, "{name} likes it")
   Customer {
     people: [owner],
     leavers: [(spare, spare.new_request("POST", "/logout", ""))],
@@ -23,6 +28,7 @@ fn set_up_customer(name: Str) -> Customer {
       "POST /trials",
       "PATCH /trials/:feature",
       "GET /trials/:feature/enrollments",
+      "GET /trials/:feature/feedback",
       "POST /enrollments/:id/revoke",
     ],
   }

@@ -48,3 +48,7 @@ pub fn enroll(owner: TestClient, kind: Str, host: Str, feature: Str = "portals")
 pub fn ask(id: Str, page: Str, release: Int) -> Text {
   anonymous().get("/check/{id}?page={page}&release={release}").text_at("reason")
 }
+
+pub fn give_feedback(owner: TestClient, id: Str, text: Str = "It works.") -> Reply {
+  owner.put("/enrollments/{id}/feedback", json.object().put("text", text).finish())
+}

@@ -4,6 +4,7 @@ import server/store
 import ./enrollment { Ending, Enrollment, Refusal }
 import ./host { Host }
 import ./releases { Release }
+import ./renewal { amounts_to_renewal, Feedback }
 import ./scope { Scope }
 import ./trial { Trial }
 
@@ -32,6 +33,10 @@ pub type State {
   pub trials: store.Table<Text, Trial> = store.Table(),     // by feature
   pub suffixes: store.Table<Host, Moment> = store.Table(),  // with when each was listed
   pub enrollments: store.Table<Text, Enrollment, store.InMemory, EnrollmentIndexes> = store.Table(),
+
+  // Feedback is about one term, so its key is the feature, the enrollment's id and the release that
+  // the enrollment then ran to. A renewal moves that release, which is what uses the feedback up.
+  pub feedback: store.Table<(Text, Text, Int), Feedback> = store.Table(),
 }
 
 pub State is store.Tables
@@ -43,7 +48,7 @@ pub State is saved_state.Stored {
 
   fn rules(before: State, after: State, edit tx: Tx) {
     // A new table won't compile until it's listed here.
-    State { current_release, trials, suffixes, enrollments } = after
+    State { current_release, trials, suffixes, enrollments, feedback } = after
     is_team = tx.role >= team_role
 
     same_trials = trials.all_changes(before.trials, (_, _, _) => false)
@@ -81,6 +86,20 @@ pub State is saved_state.Stored {
       })
 
     tx.guard_rule("no enrollment covers a shared suffix", keeps_off_suffixes)
+
+    renews_on_feedback = enrollments.all_changes(before.enrollments, (id, was, now) => {
+      old_row = was else return true
+      row = now else return true
+      row.span == old_row.span or before.has_feedback(id, old_row)
+    })
+
+    tx.guard_rule("renewal needs feedback", renews_on_feedback)
+
+    own_feedback = feedback.all_changes(before.feedback, ((_, id, _), _, _) => {
+      before.enrollments.get(id) is some(row) and row.owner == tx.user_id
+    })
+
+    tx.guard_rule("feedback comes from the enrollment's owner", own_feedback)
   }
 }
 
@@ -96,10 +115,26 @@ pub fn State.enroll(edit self, id: Str, new: Enrollment) {
   }
 
   if @includes_suffix(new.scope) { fail Refusal.shared_suffix }
-  earlier = @enrollments.all_with_key(it => it.owner_and_feature, (new.owner, new.feature)).values()
-  if earlier.any(row => row.is_live() and row.scope == new.scope) { fail Refusal.already_enrolled }
+  earlier =
+    @enrollments.all_with_key(it => it.owner_and_feature, (new.owner, new.feature)).to_list()
+  if earlier.any(((_, row)) => row.is_live() and row.scope == new.scope) {
+    fail Refusal.already_enrolled
+  }
+
+  if earlier.any(((key, row)) => amounts_to_renewal(row, new) and not @has_feedback(key, row)) {
+    fail Refusal.overlap_needs_feedback
+  }
+
   if earlier.size >= max_enrollments { fail Refusal.over_quota }
   @enrollments.insert(id, new)
+}
+
+pub fn State.has_feedback(self, id: Str, row: Enrollment) -> Bool {
+  @feedback.has((row.feature, id, row.span.last))
+}
+
+pub fn State.give_feedback(edit self, id: Str, row: Enrollment, take given: Feedback) {
+  @feedback.put((row.feature, id, row.span.last), given)
 }
 
 fn State.includes_suffix(self, scope: Scope) -> Bool {
@@ -130,7 +165,8 @@ pub fn State.list_suffix(edit self, suffix: Host, now: Moment) -> Int {
 
 // Deletes what a closed account leaves behind. The library calls it as that member.
 pub fn State.remove_member(edit self, edit tx: Tx, _member_id: Str) {
-  for id in @enrollments.all_by(it => it.owner_and_feature).under(tx.user_id).keys() {
+  for (id, row) in @enrollments.all_by(it => it.owner_and_feature).under(tx.user_id).to_list() {
+    _ = @feedback.remove_range(:under((row.feature, id)))
     @enrollments.remove(id)
   }
 }

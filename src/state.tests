@@ -78,3 +78,23 @@ test "no enrollment covers a shared suffix" {
   covered = host_named("pages.a.com")
   expect broken_rule("team", state => state.suffixes.put(covered, Moment.epoch())) == rule
 }
+
+fn leave_feedback(edit state: State) {
+  given = Feedback { text: "It works.", given_at: Moment.epoch() }
+  state.give_feedback("a", enrolled("ann", :domain, "a.com"), given)
+}
+
+test "renewal needs feedback" {
+  longer = Enrollment { ..enrolled("ann", :domain, "a.com"), span: span_of(120, 127) }
+  expect broken_rule("ann", state => state.enrollments.put("a", longer)) == "renewal needs feedback"
+
+  var before = starting_state()
+  leave_feedback(edit before)
+  expect broken_rule("ann", state => state.enrollments.put("a", longer), before) is none
+}
+
+test "feedback comes from the enrollment's owner" {
+  expect broken_rule("ann", leave_feedback) is none
+  expect broken_rule(each("bo", "team"), leave_feedback)
+    == "feedback comes from the enrollment's owner"
+}

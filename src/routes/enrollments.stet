@@ -9,6 +9,7 @@ import ../access
 import ../enrollment { Ending, Enrollment, first_span, Status }
 import ../host { Host }
 import ../releases { Release }
+import ../renewal { renewed_span }
 import ../scope { Kind, Scope }
 import ../state { database, State }
 import ../trial { Feature }
@@ -18,6 +19,7 @@ pub fn add_routes(edit router: http.Router<Text>) {
   router.read("GET /trials/:feature/enrollments", list_in_trial)
   router.read("GET /enrollments", list_own)
   router.read("GET /enrollments/:id", show)
+  router.write("POST /enrollments/:id/renew", renew)
   router.write("POST /enrollments/:id/withdraw", withdraw)
   router.write("POST /enrollments/:id/revoke", revoke)
 }
@@ -30,6 +32,7 @@ data EnrollmentView is Json {
   first_release: Release,
   last_release: Release,
   status: Status,
+  has_feedback: Bool,
 }
 
 fn view(state: State, id: Str, row: Enrollment) -> EnrollmentView {
@@ -42,6 +45,7 @@ fn view(state: State, id: Str, row: Enrollment) -> EnrollmentView {
     first_release: row.span.first,
     last_release: min(row.span.last, trial.span.last),
     status: row.status(trial, state.current_release),
+    has_feedback: state.has_feedback(id, row),
   }
 }
 
@@ -98,6 +102,24 @@ fn list_in_trial(
     if not state.trials.has(feature) { fail error.not_found() }
     rows = state.enrollments.all_with_key(it => it.feature, feature)
     Page(rows.page(wanted.from, wanted.limit, (id, row) => view(state, id, row)))
+  })
+}
+
+fn renew(caller: SignedIn<Text>, request: Request, id: Str) -> Response {
+  database.write(request, caller, (state, tx) => {
+    var row = access.own_enrollment(state, tx.user_id, id)
+    has_feedback = state.has_feedback(id, row)
+    row.span = renewed_span(
+      state.trial_of(row),
+      state.current_release,
+      row,
+      has_feedback,
+    ) catch refusal {
+      fail refusals.to_error(refusal)
+    }
+
+    state.enrollments.put(id, row)
+    http.json_of(200, view(state, id, row))
   })
 }
 
