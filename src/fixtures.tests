@@ -1,7 +1,9 @@
 // Short ways to write the values that tests need.
+import ./coverage { Grant }
 import ./enrollment { Ending, Enrollment }
 import ./host { Host }
 import ./releases { Release, Span }
+import ./sample { Loads, Row, Sample }
 import ./scope { Kind, Scope }
 import ./trial { Trial }
 
@@ -21,4 +23,44 @@ pub fn enrolled(owner: Str, kind: Kind, name: Str) -> Enrollment {
 
 pub fn withdrawn(row: Enrollment) -> Enrollment {
   Enrollment { ..row, ending: Ending { cause: :withdrawn, at: Moment.epoch() } }
+}
+
+pub fn grant_of(kind: Kind, name: Str) -> Grant {
+  Grant { scope: scope_of(kind, name), span: span_of(120, 123) }
+}
+
+pub fn row_of(page: Str, used: Loads, scripts: [Str] = []) -> Row {
+  Row { page: host_named(page), scripts: scripts.map(host_named), release: 120, used }
+}
+
+// Generated tests draw from a few sites and releases, so that grants and rows often overlap.
+pub table Site | text: Str {
+  apex         | "a.com"
+  www          | "www.a.com"
+  deep         | "x.www.a.com"
+  lookalike    | "wwwa.com"
+  other        | "b.org"
+}
+
+pub type FewReleases = Int where 120 <= it <= 122
+pub data AnyGrant { kind: Kind, site: Site, ends: (FewReleases, FewReleases) }
+pub data AnyRow { page: Site, scripts: List<Site>, release: FewReleases, used: u16, throttled: u8 }
+
+pub fn grants_from(drawn: [AnyGrant]) -> List<Grant> {
+  drawn.map(one => {
+    (a, b) = one.ends
+    Grant { scope: scope_of(one.kind, one.site.text), span: span_of(min(a, b), max(a, b)) }
+  })
+}
+
+pub fn sample_from(drawn: [AnyRow]) -> Sample {
+  rows = drawn.map(one => Row {
+    page: host_named(one.page.text),
+    scripts: one.scripts.first_items(100).map(site => host_named(site.text)),
+    release: one.release,
+    used: one.used,
+    throttled: one.throttled,
+  })
+
+  Sample { page_loads: 1 + rows.sum(row => row.asked()), rows }
 }
