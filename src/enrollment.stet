@@ -1,4 +1,6 @@
 // One owner's use of a trial, for one scope and a span of releases.
+import time
+import ./coverage { Grant }
 import ./releases { Release, Span }
 import ./scope { Scope }
 import ./trial { Feature, Trial }
@@ -18,6 +20,10 @@ pub data Ending { cause: EndCause, at: Moment }
 pub type EndCause = withdrawn | revoked
 
 pub fn Enrollment.is_live(self) -> Bool { @ending is none }
+
+pub fn Enrollment.ended_before(self, day: time.Date) -> Bool {
+  @ending is some(ending) and time.date(ending.at) < day
+}
 
 pub fn Enrollment.end(edit self, ending: Ending) {
   if @is_live() { @ending = ending }
@@ -59,6 +65,10 @@ pub fn first_span(trial: Trial, current: Release, first: Release?, last: Release
 // short.
 pub fn Enrollment.span_in(self, trial: Trial) -> Span? {
   Span.between(@span.first, min(@span.last, trial.span.last))
+}
+
+pub fn Enrollment.grant_in(self, trial: Trial) -> Grant? {
+  Grant { scope: @scope, span: try @span_in(trial) }
 }
 
 pub type Status = upcoming | active | expired | withdrawn | revoked

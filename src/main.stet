@@ -14,6 +14,7 @@ import ./routes/enrollments
 import ./routes/feedback
 import ./routes/suffixes
 import ./routes/trials
+import ./routes/usage
 import ./state { database, team_role }
 
 fn add_routes(edit router: http.Router<Text>) {
@@ -22,6 +23,7 @@ fn add_routes(edit router: http.Router<Text>) {
   suffixes.add_routes(edit router)
   enrollments.add_routes(edit router)
   feedback.add_routes(edit router)
+  usage.add_routes(edit router)
   checks.add_routes(edit router)
   router.health("/healthz", () => true)
 }

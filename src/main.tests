@@ -2,8 +2,9 @@
 import server/access_test { Customer }
 import server/request_search
 import server/scenarios { day, wait }
+import ./fixtures { row_of }
 import ./scenes {
-  ask, enroll, give_feedback, log_in, open_trial, set_release, sign_up, with_server,
+  ask, enroll, give_feedback, log_in, open_trial, send_sample, set_release, sign_up, with_server,
 }
 
 fn set_up_customer(name: Str) -> Customer {
@@ -18,6 +19,7 @@ fn set_up_customer(name: Str) -> Customer {
   id = enroll(owner, "domain", "{name}.example", feature).text_at("id")
   _ = ask(id, "{name}.example", 120)
   _ = give_feedback(owner, id, "{name} likes it")
+  _ = send_sample(team, "2027-02-28", [row_of("{name}.example", 9000)], feature)
   Customer {
     people: [owner],
     leavers: [(spare, spare.new_request("POST", "/logout", ""))],
@@ -29,6 +31,7 @@ fn set_up_customer(name: Str) -> Customer {
       "PATCH /trials/:feature",
       "GET /trials/:feature/enrollments",
       "GET /trials/:feature/feedback",
+      "/trials/:feature/usage/*",
       "POST /enrollments/:id/revoke",
     ],
   }

@@ -2,6 +2,7 @@
 import json
 import server/scenarios { Reply, TestClient, anonymous, as_user }
 import ./main
+import ./sample { Row, Sample }
 
 pub fn with_server(scene: fn()) {
   scenarios.run(main.main, settings: ["ADMIN_NAME=team", "ADMIN_PASSWORD=team password"], scene)
@@ -51,4 +52,9 @@ pub fn ask(id: Str, page: Str, release: Int) -> Text {
 
 pub fn give_feedback(owner: TestClient, id: Str, text: Str = "It works.") -> Reply {
   owner.put("/enrollments/{id}/feedback", json.object().put("text", text).finish())
+}
+
+// Sends a sample of a million page loads, so a load is one millionth. A scene starts on 2027-03-01.
+pub fn send_sample(team: TestClient, day: Str, rows: [Row], feature: Str = "portals") -> Reply {
+  team.put("/trials/{feature}/usage/{day}", json.encode(Sample { page_loads: 1_000_000, rows }))
 }

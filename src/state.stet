@@ -1,10 +1,13 @@
 // The stored data, and the rules that every change to it has to follow.
+import time
 import server/saved_state { Tx }
 import server/store
+import ./coverage { measure, Usage }
 import ./enrollment { Ending, Enrollment, Refusal }
 import ./host { Host }
 import ./releases { Release }
 import ./renewal { amounts_to_renewal, Feedback }
+import ./sample { Sample }
 import ./scope { Scope }
 import ./trial { Trial }
 
@@ -37,6 +40,8 @@ pub type State {
   // Feedback is about one term, so its key is the feature, the enrollment's id and the release that
   // the enrollment then ran to. A renewal moves that release, which is what uses the feedback up.
   pub feedback: store.Table<(Text, Text, Int), Feedback> = store.Table(),
+
+  pub usage: store.Table<(Text, time.Date), Usage> = store.Table(),  // by feature and day
 }
 
 pub State is store.Tables
@@ -48,11 +53,12 @@ pub State is saved_state.Stored {
 
   fn rules(before: State, after: State, edit tx: Tx) {
     // A new table won't compile until it's listed here.
-    State { current_release, trials, suffixes, enrollments, feedback } = after
+    State { current_release, trials, suffixes, enrollments, feedback, usage } = after
     is_team = tx.role >= team_role
 
     same_trials = trials.all_changes(before.trials, (_, _, _) => false)
       and suffixes.all_changes(before.suffixes, (_, _, _) => false)
+      and usage.all_changes(before.usage, (_, _, _) => false)
       and current_release == before.current_release
     tx.guard_rule("only the team runs trials", is_team or same_trials)
 
@@ -161,6 +167,23 @@ pub fn State.list_suffix(edit self, suffix: Host, now: Moment) -> Int {
   }
 
   ids.size
+}
+
+// Replaces whatever was recorded for that day, so a sample that's sent twice counts once.
+pub fn State.record_sample(
+  edit self,
+  feature: Str,
+  trial: Trial,
+  day: time.Date,
+  sample: Sample,
+) -> Usage {
+  grants = @enrollments
+    .all_with_key(it => it.feature, feature)
+    .values()
+    .filter_map(row => if row.ended_before(day) { none } else { row.grant_in(trial) })
+  measured = measure(sample, grants)
+  @usage.put((feature, day), measured)
+  measured
 }
 
 // Deletes what a closed account leaves behind. The library calls it as that member.

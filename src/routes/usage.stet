@@ -1,0 +1,55 @@
+// The routes by which the team sends daily samples, and sees what they measured.
+import error
+import json { Json }
+import time
+import server/http { Request, Response, Staff }
+import server/verbs { Verbs }
+import ./paging { Page, Paging }
+import ../coverage { Usage }
+import ../sample { million, Sample }
+import ../state { database }
+import ../trial { Feature }
+
+pub fn add_routes(edit router: http.Router<Text>) {
+  router.read("GET /trials/:feature/usage", list)
+  router.with(http.Options { max_body: 16 << 20, cpu: 10s }, group => {
+    group.write("PUT /trials/:feature/usage/:day", record)
+  })
+}
+
+data UsageView is Json {
+  day: time.Date,
+  page_loads: Int,
+  used: Int,
+  throttled: Int,
+  uncovered: Int,
+  share_ppm: Int,
+}
+
+fn view(day: time.Date, measured: Usage) -> UsageView {
+  Usage { page_loads, used, throttled, uncovered } = measured
+  share_ppm = (used * million).ceil_div(page_loads)
+  UsageView { day, page_loads, used, throttled, uncovered, share_ppm }
+}
+
+fn record(
+  caller: Staff<Text>,
+  request: Request,
+  feature: Feature,
+  day: time.Date,
+  sample: Sample,
+) -> Response {
+  database.write(request, caller, (state, tx) => {
+    trial = error.found(state.trials.get(feature))
+    error.check(day <= time.date(tx.now), "that day hasn't begun yet in UTC", code: "future_day")
+    http.json_of(200, view(day, state.record_sample(feature, trial, day, sample)))
+  })
+}
+
+fn list(_: Staff<Text>, request: Request, feature: Feature, wanted: Paging) -> Page<UsageView> {
+  database.read(request, state => {
+    if not state.trials.has(feature) { fail error.not_found() }
+    rows = state.usage.all().under(feature).reversed()
+    Page(rows.page(wanted.from, wanted.limit, ((_, day), measured) => view(day, measured)))
+  })
+}
