@@ -1,0 +1,72 @@
+import ./fixtures { AnyGrant, AnyRow, grant_of, grants_from, row_of, sample_from }
+import ./sample { Row }
+
+fn Plan.rate_of(self, grant: Grant) -> Int { rate_for(@sizes.get(grant.scope) else 0, @allowance) }
+
+// Each grant's rate, when the budget is 4,000 loads.
+fn rates(grants: [Grant], rows: [Row]) -> List<Int> {
+  chosen = plan(Sample { page_loads: million, rows }, grants, 5000)
+  grants.map(grant => chosen.rate_of(grant))
+}
+
+fn rates_of_hosts(sizes: [Int]) -> List<Int> {
+  rates(
+    List.filled_by(sizes.size, i => grant_of(:host, "{i}.com")),
+    List.filled_by(sizes.size, i => row_of("{i}.com", sizes[i])),
+  )
+}
+
+test "throttling begins past four fifths of the ceiling, with the largest site" {
+  expect rates_of_hosts([1000, 3000]) == [million, million]
+  expect rates_of_hosts([1000, 3001]) == [million, 999_666]
+  expect rates_of_hosts([6000, 1000, 3000, 0]) == [250_000, million, 500_000, million]
+}
+
+test "sites of one size are treated alike, however small" {
+  expect rates_of_hosts([4000, 4000]) == [500_000, 500_000]
+  expect rates_of_hosts(List.filled(5000, 1)).all(rate => rate == 800_000)
+}
+
+test "overlapping enrollments don't bring on a throttle" {
+  grants = [grant_of(:host, "a.com"), grant_of(:domain, "a.com"), grant_of(:script, "s.com")]
+  expect rates(grants, [row_of("a.com", 4000, ["s.com"])]) == [million, million, million]
+}
+
+test "a small site keeps full use though it embeds a throttled script" {
+  grants = [grant_of(:host, "small.com"), grant_of(:script, "s.com")]
+  rows = [row_of("small.com", 1000, ["s.com"]), row_of("other.com", 30_000, ["s.com"])]
+  expect rates(grants, rows) == [million, 100_000]
+}
+
+test "the largest counts don't overflow" {
+  (grant, rows) = (grant_of(:host, "a.com"), [row_of("a.com", max_loads)])
+  expect plan(Sample { page_loads: max_loads, rows }, [grant], million).rate_of(grant) == 800_000
+}
+
+test "any plan is fair and wastes little of its budget, by a plain count" (
+  drawn_grants: List<AnyGrant>,
+  drawn_rows: List<AnyRow>,
+  ceiling: Ceiling,
+) {
+  (grants, drawn) = (grants_from(drawn_grants), sample_from(drawn_rows))
+  chosen = plan(drawn, grants, ceiling)
+  for grant in grants {
+    size = drawn.rows
+      .filter(row => grant.scope.covers(row.page, row.scripts))
+      .sum(row => row.used + row.throttled)
+    expect (chosen.sizes.get(grant.scope) else 0) == size
+  }
+
+  // A load gets the feature if any enrollment that covers it lets it through.
+  let_through = drawn.rows.sum(row => {
+    covering = grants.filter(
+      grant => grant.scope.covers(row.page, row.scripts) and grant.span.has(row.release)
+    )
+    (row.used + row.throttled) * (covering.map(grant => chosen.rate_of(grant)).max() else 0)
+  })
+
+  expect 5 * let_through <= 4 * ceiling * drawn.page_loads
+  if grants.any(grant => chosen.rate_of(grant) < million) {
+    expect 5 * (let_through + drawn.page_loads) > 4 * ceiling * drawn.page_loads
+  }
+}
