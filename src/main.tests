@@ -32,6 +32,7 @@ fn set_up_customer(name: Str) -> Customer {
       "GET /trials/:feature/enrollments",
       "GET /trials/:feature/feedback",
       "/trials/:feature/usage/*",
+      "GET /trials/:feature/throttle",
       "POST /enrollments/:id/revoke",
     ],
   }

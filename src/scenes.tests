@@ -46,8 +46,8 @@ pub fn enroll(owner: TestClient, kind: Str, host: Str, feature: Str = "portals")
 }
 
 // Asks as a browser would, and returns the reason that it's given.
-pub fn ask(id: Str, page: Str, release: Int) -> Text {
-  anonymous().get("/check/{id}?page={page}&release={release}").text_at("reason")
+pub fn ask(id: Str, page: Str, release: Int, bucket: Int = 0) -> Text {
+  anonymous().get("/check/{id}?page={page}&release={release}&bucket={bucket}").text_at("reason")
 }
 
 pub fn give_feedback(owner: TestClient, id: Str, text: Str = "It works.") -> Reply {

@@ -2,13 +2,14 @@
 import time
 import server/saved_state { Tx }
 import server/store
-import ./coverage { measure, Usage }
+import ./coverage { Usage }
 import ./enrollment { Ending, Enrollment, Refusal }
 import ./host { Host }
 import ./releases { Release }
 import ./renewal { amounts_to_renewal, Feedback }
-import ./sample { Sample }
+import ./sample { Loads, Sample }
 import ./scope { Scope }
+import ./throttle { Allowance }
 import ./trial { Trial }
 
 // The role of the browser team's accounts. Site owners have role 0.
@@ -31,6 +32,11 @@ pub EnrollmentIndexes is store.Indexes<Text, Enrollment> {
   }
 }
 
+// The sample of a trial's latest day. It's kept so that the throttle can be chosen again.
+pub data LatestSample { day: time.Date, sample: Sample }
+
+pub data Throttle { day: time.Date, allowance: Allowance, expected_ppm: Int }
+
 pub type State {
   pub current_release: Release = 1,
   pub trials: store.Table<Text, Trial> = store.Table(),     // by feature
@@ -42,6 +48,11 @@ pub type State {
   pub feedback: store.Table<(Text, Text, Int), Feedback> = store.Table(),
 
   pub usage: store.Table<(Text, time.Date), Usage> = store.Table(),  // by feature and day
+  pub samples: store.Table<Text, LatestSample> = store.Table(),      // by feature
+  pub throttles: store.Table<Text, Throttle> = store.Table(),        // by feature
+
+  // Each enrolled scope's size in the latest sample, by feature, kind and host.
+  pub sizes: store.Table<(Text, Text, Host), Loads> = store.Table(),
 }
 
 pub State is store.Tables
@@ -53,12 +64,24 @@ pub State is saved_state.Stored {
 
   fn rules(before: State, after: State, edit tx: Tx) {
     // A new table won't compile until it's listed here.
-    State { current_release, trials, suffixes, enrollments, feedback, usage } = after
+    State {
+      current_release,
+      trials,
+      suffixes,
+      enrollments,
+      feedback,
+      usage,
+      samples,
+      throttles: _,
+      sizes: _,
+    } = after
+
     is_team = tx.role >= team_role
 
     same_trials = trials.all_changes(before.trials, (_, _, _) => false)
       and suffixes.all_changes(before.suffixes, (_, _, _) => false)
       and usage.all_changes(before.usage, (_, _, _) => false)
+      and samples.all_changes(before.samples, (_, _, _) => false)
       and current_release == before.current_release
     tx.guard_rule("only the team runs trials", is_team or same_trials)
 
@@ -167,23 +190,6 @@ pub fn State.list_suffix(edit self, suffix: Host, now: Moment) -> Int {
   }
 
   ids.size
-}
-
-// Replaces whatever was recorded for that day, so a sample that's sent twice counts once.
-pub fn State.record_sample(
-  edit self,
-  feature: Str,
-  trial: Trial,
-  day: time.Date,
-  sample: Sample,
-) -> Usage {
-  grants = @enrollments
-    .all_with_key(it => it.feature, feature)
-    .values()
-    .filter_map(row => if row.ended_before(day) { none } else { row.grant_in(trial) })
-  measured = measure(sample, grants)
-  @usage.put((feature, day), measured)
-  measured
 }
 
 // Deletes what a closed account leaves behind. The library calls it as that member.

@@ -5,21 +5,33 @@ import json { Json }
 import server/http { Anyone }
 import server/verbs { Verbs }
 import ../host { Host }
+import ../metering
 import ../releases { Release }
 import ../state { database }
-import ../verdict { decide, PageLoad, Verdict }
+import ../verdict { Bucket, decide, PageLoad, Verdict }
 
 pub fn add_routes(edit router: http.Router<Text>) { router.read("GET /check/:id", check_load) }
 
 // `script` is the host of the script that served the token, if the page itself didn't.
-data Question is http.Query { page: Host, script: List<Host> = [], release: Release }
+data Question is http.Query {
+  page: Host,
+  script: List<Host> = [],
+  release: Release,
+  bucket: Bucket,
+}
 
 data Answer is Json { feature: Text, enabled: Bool, reason: Verdict }
 
 fn check_load(_: Anyone, id: Str, asked: Question) -> Answer {
   state = database.state()
   row = error.found(state.enrollments.get(id))
-  load = PageLoad { page: asked.page, scripts: asked.script, release: asked.release }
-  reason = decide(state.trial_of(row), row, load)
+  load = PageLoad {
+    page: asked.page,
+    scripts: asked.script,
+    release: asked.release,
+    bucket: asked.bucket,
+  }
+
+  reason = decide(state.trial_of(row), row, metering.rate_of(state, row), load)
   Answer { feature: row.feature, enabled: reason is :granted, reason }
 }

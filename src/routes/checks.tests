@@ -15,7 +15,8 @@ test "a token works for its own site and releases, until it's withdrawn" with sc
 
 test "a script's token works on any page that embeds the script" with scenarios {
   with_trial((_, ann) => {
-    path = "/check/{enroll(ann, "script", "widgets.com").text_at("id")}?page=b.com&release=120"
+    path =
+      "/check/{enroll(ann, "script", "widgets.com").text_at("id")}?page=b.com&release=120&bucket=0"
     embedded = anonymous().get("{path}&script=widgets.com")
     expect embedded.body == `{"feature":"portals","enabled":true,"reason":"granted"}`
     expect anonymous().get("{path}&script=other.com").json_at("enabled") == "false"

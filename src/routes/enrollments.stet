@@ -8,6 +8,7 @@ import ./refusals
 import ../access
 import ../enrollment { Ending, Enrollment, first_span, Status }
 import ../host { Host }
+import ../metering
 import ../releases { Release }
 import ../renewal { renewed_span }
 import ../scope { Kind, Scope }
@@ -15,11 +16,14 @@ import ../state { database, State }
 import ../trial { Feature }
 
 pub fn add_routes(edit router: http.Router<Text>) {
-  router.write("POST /trials/:feature/enrollments", create)
+  router.with(http.Options { cpu: metering.cpu_limit }, group => {
+    group.write("POST /trials/:feature/enrollments", create)
+    group.write("POST /enrollments/:id/renew", renew)
+  })
+
   router.read("GET /trials/:feature/enrollments", list_in_trial)
   router.read("GET /enrollments", list_own)
   router.read("GET /enrollments/:id", show)
-  router.write("POST /enrollments/:id/renew", renew)
   router.write("POST /enrollments/:id/withdraw", withdraw)
   router.write("POST /enrollments/:id/revoke", revoke)
 }
@@ -33,6 +37,10 @@ data EnrollmentView is Json {
   last_release: Release,
   status: Status,
   has_feedback: Bool,
+  rate_ppm: Int,
+
+  // Only the team sees this, or anyone could learn a site's traffic by enrolling it.
+  sampled_loads: Int? = none,
 }
 
 fn view(state: State, id: Str, row: Enrollment) -> EnrollmentView {
@@ -46,6 +54,7 @@ fn view(state: State, id: Str, row: Enrollment) -> EnrollmentView {
     last_release: min(row.span.last, trial.span.last),
     status: row.status(trial, state.current_release),
     has_feedback: state.has_feedback(id, row),
+    rate_ppm: if row.is_live() { metering.rate_of(state, row) } else { 0 },
   }
 }
 
@@ -77,6 +86,7 @@ fn create(
 
     (id, row) = (tx.new_id(), Enrollment { owner: tx.user_id, feature, scope, span })
     state.enroll(id, row) catch refusal { fail refusals.to_error(refusal) }
+    metering.make_room_for(edit state, row)
     Created(view(state, id, row)).respond()
   })
 }
@@ -101,7 +111,9 @@ fn list_in_trial(
   database.read(request, state => {
     if not state.trials.has(feature) { fail error.not_found() }
     rows = state.enrollments.all_with_key(it => it.feature, feature)
-    Page(rows.page(wanted.from, wanted.limit, (id, row) => view(state, id, row)))
+    Page(rows.page(wanted.from, wanted.limit, (id, row) => {
+      EnrollmentView { ..view(state, id, row), sampled_loads: metering.size_of(state, row) }
+    }))
   })
 }
 
@@ -119,6 +131,7 @@ fn renew(caller: SignedIn<Text>, request: Request, id: Str) -> Response {
     }
 
     state.enrollments.put(id, row)
+    metering.make_room_for(edit state, row)
     http.json_of(200, view(state, id, row))
   })
 }

@@ -4,6 +4,7 @@ import json { Json }
 import server/http { Anyone, Created, Reply, Request, Response, Staff }
 import server/verbs { Verbs }
 import ./paging { Page, Paging }
+import ../metering
 import ../releases { Release, Span }
 import ../state { database }
 import ../trial { Ceiling, Description, Feature, Term, Trial }
@@ -14,7 +15,9 @@ pub fn add_routes(edit router: http.Router<Text>) {
   router.read("GET /trials", list)
   router.write("POST /trials", open)
   router.read("GET /trials/:feature", show)
-  router.write("PATCH /trials/:feature", change)
+  router.with(http.Options { cpu: metering.cpu_limit }, group => {
+    group.write("PATCH /trials/:feature", change)
+  })
 }
 
 data ReleaseBody is Json { release: Release }
@@ -108,6 +111,7 @@ fn change(
     }
 
     state.trials.put(feature, trial)
+    metering.choose_throttle(edit state, feature, trial)
     http.json_of(200, TrialBody(feature, trial))
   })
 }

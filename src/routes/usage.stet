@@ -6,13 +6,16 @@ import server/http { Request, Response, Staff }
 import server/verbs { Verbs }
 import ./paging { Page, Paging }
 import ../coverage { Usage }
+import ../metering
 import ../sample { million, Sample }
 import ../state { database }
+import ../throttle { unlimited }
 import ../trial { Feature }
 
 pub fn add_routes(edit router: http.Router<Text>) {
   router.read("GET /trials/:feature/usage", list)
-  router.with(http.Options { max_body: 16 << 20, cpu: 10s }, group => {
+  router.read("GET /trials/:feature/throttle", show_throttle)
+  router.with(http.Options { max_body: 16 << 20, cpu: metering.cpu_limit }, group => {
     group.write("PUT /trials/:feature/usage/:day", record)
   })
 }
@@ -42,7 +45,7 @@ fn record(
   database.write(request, caller, (state, tx) => {
     trial = error.found(state.trials.get(feature))
     error.check(day <= time.date(tx.now), "that day hasn't begun yet in UTC", code: "future_day")
-    http.json_of(200, view(day, state.record_sample(feature, trial, day, sample)))
+    http.json_of(200, view(day, metering.record_sample(edit state, feature, trial, day, sample)))
   })
 }
 
@@ -52,4 +55,17 @@ fn list(_: Staff<Text>, request: Request, feature: Feature, wanted: Paging) -> P
     rows = state.usage.all().under(feature).reversed()
     Page(rows.page(wanted.from, wanted.limit, ((_, day), measured) => view(day, measured)))
   })
+}
+
+// Enrollments with more sampled loads than `full_use_up_to` are throttled. It's null if none are.
+data ThrottleView { day: time.Date, full_use_up_to: Int?, expected_share_ppm: Int }
+ThrottleView is Json { writes_null = true }
+
+fn show_throttle(_: Staff<Text>, feature: Feature) -> ThrottleView {
+  current = error.found(database.state().throttles.get(feature))
+  ThrottleView {
+    day: current.day,
+    full_use_up_to: if current.allowance < unlimited { current.allowance / million } else { none },
+    expected_share_ppm: current.expected_ppm,
+  }
 }
