@@ -40,6 +40,7 @@ fn main() {
 
   http_config = http.Config {
     max_body: 65_536,
+    calls_per_tenant: 32,  // so that one account can't fill the queue of writes
     staff_role: team_role,
     logged_params: ["feature", "id", "suffix"],
   }

@@ -1,4 +1,4 @@
-// Runs the built server on real sockets and files.
+// Runs the built server on real sockets and files, with the largest samples that it accepts.
 import exec
 import json { Json }
 import settings
@@ -7,6 +7,15 @@ import web
 
 data Login is Json { name: Text, password: Text }
 data Joined is Json { token: Text }
+
+data Enrollment is Json { id: Text, rate_ppm: Int }
+data Row { page: Text, scripts: List<Text>, release: Int, used: Int }
+data Sample is Json { page_loads: Int, rows: List<Row> }
+data Usage is Json { used: Int }
+data Answer is Json { reason: Text }
+
+const max_rows = 50_000
+const max_enrollments = 1_000
 
 // Starts the server, and waits until it says that it's ready.
 fn start() -> exec.Child {
@@ -26,21 +35,58 @@ fn start() -> exec.Child {
   server
 }
 
-fn main() {
+fn signed_in(path: Url, name: Str) -> web.Client {
   url = settings.url("URL") else panic("URL isn't set")
-  var api = web.Client { site: web.site(url) }, server = start()
-  login = Login { name: "team", password: "a long password" }
-  token = api.post_json<Joined>("/login", json.encode(login)).token
+  var api = web.Client { site: web.site(url), timeout: 60s }
+  token =
+    api.post_json<Joined>(path, json.encode(Login { name, password: "a long password" })).token
   api.auth = web.bearer_from_secret(copy token, url)
-  trial = `{"feature":"portals","first_release":120,"last_release":130,"ceiling_ppm":5000}`
-  request = web.Request { method: "POST", body: :bytes("application/json", trial.bytes) }
-  _ = api.request("/trials", request)
+  api
+}
 
-  // The trial is really on the disk.
+fn send(api: web.Client, method: Literal, path: Url, body: Str) -> web.Response {
+  api.request(path, web.Request { method, body: :bytes("application/json", body.bytes) })
+}
+
+fn enroll(owner: web.Client, kind: Str, host: Str) -> Enrollment {
+  body = json.object().put("kind", kind).put("host", host).finish()
+  owner.post_json<Enrollment>("/trials/portals/enrollments", body)
+}
+
+// Each row is one load of a page under one of the enrolled domains, out of a million.
+fn send_largest_sample(team: web.Client, subdomain: Str, scripts: List<Text>) {
+  rows = List.filled_by(max_rows, i => {
+    page = "{subdomain}.site{i % max_enrollments}.com"
+    Row { page, scripts, release: 120, used: 1 }
+  })
+
+  body = json.encode(Sample { page_loads: 1_000_000, rows })
+  reply = send(team, "PUT", "/trials/portals/usage/2020-01-01", body)
+  if json.decode<Usage>(reply.body).used != max_rows { panic("the loads were miscounted") }
+}
+
+fn main() {
+  var server = start()
+  (team, ann, bo) =
+    (signed_in("/login", "team"), signed_in("/join", "ann"), signed_in("/join", "bo"))
+  trial = `{"feature":"portals","first_release":120,"last_release":130,"ceiling_ppm":5000}`
+  _ = send(team, "POST", "/trials", trial)
+  sites = List.filled_by(max_enrollments, i => enroll(ann, "domain", "site{i}.com"))
+
+  // Each is nearly 16 MiB. The first takes the most memory, and the second the most time.
+  send_largest_sample(team, "www", List.filled(62, Text("a")))
+  send_largest_sample(team, "a.".repeat(119) + "a", ["widgets.com"])
+
+  // Everything is really on the disk. Each site gets 4 of the budget's 4,000 loads, and asks
+  // for 50.
   _ = exec.stop(server, :kill, 0s)
   server = start()
-  :response(again) = api.send("/trials", request) else panic("the server didn't answer")
-  if again.status != 409 { panic("the trial is lost") }
+  for (bucket, reason) in [(79_999, "granted"), (80_000, "throttled")] {
+    answer = ann.get_json<Answer>("/check/{sites[0].id}?page=site0.com&release=120&bucket={bucket}")
+    if answer.reason != reason { panic("the throttle is lost") }
+  }
+
+  if enroll(bo, "script", "widgets.com").rate_ppm != 80 { panic("the sample is lost") }
 
   // On Windows, :term is a kill.
   stopped = exec.stop(server, :term, 10s)

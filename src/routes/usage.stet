@@ -15,9 +15,12 @@ import ../trial { Feature }
 pub fn add_routes(edit router: http.Router<Text>) {
   router.read("GET /trials/:feature/usage", list)
   router.read("GET /trials/:feature/throttle", show_throttle)
-  router.with(http.Options { max_body: 16 << 20, cpu: metering.cpu_limit }, group => {
-    group.write("PUT /trials/:feature/usage/:day", record)
-  })
+
+  // A body full of short script names takes many times its size once it's read.
+  router.with(
+    http.Options { max_body: 16 << 20, memory: 1 << 30, cpu: metering.cpu_limit },
+    group => { group.write("PUT /trials/:feature/usage/:day", record) },
+  )
 }
 
 data UsageView is Json {
