@@ -16,30 +16,76 @@ pub type Coverage {
   spans: Map<Scope, List<Span>> = Map(),
 }
 
+spec fn Coverage.holds(self, grant: Grant) -> Bool {
+  @spans.get(grant.scope) is some(spans) and spans.has(grant.span)
+}
+
+spec fn Coverage.lists(self, enrolled: Scope) -> Bool {
+  @scopes.get(Text(enrolled.host)) is some(scopes) and scopes.has(enrolled)
+}
+
 pub fn Coverage.new(grants: [Grant]) -> Coverage {
+  claim every grant: Grant { result.holds(grant) == grants.has(grant) }
+  claim every grant in grants { result.lists(grant.scope) }
+
   var index = Coverage {}
-  for grant in grants {
-    index.scopes.get_or_insert(Text(grant.scope.host), []).push_unique(grant.scope)
-    index.spans.get_or_insert(grant.scope, []).push_unique(grant.span)
+  for at, grant in grants {
+    invariant every other: Grant { index.holds(other) == grants[..at].has(other) }
+    invariant every other in grants[..at] { index.lists(other.scope) }
+
+    index.add(grant)
   }
 
   index
 }
 
+fn Coverage.add(edit self, grant: Grant) {
+  claim every other: Grant { @holds(other) == (other == grant or (old self).holds(other)) }
+  claim every other: Scope {
+    @lists(other) == (other == grant.scope or (old self).lists(other))
+  }
+
+  @scopes.get_or_insert(Text(grant.scope.host), []).push_unique(grant.scope)
+  @spans.get_or_insert(grant.scope, []).push_unique(grant.span)
+}
+
 // The enrolled scopes that cover a row's page or scripts, for whichever releases.
 pub fn Coverage.scopes_of(self, row: Row) -> Set<Scope> {
-  var found = Set<Scope>()
-  for name in row.page.enclosing_names() + row.scripts.map(script => Text(script)) {
-    candidates = @scopes.get(name) else continue
-    for candidate in candidates {
-      if candidate.covers(row.page, row.scripts) { found.add(candidate) }
+  claim every enrolled in result { enrolled.covers(row.page, row.scripts) }
+  claim every enrolled: Scope {
+    if @lists(enrolled) and enrolled.covers(row.page, row.scripts) { result.has(enrolled) }
+  }
+
+  names = row.page.enclosing_names() + row.scripts.map(script => Text(script))
+  prove every enrolled: Scope {
+    if enrolled.covers(row.page, row.scripts) { names.has(Text(enrolled.host)) }
+  }
+
+  Set.of(@scopes_named(names).filter(candidate => candidate.covers(row.page, row.scripts)))
+}
+
+fn Coverage.scopes_named(self, names: [Text]) -> List<Scope> {
+  claim every enrolled: Scope {
+    if @lists(enrolled) and names.has(Text(enrolled.host)) { result.has(enrolled) }
+  }
+
+  var found = List<Scope>()
+  for at, name in names {
+    invariant every enrolled: Scope {
+      if @lists(enrolled) and names[..at].has(Text(enrolled.host)) { found.has(enrolled) }
     }
+
+    if @scopes.get(name) is some(scopes) { found.extend(scopes) }
   }
 
   found
 }
 
 pub fn Coverage.allows(self, enrolled: Scope, release: Release) -> Bool {
+  claim result == any span: Span {
+    @holds(Grant { scope: enrolled, span }) and span.has(release)
+  }
+
   @spans.get(enrolled) is some(spans) and spans.any(span => span.has(release))
 }
 
@@ -51,11 +97,32 @@ fn Coverage.covers(self, row: Row) -> Bool {
 // others that asked for the feature.
 pub data Usage { page_loads: Int, used: Int = 0, throttled: Int = 0, uncovered: Int = 0 }
 
+spec fn is_covered(row: Row, grants: [Grant]) -> Bool {
+  any grant in grants { grant.covers(row) }
+}
+
 pub fn measure(sample: Sample, grants: [Grant]) -> Usage {
+  // Each row is counted once if any grant covers it, however many do.
+  claim result.used == sample.rows.sum(row => if is_covered(row, grants) { row.used } else { 0 })
+  claim result.throttled
+    == sample.rows.sum(row => if is_covered(row, grants) { row.throttled } else { 0 })
+
+  // No load is lost or made up, so a share can't be over 100%.
+  claim result.used + result.throttled + result.uncovered == sample.rows.sum(row => row.asked())
+  claim result.used <= result.page_loads and result.page_loads == sample.page_loads
+
   index = Coverage(grants)
   var usage = Usage { page_loads: sample.page_loads }
-  for row in sample.rows {
-    if index.covers(row) {
+  for at, row in sample.rows {
+    invariant usage.used
+      == sample.rows[..at].sum(done => if is_covered(done, grants) { done.used } else { 0 })
+    invariant usage.throttled
+      == sample.rows[..at].sum(done => if is_covered(done, grants) { done.throttled } else { 0 })
+
+    counts = index.covers(row)
+    prove if is_covered(row, grants) { counts }
+    prove if counts { is_covered(row, grants) }
+    if counts {
       usage.used += row.used
       usage.throttled += row.throttled
     } else {

@@ -28,6 +28,9 @@ pub fn Host.is_site_name(self) -> Bool {
 
 // Whether this is `domain` itself or one of its subdomains, at any depth.
 pub fn Host.is_within(self, domain: Host) -> Bool {
+  claim result
+    == (self == domain or Str(self).strip_suffix(Str(domain)) is some(rest) and rest.ends_with("."))
+
   (name, tail) = (Str(self).bytes, Str(domain).bytes)
   start = name.size - tail.size
   start >= 0 and name[start..] == tail and (start == 0 or name[start - 1] == '.')
@@ -43,6 +46,10 @@ pub fn Host.enclosing_names(self) -> List<Text> {
   name = Str(self)
   var names = List<Text>()
   for start in 0..name.size {
+    invariant every domain: Host {
+      if @is_within(domain) and name.size - Str(domain).size < start { names.has(Text(domain)) }
+    }
+
     if start == 0 or name[start - 1] == '.' { names.push(name[start..]) }
   }
 

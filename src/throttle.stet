@@ -31,7 +31,7 @@ pub proof fn small_sites_come_last(small: Loads, large: Loads, allowance: Allowa
 
 // Loads that asked for the feature, and the size of the smallest enrollment that covers them. That
 // one has the highest rate, so it decides how many of them get it.
-data Demand { loads: Loads, size: Loads }
+data Demand { loads: Loads, size: Loads } where loads <= size
 
 // In millionths of a page load.
 fn expected_use(demands: [Demand], allowance: Allowance) -> Int {
