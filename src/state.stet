@@ -96,13 +96,16 @@ pub State is saved_state.Stored {
         trials.get(feature) is some(trial) and last <= trial.span.last
       },
     )
-    tx.guard_rule("no span is given past the trial's last release", within_trial)
+    kept_within_trial =
+      tx.keeps_rule("no span is given past the trial's last release", within_trial)
+    proved require kept_within_trial
 
     stays_ended = enrollments.all_changes(before.enrollments, (_, was, now) => {
       not (was is some(old_row) and now is some(row) and row.is_live() and not old_row.is_live())
     })
 
-    tx.guard_rule("an enrollment that has ended stays ended", stays_ended)
+    kept_stays_ended = tx.keeps_rule("an enrollment that has ended stays ended", stays_ended)
+    proved require kept_stays_ended
 
     // This takes two tests, since either the enrollment or the suffix may come second.
     keeps_off_suffixes = enrollments.all_new_values(
@@ -122,27 +125,40 @@ pub State is saved_state.Stored {
       row.span == old_row.span or before.has_feedback(id, old_row)
     })
 
-    tx.guard_rule("renewal needs feedback", renews_on_feedback)
+    kept_renews_on_feedback = tx.keeps_rule("renewal needs feedback", renews_on_feedback)
+    proved require kept_renews_on_feedback
 
     own_feedback = feedback.all_changes(before.feedback, ((_, id, _), _, _) => {
       before.enrollments.get(id) is some(row) and row.owner == tx.user_id
     })
 
     tx.guard_rule("feedback comes from the enrollment's owner", own_feedback)
+
+    if not tx.skips_proof {
+      proved require if before.avoids_suffixes() { after.avoids_suffixes() }
+    }
   }
 }
+
+spec fn State.avoids_suffixes(self) -> Bool {
+  every id: Text {
+    every suffix: Host {
+      if @enrollments.row(id) is some(row)
+          and row.ending is none
+          and @suffixes.row(suffix) is not none {
+        not row.scope.covers(suffix, [suffix])
+      }
+    }
+  }
+}
+
+pub proof fn new_state_avoids_suffixes() { claim State {}.avoids_suffixes() }
 
 pub fn State.trial_of(self, row: Enrollment) -> Trial {
   @trials.get(row.feature) else panic("a trial is never removed")
 }
 
 pub fn State.enroll(edit self, id: Str, new: Enrollment) {
-  claim if succeeds {
-    every suffix: Host {
-      if @suffixes.has(suffix) { not new.scope.includes(suffix) }
-    }
-  }
-
   if @includes_suffix(new.scope) { fail Refusal.shared_suffix }
   earlier =
     @enrollments.all_with_key(it => it.owner_and_feature, (new.owner, new.feature)).to_list()
@@ -170,12 +186,30 @@ fn State.includes_suffix(self, scope: Scope) -> Bool {
   @suffixes.all().keys().any(suffix => scope.includes(suffix))
 }
 
+spec fn State.is_live_over(self, id: Str, suffix: Host) -> Bool {
+  @enrollments.row(id) is some(row) and row.is_live() and row.scope.includes(suffix)
+}
+
 fn State.live_enrollments_over(self, suffix: Host) -> List<Text> {
+  claim every id: Text {
+    if @is_live_over(id, suffix) { result.has(id) }
+  }
+
+  names = suffix.enclosing_names()
   var ids = List<Text>()
-  for name in suffix.enclosing_names() {
-    for (id, row) in @enrollments.all_with_key(it => it.host, name).to_list() {
-      if row.is_live() and row.scope.includes(suffix) { ids.push(id) }
+  for at, name in names {
+    invariant every id: Text {
+      if @is_live_over(id, suffix)
+          and @enrollments.row(id) is some(row)
+          and names[..at].has(Text(row.scope.host)) {
+        ids.has(id)
+      }
     }
+
+    rows = @enrollments.all_with_key(it => it.host, name).to_list()
+    ids += rows
+      .filter(((_, row)) => row.is_live() and row.scope.includes(suffix))
+      .map(((id, _)) => Text(id))
   }
 
   ids
