@@ -16,11 +16,11 @@ pub type Coverage {
   spans: Map<Scope, List<Span>> = Map(),
 }
 
-spec fn Coverage.holds(self, grant: Grant) -> Bool {
+pub spec fn Coverage.holds(self, grant: Grant) -> Bool {
   @spans.get(grant.scope) is some(spans) and spans.has(grant.span)
 }
 
-spec fn Coverage.lists(self, enrolled: Scope) -> Bool {
+pub spec fn Coverage.lists(self, enrolled: Scope) -> Bool {
   @scopes.get(Text(enrolled.host)) is some(scopes) and scopes.has(enrolled)
 }
 

@@ -4,7 +4,7 @@
 // stay at full use, and larger ones are cut down to it. The allowance is the highest that keeps the
 // trial within its budget.
 import ./coverage { Coverage, Grant }
-import ./sample { Loads, max_loads, million, Sample }
+import ./sample { Loads, max_loads, million, Row, Sample }
 import ./scope { Scope }
 import ./trial { Ceiling }
 
@@ -58,30 +58,112 @@ fn budget_for(page_loads: Loads, ceiling: Ceiling) -> Allowance { page_loads * c
 
 // Sizes count every release, so a site isn't made small by enrolling for one that's hardly used
 // yet.
+spec fn true_size(enrolled: Scope, rows: [Row]) -> Int {
+  rows.sum(row => if enrolled.covers(row.page, row.scripts) { row.used + row.throttled } else { 0 })
+}
+
 fn sizes_in(sample: Sample, index: Coverage) -> Map<Scope, Loads> {
+  claim every one: Scope {
+    if index.lists(one) { (result.get(one) else 0) == true_size(one, sample.rows) }
+  }
+
   var sizes = Map<Scope, Loads>()
-  for row in sample.rows {
-    for enrolled in index.scopes_of(row) { sizes.get_or_insert(enrolled, 0) += row.asked() }
+  for at, row in sample.rows {
+    invariant every one: Scope {
+      if index.lists(one) { (sizes.get(one) else 0) == true_size(one, sample.rows[..at]) }
+    }
+
+    add_to_each(edit sizes, index.scopes_of(row), row.asked())
   }
 
   sizes
+}
+
+fn add_to_each(edit sizes: Map<Scope, Loads>, scopes: Set<Scope>, loads: Int) {
+  claim every one: Scope {
+    (sizes.get(one) else 0)
+      == ((old sizes).get(one) else 0) + if scopes.has(one) { loads } else { 0 }
+  }
+
+  for enrolled in scopes { sizes.get_or_insert(enrolled, 0) += loads }
+}
+
+// A row that no enrollment covers makes no demand.
+fn demand_of(row: Row, index: Coverage, sizes: Map<Scope, Loads>) -> Demand {
+  claim every grant: Grant {
+    if index.holds(grant) and index.lists(grant.scope) and grant.covers(row) {
+      result.loads == row.used + row.throttled and result.size <= (sizes.get(grant.scope) else 0)
+    }
+  }
+
+  covering = index.scopes_of(row).keys().filter(enrolled => index.allows(enrolled, row.release))
+  size = covering.map(enrolled => sizes[enrolled]).min() else return Demand { loads: 0, size: 0 }
+  Demand { loads: row.asked(), size }
 }
 
 // `sizes` leaves out the scopes that the sample didn't see. `expected_ppm` is the share that the
 // sample would have had under this allowance, rounded up.
 pub data Plan { allowance: Allowance, sizes: Map<Scope, Loads>, expected_ppm: Int }
 
+// A load gets the feature if any enrollment that covers it lets it through.
+spec fn best_rate(
+  row: Row,
+  grants: [Grant],
+  sizes: Map<Scope, Loads>,
+  allowance: Allowance,
+) -> Int {
+  claim result == 0 or any grant in grants {
+    grant.covers(row) and result == rate_for(sizes.get(grant.scope) else 0, allowance)
+  }
+
+  last = grants.last() else return 0
+  others = best_rate(row, grants[..grants.size - 1], sizes, allowance)
+  if last.covers(row) {
+    max(others, rate_for(sizes.get(last.scope) else 0, allowance))
+  } else {
+    others
+  }
+}
+
+proof fn demand_bounds_use(
+  row: Row,
+  demand: Demand,
+  grants: [Grant],
+  sizes: Map<Scope, Loads>,
+  allowance: Allowance,
+) {
+  require every grant in grants {
+    if grant.covers(row) {
+      demand.loads == row.asked() and demand.size <= (sizes.get(grant.scope) else 0)
+    }
+  }
+
+  claim row.asked() * best_rate(row, grants, sizes, allowance)
+    <= demand.loads * rate_for(demand.size, allowance)
+}
+
 pub fn plan(sample: Sample, grants: [Grant], ceiling: Ceiling) -> Plan {
+  claim every grant in grants {
+    (result.sizes.get(grant.scope) else 0) == true_size(grant.scope, sample.rows)
+  }
+
+  // If the sample's loads came again, those let through would be within the budget.
+  claim 5 * sample.rows.sum(
+    row => (row.used + row.throttled) * best_rate(row, grants, result.sizes, result.allowance)
+  ) <= 4 * ceiling * sample.page_loads
   claim result.expected_ppm <= ceiling
 
   index = Coverage(grants)
   sizes = sizes_in(sample, index)
-  demands = sample.rows.filter_map(row => {
-    covering = index.scopes_of(row).keys().filter(enrolled => index.allows(enrolled, row.release))
-    Demand { loads: row.asked(), size: try covering.map(enrolled => sizes[enrolled]).min() }
-  })
-
+  demands = sample.rows.map(row => demand_of(row, index, sizes))
   allowance = highest_allowance(demands, budget_for(sample.page_loads, ceiling))
+  prove every i in 0..demands.size {
+    sample.rows[i].asked() * best_rate(sample.rows[i], grants, sizes, allowance)
+      <= demands[i].loads * rate_for(demands[i].size, allowance)
+  } by {
+    demand_bounds_use(sample.rows[i], demands[i], grants, sizes, allowance)
+  }
+
   Plan {
     allowance,
     sizes,

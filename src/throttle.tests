@@ -1,5 +1,4 @@
 import ./fixtures { AnyGrant, AnyRow, grant_of, grants_from, row_of, sample_from }
-import ./sample { Row }
 
 fn Plan.rate_of(self, grant: Grant) -> Int { rate_for(@sizes.get(grant.scope) else 0, @allowance) }
 
