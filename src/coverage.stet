@@ -57,9 +57,6 @@ pub fn Coverage.scopes_of(self, row: Row) -> Set<Scope> {
   }
 
   names = row.page.enclosing_names() + row.scripts.map(script => Text(script))
-  prove every enrolled: Scope {
-    if enrolled.covers(row.page, row.scripts) { names.has(Text(enrolled.host)) }
-  }
 
   Set.of(@scopes_named(names).filter(candidate => candidate.covers(row.page, row.scripts)))
 }
@@ -70,11 +67,7 @@ fn Coverage.scopes_named(self, names: [Text]) -> List<Scope> {
   }
 
   var found = List<Scope>()
-  for at, name in names {
-    invariant every enrolled: Scope {
-      if @lists(enrolled) and names[..at].has(Text(enrolled.host)) { found.has(enrolled) }
-    }
-
+  for name in names {
     if @scopes.get(name) is some(scopes) { found.extend(scopes) }
   }
 

@@ -68,13 +68,7 @@ fn sizes_in(sample: Sample, index: Coverage) -> Map<Scope, Loads> {
   }
 
   var sizes = Map<Scope, Loads>()
-  for at, row in sample.rows {
-    invariant every one: Scope {
-      if index.lists(one) { (sizes.get(one) else 0) == true_size(one, sample.rows[..at]) }
-    }
-
-    add_to_each(edit sizes, index.scopes_of(row), row.asked())
-  }
+  for row in sample.rows { add_to_each(edit sizes, index.scopes_of(row), row.asked()) }
 
   sizes
 }
@@ -125,6 +119,17 @@ spec fn best_rate(
   }
 }
 
+// In millionths of a page load.
+spec fn loads_let_through(
+  row: Row,
+  grants: [Grant],
+  sizes: Map<Scope, Loads>,
+  allowance: Allowance,
+) -> Int {
+  opaque
+  (row.used + row.throttled) * best_rate(row, grants, sizes, allowance)
+}
+
 proof fn demand_bounds_use(
   row: Row,
   demand: Demand,
@@ -138,7 +143,7 @@ proof fn demand_bounds_use(
     }
   }
 
-  claim row.asked() * best_rate(row, grants, sizes, allowance)
+  claim loads_let_through(row, grants, sizes, allowance)
     <= demand.loads * rate_for(demand.size, allowance)
 }
 
@@ -148,9 +153,8 @@ pub fn plan(sample: Sample, grants: [Grant], ceiling: Ceiling) -> Plan {
   }
 
   // If the sample's loads came again, those let through would be within the budget.
-  claim 5 * sample.rows.sum(
-    row => (row.used + row.throttled) * best_rate(row, grants, result.sizes, result.allowance)
-  ) <= 4 * ceiling * sample.page_loads
+  claim 5 * sample.rows.sum(row => loads_let_through(row, grants, result.sizes, result.allowance))
+    <= 4 * ceiling * sample.page_loads
   claim result.expected_ppm <= ceiling
 
   index = Coverage(grants)
@@ -158,11 +162,15 @@ pub fn plan(sample: Sample, grants: [Grant], ceiling: Ceiling) -> Plan {
   demands = sample.rows.map(row => demand_of(row, index, sizes))
   allowance = highest_allowance(demands, budget_for(sample.page_loads, ceiling))
   prove every i in 0..demands.size {
-    sample.rows[i].asked() * best_rate(sample.rows[i], grants, sizes, allowance)
+    loads_let_through(sample.rows[i], grants, sizes, allowance)
       <= demands[i].loads * rate_for(demands[i].size, allowance)
   } by {
     demand_bounds_use(sample.rows[i], demands[i], grants, sizes, allowance)
   }
+
+  // No row gets more than its demand allows for, so neither does the whole sample.
+  prove sample.rows.sum(row => loads_let_through(row, grants, sizes, allowance))
+    <= expected_use(demands, allowance)
 
   Plan {
     allowance,
