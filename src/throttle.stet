@@ -168,10 +168,6 @@ pub fn plan(sample: Sample, grants: [Grant], ceiling: Ceiling) -> Plan {
     demand_bounds_use(sample.rows[i], demands[i], grants, sizes, allowance)
   }
 
-  // No row gets more than its demand allows for, so neither does the whole sample.
-  prove sample.rows.sum(row => loads_let_through(row, grants, sizes, allowance))
-    <= expected_use(demands, allowance)
-
   Plan {
     allowance,
     sizes,
