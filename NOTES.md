@@ -4,15 +4,54 @@
 
 - **Must an owner prove that a site is theirs?** SPEC.md doesn't say, and they needn't. An
   enrollment's token does nothing until the site serves it, and several accounts may enroll one site,
-  so nobody can squat on a name.
+  so nobody can squat on a name. The price is that a new account can enroll a site afresh without
+  feedback, and that a stranger who enrolls sampled sites makes the throttle tighter than it need be.
+  Each such enrollment also holds up other writes, for 0.1 to 0.5 s under the largest sample. The
+  team can revoke an enrollment, but can't ban an account.
+- **Is a site's size that of one enrollment?** It is here. A large site that enrolls each subdomain
+  by itself counts as many small ones. The ceiling still holds.
+- **Is any site too small to throttle?** Only one that the sample didn't see. If small sites alone
+  would pass the ceiling, they're throttled too, once every larger one is.
+- **Should the throttle follow several days?** It follows the latest day alone, so it eases after a
+  quiet one. The fifth of the ceiling that's held back is the only margin for the next day's growth.
 
 ## Rules that must always hold
 
 1. A page load counts once, however many enrollments cover it.
 2. No enrollment covers a shared hosting suffix on the team's list.
 3. A small site is never throttled while a larger one is left at full use.
-4. The use that the latest sample predicts stays under the ceiling, and nobody is throttled more
-   than that takes.
+4. The use that the latest sample predicts stays within 80% of the ceiling, and nobody is throttled
+   more than that takes.
 5. Nobody renews without giving new feedback.
 6. No enrollment, renewed or not, turns a feature on past the trial's last release.
 7. Only the team runs trials, and no other site owner can see or change my enrollments.
+
+## Other rules
+
+- Host names are ASCII, so international ones are sent as punycode. Case and a final dot are ignored.
+  An IP address or a single label, such as `com`, can't be enrolled.
+- A new enrollment starts at the current release by default, or with the trial if that's later. A
+  span that's outside the trial, longer than a term or wholly past is refused, and not trimmed.
+- An account may make 1,000 enrollments in a trial, counting those that have ended. It can't enroll
+  the same kind and host twice unless the first was withdrawn or revoked.
+- A suffix can't be enrolled as any kind, and nor can a domain above it. Sites below it can, and a
+  script from another host still works on its pages.
+- Listing a suffix revokes the enrollments that cover it. Removing it doesn't bring them back.
+- Feedback is any text that isn't blank, up to 10,000 bytes. Sending more in one term replaces it.
+  Only the team reads it.
+- A renewal reaches one term past the current release, or the trial's last if that's sooner. It keeps
+  the id and the first release. An expired enrollment can be renewed until the trial is over.
+- If an account enrolls a site that overlaps one of its earlier enrollments, for any release outside
+  that one's span, the earlier one needs feedback first.
+- Moving a trial's last release earlier cuts its enrollments short. Moving it back restores them.
+- The current release is 1 until the team sets it, and may be set back to mend a mistake.
+- Days are in UTC, and a future day's sample is refused. A day's second sample replaces its first.
+  One that's older than the latest is measured, and leaves the throttle alone.
+- A sample is measured against the enrollments that exist when it arrives, less those that were
+  withdrawn or revoked before its day. Loads that none covers are reported as `uncovered`, and aren't
+  in the share. Shares are rounded up, and rates down.
+- The throttle is chosen again at once for a new latest sample, a change to the trial, and a sampled
+  site's enrollment or renewal. What an ended enrollment frees is shared out at the next of those.
+- A page that several enrollments cover gets the best of their rates.
+- Only the team sees an enrollment's size. Its owner sees its rate.
+- Closing an account deletes its enrollments and its feedback.

@@ -1,4 +1,17 @@
 // A service that lets websites try experimental browser features for a span of releases.
+// routes/ has the handlers, state.stet has the stored data, and the other modules make the
+// decisions.
+//
+// What must never happen, and what stops it:
+// - A page load counts twice. The claims on `coverage.measure`.
+// - An enrollment covers a shared suffix. `State.rules`, which is proved for every route.
+// - A small site is throttled while a larger one isn't. Every rate comes from a trial's one
+//   allowance, and `metering.larger_sites_are_throttled_first` proves the order.
+// - A throttle lets too much through. The claims on `throttle.plan`. A change that can add use has
+//   to call `metering.choose_throttle`, which only metering.tests checks.
+// - Someone renews without feedback, or past the trial's last release. `State.rules`, and the claim
+//   on `verdict.decide` for a trial that's cut short.
+// - An owner reaches another's enrollment. access.stet and `State.rules`.
 
 import cores
 import settings
