@@ -1,14 +1,16 @@
 import tasks
 import server/scenarios { TestClient }
 import ./fixtures { row_of }
-import ./sample { Row }
+import ./sample { million, Row }
 import ./scenes { ask, enroll, give_feedback, send_sample, set_release, sign_up, with_trial }
 
-// The rate of each enrollment, oldest first, as a percentage.
-fn percents(team: TestClient) -> List<Int> {
-  reply = team.get("/trials/portals/enrollments")
-  List.filled_by(reply.int_at("items.size"), i => reply.int_at("items.{i}.rate_ppm") / 10_000)
+// One field of each enrollment, oldest first.
+fn column(team: TestClient, field: Str, feature: Str = "portals") -> List<Int> {
+  reply = team.get("/trials/{feature}/enrollments")
+  List.filled_by(reply.int_at("items.size"), i => reply.int_at("items.{i}.{field}"))
 }
+
+fn percents(team: TestClient) -> List<Int> { column(team, "rate_ppm").map(rate => rate / 10_000) }
 
 test "a large site is throttled for as long as it asks for too much" with scenarios {
   with_trial((team, ann) => {
@@ -83,5 +85,26 @@ test "whatever fails or races, enrollments and a sample end in the same throttle
     }
 
     expect percents(team) == [25, 25]
+  })
+}
+
+const big_hosts: List<Text> = ["www.big.com", "m.big.com", "shop.big.com"]
+
+fn big_and_small() -> List<Row> {
+  big_hosts.map(name => row_of(name, 1000)) + [row_of("small.com", 1500)]
+}
+
+test "a large site with several hosts is throttled before a small one" with scenarios {
+  with_trial((team, ann) => {
+    ids = big_hosts.map(name => enroll(ann, "host", name).text_at("id"))
+    for name in ["big.com", "small.com"] { _ = enroll(ann, "domain", name) }
+    expect send_sample(team, "2027-02-28", big_and_small()).int_at("share_ppm") == 4500
+
+    expect column(team, "rate_ppm") == [833_333, 833_333, 833_333, 833_333, million]
+    expect column(team, "sampled_loads") == [3000, 3000, 3000, 3000, 1500]
+    expect team.get("/trials/portals/throttle").body
+      == `{"day":"2027-02-28","full_use_up_to":2500,"expected_share_ppm":4000}`
+    expect ask(ids[1], "m.big.com", 120, 833_332) == "granted"
+    expect ask(ids[1], "m.big.com", 120, 833_333) == "throttled"
   })
 }
