@@ -40,9 +40,16 @@ pub fn set_release(team: TestClient, release: Int) {
   expect team.put("/release", json.object().put("release", release).finish()).status() == 200
 }
 
-pub fn enroll(owner: TestClient, kind: Str, host: Str, feature: Str = "portals") -> Reply {
-  body = json.object().put("kind", kind).put("host", host).finish()
-  owner.post("/trials/{feature}/enrollments", body)
+pub fn enroll(
+  owner: TestClient,
+  kind: Str,
+  host: Str,
+  feature: Str = "portals",
+  first_release: Int? = none,
+) -> Reply {
+  var body = json.object().put("kind", kind).put("host", host)
+  if first_release is some(first) { body = body.put("first_release", first) }
+  owner.post("/trials/{feature}/enrollments", body.finish())
 }
 
 // Asks as a browser would, and returns the reason that it's given.
