@@ -26,6 +26,10 @@ pub data Row {
 
 pub fn Row.asked(self) -> Int { @used + @throttled }
 
+pub fn Row.any_host(self, is_wanted: fn(Host) -> Bool) -> Bool {
+  is_wanted(@page) or @scripts.any(is_wanted)
+}
+
 pub type Rows = List<Row> where it.size <= 50_000
 
 // `page_loads` counts all that were sampled, whether or not they asked for the feature.

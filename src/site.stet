@@ -1,0 +1,61 @@
+// Groups hosts into sites, and measures them. The throttle goes by a site's size, so that it makes
+// no difference how the site divides its enrollments.
+import ./host { Host }
+import ./sample { Loads, Row, Sample }
+import ./scope { Scope }
+
+// The team's list of shared hosting suffixes.
+pub type Suffixes = Set<Text>
+
+// The longest listed suffix that the host is strictly below, plus one label. With no such suffix,
+// it's the host's last two labels.
+pub fn site_of(host: Host, suffixes: Suffixes) -> Str {
+  from host
+
+  var site = Str(host)
+  while site.cut('.').1 is some(parent) and parent.has('.') and not suffixes.has(parent) {
+    site = parent
+  }
+
+  site
+}
+
+// Whether the row's page or any of its scripts is in the site.
+pub fn is_in_site(row: Row, site: Str, suffixes: Suffixes) -> Bool {
+  row.any_host(host => site_of(host, suffixes) == site)
+}
+
+// Sizes count every release, so a site isn't made small by enrolling for one that's hardly used
+// yet.
+pub spec fn true_size(site: Str, rows: [Row], suffixes: Suffixes) -> Int {
+  rows.sum(row => if is_in_site(row, site, suffixes) { row.used + row.throttled } else { 0 })
+}
+
+// The size of each scope's site.
+pub fn sizes_in(sample: Sample, scopes: [Scope], suffixes: Suffixes) -> Map<Scope, Loads> {
+  claim every one in scopes {
+    result.get(one) is some(size)
+      and size == true_size(site_of(one.host, suffixes), sample.rows, suffixes)
+  }
+
+  // A sample may name millions of other sites, so those aren't counted.
+  var sizes: Map<Text, Loads> = Map.of(scopes, one => (Text(site_of(one.host, suffixes)), 0))
+  for row in sample.rows {
+    add_to_each(edit sizes, sites_of(row, suffixes), row.asked())
+  }
+
+  Map.of(scopes, one => (one, sizes[site_of(one.host, suffixes)]))
+}
+
+fn sites_of(row: Row, suffixes: Suffixes) -> Set<Str> {
+  var sites = Set<Str>()
+  sites.add(site_of(row.page, suffixes))
+  for script in row.scripts { sites.add(site_of(script, suffixes)) }
+  sites
+}
+
+fn add_to_each(edit sizes: Map<Text, Loads>, sites: Set<Str>, loads: Int) {
+  for site in sites {
+    if edit sizes.get(site) is some(size) { size += loads }
+  }
+}
