@@ -5,8 +5,9 @@ import ./enrollment { Enrollment }
 import ./host { Host }
 import ./sample { Loads, Sample }
 import ./scope { Scope }
+import ./site { is_in_site, site_of, sizes_in }
 import ./state { LatestSample, State, Throttle }
-import ./throttle { plan, Rate, rate_for, unlimited }
+import ./throttle { Plan, plan, Rate, rate_for, unlimited }
 import ./trial { Trial }
 
 // The CPU time for a route that may go through the largest sample.
@@ -33,34 +34,43 @@ pub fn record_sample(
 
 // Call this in any change that could take a trial over its budget.
 pub fn choose_throttle(edit state: State, feature: Str, trial: Trial) {
+  sizes = live_sizes(state, feature) else return
+  for enrolled, size in sizes { store_size(edit state, feature, enrolled, size) }
+
   live = grants(state, feature, trial, row => row.is_live())
-  (day, chosen) = state.samples.read(
-    feature,
-    latest => (latest.day, plan(latest.sample, live, trial.ceiling)),
-  ) else return
-  state.throttles.put(feature, Throttle {
-    day,
-    allowance: chosen.allowance,
-    expected_ppm: chosen.expected_ppm,
+  next = state.samples.read(feature, latest => {
+    Plan { allowance, expected_ppm } = plan(latest.sample, live, sizes, trial.ceiling)
+    Throttle { day: latest.day, allowance, expected_ppm }
   })
 
-  // A size depends only on the sample, so those that are stored are still right.
-  for enrolled, size in chosen.sizes {
-    key = size_key(feature, enrolled)
-    if not state.sizes.has(key) { state.sizes.insert(key, size) }
-  }
+  state.throttles.put(feature, next else panic("the sizes came from a sample"))
 }
 
 // Fits a new or renewed enrollment into the budget, so that a large site doesn't have full use
-// until the next sample. Most sites aren't in the sample, and change nothing.
+// until the next sample. Most sites aren't in the sample, and leave the throttle alone.
 pub fn make_room_for(edit state: State, row: Enrollment) {
+  suffixes = state.listed_suffixes()
+  own_site = site_of(row.scope.host, suffixes)
   is_sampled = state.samples.read(row.feature, latest => {
-    latest.sample.rows.any(loads => row.scope.covers(loads.page, loads.scripts))
+    latest.sample.rows.any(loads => is_in_site(loads, own_site, suffixes))
   })
 
   if is_sampled == true {
     choose_throttle(edit state, row.feature, state.trial_of(row))
+  } else {
+    // An ended enrollment may have left a size here, from when its host was in another site.
+    store_size(edit state, row.feature, row.scope, 0)
   }
+}
+
+// The size of each live enrollment's site, even if its trial now ends before it starts. It's none
+// until there's a sample.
+fn live_sizes(state: State, feature: Str) -> Map<Scope, Loads>? {
+  state.samples.read(feature, latest => {
+    rows = state.enrollments.all_with_key(it => it.feature, feature).values()
+    scopes = rows.filter_map(row => if row.is_live() { row.scope } else { none })
+    sizes_in(latest.sample, scopes, state.listed_suffixes())
+  })
 }
 
 fn grants(state: State, feature: Str, trial: Trial, counts: fn(Enrollment) -> Bool) -> List<Grant> {
@@ -72,8 +82,18 @@ fn size_key(feature: Str, enrolled: Scope) -> (Text, Text, Host) {
   (feature, enrolled.kind.name, enrolled.host)
 }
 
+fn stored_size(state: State, feature: Str, enrolled: Scope) -> Loads {
+  state.sizes.get(size_key(feature, enrolled)) else 0
+}
+
+fn store_size(edit state: State, feature: Str, enrolled: Scope, size: Loads) {
+  if stored_size(state, feature, enrolled) == size { return }
+  key = size_key(feature, enrolled)
+  if size == 0 { state.sizes.remove(key) } else { state.sizes.put(key, size) }
+}
+
 pub fn size_of(state: State, row: Enrollment) -> Loads {
-  state.sizes.get(size_key(row.feature, row.scope)) else 0
+  stored_size(state, row.feature, row.scope)
 }
 
 pub fn rate_of(state: State, row: Enrollment) -> Rate {

@@ -108,3 +108,53 @@ test "a large site with several hosts is throttled before a small one" with scen
     expect ask(ids[1], "m.big.com", 120, 833_333) == "throttled"
   })
 }
+
+test "a site's hosts have one rate, whoever enrolled them" with scenarios {
+  with_trial((team, ann) => {
+    for i, name in big_hosts { _ = enroll(sign_up("owner{i}"), "host", name) }
+    _ = enroll(ann, "domain", "small.com")
+    _ = send_sample(team, "2027-02-28", big_and_small())
+    expect column(team, "rate_ppm") == [833_333, 833_333, 833_333, million]
+  })
+}
+
+test "a site's pages and scripts add up, and a load with both counts once" with scenarios {
+  with_trial((team, ann) => {
+    _ = enroll(ann, "host", "shop.big.com")
+    _ = enroll(ann, "script", "cdn.big.com")
+    _ = enroll(ann, "domain", "small.com")
+    _ = send_sample(team, "2027-02-28", [
+      row_of("shop.big.com", 1000, ["cdn.big.com"]),
+      row_of("other.org", 4000, ["cdn.big.com"]),
+      row_of("small.com", 1500),
+    ])
+    expect column(team, "sampled_loads") == [5000, 5000, 1500]
+    expect column(team, "rate_ppm") == [500_000, 500_000, million]
+  })
+}
+
+test "hosts that aren't enrolled count toward a site's size, but not the share" with scenarios {
+  with_trial((team, ann) => {
+    _ = enroll(ann, "host", "shop.big.com")
+    _ = enroll(ann, "domain", "small.com")
+    rows = [row_of("shop.big.com", 2000), row_of("www.big.com", 6000), row_of("small.com", 3000)]
+    usage = send_sample(team, "2027-02-28", rows)
+    expect usage.int_at("uncovered") == 6000 and usage.int_at("share_ppm") == 5000
+    expect column(team, "sampled_loads") == [8000, 3000]
+    expect column(team, "rate_ppm") == [500_000, million]
+
+    // A host that the sample didn't see has its site's rate from the start.
+    expect enroll(ann, "host", "new.big.com").int_at("rate_ppm") == 500_000
+  })
+}
+
+test "an enrollment has its site's rate even if the trial now ends before it starts"
+    with scenarios {
+  with_trial((team, ann) => {
+    _ = enroll(ann, "host", "www.big.com")
+    _ = enroll(ann, "host", "m.big.com", first_release: 124)
+    _ = team.patch("/trials/portals", `{"last_release":123}`)
+    _ = send_sample(team, "2027-02-28", [row_of("www.big.com", 8000)])
+    expect column(team, "rate_ppm") == [500_000, 500_000]
+  })
+}

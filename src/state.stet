@@ -9,6 +9,7 @@ import ./releases { Release }
 import ./renewal { amounts_to_renewal, Feedback }
 import ./sample { Loads, Sample }
 import ./scope { Scope }
+import ./site { Suffixes }
 import ./throttle { Allowance }
 import ./trial { Trial }
 
@@ -51,7 +52,8 @@ pub type State {
   pub samples: store.Table<Text, LatestSample> = store.Table(),      // by feature
   pub throttles: store.Table<Text, Throttle> = store.Table(),        // by feature
 
-  // Each enrolled scope's size in the latest sample, by feature, kind and host.
+  // The size of each enrolled scope's site in the latest sample, by feature, kind and host. A size
+  // of 0 has no row.
   pub sizes: store.Table<(Text, Text, Host), Loads> = store.Table(),
 }
 
@@ -180,6 +182,10 @@ pub fn State.has_feedback(self, id: Str, row: Enrollment) -> Bool {
 
 pub fn State.give_feedback(edit self, id: Str, row: Enrollment, take given: Feedback) {
   @feedback.put((row.feature, id, row.span.last), given)
+}
+
+pub fn State.listed_suffixes(self) -> Suffixes {
+  Set.of(@suffixes.all().map(row => Text(row.key())))
 }
 
 fn State.includes_suffix(self, scope: Scope) -> Bool {

@@ -1,8 +1,8 @@
-// Chooses which enrollments to throttle, and by how much.
+// Chooses which sites to throttle, and by how much.
 //
-// Every enrollment in a trial gets the same allowance of page loads. Those that ask for no more
-// stay at full use, and larger ones are cut down to it. The allowance is the highest that keeps the
-// trial within its budget.
+// Every site in a trial gets the same allowance of page loads. Those that ask for no more stay at
+// full use, and larger ones are cut down to it. The allowance is the highest that keeps the trial
+// within its budget.
 import ./coverage { Coverage, Grant }
 import ./sample { Loads, max_loads, million, Row, Sample }
 import ./scope { Scope }
@@ -16,7 +16,6 @@ pub type Rate = Int where 0 <= it <= million
 pub type Allowance = Int where 0 <= it <= unlimited
 pub const unlimited = max_loads * million
 
-// An enrollment's size is how many sampled loads in its scope asked for the feature.
 pub fn rate_for(size: Loads, allowance: Allowance) -> Rate {
   claim (result == million) == (size * million <= allowance)
   claim size * result <= allowance
@@ -29,8 +28,8 @@ pub proof fn small_sites_come_last(small: Loads, large: Loads, allowance: Allowa
   claim rate_for(small, allowance) >= rate_for(large, allowance)
 }
 
-// Loads that asked for the feature, and the size of the smallest enrollment that covers them. That
-// one has the highest rate, so it decides how many of them get it.
+// Loads that asked for the feature, and the size of the smallest site whose enrollment covers them.
+// That one has the highest rate, so it decides how many of them get it.
 data Demand { loads: Loads, size: Loads } where loads <= size
 
 // In millionths of a page load.
@@ -56,32 +55,6 @@ fn highest_allowance(demands: [Demand], budget: Allowance) -> Allowance {
 // Four fifths of the ceiling, which leaves room for growth until the next sample.
 fn budget_for(page_loads: Loads, ceiling: Ceiling) -> Allowance { page_loads * ceiling * 4 / 5 }
 
-// Sizes count every release, so a site isn't made small by enrolling for one that's hardly used
-// yet.
-spec fn true_size(enrolled: Scope, rows: [Row]) -> Int {
-  rows.sum(row => if enrolled.covers(row.page, row.scripts) { row.used + row.throttled } else { 0 })
-}
-
-fn sizes_in(sample: Sample, index: Coverage) -> Map<Scope, Loads> {
-  claim every one: Scope {
-    if index.lists(one) { (result.get(one) else 0) == true_size(one, sample.rows) }
-  }
-
-  var sizes = Map<Scope, Loads>()
-  for row in sample.rows { add_to_each(edit sizes, index.scopes_of(row), row.asked()) }
-
-  sizes
-}
-
-fn add_to_each(edit sizes: Map<Scope, Loads>, scopes: Set<Scope>, loads: Int) {
-  claim every one: Scope {
-    (sizes.get(one) else 0)
-      == ((old sizes).get(one) else 0) + if scopes.has(one) { loads } else { 0 }
-  }
-
-  for enrolled in scopes { sizes.get_or_insert(enrolled, 0) += loads }
-}
-
 // A row that no enrollment covers makes no demand.
 fn demand_of(row: Row, index: Coverage, sizes: Map<Scope, Loads>) -> Demand {
   claim every grant: Grant {
@@ -95,9 +68,8 @@ fn demand_of(row: Row, index: Coverage, sizes: Map<Scope, Loads>) -> Demand {
   Demand { loads: row.asked(), size }
 }
 
-// `sizes` leaves out the scopes that the sample didn't see. `expected_ppm` is the share that the
-// sample would have had under this allowance, rounded up.
-pub data Plan { allowance: Allowance, sizes: Map<Scope, Loads>, expected_ppm: Int }
+// `expected_ppm` is the share that the sample would have had under this allowance, rounded up.
+pub data Plan { allowance: Allowance, expected_ppm: Int }
 
 // A load gets the feature if any enrollment that covers it lets it through.
 spec fn best_rate(
@@ -147,18 +119,14 @@ proof fn demand_bounds_use(
     <= demand.loads * rate_for(demand.size, allowance)
 }
 
-pub fn plan(sample: Sample, grants: [Grant], ceiling: Ceiling) -> Plan {
-  claim every grant in grants {
-    (result.sizes.get(grant.scope) else 0) == true_size(grant.scope, sample.rows)
-  }
-
+// `sizes` has the size of each grant's site.
+pub fn plan(sample: Sample, grants: [Grant], sizes: Map<Scope, Loads>, ceiling: Ceiling) -> Plan {
   // If the sample's loads came again, those let through would be within the budget.
-  claim 5 * sample.rows.sum(row => loads_let_through(row, grants, result.sizes, result.allowance))
+  claim 5 * sample.rows.sum(row => loads_let_through(row, grants, sizes, result.allowance))
     <= 4 * ceiling * sample.page_loads
   claim result.expected_ppm <= ceiling
 
   index = Coverage(grants)
-  sizes = sizes_in(sample, index)
   demands = sample.rows.map(row => demand_of(row, index, sizes))
   allowance = highest_allowance(demands, budget_for(sample.page_loads, ceiling))
   prove every i in 0..demands.size {
@@ -168,9 +136,5 @@ pub fn plan(sample: Sample, grants: [Grant], ceiling: Ceiling) -> Plan {
     demand_bounds_use(sample.rows[i], demands[i], grants, sizes, allowance)
   }
 
-  Plan {
-    allowance,
-    sizes,
-    expected_ppm: expected_use(demands, allowance).ceil_div(sample.page_loads),
-  }
+  Plan { allowance, expected_ppm: expected_use(demands, allowance).ceil_div(sample.page_loads) }
 }

@@ -1,11 +1,21 @@
 import ./fixtures { AnyGrant, AnyRow, grant_of, grants_from, row_of, sample_from }
+import ./host { Host }
+import ./site { sizes_in }
 
-fn Plan.rate_of(self, grant: Grant) -> Int { rate_for(@sizes.get(grant.scope) else 0, @allowance) }
+fn sizes_of(grants: [Grant], sampled: Sample) -> Map<Scope, Loads> {
+  sizes_in(sampled, grants.map(grant => grant.scope), Set())
+}
+
+fn planned_rates(sampled: Sample, grants: [Grant], ceiling: Ceiling) -> Map<Grant, Int> {
+  sizes = sizes_of(grants, sampled)
+  allowance = plan(sampled, grants, sizes, ceiling).allowance
+  Map.of(grants, grant => (grant, Int(rate_for(sizes[grant.scope], allowance))))
+}
 
 // Each grant's rate, when the budget is 4,000 loads.
 fn rates(grants: [Grant], rows: [Row]) -> List<Int> {
-  chosen = plan(Sample { page_loads: million, rows }, grants, 5000)
-  grants.map(grant => chosen.rate_of(grant))
+  chosen = planned_rates(Sample { page_loads: million, rows }, grants, 5000)
+  grants.map(grant => chosen[grant])
 }
 
 fn rates_of_hosts(sizes: [Int]) -> List<Int> {
@@ -39,7 +49,11 @@ test "a small site keeps full use though it embeds a throttled script" {
 
 test "the largest counts don't overflow" {
   (grant, rows) = (grant_of(:host, "a.com"), [row_of("a.com", max_loads)])
-  expect plan(Sample { page_loads: max_loads, rows }, [grant], million).rate_of(grant) == 800_000
+  expect planned_rates(Sample { page_loads: max_loads, rows }, [grant], million)[grant] == 800_000
+}
+
+fn same_site(a: Host, b: Host) -> Bool {
+  Str(a).split('.').list().last_items(2) == Str(b).split('.').list().last_items(2)
 }
 
 test "any plan is fair and wastes little of its budget, by a plain count" (
@@ -48,12 +62,12 @@ test "any plan is fair and wastes little of its budget, by a plain count" (
   ceiling: Ceiling,
 ) {
   (grants, drawn) = (grants_from(drawn_grants), sample_from(drawn_rows))
-  chosen = plan(drawn, grants, ceiling)
+  (sizes, chosen) = (sizes_of(grants, drawn), planned_rates(drawn, grants, ceiling))
   for grant in grants {
     size = drawn.rows
-      .filter(row => grant.scope.covers(row.page, row.scripts))
+      .filter(row => (row.scripts + [row.page]).any(host => same_site(host, grant.scope.host)))
       .sum(row => row.used + row.throttled)
-    expect (chosen.sizes.get(grant.scope) else 0) == size
+    expect sizes[grant.scope] == size
   }
 
   // A load gets the feature if any enrollment that covers it lets it through.
@@ -61,11 +75,11 @@ test "any plan is fair and wastes little of its budget, by a plain count" (
     covering = grants.filter(
       grant => grant.scope.covers(row.page, row.scripts) and grant.span.has(row.release)
     )
-    (row.used + row.throttled) * (covering.map(grant => chosen.rate_of(grant)).max() else 0)
+    (row.used + row.throttled) * (covering.map(grant => chosen[grant]).max() else 0)
   })
 
   expect 5 * let_through <= 4 * ceiling * drawn.page_loads
-  if grants.any(grant => chosen.rate_of(grant) < million) {
+  if grants.any(grant => chosen[grant] < million) {
     expect 5 * (let_through + drawn.page_loads) > 4 * ceiling * drawn.page_loads
   }
 }

@@ -60,7 +60,7 @@ fn list(_: Staff<Text>, request: Request, feature: Feature, wanted: Paging) -> P
   })
 }
 
-// Enrollments with more sampled loads than `full_use_up_to` are throttled. It's null if none are.
+// Sites with more sampled loads than `full_use_up_to` are throttled. It's null if none are.
 data ThrottleView { day: time.Date, full_use_up_to: Int?, expected_share_ppm: Int }
 ThrottleView is Json { writes_null = true }
 
