@@ -1,10 +1,11 @@
 // Draws histories of requests, and after each request checks the throttle against a plain count of
 // the latest sample. The count shares no code with the server. Add an Action for any new route that
 // can change a size or a rate.
+import json
 import server/scenarios { kill, start, TestClient }
 import ./fixtures { row_of }
 import ./sample { million, Row }
-import ./scenes { enroll, give_feedback, send_sample, sign_up, with_trial }
+import ./scenes { enroll, give_feedback, refusal, send_sample, sign_up, with_trial }
 import ./scope { Kind }
 
 // Any of these may be enrolled, sampled or listed as a suffix.
@@ -78,6 +79,7 @@ data History {
   suffixes: List<Text> = [],
   rows: List<Row> = [],
   ceiling: Int = 5000,
+  last_release: Int = 130,
 }
 
 fn History.act(edit self, action: Action) {
@@ -86,8 +88,11 @@ fn History.act(edit self, action: Action) {
       owner = if new.is_anns { @ann } else { @bo }
       first_release = if new.is_late { 124 } else { 120 }
       reply = enroll(owner, new.kind.name, new.name.text, first_release: first_release)
-      if reply.status() == 409 { return }
-      @enrolled.push((owner, reply.text_at("id")))
+      if first_release > @last_release {
+        expect refusal(reply) == "400 bad_span"
+      } else if reply.status() != 409 {
+        @enrolled.push((owner, reply.text_at("id")))
+      }
     }
     :renew(at) => {
       (owner, id) = @enrolled.get(at) else return
@@ -118,8 +123,9 @@ fn History.act(edit self, action: Action) {
     }
     :change_trial(ceiling, is_short) => {
       @ceiling = 1000 + 2000 * ceiling
-      body = "\{\"ceiling_ppm\":{@ceiling},\"last_release\":{if is_short { 123 } else { 130 }}}"
-      expect @team.patch("/trials/portals", body).status() == 200
+      @last_release = if is_short { 123 } else { 130 }
+      body = json.object().put("ceiling_ppm", @ceiling).put("last_release", @last_release)
+      expect @team.patch("/trials/portals", body.finish()).status() == 200
     }
     :restart => {
       kill()

@@ -1,11 +1,12 @@
-// Keeps each trial's stored usage and throttle in step with its samples and enrollments.
+// Keeps each trial's stored usage and throttle in step with its samples, its enrollments and the
+// list of suffixes.
 import time
 import ./coverage { Grant, measure, Usage }
 import ./enrollment { Enrollment }
 import ./host { Host }
 import ./sample { Loads, Sample }
 import ./scope { Scope }
-import ./site { is_in_site, site_of, sizes_in }
+import ./site { is_in_site, site_of, sizes_in, Suffixes }
 import ./state { LatestSample, State, Throttle }
 import ./throttle { Plan, plan, Rate, rate_for, unlimited }
 import ./trial { Trial }
@@ -61,6 +62,35 @@ pub fn make_room_for(edit state: State, row: Enrollment) {
     // An ended enrollment may have left a size here, from when its host was in another site.
     store_size(edit state, row.feature, row.scope, 0)
   }
+}
+
+// Call this once `suffix` has been listed or removed, with the list as it was before. It chooses
+// the throttle again in each trial where that changed a size.
+pub fn regroup_sites(edit state: State, suffix: Host, before: Suffixes) {
+  after = state.listed_suffixes()
+
+  // Hosts only move out of the suffix's own site, or back into it. Most samples have no load there,
+  // and this finds that out without measuring them.
+  home = site_of(suffix, after)
+  for (feature, trial) in state.trials.all().to_list() {
+    if not has_loads(state, feature, host => Str(host).ends_with(home)) { continue }
+
+    moves_loads = has_loads(state, feature, host => site_of(host, before) != site_of(host, after))
+    if moves_loads or has_stale_sizes(state, feature) {
+      choose_throttle(edit state, feature, trial)
+    }
+  }
+}
+
+fn has_loads(state: State, feature: Str, is_wanted: fn(Host) -> Bool) -> Bool {
+  state.samples.read(feature, latest => {
+    latest.sample.rows.any(row => row.asked() > 0 and row.any_host(is_wanted))
+  }) else false
+}
+
+fn has_stale_sizes(state: State, feature: Str) -> Bool {
+  sizes = live_sizes(state, feature) else return false
+  sizes.any((enrolled, size) => stored_size(state, feature, enrolled) != size)
 }
 
 // The size of each live enrollment's site, even if its trial now ends before it starts. It's none

@@ -2,7 +2,9 @@ import tasks
 import server/scenarios { TestClient }
 import ./fixtures { row_of }
 import ./sample { million, Row }
-import ./scenes { ask, enroll, give_feedback, send_sample, set_release, sign_up, with_trial }
+import ./scenes {
+  ask, enroll, give_feedback, open_trial, send_sample, set_release, sign_up, with_trial,
+}
 
 // One field of each enrollment, oldest first.
 fn column(team: TestClient, field: Str, feature: Str = "portals") -> List<Int> {
@@ -156,5 +158,102 @@ test "an enrollment has its site's rate even if the trial now ends before it sta
     _ = team.patch("/trials/portals", `{"last_release":123}`)
     _ = send_sample(team, "2027-02-28", [row_of("www.big.com", 8000)])
     expect column(team, "rate_ppm") == [500_000, 500_000]
+  })
+}
+
+test "removing or listing a suffix regroups sites at once, in every trial" with scenarios {
+  with_trial((team, ann) => {
+    for feature in ["popups", "unsampled"] { _ = open_trial(team, feature) }
+    _ = team.put("/suffixes/pages.io", "")
+    features = ["portals", "popups"]
+    rows = [row_of("u.pages.io", 6000), row_of("v.pages.io", 1000)]
+    for feature in features {
+      for name in ["u.pages.io", "v.pages.io"] { _ = enroll(ann, "host", name, feature) }
+      _ = send_sample(team, "2027-02-28", rows, feature)
+      expect column(team, "rate_ppm", feature) == [500_000, million]
+    }
+
+    _ = team.delete("/suffixes/pages.io")
+    for feature in features {
+      expect column(team, "sampled_loads", feature) == [7000, 7000]
+      expect column(team, "rate_ppm", feature) == [571_428, 571_428]
+    }
+
+    _ = team.put("/suffixes/pages.io", "")
+    for feature in features {
+      expect column(team, "rate_ppm", feature) == [500_000, million]
+    }
+  })
+}
+
+test "the longest suffix decides a host's site" with scenarios {
+  with_trial((team, ann) => {
+    for suffix in ["co.uk", "blog.co.uk"] { _ = team.put("/suffixes/{suffix}", "") }
+    rows = [
+      row_of("a.blog.co.uk", 2000),
+      row_of("www.a.blog.co.uk", 2000),
+      row_of("b.blog.co.uk", 1000),
+    ]
+    for row in rows { _ = enroll(ann, "host", Str(row.page)) }
+    _ = send_sample(team, "2027-02-28", rows)
+    expect column(team, "sampled_loads") == [4000, 4000, 1000]
+    expect column(team, "rate_ppm") == [750_000, 750_000, million]
+  })
+}
+
+test "a host that leaves a large site takes none of its size along" with scenarios {
+  with_trial((team, ann) => {
+    ids = ["u.pages.io", "v.pages.io"].map(name => enroll(ann, "host", name).text_at("id"))
+    _ = enroll(ann, "host", "a.com")
+    _ = send_sample(team, "2027-02-28", [row_of("pages.io", 8000), row_of("a.com", 5000)])
+    _ = ann.post("/enrollments/{ids[1]}/withdraw", "")
+    expect percents(team) == [50, 0, 80]
+
+    _ = team.put("/suffixes/pages.io", "")
+    _ = enroll(ann, "host", "v.pages.io")
+    expect percents(team) == [100, 0, 80, 100]
+  })
+}
+
+test "a suffix has the throttle chosen again only if it changes a size" with scenarios {
+  with_trial((team, ann) => {
+    ids = ["a.com", "b.com"].map(name => enroll(ann, "host", name).text_at("id"))
+    rows = [
+      row_of("a.com", 4000),
+      row_of("b.com", 4000),
+      row_of("u.c.com", 0),
+      row_of("u.d.com", 1),
+    ]
+    _ = send_sample(team, "2027-02-28", rows)
+    _ = ann.post("/enrollments/{ids[1]}/withdraw", "")
+    for suffix in ["com", "pages.a.com", "c.com", "pages.io"] {
+      _ = team.put("/suffixes/{suffix}", "")
+      _ = team.delete("/suffixes/{suffix}")
+    }
+
+    _ = team.delete("/suffixes/d.com")
+    expect percents(team) == [50, 0]
+    _ = team.put("/suffixes/d.com", "")
+    expect percents(team) == [100, 0]
+  })
+}
+
+test "whatever fails or races, a suffix, a sample and an enrollment end alike" with scenarios {
+  with_trial((team, ann) => {
+    _ = enroll(ann, "host", "u.pages.io")
+    rows = [row_of("u.pages.io", 6000), row_of("v.pages.io", 1000)]
+    owner = ann.with_header("idempotency-key", "key")
+    (listed, sent, enrolled) = simulate(
+      () => tasks.all(
+        () => team.put("/suffixes/pages.io", ""),
+        () => send_sample(team, "2027-02-28", rows),
+        () => enroll(owner, "host", "v.pages.io"),
+      )
+    )
+
+    if listed.end is not :status(200) { _ = team.put("/suffixes/pages.io", "") }
+    if sent.end is not :status(200) { _ = send_sample(team, "2027-02-28", rows) }
+    if enrolled.end is not :status(201) { _ = enroll(owner, "host", "v.pages.io") }
+    expect percents(team) == [50, 100]
   })
 }

@@ -5,12 +5,17 @@ import server/http { Anyone, Request, Response, Staff }
 import server/verbs { Verbs }
 import ./paging { Page, Paging }
 import ../host { Host }
+import ../metering
 import ../state { database }
 
 pub fn add_routes(edit router: http.Router<Text>) {
   router.read("GET /suffixes", list)
-  router.write("PUT /suffixes/:suffix", add)
-  router.write("DELETE /suffixes/:suffix", remove)
+
+  // These may go through every trial's sample, so they get the most CPU time that a route can.
+  router.with(http.Options { cpu: 60s }, group => {
+    group.write("PUT /suffixes/:suffix", add)
+    group.write("DELETE /suffixes/:suffix", remove)
+  })
 }
 
 data SuffixView is Json { suffix: Host, listed_at: Moment }
@@ -26,13 +31,18 @@ data Listed is Json { suffix: Host, revoked_enrollments: Int }
 
 fn add(caller: Staff<Text>, request: Request, suffix: Host) -> Response {
   database.write(request, caller, (state, tx) => {
-    http.json_of(200, Listed { suffix, revoked_enrollments: state.list_suffix(suffix, tx.now) })
+    before = state.listed_suffixes()
+    revoked_enrollments = state.list_suffix(suffix, tx.now)
+    metering.regroup_sites(edit state, suffix, before)
+    http.json_of(200, Listed { suffix, revoked_enrollments })
   })
 }
 
 fn remove(caller: Staff<Text>, request: Request, suffix: Host) -> Response {
   database.write(request, caller, (state, _) => {
+    before = state.listed_suffixes()
     state.suffixes.remove(suffix)
+    metering.regroup_sites(edit state, suffix, before)
     http.empty(204)
   })
 }
