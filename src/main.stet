@@ -20,7 +20,9 @@ import server/auth
 import server/config
 import server/http
 import server/members
+import server/rules
 import server/saved_state
+import ./metering
 import ./routes/accounts
 import ./routes/checks
 import ./routes/enrollments
@@ -62,6 +64,10 @@ fn main() {
   http_config.validate(host)
   with saved_state.Store = database.open() {
     members.add_admin_from_env("ADMIN_NAME", "ADMIN_PASSWORD", database)
+    for feature in database.state().samples.all().keys() {
+      database.change(rules.no_caller(), (state, _) => metering.refresh_sizes(edit state, feature))
+    }
+
     cores.each(config.core_count(port), _ => {
       http.serve(
         host,

@@ -82,6 +82,13 @@ pub fn regroup_sites(edit state: State, suffix: Host, before: Suffixes) {
   }
 }
 
+// Data may have been saved by a build that sized each enrollment by itself. This brings such a
+// trial up to date, and leaves any other as it is.
+pub fn refresh_sizes(edit state: State, feature: Str) {
+  trial = state.trials.get(feature) else panic("a trial is never removed")
+  if has_stale_sizes(state, feature) { choose_throttle(edit state, feature, trial) }
+}
+
 fn has_loads(state: State, feature: Str, is_wanted: fn(Host) -> Bool) -> Bool {
   state.samples.read(feature, latest => {
     latest.sample.rows.any(row => row.asked() > 0 and row.any_host(is_wanted))

@@ -1,0 +1,73 @@
+// Starts the server on data from the build that sized each enrollment by itself. That build saved
+// the same types, so its rows are written out here.
+import server/rules
+import server/saved_state
+import server/scenarios { kill, set_disk_fault, start }
+import ./fixtures { host_named, row_of }
+import ./main
+import ./scenes { ask, enroll, log_in, open_trial, send_sample, sign_up, with_trial }
+import ./state { database }
+
+fn save_old_throttle() {
+  with saved_state.Store = database.open() {
+    database.change(rules.no_caller(), (state, _) => {
+      for name in ["www.big.com", "m.big.com", "shop.big.com"] {
+        state.sizes.put(("portals", "host", host_named(name)), 1000)
+      }
+
+      state.sizes.remove(("portals", "host", host_named("new.big.com")))
+      _ = state.throttles.update("portals", row => { row.allowance = 1_000_000_499 })
+    })
+  }
+}
+
+fn main_after_old_build() -> u8 {
+  if Env.get("OLD_DATA") is not none {
+    save_old_throttle() catch _ { return 1 }
+  }
+
+  main.main()
+}
+
+test "an earlier build's sizes are replaced before any request is served" with scenarios {
+  scenarios.run(
+    main_after_old_build,
+    settings: ["ADMIN_NAME=team", "ADMIN_PASSWORD=team password"],
+    () => {
+      (team, ann) = (log_in("team"), sign_up("ann"))
+      _ = open_trial(team, "portals")
+      rows = [
+        row_of("www.big.com", 1000),
+        row_of("m.big.com", 1000),
+        row_of("shop.big.com", 1000),
+        row_of("small.com", 1500),
+      ]
+      ids = rows.map(row => enroll(ann, "host", Str(row.page)).text_at("id"))
+      unsampled = enroll(ann, "host", "new.big.com").text_at("id")
+      _ = send_sample(team, "2027-02-28", rows)
+
+      kill()
+      start(["OLD_DATA=1"])
+      for (id, page) in [(ids[0], "www.big.com"), (unsampled, "new.big.com")] {
+        expect ask(id, page, 120, 833_332) == "granted"
+        expect ask(id, page, 120, 833_333) == "throttled"
+      }
+
+      expect ask(ids[3], "small.com", 120, 999_999) == "granted"
+    },
+  )
+}
+
+test "a start leaves a throttle alone if its sizes are right, and needs no room on the disk"
+    with scenarios {
+  with_trial((team, ann) => {
+    ids = ["a.com", "b.com"].map(name => enroll(ann, "host", name).text_at("id"))
+    _ = send_sample(team, "2027-02-28", [row_of("a.com", 4000), row_of("b.com", 4000)])
+    _ = ann.post("/enrollments/{ids[1]}/withdraw", "")
+
+    kill()
+    set_disk_fault(:full, optional: true)
+    start([])
+    expect ask(ids[0], "a.com", 120, 500_000) == "throttled"
+  })
+}
