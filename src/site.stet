@@ -22,13 +22,19 @@ pub fn site_of(host: Host, suffixes: Suffixes) -> Str {
 
 // Whether the row's page or any of its scripts is in the site.
 pub fn is_in_site(row: Row, site: Str, suffixes: Suffixes) -> Bool {
-  row.any_host(host => site_of(host, suffixes) == site)
+  // The first test is just for speed.
+  row.any_host(host => Str(host).ends_with(site) and site_of(host, suffixes) == site)
+}
+
+spec fn counts_for(row: Row, site: Str, suffixes: Suffixes) -> Bool {
+  site_of(row.page, suffixes) == site
+    or any script in row.scripts { site_of(script, suffixes) == site }
 }
 
 // Sizes count every release, so a site isn't made small by enrolling for one that's hardly used
 // yet.
 pub spec fn true_size(site: Str, rows: [Row], suffixes: Suffixes) -> Int {
-  rows.sum(row => if is_in_site(row, site, suffixes) { row.used + row.throttled } else { 0 })
+  rows.sum(row => if counts_for(row, site, suffixes) { row.used + row.throttled } else { 0 })
 }
 
 // The size of each scope's site.
