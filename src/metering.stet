@@ -33,8 +33,14 @@ pub fn record_sample(
   measured
 }
 
+spec fn only_throttles_differ(after: State, before: State) -> Bool {
+  identical(after, State { ..before, sizes: after.sizes, throttles: after.throttles })
+}
+
 // Call this in any change that could take a trial over its budget.
 pub fn choose_throttle(edit state: State, feature: Str, trial: Trial) {
+  claim only_throttles_differ(state, old state)
+
   sizes = live_sizes(state, feature) else return
   for enrolled, size in sizes { store_size(edit state, feature, enrolled, size) }
 
@@ -67,12 +73,16 @@ pub fn make_room_for(edit state: State, row: Enrollment) {
 // Call this once `suffix` has been listed or removed, with the list as it was before. It chooses
 // the throttle again in each trial where that changed a size.
 pub fn regroup_sites(edit state: State, suffix: Host, before: Suffixes) {
+  claim only_throttles_differ(state, old state)
+
   after = state.listed_suffixes()
 
   // Hosts only move out of the suffix's own site, or back into it. Most samples have no load there,
   // and this finds that out without measuring them.
   home = site_of(suffix, after)
   for (feature, trial) in state.trials.all().to_list() {
+    invariant only_throttles_differ(state, old state)
+
     if not has_loads(state, feature, host => Str(host).ends_with(home)) { continue }
 
     moves_loads = has_loads(state, feature, host => site_of(host, before) != site_of(host, after))

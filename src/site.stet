@@ -11,6 +11,17 @@ pub type Suffixes = Set<Text>
 // it's the host's last two labels.
 pub fn site_of(host: Host, suffixes: Suffixes) -> Str {
   from host
+  claim Str(host).strip_suffix(result) is some(rest) and (rest.is_empty() or rest.ends_with("."))
+  claim match result.cut('.').1 {
+    some(parent) => suffixes.has(parent) or not parent.has('.')
+    none => result == Str(host)
+  }
+
+  claim every suffix: Host {
+    if suffixes.has(Str(suffix)) and host != suffix and host.is_within(suffix) {
+      result.size > Str(suffix).size
+    }
+  }
 
   var site = Str(host)
   while site.cut('.').1 is some(parent) and parent.has('.') and not suffixes.has(parent) {
@@ -46,7 +57,9 @@ pub fn sizes_in(sample: Sample, scopes: [Scope], suffixes: Suffixes) -> Map<Scop
 
   // A sample may name millions of other sites, so those aren't counted.
   var sizes: Map<Text, Loads> = Map.of(scopes, one => (Text(site_of(one.host, suffixes)), 0))
-  for row in sample.rows {
+  for at, row in sample.rows {
+    invariant every site, size in sizes { size == true_size(site, sample.rows[..at], suffixes) }
+
     add_to_each(edit sizes, sites_of(row, suffixes), row.asked())
   }
 
@@ -54,6 +67,8 @@ pub fn sizes_in(sample: Sample, scopes: [Scope], suffixes: Suffixes) -> Map<Scop
 }
 
 fn sites_of(row: Row, suffixes: Suffixes) -> Set<Str> {
+  claim every site: Text { result.has(site) == counts_for(row, site, suffixes) }
+
   var sites = Set<Str>()
   sites.add(site_of(row.page, suffixes))
   for script in row.scripts { sites.add(site_of(script, suffixes)) }
@@ -61,7 +76,17 @@ fn sites_of(row: Row, suffixes: Suffixes) -> Set<Str> {
 }
 
 fn add_to_each(edit sizes: Map<Text, Loads>, sites: Set<Str>, loads: Int) {
+  claim every site: Text { sizes.has(site) == (old sizes).has(site) }
+  claim every site, size in sizes {
+    size == (old sizes)[site] + if sites.has(site) { loads } else { 0 }
+  }
+
   for site in sites {
+    invariant every other: Text { sizes.has(other) == (old sizes).has(other) }
+    invariant every other, size in sizes {
+      size == (old sizes)[other] + if sites.has(other) and not _rest.has(other) { loads } else { 0 }
+    }
+
     if edit sizes.get(site) is some(size) { size += loads }
   }
 }
