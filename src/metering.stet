@@ -6,7 +6,7 @@ import ./enrollment { Enrollment }
 import ./host { Host }
 import ./sample { Loads, Sample }
 import ./scope { Scope }
-import ./site { is_in_site, site_of, sizes_in, Suffixes }
+import ./site { is_in_site, site_of, sizes_in, Suffixes, true_size }
 import ./state { LatestSample, State, Throttle }
 import ./throttle { Plan, plan, Rate, rate_for, unlimited }
 import ./trial { Trial }
@@ -37,12 +37,31 @@ spec fn only_throttles_differ(after: State, before: State) -> Bool {
   identical(after, State { ..before, sizes: after.sizes, throttles: after.throttles })
 }
 
+spec fn site_size(sample: Sample, row: Enrollment, suffixes: Suffixes) -> Int {
+  true_size(site_of(row.scope.host, suffixes), sample.rows, suffixes)
+}
+
 // Call this in any change that could take a trial over its budget.
 pub fn choose_throttle(edit state: State, feature: Str, trial: Trial) {
   claim only_throttles_differ(state, old state)
+  claim every id: Text {
+    if state.enrollments.row(id) is some(row)
+        and row.feature == feature
+        and row.is_live()
+        and state.samples.row(feature) is some(latest) {
+      size_of(state, row) == site_size(latest.sample, row, (old state).listed_suffixes())
+    }
+  }
 
   sizes = live_sizes(state, feature) else return
-  for enrolled, size in sizes { store_size(edit state, feature, enrolled, size) }
+  for enrolled, size in sizes {
+    invariant only_throttles_differ(state, old state)
+    invariant every one, measured in sizes {
+      _rest.has(one) or stored_size(state, feature, one) == measured
+    }
+
+    store_size(edit state, feature, enrolled, size)
+  }
 
   live = grants(state, feature, trial, row => row.is_live())
   next = state.samples.read(feature, latest => {
@@ -113,6 +132,17 @@ fn has_stale_sizes(state: State, feature: Str) -> Bool {
 // The size of each live enrollment's site, even if its trial now ends before it starts. It's none
 // until there's a sample.
 fn live_sizes(state: State, feature: Str) -> Map<Scope, Loads>? {
+  claim every id: Text {
+    if state.enrollments.row(id) is some(row)
+        and row.feature == feature
+        and row.is_live()
+        and state.samples.row(feature) is some(latest) {
+      result is some(sizes)
+        and sizes.get(row.scope) is some(size)
+        and size == site_size(latest.sample, row, state.listed_suffixes())
+    }
+  }
+
   state.samples.read(feature, latest => {
     rows = state.enrollments.all_with_key(it => it.feature, feature).values()
     scopes = rows.filter_map(row => if row.is_live() { row.scope } else { none })
@@ -134,6 +164,11 @@ fn stored_size(state: State, feature: Str, enrolled: Scope) -> Loads {
 }
 
 fn store_size(edit state: State, feature: Str, enrolled: Scope, size: Loads) {
+  claim every one: Scope {
+    stored_size(state, feature, one)
+      == if one == enrolled { size } else { stored_size(old state, feature, one) }
+  }
+
   if stored_size(state, feature, enrolled) == size { return }
   key = size_key(feature, enrolled)
   if size == 0 { state.sizes.remove(key) } else { state.sizes.put(key, size) }
