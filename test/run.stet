@@ -8,7 +8,7 @@ import web
 data Login is Json { name: Text, password: Text }
 data Joined is Json { token: Text }
 
-data Enrollment is Json { id: Text, rate_ppm: Int }
+data Enrollment is Json { id: Text, host: Text, rate_ppm: Int }
 data Row { page: Text, scripts: List<Text>, release: Int, used: Int }
 data Sample is Json { page_loads: Int, rows: List<Row> }
 data Usage is Json { used: Int }
@@ -53,6 +53,14 @@ fn enroll(owner: web.Client, kind: Str, host: Str) -> Enrollment {
   owner.post_json<Enrollment>("/trials/portals/enrollments", body)
 }
 
+// Asks as a browser would, on each side of the rate.
+fn has_rate(api: web.Client, site: Enrollment, rate: Int) -> Bool {
+  [(rate - 1, "granted"), (rate, "throttled")].all(((bucket, reason)) => {
+    api.get_json<Answer>("/check/{site.id}?page={site.host}&release=120&bucket={bucket}").reason
+      == reason
+  })
+}
+
 // Each row is one load of a page under one of the enrolled domains, out of a million.
 fn send_largest_sample(team: web.Client, subdomain: Str, scripts: List<Text>) {
   rows = List.filled_by(max_rows, i => {
@@ -81,12 +89,18 @@ fn main() {
   // for 50.
   _ = exec.stop(server, :kill, 0s)
   server = start()
-  for (bucket, reason) in [(79_999, "granted"), (80_000, "throttled")] {
-    answer = ann.get_json<Answer>("/check/{sites[0].id}?page=site0.com&release=120&bucket={bucket}")
-    if answer.reason != reason { panic("the throttle is lost") }
+  if not has_rate(ann, sites[0], 80_000) { panic("the throttle is lost") }
+  if enroll(bo, "script", "widgets.com").rate_ppm != 80 { panic("the sample is lost") }
+
+  // This revokes one of the 1,000 sites, and the rest share its loads.
+  _ = send(team, "PUT", "/suffixes/site0.com", "")
+  unsampled = enroll(bo, "host", "b.site0.com")
+  if unsampled.rate_ppm != 1_000_000 or not has_rate(ann, sites[1], 80_080) {
+    panic("the site wasn't split")
   }
 
-  if enroll(bo, "script", "widgets.com").rate_ppm != 80 { panic("the sample is lost") }
+  _ = send(team, "DELETE", "/suffixes/site0.com", "")
+  if not has_rate(bo, unsampled, 80_080) { panic("the sites weren't joined") }
 
   // On Windows, :term is a kill.
   stopped = exec.stop(server, :term, 10s)
