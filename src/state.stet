@@ -223,9 +223,17 @@ fn State.live_enrollments_over(self, suffix: Host) -> List<Text> {
 
 // Adds a suffix to the list, and revokes the enrollments that cover it. Returns how many did.
 pub fn State.list_suffix(edit self, suffix: Host, now: Moment) -> Int {
+  claim if (old self).avoids_suffixes() { @avoids_suffixes() }
+
   if not @suffixes.has(suffix) { @suffixes.insert(suffix, now) }
   ids = @live_enrollments_over(suffix)
-  for id in ids {
+  for at, id in ids {
+    invariant every other: Text {
+      if @enrollments.row(other) is some(row) and row.is_live() {
+        (old self).enrollments.row(other) == row and not ids[..at].has(other)
+      }
+    }
+
     _ = @enrollments.update(id, row => row.end(Ending { cause: :revoked, at: now }))
   }
 
