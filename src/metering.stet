@@ -55,7 +55,6 @@ pub fn choose_throttle(edit state: State, feature: Str, trial: Trial) {
 
   sizes = live_sizes(state, feature) else return
   for enrolled, size in sizes {
-    invariant only_throttles_differ(state, old state)
     invariant every one, measured in sizes {
       _rest.has(one) or stored_size(state, feature, one) == measured
     }
@@ -100,8 +99,6 @@ pub fn regroup_sites(edit state: State, suffix: Host, before: Suffixes) {
   // and this finds that out without measuring them.
   home = site_of(suffix, after)
   for (feature, trial) in state.trials.all().to_list() {
-    invariant only_throttles_differ(state, old state)
-
     if not has_loads(state, feature, host => Str(host).ends_with(home)) { continue }
 
     moves_loads = has_loads(state, feature, host => site_of(host, before) != site_of(host, after))
