@@ -2,32 +2,25 @@
 
 ## Open questions
 
-- **Must an owner prove that a site is theirs?** SPEC.md doesn't say, and they needn't. An
-  enrollment's token does nothing until the site serves it, and several accounts may enroll one site,
-  so nobody can squat on a name. The price is that a new account can enroll a site afresh without
-  feedback, and that a stranger who enrolls sampled sites makes the throttle tighter than it need be.
-  Each such enrollment also holds up other writes, for 0.1 to 0.5 s under the largest sample. The
-  team can revoke an enrollment, but can't ban an account.
-- **Is a site's size that of one enrollment?** It is here. A large site that enrolls each subdomain
-  by itself counts as many small ones. The ceiling still holds.
-- **Is any site too small to throttle?** Only one that the sample didn't see. If small sites alone
-  would pass the ceiling, they're throttled too, once every larger one is.
-- **Should the throttle follow several days?** It follows the latest day alone, so it eases after a
-  quiet one. The fifth of the ceiling that's held back is the only margin for the next day's growth.
+None.
 
 ## Rules that must always hold
 
 1. A page load counts once, however many enrollments cover it.
 2. No enrollment covers a shared hosting suffix on the team's list.
-3. A small site is never throttled while a larger one is left at full use.
-4. The use that the latest sample predicts stays within 80% of the ceiling, and nobody is throttled
-   more than that takes.
+3. A small site is never throttled while a larger one is left at full use, however either divides
+   its enrollments.
+4. The use that the latest sample predicts stays within 80% of the ceiling, also after the suffix
+   list changes, and nobody is throttled more than that takes.
 5. Nobody renews without giving new feedback.
 6. No enrollment, renewed or not, turns a feature on past the trial's last release.
 7. Only the team runs trials, and no other site owner can see or change my enrollments.
 
 ## Other rules
 
+- An owner needn't prove that a site is theirs, and several accounts may enroll the same one. So a
+  new account can enroll a site afresh without feedback. The team can revoke an enrollment, but can't
+  ban an account.
 - Host names are ASCII, so international ones are sent as punycode. Case and a final dot are ignored.
   An IP address or a single label, such as `com`, can't be enrolled.
 - A new enrollment starts at the current release by default, or with the trial if that's later. A
@@ -50,8 +43,15 @@
 - A sample is measured against the enrollments that exist when it arrives, less those that were
   withdrawn or revoked before its day. Loads that none covers are reported as `uncovered`, and aren't
   in the share. Shares are rounded up, and rates down.
-- The throttle is chosen again at once for a new latest sample, a change to the trial, and a sampled
-  site's enrollment or renewal. What an ended enrollment frees is shared out at the next of those.
+- The throttle follows the latest day's sample alone. If small sites alone would pass 80% of the
+  ceiling, they're throttled too, once every larger one is.
+- The throttle is chosen again at once for a new latest sample, a change to the trial, a sampled
+  site's enrollment or renewal, and a change to the suffix list that changes any site's size in that
+  trial, enrolled or not, or any live enrollment's. What an ended enrollment frees is shared out at
+  the next of those.
+- If the saved data has a live enrollment whose size isn't its site's, that trial's throttle is chosen
+  again as the server starts, before it takes a request.
 - A page that several enrollments cover gets the best of their rates.
-- Only the team sees an enrollment's size. Its owner sees its rate.
+- Only the team sees an enrollment's size. Its owner sees its rate. An enrollment is live until it's
+  withdrawn or revoked, even if it has expired. After that its size isn't kept up to date.
 - Closing an account deletes its enrollments and its feedback.

@@ -1,7 +1,7 @@
 # Browser Feature Trials
 
 An HTTP service that lets websites try experimental browser features for a span of releases. It
-measures each feature's share of page loads from daily samples, throttles the largest enrollments as
+measures each feature's share of page loads from daily samples, throttles the largest sites as
 that nears the trial's ceiling, and renews an enrollment only in return for feedback.
 
 ## Running it
@@ -54,7 +54,7 @@ Bodies are JSON, and `?` marks a field that may be left out. A `_ppm` is in mill
 | The team | `PUT /release` | `{release}`, the browser's current one |
 | | `POST /trials` | `{feature, first_release, last_release, ceiling_ppm, term_releases?, description?}` |
 | | `PATCH /trials/:feature` | Any of the last four of those |
-| | `PUT`, `DELETE /suffixes/:suffix` | Edits the list of shared hosting suffixes |
+| | `PUT`, `DELETE /suffixes/:suffix` | Edits the list of shared hosting suffixes, which regroups sites |
 | | `PUT /trials/:feature/usage/:day` | `{page_loads, rows: [{page, scripts?, release, used, throttled?}]}` |
 | | `GET /trials/:feature/usage` | Each day's `share_ppm`, newest first |
 | | `GET /trials/:feature/throttle` | The size at which throttling starts. 404 until there's a sample |
@@ -70,10 +70,20 @@ feature belongs in one row, with its page's host and the hosts of all the script
 counts those that got the feature, and `throttled` those that a throttle turned away. A sample may
 have 50,000 rows, 100 scripts in a row, and 16 MiB in all.
 
-**Throttling** begins past 80% of the ceiling. An enrollment's size is how many loads in its scope
-asked for the feature in the latest sample. Those over a common allowance are cut down to it, and the
-rest are left alone. Each browser keeps one random `bucket` from 0 to 999,999, and gets the feature
-if that's below the enrollment's `rate_ppm`.
+**Sites.** A host's site is the longest listed suffix that it's strictly below, plus one label. With
+no such suffix, it's the host's last two labels. An enrollment belongs to its host's site, whatever
+its kind or owner. A site's size is how many loads in the latest sample asked for the feature with
+their page or any script in that site, in any release, enrolled or not. The team sees it as each live
+enrollment's `sampled_loads`. Listing or removing a suffix regroups sites at once, in every trial.
+
+That grouping has two limits. One owner's separate domains, such as big.com and big.org, are separate
+sites. And everything under a suffix that isn't listed, such as co.uk, is one site until the team
+lists it.
+
+**Throttling** begins past 80% of the ceiling. Sites over a common allowance are cut down to it, and
+the rest are left alone, so all of a site's live enrollments in a trial have one rate. Each browser
+keeps one random `bucket` from 0 to 999,999, and gets the feature if that's below the enrollment's
+`rate_ppm`.
 
 ## What's proved, and what isn't
 
@@ -83,15 +93,17 @@ Proved, for every input on which the code returns, and trusting the store:
 - Whatever requests are made, no enrollment covers a listed suffix, unless it's been withdrawn or
   revoked. One that has stays that way, and turns nothing on.
 - No enrollment has a lower rate than one of the same trial whose recorded size is larger.
-- When a throttle is chosen, each size is right, and the sample's loads that it would let through are
-  at most 80% of the ceiling.
+- When a throttle is chosen, each live enrollment's recorded size becomes its site's, as defined
+  above. So a site then has one rate, and no smaller site has a lower one.
+- The sample's loads that a newly chosen throttle would let through are at most 80% of the ceiling.
 - No route extends an enrollment without feedback on its current term, or past the trial's last
   release. A browser is never granted a feature past that release, even if it's been moved earlier.
 
 Checked on every change: only the team edits trials, suffixes and samples, and an owner edits only
 their own enrollments and feedback.
 
-Only tested: picking the enrollments that a sample is measured against; storing the throttle, and
-choosing it again when it should be; that it cuts no more than it must; that enrolling a site again
+Only tested: picking the enrollments that a sample is measured against; reading the suffix list that
+sites are grouped by; storing the allowance; choosing the throttle again when it should be, as for a
+new suffix or an earlier build's data; that it cuts no more than it must; that enrolling a site again
 doesn't skip feedback; that each host has one spelling; who may read what; the JSON that's read and
 sent; and surviving crashes and races.

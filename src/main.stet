@@ -5,10 +5,12 @@
 // What must never happen, and what stops it:
 // - A page load counts twice. The claims on `coverage.measure`.
 // - An enrollment covers a shared suffix. `State.rules`, which is proved for every route.
-// - A small site is throttled while a larger one isn't. Every rate comes from a trial's one
-//   allowance, and `metering.larger_sites_are_throttled_first` proves the order.
-// - A throttle lets too much through. The claims on `throttle.plan`. A change that can add use has
-//   to call `metering.choose_throttle`, which only metering.tests checks.
+// - A small site is throttled while a larger one isn't, however either divides its enrollments.
+//   `metering.choose_throttle` is proved to give each enrollment its site's size, and
+//   `metering.larger_sites_are_throttled_first` proves the order.
+// - A throttle lets too much through. The claims on `throttle.plan`. A change that can add use or
+//   regroup sites has to call `metering.choose_throttle`, which only metering.tests and
+//   fairness.tests check.
 // - Someone renews without feedback, or past the trial's last release. `State.rules`, and the claim
 //   on `verdict.decide` for a trial that's cut short.
 // - An owner reaches another's enrollment. access.stet and `State.rules`.

@@ -11,6 +11,9 @@ pub type Suffixes = Set<Text>
 // it's the host's last two labels.
 pub fn site_of(host: Host, suffixes: Suffixes) -> Str {
   from host
+
+  // It's made of the host's last labels, it's one label below a suffix or a top-level name, and no
+  // longer suffix would do.
   claim Str(host).strip_suffix(result) is some(rest) and (rest.is_empty() or rest.ends_with("."))
   claim match result.cut('.').1 {
     some(parent) => suffixes.has(parent) or not parent.has('.')

@@ -29,7 +29,8 @@ pub proof fn small_sites_come_last(small: Loads, large: Loads, allowance: Allowa
 }
 
 // Loads that asked for the feature, and the size of the smallest site whose enrollment covers them.
-// That one has the highest rate, so it decides how many of them get it.
+// That one has the highest rate, so it decides how many of them get it. The loads are all in that
+// site, because no live enrollment covers a suffix.
 data Demand { loads: Loads, size: Loads } where loads <= size
 
 // In millionths of a page load.
