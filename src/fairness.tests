@@ -1,11 +1,12 @@
-// Draws histories of requests, and after each request checks the throttle against a plain count of
-// the latest sample. The count shares no code with the server. Add an Action for any new route that
-// can change a size or a rate.
+// Draws histories of requests, and after each request checks the server against a plain model of
+// NOTES.md. The model shares no code with the server. Add an Action for any new route that can
+// change a size or a rate.
 import json
-import server/scenarios { kill, start, TestClient }
+import time
+import server/scenarios { becomes_true, kill, start, TestClient, wait }
 import ./fixtures { row_of }
 import ./sample { million, Row }
-import ./scenes { enroll, give_feedback, refusal, send_sample, sign_up, with_trial }
+import ./scenes { enroll, give_feedback, refusal, send_sample, set_release, sign_up, with_trial }
 import ./scope { Kind }
 
 // Any of these may be enrolled, sampled or listed as a suffix.
@@ -33,99 +34,98 @@ type Action =
   | enroll(AnyEnrollment)
   | renew(Few)
   | revoke(Few)
-  | send(AnySample)
+  | withdraw(Few)
+  | close_account(is_anns: Bool)
+  | send(loads: AnySample, days_ago: Few)
   | list(Name)
   | unlist(Few)
   | change_trial(ceiling: Few, is_short: Bool)
+  | move_release(Few)
+  | next_day
   | restart
 
-type Actions = List<Action> where 4 <= it.size <= 12
+type Actions = List<Action> where 6 <= it.size <= 16
 
-// What the team is shown of a live enrollment.
-data Seen { kind: Text, host: Text, first: Int, last: Int, size: Int, rate: Int }
-
-fn Seen.covers(self, row: Row) -> Bool {
-  @first <= row.release <= @last and match @kind {
-    "host" => Str(row.page) == @host
-    "domain" => ".{row.page}".ends_with(".{@host}")
-    else => row.scripts.any(script => Str(script) == @host)
-  }
+// The model's record of an enrollment. Days are counted from the scene's first.
+data Enrolled {
+  id: Text,
+  owner: Text,
+  kind: Kind,
+  host: Text,
+  first: Int,
+  last: Int,
+  has_feedback: Bool = false,
+  ended_on: Int? = none,
 }
 
-fn live_enrollments(team: TestClient) -> List<Seen> {
-  reply = team.get("/trials/portals/enrollments")
-  var live = List<Seen>()
-  for i in 0..reply.int_at("items.size") {
-    if reply.text_at("items.{i}.status") == "revoked" { continue }
-    live.push(Seen {
-      kind: reply.text_at("items.{i}.kind"),
-      host: reply.text_at("items.{i}.host"),
-      first: reply.int_at("items.{i}.first_release"),
-      last: reply.int_at("items.{i}.last_release"),
-      size: reply.int_at("items.{i}.sampled_loads"),
-      rate: reply.int_at("items.{i}.rate_ppm"),
-    })
-  }
-
-  live
+fn Enrolled.takes_in(self, host: Str) -> Bool {
+  host == @host or (@kind == :domain and host.ends_with(".{@host}"))
 }
+
+data Account { name: Text, client: TestClient }
+
+fn Account.new(name: Str) -> Account { Account { name, client: sign_up(name) } }
 
 // The clients, and what they've told the server so far.
 data History {
   team: TestClient,
-  ann: TestClient,
-  bo: TestClient,
-  enrolled: List<(TestClient, Text)> = [],
+  ann: Account,
+  bo: Account,
+  enrolled: List<Enrolled> = [],
   suffixes: List<Text> = [],
-  rows: List<Row> = [],
   ceiling: Int = 5000,
   last_release: Int = 130,
+  release: Int = 120,
+  today: Int = 0,
+  latest_day: Int? = none,
+  rows: List<Row> = [],    // of the latest day
+  allowance: Int? = none,  // in millionths of a load, or none if nobody is throttled
 }
 
 fn History.act(edit self, action: Action) {
   match action {
-    :enroll(new) => {
-      owner = if new.is_anns { @ann } else { @bo }
-      first_release = if new.is_late { 124 } else { 120 }
-      reply = enroll(owner, new.kind.name, new.name.text, first_release: first_release)
-      if first_release > @last_release {
-        expect refusal(reply) == "400 bad_span"
-      } else if reply.status() != 409 {
-        @enrolled.push((owner, reply.text_at("id")))
-      }
-    }
-    :renew(at) => {
-      (owner, id) = @enrolled.get(at) else return
-      _ = give_feedback(owner, id)
-      expect owner.post("/enrollments/{id}/renew", "").status() is 200 | 409
-    }
+    :enroll(new) => @enroll(new)
+    :renew(at) => if at < @enrolled.size { @renew(at) }
     :revoke(at) => {
-      (_, id) = @enrolled.get(at) else return
-      expect @team.post("/enrollments/{id}/revoke", "").status() == 200
+      edit one = @enrolled.get(at) else return
+      expect @team.post("/enrollments/{one.id}/revoke", "").status() == 200
+      one.ended_on = one.ended_on else @today
     }
-    :send(drawn) => {
-      @rows = drawn.map(loads => Row {
-        ..row_of(loads.page.text, 1500 * loads.used, loads.scripts.map(name => name.text)),
-        release: if loads.is_late { 124 } else { 120 },
-        throttled: 700 * loads.throttled,
-      })
-
-      expect send_sample(@team, "2027-02-28", @rows).status() == 200
+    :withdraw(at) => {
+      one = @enrolled.get(at) else return
+      expect @owner_of(one).post("/enrollments/{one.id}/withdraw", "").status() == 200
+      @enrolled[at].ended_on = one.ended_on else @today
     }
+    :close_account(is_anns) => @close_account(is_anns)
+    :send(drawn, days_ago) => @send(drawn, days_ago)
     :list(name) => {
       expect @team.put("/suffixes/{name.text}", "").status() == 200
-      @suffixes.push_unique(name.text)
+      for edit one in @enrolled {
+        if one.takes_in(name.text) { one.ended_on = one.ended_on else @today }
+      }
+
+      @regroup(@suffixes.filter(other => other != name.text) + [Text(name.text)])
     }
     :unlist(at) => {
       if @suffixes.is_empty() { return }
-      suffix = @suffixes.remove(at % @suffixes.size)
+      suffix = @suffixes[at % @suffixes.size]
       expect @team.delete("/suffixes/{suffix}").status() == 204
+      @regroup(@suffixes.filter(other => other != suffix))
     }
     :change_trial(ceiling, is_short) => {
       @ceiling = 1000 + 2000 * ceiling
       @last_release = if is_short { 123 } else { 130 }
       body = json.object().put("ceiling_ppm", @ceiling).put("last_release", @last_release)
       expect @team.patch("/trials/portals", body.finish()).status() == 200
+      @choose_throttle()
+    }
+    :move_release(step) => {
+      @release = 119 + 2 * step
+      set_release(@team, @release)
+    }
+    :next_day => {
+      wait(24h)
+      @today += 1
     }
     :restart => {
       kill()
@@ -134,53 +134,246 @@ fn History.act(edit self, action: Action) {
   }
 }
 
+fn History.owner_of(self, one: Enrolled) -> TestClient {
+  if one.owner == @ann.name { @ann.client } else { @bo.client }
+}
+
+fn History.enroll(edit self, new: AnyEnrollment) {
+  owner = if new.is_anns { @ann } else { @bo }
+  first = if new.is_late { 124 } else { 120 }
+  reply = enroll(owner.client, new.kind.name, new.name.text, first_release: first)
+  var one = Enrolled {
+    id: "",
+    owner: owner.name,
+    kind: new.kind,
+    host: new.name.text,
+    first,
+    last: min(first + 3, @last_release),
+  }
+
+  if @refusal_of(one) is some(expected) {
+    expect refusal(reply) == expected
+    return
+  }
+
+  one.id = reply.text_at("id")
+  @enrolled.push(one)
+  if @rows.any(row => @is_in_site(row, one.host)) { @choose_throttle() }
+}
+
+fn History.refusal_of(self, new: Enrolled) -> Text? {
+  if @release > @last_release { return "409 trial_over" }
+  if new.last < max(new.first, @release) { return "400 bad_span" }
+  if @suffixes.any(suffix => new.takes_in(suffix)) { return "409 shared_suffix" }
+
+  own = @enrolled.filter(one => one.owner == new.owner)
+  if own.any(one => one.ended_on is none and (one.kind, one.host) == (new.kind, new.host)) {
+    return "409 already_enrolled"
+  }
+
+  owing = own.filter(one => not one.has_feedback and (new.first < one.first or one.last < new.last))
+  if owing.any(one => one.takes_in(new.host) or new.takes_in(one.host)) {
+    return "409 overlap_needs_feedback"
+  }
+
+  none
+}
+
+// Feedback is given first, and is left over if the renewal is refused.
+fn History.renew(edit self, at: Int) {
+  one = @enrolled[at]
+  expect give_feedback(@owner_of(one), one.id).status() == 204
+  reply = @owner_of(one).post("/enrollments/{one.id}/renew", "")
+  last = min(@release + 4, @last_release)
+  if one.ended_on is not none or @release > @last_release or last <= one.last {
+    expect reply.status() == 409
+    @enrolled[at].has_feedback = true
+    return
+  }
+
+  expect reply.status() == 200
+  @enrolled[at] = Enrolled { ..one, last, has_feedback: false }
+  if @rows.any(row => @is_in_site(row, one.host)) { @choose_throttle() }
+}
+
+// Another account takes its place.
+fn History.close_account(edit self, is_anns: Bool) {
+  edit account = if is_anns { @ann } else { @bo }
+  body = json.object().put("password", "{account.name} password").finish()
+  expect account.client.call("DELETE", "/me", body).status() == 204
+  @enrolled.retain(one => one.owner != account.name)
+  account = Account("{account.name}x")
+  expect becomes_true(10s, () => {
+    @team.get("/trials/portals/enrollments").int_at("items.size") == @enrolled.size
+  })
+}
+
+fn History.send(edit self, drawn: AnySample, days_ago: Int) {
+  rows = drawn.map(loads => Row {
+    ..row_of(loads.page.text, 1500 * loads.used, loads.scripts.map(name => name.text)),
+    release: if loads.is_late { 124 } else { 120 },
+    throttled: 700 * loads.throttled,
+  })
+
+  day = @today - days_ago
+  usage = send_sample(@team, "{time.date(Clock.now() - 24h * days_ago)}", rows)
+  counted = @enrolled.filter(one => (one.ended_on else day) >= day)
+  covered = rows.filter(row => counted.any(one => @covers(one, row)))
+  expect usage.int_at("used") == covered.sum(row => row.used)
+  expect usage.int_at("throttled") == covered.sum(row => row.throttled)
+  expect usage.int_at("uncovered") == loads_in(rows) - loads_in(covered)
+
+  if day >= (@latest_day else day) {
+    (@latest_day, @rows) = (day, rows)
+    @choose_throttle()
+  }
+}
+
+fn History.regroup(edit self, suffixes: List<Text>) {
+  before = @sizes()
+  @suffixes = suffixes
+  if @sizes() != before { @choose_throttle() }
+}
+
+// The size of each site that has any loads, and of each live enrollment.
+fn History.sizes(self) -> (Map<Text, Int>, List<Int>) {
+  loaded = Name.all.filter(name => @size_of(name.text) > 0)
+  (
+    Map.of(loaded, name => (@site_of(name.text), @size_of(name.text))),
+    @live().map(one => @size_of(one.host)),
+  )
+}
+
+fn loads_in(rows: [Row]) -> Int { rows.sum(row => row.used + row.throttled) }
+
+fn History.live(self) -> List<Enrolled> { @enrolled.filter(one => one.ended_on is none) }
+
+fn History.covers(self, one: Enrolled, row: Row) -> Bool {
+  hosts = if one.kind == :script { row.scripts } else { [row.page] }
+  one.first <= row.release <= min(one.last, @last_release)
+    and hosts.any(host => one.takes_in(Str(host)))
+}
+
 fn History.site_of(self, host: Str) -> Text {
   above = @suffixes.filter(suffix => host.ends_with(".{suffix}"))
   suffix_labels = above.map(suffix => suffix.split('.').count()).max() else 1
   host.split('.').list().last_items(suffix_labels + 1).join(".")
 }
 
-fn History.size_of(self, host: Str) -> Int {
-  asking = @rows.filter(row => {
-    (row.scripts + [row.page]).any(other => @site_of(Str(other)) == @site_of(host))
+fn History.is_in_site(self, row: Row, host: Str) -> Bool {
+  (row.scripts + [row.page]).any(other => @site_of(Str(other)) == @site_of(host))
+}
+
+fn History.size_of(self, host: Str) -> Int { loads_in(@rows.filter(row => @is_in_site(row, host))) }
+
+fn rate_under(allowance: Int?, size: Int) -> Int {
+  if allowance is some(limit) and size > 0 { min(limit / size, million) } else { million }
+}
+
+// `rates` has one for each live enrollment. A page gets the best of its rates.
+fn History.is_within_budget(self, rates: [Int]) -> Bool {
+  live = @live()
+  let_through = @rows.sum(row => {
+    offered = List.filled_by(live.size, i => if @covers(live[i], row) { rates[i] } else { 0 })
+    (row.used + row.throttled) * (offered.max() else 0)
   })
 
-  asking.sum(row => row.used + row.throttled)
+  5 * let_through <= 4 * @ceiling * million
+}
+
+// Finds the highest allowance that's within the budget, one digit at a time.
+fn History.choose_throttle(edit self) {
+  sizes = @live().map(one => @size_of(one.host))
+  @allowance = none
+  if @is_within_budget(sizes.map(_ => million)) { return }
+
+  var allowance = 0
+  for digit in reverse 0..40 {
+    higher = allowance + (1 << digit)
+    if @is_within_budget(sizes.map(size => rate_under(higher, size))) { allowance = higher }
+  }
+
+  @allowance = allowance
 }
 
 fn History.check_throttle(self) {
-  live = live_enrollments(@team)
-  for one in live {
-    for other in live {
-      if @size_of(one.host) <= @size_of(other.host) { expect one.rate >= other.rate }
-    }
+  shown = @team.get("/trials/portals/enrollments")
+  expect shown.int_at("items.size") == @enrolled.size
+
+  var rates = List<Int>(), sizes = List<Int>()
+  for i, one in @enrolled {
+    expect (shown.text_at("items.{i}.status") is "revoked" | "withdrawn")
+      == (one.ended_on is not none)
+    if one.ended_on is not none { continue }
+
+    (rate, size) = (shown.int_at("items.{i}.rate_ppm"), @size_of(one.host))
+    expect shown.int_at("items.{i}.last_release") == min(one.last, @last_release)
+    expect shown.int_at("items.{i}.sampled_loads") == size
+    expect rate == rate_under(@allowance, size)
+    rates.push(rate)
+    sizes.push(size)
   }
 
-  for one in live { expect one.size == @size_of(one.host) }
-
-  // In millionths of a load. A page gets the best of its rates.
-  let_through = @rows.sum(row => {
-    best_rate = live.filter(one => one.covers(row)).map(one => one.rate).max() else 0
-    (row.used + row.throttled) * best_rate
-  })
-
-  expect 5 * let_through <= 4 * @ceiling * million
+  // These two don't depend on when the model chooses its throttle, or how.
+  expect @is_within_budget(rates)
+  for i, size in sizes {
+    for j, other in sizes {
+      if size <= other { expect rates[i] >= rates[j] }
+    }
+  }
 }
 
-test "after any requests, larger sites are throttled first and use is within the budget" (
-  enrollments: AnyEnrollments,
-  first_sample: AnySample,
-  actions: Actions,
-) with scenarios {
-  set_time_limit(5m)
+fn play(enrollments: [AnyEnrollment], first_sample: AnySample, actions: [Action]) {
   with_trial((team, ann) => {
-    var history = History { team, ann, bo: sign_up("bo") }
+    var history = History { team, ann: Account { name: "ann", client: ann }, bo: Account("bo") }
     for new in enrollments { history.act(:enroll(new)) }
-    history.act(:send(first_sample))
+    history.act(:send(first_sample, 2))
     history.check_throttle()
     for action in actions {
       history.act(action)
       history.check_throttle()
     }
   })
+}
+
+test "after any requests, larger sites are throttled first, and just enough for the budget" (
+  enrollments: AnyEnrollments,
+  first_sample: AnySample,
+  actions: Actions,
+) with scenarios {
+  set_time_limit(5m)
+  play(enrollments, first_sample, actions)
+}
+
+// A plain `stet test` draws only a few histories, so this one has every kind of step, each while
+// some site is throttled.
+test "a history with every kind of request agrees with the model" with scenarios {
+  www = AnyEnrollment { kind: :host, name: :www, is_anns: true, is_late: false }
+  shop = AnyEnrollment { ..www, kind: :domain, name: :shop, is_anns: false }
+  small = AnyEnrollment { ..www, name: :other }
+  busy = AnyLoads { page: :www, scripts: [], is_late: false, used: 3, throttled: 1 }
+  loads: AnySample = [
+    busy,
+    AnyLoads { ..busy, is_late: true },
+    AnyLoads { ..busy, page: :eu, scripts: [:lookalike] },
+    AnyLoads { ..busy, page: :other, used: 1 },
+  ]
+
+  play([www, shop, small], loads, [
+    :move_release(2),
+    :renew(0),
+    :withdraw(2),
+    :enroll(AnyEnrollment { ..small, is_late: true }),
+    :send(loads[1..], 3),
+    :next_day,
+    :send(loads, 1),
+    :send(loads, 0),
+    :enroll(AnyEnrollment { ..small, kind: :script, name: :lookalike }),
+    :list(:apex),
+    :close_account(false),
+    :restart,
+    :unlist(0),
+    :revoke(2),
+    :change_trial(0, true),
+  ])
 }
