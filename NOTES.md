@@ -52,6 +52,12 @@ None.
 - If the saved data has a live enrollment whose size isn't its site's, that trial's throttle is chosen
   again as the server starts, before it takes a request.
 - A page that several enrollments cover gets the best of their rates.
-- Only the team sees an enrollment's size. Its owner sees its rate. An enrollment is live until it's
-  withdrawn or revoked, even if it has expired. After that its size isn't kept up to date.
+- Only the team is shown an enrollment's size, but sizes aren't secret. An owner sees their rate,
+  which for a throttled site is the trial's allowance divided by its size. Anyone may enroll any
+  site, so whoever knows one throttled site's size can work out another's, often exactly. Full use
+  shows that a site is within the allowance, and a change of rate can show that someone has enrolled.
+- A token is public. Whoever has one can find out, by `/check`, its feature, what it covers, its rate
+  and whether it has ended, but not whose it is or whether it has feedback.
+- An enrollment is live until it's withdrawn or revoked, even if it has expired. After that its size
+  isn't kept up to date.
 - Closing an account deletes its enrollments and its feedback.

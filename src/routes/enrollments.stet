@@ -39,7 +39,7 @@ data EnrollmentView is Json {
   has_feedback: Bool,
   rate_ppm: Int,
 
-  // Only the team sees this, or anyone could learn a site's traffic by enrolling it.
+  // Only the team is shown this, though a throttled site's rate can give it away (NOTES.md).
   sampled_loads: Int? = none,
 }
 
