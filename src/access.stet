@@ -4,7 +4,10 @@ import ./enrollment { Enrollment }
 import ./state { State }
 
 pub fn own_enrollment(state: State, user_id: Str, id: Str) -> Enrollment {
-  claim if succeeds { result.owner == user_id }
+  claim succeeds == (state.enrollments.row(id) is some(row) and row.owner == user_id)
+  claim if succeeds {
+    result.owner == user_id and state.enrollments.row(id) == result
+  }
 
   found = error.found(state.enrollments.get(id))
   if found.owner != user_id { fail error.not_found() }

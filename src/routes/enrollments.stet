@@ -5,14 +5,15 @@ import server/http { Created, Reply, Request, Response, SignedIn, Staff }
 import server/verbs { Verbs }
 import ./paging { Page, Paging }
 import ./refusals
+import ./views { EnrollmentView, own_page, own_view, view }
 import ../access
-import ../enrollment { Ending, Enrollment, first_span, Status }
+import ../enrollment { Ending, Enrollment, first_span }
 import ../host { Host }
 import ../metering
 import ../releases { Release }
 import ../renewal { renewed_span }
 import ../scope { Kind, Scope }
-import ../state { database, State }
+import ../state { database }
 import ../trial { Feature }
 
 pub fn add_routes(edit router: http.Router<Text>) {
@@ -26,36 +27,6 @@ pub fn add_routes(edit router: http.Router<Text>) {
   router.read("GET /enrollments/:id", show)
   router.write("POST /enrollments/:id/withdraw", withdraw)
   router.write("POST /enrollments/:id/revoke", revoke)
-}
-
-data EnrollmentView is Json {
-  id: Text,
-  feature: Text,
-  kind: Kind,
-  host: Host,
-  first_release: Release,
-  last_release: Release,
-  status: Status,
-  has_feedback: Bool,
-  rate_ppm: Int,
-
-  // Only the team is shown this, though a throttled site's rate can give it away (NOTES.md).
-  sampled_loads: Int? = none,
-}
-
-fn view(state: State, id: Str, row: Enrollment) -> EnrollmentView {
-  trial = state.trial_of(row)
-  EnrollmentView {
-    id,
-    feature: row.feature,
-    kind: row.scope.kind,
-    host: row.scope.host,
-    first_release: row.span.first,
-    last_release: min(row.span.last, trial.span.last),
-    status: row.status(trial, state.current_release),
-    has_feedback: state.has_feedback(id, row),
-    rate_ppm: if row.is_live() { metering.rate_of(state, row) } else { 0 },
-  }
 }
 
 data NewEnrollment is Json {
@@ -92,14 +63,11 @@ fn create(
 }
 
 fn show(caller: SignedIn<Text>, request: Request, id: Str) -> EnrollmentView {
-  database.read(request, state => view(state, id, access.own_enrollment(state, caller.id, id)))
+  database.read(request, state => own_view(state, caller.id, id))
 }
 
 fn list_own(caller: SignedIn<Text>, request: Request, wanted: Paging) -> Page<EnrollmentView> {
-  database.read(request, state => {
-    rows = state.enrollments.all_by(it => it.owner_and_feature).under(caller.id)
-    Page(rows.page(wanted.from, wanted.limit, (id, row) => view(state, id, row)))
-  })
+  database.read(request, state => own_page(state, caller.id, wanted))
 }
 
 fn list_in_trial(

@@ -39,3 +39,18 @@ test "an owner withdraws an enrollment, and the team revokes one" with scenarios
     expect ann.post("/enrollments/{second}/withdraw", "").text_at("status") == "revoked"
   })
 }
+
+test "an owner pages through all of their enrollments, and nobody else's" with scenarios {
+  with_trial((_, ann) => {
+    bo = sign_up("bo")
+    for host in ["a.com", "b.com", "c.com"] {
+      for owner in [ann, bo] { _ = enroll(owner, "host", host) }
+    }
+
+    first = ann.get("/enrollments?limit=2")
+    expect first.int_at("items.size") == 2 and first.text_at("items.1.host") == "b.com"
+    rest = "/enrollments?from={first.text_at("next")}"
+    expect ann.get(rest).int_at("items.size") == 1 and ann.get(rest).json_at("next") == "null"
+    expect not bo.get(rest).contains(ann.get(rest).text_at("items.0.id"))
+  })
+}
