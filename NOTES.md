@@ -2,7 +2,10 @@
 
 ## Open questions
 
-None.
+- **Should enrolling a site again use up the feedback that allowed it (rule 5)?** Today only a renewal
+  does. So an owner can give feedback on a host's enrollment for 120 to 123, enroll its domain for
+  124 to 127, and in 127 renew the first with that same feedback. That's one extra term. Using it up
+  would also make someone who adds a script in mid-term give feedback twice for one term.
 
 ## Rules that must always hold
 

@@ -1,7 +1,9 @@
 // Renewal, and the feedback that it depends on.
 import unicode
 import ./enrollment { Enrollment, Refusal }
+import ./host { Host }
 import ./releases { Release, Span }
+import ./scope { Scope }
 import ./trial { Trial }
 
 pub type FeedbackText = Text
@@ -34,9 +36,17 @@ pub fn renewed_span(trial: Trial, current: Release, row: Enrollment, has_feedbac
   Span { first: row.span.first, last }
 }
 
+pub spec fn share_a_host(a: Scope, b: Scope) -> Bool {
+  any name: Host { a.covers(name, [name]) and b.covers(name, [name]) }
+}
+
 // Whether `new` would give more releases to a site that `earlier` took in. An owner could otherwise
 // skip feedback by enrolling a host, then its domain, then its scripts.
 pub fn amounts_to_renewal(earlier: Enrollment, new: Enrollment) -> Bool {
+  claim result
+    == (share_a_host(earlier.scope, new.scope)
+      and (new.span.first < earlier.span.first or earlier.span.last < new.span.last))
+
   overlaps = earlier.scope.includes(new.scope.host) or new.scope.includes(earlier.scope.host)
   overlaps and not earlier.span.contains(new.span)
 }

@@ -6,7 +6,7 @@ import ./coverage { Usage }
 import ./enrollment { Ending, Enrollment, Refusal }
 import ./host { Host }
 import ./releases { Release }
-import ./renewal { amounts_to_renewal, Feedback }
+import ./renewal { amounts_to_renewal, Feedback, share_a_host }
 import ./sample { Loads, Sample }
 import ./scope { Scope }
 import ./site { Suffixes }
@@ -121,6 +121,19 @@ pub State is saved_state.Stored {
 
     tx.guard_rule("no enrollment covers a shared suffix", keeps_off_suffixes)
 
+    // Otherwise an enrollment could be moved onto a site that owes feedback, or be cut back to a
+    // term whose feedback was used.
+    only_grows = enrollments.all_changes(before.enrollments, (_, was, now) => {
+      old_row = was else return true
+      row = now else return true
+      (row.owner, row.feature, row.scope) == (old_row.owner, old_row.feature, old_row.scope)
+        and row.span.contains(old_row.span)
+    })
+
+    kept_only_grows =
+      tx.keeps_rule("an enrollment keeps its owner, trial, scope and releases", only_grows)
+    proved require kept_only_grows
+
     renews_on_feedback = enrollments.all_changes(before.enrollments, (id, was, now) => {
       old_row = was else return true
       row = now else return true
@@ -138,6 +151,37 @@ pub State is saved_state.Stored {
 
     if not tx.skips_proof {
       proved require if before.avoids_suffixes() { after.avoids_suffixes() }
+      proved require enrolls_again_on_feedback(before, after)
+      proved require forgets_only_whole_accounts(before, after)
+    }
+  }
+}
+
+// If a new enrollment shares a host with an earlier one of that owner's in the trial, even one that
+// has ended, and has a release that the earlier one hasn't, there's feedback on the earlier one's
+// current term.
+spec fn enrolls_again_on_feedback(before: State, after: State) -> Bool {
+  every id: Text {
+    every earlier_id: Text {
+      if before.enrollments.row(id) is none
+          and after.enrollments.row(id) is some(new)
+          and before.enrollments.row(earlier_id) is some(earlier)
+          and (earlier.owner, earlier.feature) == (new.owner, new.feature)
+          and share_a_host(earlier.scope, new.scope)
+          and (new.span.first < earlier.span.first or earlier.span.last < new.span.last) {
+        before.feedback.row((earlier.feature, earlier_id, earlier.span.last)) is not none
+      }
+    }
+  }
+}
+
+// Nobody can lose an enrollment that owes feedback, except by losing them all.
+spec fn forgets_only_whole_accounts(before: State, after: State) -> Bool {
+  every id: Text {
+    every other: Text {
+      if before.enrollments.row(id) is some(gone) and after.enrollments.row(id) is none {
+        after.enrollments.row(other)?.owner != gone.owner
+      }
     }
   }
 }
@@ -161,6 +205,8 @@ pub fn State.trial_of(self, row: Enrollment) -> Trial {
 }
 
 pub fn State.enroll(edit self, id: Str, new: Enrollment) {
+  claim if succeeds { enrolls_again_on_feedback(old self, self) }
+
   if @includes_suffix(new.scope) { fail Refusal.shared_suffix }
   earlier =
     @enrollments.all_with_key(it => it.owner_and_feature, (new.owner, new.feature)).to_list()
@@ -242,7 +288,32 @@ pub fn State.list_suffix(edit self, suffix: Host, now: Moment) -> Int {
 
 // Deletes what a closed account leaves behind. The library calls it as that member.
 pub fn State.remove_member(edit self, edit tx: Tx, _member_id: Str) {
-  for (id, row) in @enrollments.all_by(it => it.owner_and_feature).under(tx.user_id).to_list() {
+  claim every id: Text {
+    @enrollments.row(id)
+      == if (old self).enrollments.row(id)?.owner == tx.user_id {
+        none
+      } else {
+        (old self).enrollments.row(id)
+      }
+  }
+
+  own = @enrollments.all_by(it => it.owner_and_feature).under(tx.user_id).to_list()
+  prove every (id, row) in own { @enrollments.row(id) == row }
+  prove every (_, row) in own { row.owner == tx.user_id }
+  prove every id: Text {
+    if @enrollments.row(id)?.owner == tx.user_id { own.any(((key, _)) => key == id) }
+  }
+
+  for at, (id, row) in own {
+    invariant every other: Text {
+      @enrollments.row(other)
+        == if own[..at].any(((key, _)) => key == other) {
+          none
+        } else {
+          (old self).enrollments.row(other)
+        }
+    }
+
     _ = @feedback.remove_range(:under((row.feature, id)))
     @enrollments.remove(id)
   }

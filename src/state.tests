@@ -84,6 +84,22 @@ fn leave_feedback(edit state: State) {
   state.give_feedback("a", enrolled("ann", :domain, "a.com"), given)
 }
 
+test "an enrollment keeps its owner, trial, scope and releases" {
+  row = enrolled("ann", :domain, "a.com")
+  var before = starting_state()
+  before.trials.insert("popups", portals())
+  leave_feedback(edit before)
+  changed = each(
+    Enrollment { ..row, owner: "bo" },
+    Enrollment { ..row, feature: "popups" },
+    enrolled("ann", :domain, "b.com"),
+    Enrollment { ..row, span: span_of(120, 122) },
+    Enrollment { ..row, span: span_of(121, 127) },
+  )
+  expect broken_rule("team", state => state.enrollments.put("a", changed), before)
+    == "an enrollment keeps its owner, trial, scope and releases"
+}
+
 test "renewal needs feedback" {
   longer = Enrollment { ..enrolled("ann", :domain, "a.com"), span: span_of(120, 127) }
   expect broken_rule("ann", state => state.enrollments.put("a", longer)) == "renewal needs feedback"

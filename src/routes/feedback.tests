@@ -45,6 +45,20 @@ test "withdrawing and enrolling again doesn't skip feedback" with scenarios {
   })
 }
 
+// This is an open question in NOTES.md.
+test "enrolling a site again leaves the earlier enrollment's feedback for its renewal"
+    with scenarios {
+  with_trial((team, ann) => {
+    id = enroll(ann, "host", "a.com").text_at("id")
+    _ = give_feedback(ann, id)
+    expect enroll(ann, "domain", "a.com", first_release: 124).int_at("last_release") == 127
+
+    set_release(team, 127)
+    expect refusal(enroll(ann, "script", "a.com")) == "409 overlap_needs_feedback"
+    expect ann.post("/enrollments/{id}/renew", "").int_at("last_release") == 130
+  })
+}
+
 test "closing an account deletes its enrollments and feedback" with scenarios {
   with_trial((team, ann) => {
     _ = give_feedback(ann, enroll(ann, "host", "a.com").text_at("id"))
