@@ -85,11 +85,14 @@ pub State is saved_state.Stored {
       and usage.all_changes(before.usage, (_, _, _) => false)
       and samples.all_changes(before.samples, (_, _, _) => false)
       and current_release == before.current_release
-    tx.guard_rule("only the team runs trials", is_team or same_trials)
+    kept_same_trials = tx.keeps_rule("only the team runs trials", is_team or same_trials)
+    proved require kept_same_trials
 
     only_own = enrollments.all_old_rows(before.enrollments, row => row.owner == tx.user_id)
       and enrollments.all_new_values(before.enrollments, row => row.owner, id => id == tx.user_id)
-    tx.guard_rule("an owner changes only their own enrollments", is_team or only_own)
+    kept_only_own =
+      tx.keeps_rule("an owner changes only their own enrollments", is_team or only_own)
+    proved require kept_only_own
 
     within_trial = enrollments.all_new_values(
       before.enrollments,
@@ -147,7 +150,8 @@ pub State is saved_state.Stored {
       before.enrollments.get(id) is some(row) and row.owner == tx.user_id
     })
 
-    tx.guard_rule("feedback comes from the enrollment's owner", own_feedback)
+    kept_own_feedback = tx.keeps_rule("feedback comes from the enrollment's owner", own_feedback)
+    proved require kept_own_feedback
 
     if not tx.skips_proof {
       proved require if before.avoids_suffixes() { after.avoids_suffixes() }
