@@ -90,7 +90,7 @@ fn Coverage.covers(self, row: Row) -> Bool {
 // others that asked for the feature.
 pub data Usage { page_loads: Int, used: Int = 0, throttled: Int = 0, uncovered: Int = 0 }
 
-spec fn is_covered(row: Row, grants: [Grant]) -> Bool {
+pub spec fn is_covered(row: Row, grants: [Grant]) -> Bool {
   any grant in grants { grant.covers(row) }
 }
 

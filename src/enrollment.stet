@@ -2,6 +2,7 @@
 import time
 import ./coverage { Grant }
 import ./releases { Release, Span }
+import ./sample { Row }
 import ./scope { Scope }
 import ./trial { Feature, Trial }
 
@@ -65,6 +66,13 @@ pub fn first_span(trial: Trial, current: Release, first: Release?, last: Release
 // short.
 pub fn Enrollment.span_in(self, trial: Trial) -> Span? {
   Span.between(@span.first, min(@span.last, trial.span.last))
+}
+
+// Whether a sample's row is of its pages or scripts, in a release that both it and its trial have.
+pub spec fn Enrollment.covers(self, trial: Trial, loads: Row) -> Bool {
+  @scope.covers(loads.page, loads.scripts)
+    and @span.first <= loads.release <= @span.last
+    and loads.release <= trial.span.last
 }
 
 pub fn Enrollment.grant_in(self, trial: Trial) -> Grant? {

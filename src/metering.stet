@@ -1,10 +1,10 @@
 // Keeps each trial's stored usage and throttle in step with its samples, its enrollments and the
 // list of suffixes.
 import time
-import ./coverage { Grant, measure, Usage }
+import ./coverage { Grant, is_covered, measure, Usage }
 import ./enrollment { Enrollment }
 import ./host { Host }
-import ./sample { Loads, Sample }
+import ./sample { Loads, Row, Sample }
 import ./scope { Scope }
 import ./site { is_in_site, site_of, sizes_in, Suffixes, true_size }
 import ./state { LatestSample, State, Throttle }
@@ -13,6 +13,41 @@ import ./trial { Trial }
 
 // The CPU time for a route that may go through the largest sample.
 pub const cpu_limit = 10s
+
+// Whether the loads are covered by some enrollment in the trial that hadn't ended before that day.
+spec fn is_counted(state: State, feature: Str, trial: Trial, day: time.Date, loads: Row) -> Bool {
+  any id: Text {
+    state.enrollments.row(id) is some(row)
+      and row.feature == feature
+      and not (row.ending is some(ending) and time.date(ending.at) < day)
+      and row.covers(trial, loads)
+  }
+}
+
+fn usage_on(state: State, feature: Str, trial: Trial, day: time.Date, sample: Sample) -> Usage {
+  claim result.used == sample.rows.sum(row => if is_counted(state, feature, trial, day, row) {
+    row.used
+  } else {
+    0
+  })
+
+  claim result.throttled == sample.rows.sum(row => if is_counted(state, feature, trial, day, row) {
+    row.throttled
+  } else {
+    0
+  })
+
+  counted = grants(state, feature, trial, row => not row.ended_before(day))
+  prove every row in sample.rows {
+    if is_covered(row, counted) { is_counted(state, feature, trial, day, row) }
+  }
+
+  prove every row in sample.rows {
+    if is_counted(state, feature, trial, day, row) { is_covered(row, counted) }
+  }
+
+  measure(sample, counted)
+}
 
 // Replaces whatever was recorded for that day, so a sample that's sent twice counts once. One that
 // arrives after a later day's is measured, and leaves the throttle alone.
@@ -23,7 +58,12 @@ pub fn record_sample(
   day: time.Date,
   sample: Sample,
 ) -> Usage {
-  measured = measure(sample, grants(state, feature, trial, row => not row.ended_before(day)))
+  proved require state.trials.row(feature) == trial
+  claim result == usage_on(old state, feature, trial, day, sample)
+  claim state.usage.row((feature, day)) == result
+  claim state.usage.differs_only_at((old state).usage, (feature, day))
+
+  measured = usage_on(state, feature, trial, day, sample)
   state.usage.put((feature, day), measured)
   if state.throttles.get(feature) is some(current) and current.day > day { return measured }
 
@@ -148,6 +188,24 @@ fn live_sizes(state: State, feature: Str) -> Map<Scope, Loads>? {
 }
 
 fn grants(state: State, feature: Str, trial: Trial, counts: fn(Enrollment) -> Bool) -> List<Grant> {
+  claim every id: Text {
+    if state.enrollments.row(id) is some(row)
+        and row.feature == feature
+        and counts(row)
+        and row.grant_in(trial) is some(grant) {
+      result.has(grant)
+    }
+  }
+
+  claim every grant in result {
+    any id: Text {
+      state.enrollments.row(id) is some(row)
+        and row.feature == feature
+        and counts(row)
+        and row.grant_in(trial) == grant
+    }
+  }
+
   rows = state.enrollments.all_with_key(it => it.feature, feature).values()
   rows.filter_map(row => if counts(row) { row.grant_in(trial) } else { none })
 }

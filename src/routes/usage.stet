@@ -33,6 +33,11 @@ data UsageView is Json {
 }
 
 fn view(day: time.Date, measured: Usage) -> UsageView {
+  // The share is the loads that were used, in millionths of all the page loads, rounded up.
+  claim if measured.page_loads > 0 {
+    0 <= result.share_ppm * measured.page_loads - measured.used * 1_000_000 < measured.page_loads
+  }
+
   Usage { page_loads, used, throttled, uncovered } = measured
   share_ppm = (used * million).ceil_div(page_loads)
   UsageView { day, page_loads, used, throttled, uncovered, share_ppm }
