@@ -64,6 +64,13 @@ fn demand_of(row: Row, index: Coverage, sizes: Map<Scope, Loads>) -> Demand {
     }
   }
 
+  claim result.loads == 0 or any grant: Grant {
+    index.holds(grant)
+      and grant.covers(row)
+      and result.loads == row.used + row.throttled
+      and result.size == (sizes.get(grant.scope) else 0)
+  }
+
   covering = index.scopes_of(row).keys().filter(enrolled => index.allows(enrolled, row.release))
   size = covering.map(enrolled => sizes[enrolled]).min() else return Demand { loads: 0, size: 0 }
   Demand { loads: row.asked(), size }
@@ -81,6 +88,11 @@ spec fn best_rate(
 ) -> Int {
   claim result == 0 or any grant in grants {
     grant.covers(row) and result == rate_for(sizes.get(grant.scope) else 0, allowance)
+  }
+
+  claim result >= 0
+  claim every grant in grants {
+    if grant.covers(row) { result >= rate_for(sizes.get(grant.scope) else 0, allowance) }
   }
 
   last = grants.last() else return 0
@@ -120,12 +132,42 @@ proof fn demand_bounds_use(
     <= demand.loads * rate_for(demand.size, allowance)
 }
 
+proof fn demand_is_met(
+  row: Row,
+  demand: Demand,
+  grants: [Grant],
+  sizes: Map<Scope, Loads>,
+  allowance: Allowance,
+  higher: Allowance,
+) {
+  require allowance <= higher
+  require demand.loads == 0 or any grant in grants {
+    grant.covers(row)
+      and demand.loads == row.asked()
+      and demand.size == (sizes.get(grant.scope) else 0)
+  }
+
+  claim demand.loads * rate_for(demand.size, allowance)
+    <= loads_let_through(row, grants, sizes, higher)
+
+  prove rate_for(demand.size, allowance) <= rate_for(demand.size, higher)
+  prove demand.loads == 0 or rate_for(demand.size, higher) <= best_rate(row, grants, sizes, higher)
+}
+
 // `sizes` has the size of each grant's site.
 pub fn plan(sample: Sample, grants: [Grant], sizes: Map<Scope, Loads>, ceiling: Ceiling) -> Plan {
   // If the sample's loads came again, those let through would be within the budget.
   claim 5 * sample.rows.sum(row => loads_let_through(row, grants, sizes, result.allowance))
     <= 4 * ceiling * sample.page_loads
   claim result.expected_ppm <= ceiling
+
+  // Nobody is throttled more than that takes: any higher allowance would pass the budget.
+  claim every higher: Allowance {
+    if higher > result.allowance {
+      5 * sample.rows.sum(row => loads_let_through(row, grants, sizes, higher))
+        > 4 * ceiling * sample.page_loads
+    }
+  }
 
   index = Coverage(grants)
   demands = sample.rows.map(row => demand_of(row, index, sizes))
@@ -135,6 +177,20 @@ pub fn plan(sample: Sample, grants: [Grant], sizes: Map<Scope, Loads>, ceiling: 
       <= demands[i].loads * rate_for(demands[i].size, allowance)
   } by {
     demand_bounds_use(sample.rows[i], demands[i], grants, sizes, allowance)
+  }
+
+  prove every higher: Allowance {
+    if higher > allowance {
+      expected_use(demands, allowance + 1)
+        <= sample.rows.sum(row => loads_let_through(row, grants, sizes, higher))
+    }
+  } by {
+    prove every i in 0..demands.size {
+      demands[i].loads * rate_for(demands[i].size, allowance + 1)
+        <= loads_let_through(sample.rows[i], grants, sizes, higher)
+    } by {
+      demand_is_met(sample.rows[i], demands[i], grants, sizes, allowance + 1, higher)
+    }
   }
 
   Plan { allowance, expected_ppm: expected_use(demands, allowance).ceil_div(sample.page_loads) }
