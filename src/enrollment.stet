@@ -22,6 +22,10 @@ pub type EndCause = withdrawn | revoked
 
 pub fn Enrollment.is_live(self) -> Bool { @ending is none }
 
+pub spec fn Enrollment.is_live_in(self, feature: Str) -> Bool {
+  @feature == feature and @ending is none
+}
+
 pub fn Enrollment.ended_before(self, day: time.Date) -> Bool {
   @ending is some(ending) and time.date(ending.at) < day
 }

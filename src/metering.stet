@@ -6,9 +6,14 @@ import ./enrollment { Enrollment }
 import ./host { Host }
 import ./sample { Loads, Row, Sample }
 import ./scope { Scope }
-import ./site { is_in_site, site_of, sizes_in, Suffixes, true_size }
-import ./state { LatestSample, State, Throttle }
+import ./site {
+  differ_only_at, is_in_site, site_of, site_size, sizes_change_only_at_home, sizes_in, Suffixes,
+}
+import ./state { are_names_in, LatestSample, names_in, State, SuffixTable, Throttle }
 import ./throttle { Plan, plan, Rate, rate_for, unlimited }
+import ./throttle_rules {
+  has_true_sizes, is_site_size, is_sound, latest_rows, names_settle_sizes, size_stored,
+}
 import ./trial { Trial }
 
 // The CPU time for a route that may go through the largest sample.
@@ -62,6 +67,7 @@ pub fn record_sample(
   claim result == usage_on(old state, feature, trial, day, sample)
   claim state.usage.row((feature, day)) == result
   claim state.usage.differs_only_at((old state).usage, (feature, day))
+  claim if is_sound(old state) { is_sound(state) }
 
   measured = usage_on(state, feature, trial, day, sample)
   state.usage.put((feature, day), measured)
@@ -77,24 +83,24 @@ spec fn only_throttles_differ(after: State, before: State) -> Bool {
   identical(after, State { ..before, sizes: after.sizes, throttles: after.throttles })
 }
 
-spec fn site_size(sample: Sample, row: Enrollment, suffixes: Suffixes) -> Int {
-  true_size(site_of(row.scope.host, suffixes), sample.rows, suffixes)
+spec fn leaves_alone(feature: Str, after: State, before: State) -> Bool {
+  after.throttles.row(feature) == before.throttles.row(feature) and every row: Enrollment {
+    row.feature != feature or size_stored(after, row) == size_stored(before, row)
+  }
+}
+
+spec fn only_changes(feature: Str, after: State, before: State) -> Bool {
+  every other: Text { other == feature or leaves_alone(other, after, before) }
 }
 
 // Call this in any change that could take a trial over its budget.
 pub fn choose_throttle(edit state: State, feature: Str, trial: Trial) {
-  claim only_throttles_differ(state, old state)
-  claim every id: Text {
-    if state.enrollments.row(id) is some(row)
-        and row.feature == feature
-        and row.is_live()
-        and state.samples.row(feature) is some(latest) {
-      size_of(state, row) == site_size(latest.sample, row, (old state).listed_suffixes())
-    }
-  }
+  claim only_throttles_differ(state, old state) and only_changes(feature, state, old state)
+  claim has_true_sizes(state, feature, state.suffixes)
 
   sizes = live_sizes(state, feature) else return
   for enrolled, size in sizes {
+    invariant only_changes(feature, state, old state)
     invariant every one, measured in sizes {
       _rest.has(one) or stored_size(state, feature, one) == measured
     }
@@ -114,7 +120,17 @@ pub fn choose_throttle(edit state: State, feature: Str, trial: Trial) {
 // Fits a new or renewed enrollment into the budget, so that a large site doesn't have full use
 // until the next sample. Most sites aren't in the sample, and leave the throttle alone.
 pub fn make_room_for(edit state: State, row: Enrollment) {
-  suffixes = state.listed_suffixes()
+  claim only_throttles_differ(state, old state) and only_changes(row.feature, state, old state)
+  claim every id: Text {
+    if state.enrollments.row(id) is some(one)
+        and one.is_live_in(row.feature)
+        and state.samples.row(row.feature) is some(latest) {
+      is_site_size(size_stored(state, one), one.scope.host, latest.sample.rows, state.suffixes)
+        or (one.scope != row.scope and size_stored(state, one) == size_stored(old state, one))
+    }
+  }
+
+  suffixes = names_in(state.suffixes)
   own_site = site_of(row.scope.host, suffixes)
   is_sampled = state.samples.read(row.feature, latest => {
     latest.sample.rows.any(loads => is_in_site(loads, own_site, suffixes))
@@ -123,6 +139,9 @@ pub fn make_room_for(edit state: State, row: Enrollment) {
   if is_sampled == true {
     choose_throttle(edit state, row.feature, state.trial_of(row))
   } else {
+    proof names_settle_sizes(latest_rows(state, row.feature), state.suffixes, suffixes)
+    prove site_size(row.scope.host, latest_rows(state, row.feature), suffixes) == 0
+
     // An ended enrollment may have left a size here, from when its host was in another site.
     store_size(edit state, row.feature, row.scope, 0)
   }
@@ -130,27 +149,68 @@ pub fn make_room_for(edit state: State, row: Enrollment) {
 
 // Call this once `suffix` has been listed or removed, with the list as it was before. It chooses
 // the throttle again in each trial where that changed a size.
-pub fn regroup_sites(edit state: State, suffix: Host, before: Suffixes) {
+pub fn regroup_sites(edit state: State, suffix: Host, was: SuffixTable) {
+  proved require every other: Host {
+    other == suffix or state.suffixes.row(other) == was.row(other)
+  }
+
   claim only_throttles_differ(state, old state)
+  claim every feature: Text {
+    if state.trials.row(feature) is not none and has_true_sizes(old state, feature, was) {
+      has_true_sizes(state, feature, state.suffixes)
+    }
+  }
 
-  after = state.listed_suffixes()
+  (before, after) = (names_in(was), names_in(state.suffixes))
+  trials = state.trials.all().to_list()
+  for at, (feature, trial) in trials {
+    invariant only_throttles_differ(state, old state)
+    invariant every other: Text {
+      if has_true_sizes(old state, other, was) {
+        has_true_sizes(state, other, state.suffixes)
+          or (has_true_sizes(state, other, was) and every i in 0..at { trials[i].0 != other })
+      }
+    }
 
-  // Hosts only move out of the suffix's own site, or back into it. Most samples have no load there,
-  // and this finds that out without measuring them.
-  home = site_of(suffix, after)
-  for (feature, trial) in state.trials.all().to_list() {
-    if not has_loads(state, feature, host => Str(host).ends_with(home)) { continue }
-
-    moves_loads = has_loads(state, feature, host => site_of(host, before) != site_of(host, after))
-    if moves_loads or has_stale_sizes(state, feature) {
+    if changes_a_size(state, feature, suffix, before, after) {
       choose_throttle(edit state, feature, trial)
     }
   }
 }
 
+fn changes_a_size(
+  state: State,
+  feature: Str,
+  suffix: Host,
+  before: Suffixes,
+  after: Suffixes,
+) -> Bool {
+  proved require are_names_in(state.suffixes, after) and differ_only_at(suffix, before, after)
+  claim every was: SuffixTable {
+    if not result and are_names_in(was, before) and has_true_sizes(state, feature, was) {
+      has_true_sizes(state, feature, state.suffixes)
+    }
+  }
+
+  // Hosts only move out of the suffix's own site, or back into it. Most samples have no load there,
+  // and this finds that out without measuring them.
+  home = site_of(suffix, after)
+  if not has_loads(state, feature, host => Str(host).ends_with(home)) {
+    spec rows = latest_rows(state, feature)
+    proof sizes_change_only_at_home(rows, suffix, before, after)
+    proof names_settle_sizes(rows, state.suffixes, after)
+    return false
+  }
+
+  has_loads(state, feature, host => site_of(host, before) != site_of(host, after))
+    or has_stale_sizes(state, feature)
+}
+
 // Data may have been saved by a build that sized each enrollment by itself. This brings such a
 // trial up to date, and leaves any other as it is.
 pub fn refresh_sizes(edit state: State, feature: Str) {
+  claim has_true_sizes(state, feature, state.suffixes)
+
   trial = state.trials.get(feature) else panic("a trial is never removed")
   if has_stale_sizes(state, feature) { choose_throttle(edit state, feature, trial) }
 }
@@ -162,6 +222,8 @@ fn has_loads(state: State, feature: Str, is_wanted: fn(Host) -> Bool) -> Bool {
 }
 
 fn has_stale_sizes(state: State, feature: Str) -> Bool {
+  claim result or has_true_sizes(state, feature, state.suffixes)
+
   sizes = live_sizes(state, feature) else return false
   sizes.any((enrolled, size) => stored_size(state, feature, enrolled) != size)
 }
@@ -176,14 +238,16 @@ fn live_sizes(state: State, feature: Str) -> Map<Scope, Loads>? {
         and state.samples.row(feature) is some(latest) {
       result is some(sizes)
         and sizes.get(row.scope) is some(size)
-        and size == site_size(latest.sample, row, state.listed_suffixes())
+        and is_site_size(size, row.scope.host, latest.sample.rows, state.suffixes)
     }
   }
 
   state.samples.read(feature, latest => {
     rows = state.enrollments.all_with_key(it => it.feature, feature).values()
     scopes = rows.filter_map(row => if row.is_live() { row.scope } else { none })
-    sizes_in(latest.sample, scopes, state.listed_suffixes())
+    suffixes = names_in(state.suffixes)
+    proof names_settle_sizes(latest.sample.rows, state.suffixes, suffixes)
+    sizes_in(latest.sample, scopes, suffixes)
   })
 }
 
@@ -224,12 +288,16 @@ fn store_size(edit state: State, feature: Str, enrolled: Scope, size: Loads) {
       == if one == enrolled { size } else { stored_size(old state, feature, one) }
   }
 
+  claim only_changes(feature, state, old state)
+
   if stored_size(state, feature, enrolled) == size { return }
   key = size_key(feature, enrolled)
   if size == 0 { state.sizes.remove(key) } else { state.sizes.put(key, size) }
 }
 
 pub fn size_of(state: State, row: Enrollment) -> Loads {
+  claim result == size_stored(state, row)
+
   stored_size(state, row.feature, row.scope)
 }
 

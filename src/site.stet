@@ -1,5 +1,7 @@
 // Groups hosts into sites, and measures them. The throttle goes by a site's size, so that it makes
 // no difference how the site divides its enrollments.
+part proofs/site
+
 import ./host { Host }
 import ./sample { Loads, Row, Sample }
 import ./scope { Scope }
@@ -26,8 +28,14 @@ pub fn site_of(host: Host, suffixes: Suffixes) -> Str {
     }
   }
 
+  claim result == site_from(Str(host), suffixes)
+  claim never panics
+  claim terminates
+
   var site = Str(host)
   while site.cut('.').1 is some(parent) and parent.has('.') and not suffixes.has(parent) {
+    invariant site_from(site, suffixes) == site_from(Str(host), suffixes)
+
     site = parent
   }
 
@@ -51,11 +59,15 @@ pub spec fn true_size(site: Str, rows: [Row], suffixes: Suffixes) -> Int {
   rows.sum(row => if counts_for(row, site, suffixes) { row.used + row.throttled } else { 0 })
 }
 
+pub spec fn site_size(host: Host, rows: [Row], suffixes: Suffixes) -> Int {
+  opaque
+  true_size(site_of(host, suffixes), rows, suffixes)
+}
+
 // The size of each scope's site.
 pub fn sizes_in(sample: Sample, scopes: [Scope], suffixes: Suffixes) -> Map<Scope, Loads> {
   claim every one in scopes {
-    result.get(one) is some(size)
-      and size == true_size(site_of(one.host, suffixes), sample.rows, suffixes)
+    result.get(one) is some(size) and size == site_size(one.host, sample.rows, suffixes)
   }
 
   // A sample may name millions of other sites, so those aren't counted.

@@ -11,6 +11,7 @@ import ./sample { Loads, Sample }
 import ./scope { Scope }
 import ./site { Suffixes }
 import ./throttle { Allowance }
+import ./throttle_rules { is_sound }
 import ./trial { Trial }
 
 // The role of the browser team's accounts. Site owners have role 0.
@@ -37,6 +38,8 @@ pub EnrollmentIndexes is store.Indexes<Text, Enrollment> {
 pub data LatestSample { day: time.Date, sample: Sample }
 
 pub data Throttle { day: time.Date, allowance: Allowance, expected_ppm: Int }
+
+pub type SuffixTable = store.Table<Host, Moment>
 
 pub type State {
   pub current_release: Release = 1,
@@ -155,6 +158,7 @@ pub State is saved_state.Stored {
 
     if not tx.skips_proof {
       proved require if before.avoids_suffixes() { after.avoids_suffixes() }
+      proved require if is_sound(before) { is_sound(after) }
       proved require enrolls_again_on_feedback(before, after)
       proved require forgets_only_whole_accounts(before, after)
     }
@@ -234,8 +238,17 @@ pub fn State.give_feedback(edit self, id: Str, row: Enrollment, take given: Feed
   @feedback.put((row.feature, id, row.span.last), given)
 }
 
-pub fn State.listed_suffixes(self) -> Suffixes {
-  Set.of(@suffixes.all().map(row => Text(row.key())))
+pub spec fn are_names_in(suffixes: SuffixTable, names: Suffixes) -> Bool {
+  every name: Text {
+    names.has(name)
+      == any suffix: Host { Text(suffix) == name and suffixes.row(suffix) is not none }
+  }
+}
+
+pub fn names_in(suffixes: SuffixTable) -> Suffixes {
+  claim are_names_in(suffixes, result)
+
+  Set.of(suffixes.all().keys().map(suffix => Text(suffix)))
 }
 
 fn State.includes_suffix(self, scope: Scope) -> Bool {
@@ -274,6 +287,14 @@ fn State.live_enrollments_over(self, suffix: Host) -> List<Text> {
 // Adds a suffix to the list, and revokes the enrollments that cover it. Returns how many did.
 pub fn State.list_suffix(edit self, suffix: Host, now: Moment) -> Int {
   claim if (old self).avoids_suffixes() { @avoids_suffixes() }
+  claim identical(self, State { ..old self, suffixes: @suffixes, enrollments: @enrollments })
+  claim every other: Host {
+    other == suffix or @suffixes.row(other) == (old self).suffixes.row(other)
+  }
+
+  claim every id: Text {
+    if @enrollments.row(id) is some(row) and row.is_live() { (old self).enrollments.row(id) == row }
+  }
 
   if not @suffixes.has(suffix) { @suffixes.insert(suffix, now) }
   ids = @live_enrollments_over(suffix)

@@ -31,7 +31,7 @@ data Listed is Json { suffix: Host, revoked_enrollments: Int }
 
 fn add(caller: Staff<Text>, request: Request, suffix: Host) -> Response {
   database.write(request, caller, (state, tx) => {
-    before = state.listed_suffixes()
+    before = copy state.suffixes
     revoked_enrollments = state.list_suffix(suffix, tx.now)
     metering.regroup_sites(edit state, suffix, before)
     http.json_of(200, Listed { suffix, revoked_enrollments })
@@ -40,7 +40,7 @@ fn add(caller: Staff<Text>, request: Request, suffix: Host) -> Response {
 
 fn remove(caller: Staff<Text>, request: Request, suffix: Host) -> Response {
   database.write(request, caller, (state, _) => {
-    before = state.listed_suffixes()
+    before = copy state.suffixes
     state.suffixes.remove(suffix)
     metering.regroup_sites(edit state, suffix, before)
     http.empty(204)
