@@ -22,6 +22,8 @@ pub Host is FromText {
 
 // False for an IP address, and for a single label such as "com" or "localhost".
 pub fn Host.is_site_name(self) -> Bool {
+  claim if result { Str(self).has('.') }
+
   (_, last_label) = Str(self).cut_last('.')
   last_label?.get(0) is some('a'..='z')
 }

@@ -7,12 +7,14 @@ import ./host { Host }
 import ./sample { Loads, Row, Sample }
 import ./scope { Scope }
 import ./site {
-  differ_only_at, is_in_site, site_of, site_size, sizes_change_only_at_home, sizes_in, Suffixes,
+  covered_loads_are_in_site, differ_only_at, is_in_site, site_of, site_size,
+  sizes_change_only_at_home, sizes_in, Suffixes,
 }
 import ./state { are_names_in, LatestSample, names_in, State, SuffixTable, Throttle }
 import ./throttle { Plan, plan, Rate, rate_for, unlimited }
 import ./throttle_rules {
-  has_true_sizes, is_site_size, is_sound, latest_rows, names_settle_sizes, size_stored,
+  adds_no_use, choices_carry_over, chooses_where_needed, has_true_sizes, is_chosen, is_planned_from,
+  is_site_size, is_sound, latest_rows, names_settle_sizes, predicts_as_planned, size_stored,
 }
 import ./trial { Trial }
 
@@ -67,7 +69,17 @@ pub fn record_sample(
   claim result == usage_on(old state, feature, trial, day, sample)
   claim state.usage.row((feature, day)) == result
   claim state.usage.differs_only_at((old state).usage, (feature, day))
-  claim if is_sound(old state) { is_sound(state) }
+  claim if is_sound(old state) { chooses_where_needed(old state, state) }
+
+  // The sample that's kept is the last one sent for the latest day.
+  claim if is_sound(old state) {
+    state.samples.row(feature) is some(kept)
+      and if (old state).samples.row(feature) is some(was) and was.day > day {
+        identical(kept, was)
+      } else {
+        kept.day == day and identical(kept.sample, sample)
+      }
+  }
 
   measured = usage_on(state, feature, trial, day, sample)
   state.usage.put((feature, day), measured)
@@ -95,8 +107,14 @@ spec fn only_changes(feature: Str, after: State, before: State) -> Bool {
 
 // Call this in any change that could take a trial over its budget.
 pub fn choose_throttle(edit state: State, feature: Str, trial: Trial) {
+  proved require state.trials.row(feature) == trial
   claim only_throttles_differ(state, old state) and only_changes(feature, state, old state)
   claim has_true_sizes(state, feature, state.suffixes)
+  claim if state.samples.row(feature) is none {
+    leaves_alone(feature, state, old state)
+  } else {
+    is_chosen(state, feature)
+  }
 
   sizes = live_sizes(state, feature) else return
   for enrolled, size in sizes {
@@ -115,6 +133,14 @@ pub fn choose_throttle(edit state: State, feature: Str, trial: Trial) {
   })
 
   state.throttles.put(feature, next else panic("the sizes came from a sample"))
+  prove is_planned_from(state, feature, trial, live, sizes)
+  proof predicts_as_planned(state, feature, trial, latest_rows(state, feature), live, sizes)
+}
+
+spec fn covers_no_suffix(state: State, one: Scope) -> Bool {
+  every suffix: Host {
+    state.suffixes.row(suffix) is none or not one.covers(suffix, [suffix])
+  }
 }
 
 // Fits a new or renewed enrollment into the budget, so that a large site doesn't have full use
@@ -130,6 +156,17 @@ pub fn make_room_for(edit state: State, row: Enrollment) {
     }
   }
 
+  claim if Str(row.scope.host).has('.') and covers_no_suffix(state, row.scope) {
+    is_chosen(state, row.feature)
+      or (state.throttles.row(row.feature) == (old state).throttles.row(row.feature)
+        and (every loads in latest_rows(state, row.feature) {
+          not row.scope.covers(loads.page, loads.scripts)
+        })
+        and every one: Enrollment {
+          one.scope == row.scope or size_stored(state, one) == size_stored(old state, one)
+        })
+  }
+
   suffixes = names_in(state.suffixes)
   own_site = site_of(row.scope.host, suffixes)
   is_sampled = state.samples.read(row.feature, latest => {
@@ -141,6 +178,13 @@ pub fn make_room_for(edit state: State, row: Enrollment) {
   } else {
     proof names_settle_sizes(latest_rows(state, row.feature), state.suffixes, suffixes)
     prove site_size(row.scope.host, latest_rows(state, row.feature), suffixes) == 0
+    prove every loads in latest_rows(state, row.feature) {
+      if Str(row.scope.host).has('.') and covers_no_suffix(state, row.scope) {
+        not row.scope.covers(loads.page, loads.scripts)
+      }
+    } by {
+      covered_loads_are_in_site(row.scope, loads, suffixes)
+    }
 
     // An ended enrollment may have left a size here, from when its host was in another site.
     store_size(edit state, row.feature, row.scope, 0)
@@ -161,6 +205,10 @@ pub fn regroup_sites(edit state: State, suffix: Host, was: SuffixTable) {
     }
   }
 
+  claim every feature: Text {
+    leaves_alone(feature, state, old state) or is_chosen(state, feature)
+  }
+
   (before, after) = (names_in(was), names_in(state.suffixes))
   trials = state.trials.all().to_list()
   for at, (feature, trial) in trials {
@@ -172,8 +220,15 @@ pub fn regroup_sites(edit state: State, suffix: Host, was: SuffixTable) {
       }
     }
 
+    invariant every other: Text {
+      leaves_alone(other, state, old state) or is_chosen(state, other)
+    }
+
     if changes_a_size(state, feature, suffix, before, after) {
+      spec earlier = state
       choose_throttle(edit state, feature, trial)
+      prove every other: Text { other == feature or adds_no_use(earlier, state, other) }
+      proof choices_carry_over(earlier, state)
     }
   }
 }

@@ -11,7 +11,9 @@ import ./sample { Loads, Sample }
 import ./scope { Scope }
 import ./site { Suffixes }
 import ./throttle { Allowance }
-import ./throttle_rules { is_sound }
+import ./throttle_rules {
+  chooses_where_needed, choosing_is_enough, is_sound, wastes_only_what_ended,
+}
 import ./trial { Trial }
 
 // The role of the browser team's accounts. Site owners have role 0.
@@ -158,7 +160,13 @@ pub State is saved_state.Stored {
 
     if not tx.skips_proof {
       proved require if before.avoids_suffixes() { after.avoids_suffixes() }
-      proved require if is_sound(before) { is_sound(after) }
+
+      // Each change has to show the first of these two, and the lemma gets the second from it.
+      spec was_sound = before.avoids_suffixes() and is_sound(before)
+      proved require if was_sound { chooses_where_needed(before, after) }
+      proof choosing_is_enough(before, after)
+      proved require if was_sound { is_sound(after) and wastes_only_what_ended(before, after) }
+
       proved require enrolls_again_on_feedback(before, after)
       proved require forgets_only_whole_accounts(before, after)
     }
@@ -194,7 +202,7 @@ spec fn forgets_only_whole_accounts(before: State, after: State) -> Bool {
   }
 }
 
-spec fn State.avoids_suffixes(self) -> Bool {
+pub spec fn State.avoids_suffixes(self) -> Bool {
   every id: Text {
     every suffix: Host {
       if @enrollments.row(id) is some(row)

@@ -19,6 +19,7 @@ pub const unlimited = max_loads * million
 pub fn rate_for(size: Loads, allowance: Allowance) -> Rate {
   claim (result == million) == (size * million <= allowance)
   claim size * result <= allowance
+  claim result == million or size * (result + 1) > allowance
 
   if size * million <= allowance { million } else { allowance / size }
 }
@@ -80,7 +81,7 @@ fn demand_of(row: Row, index: Coverage, sizes: Map<Scope, Loads>) -> Demand {
 pub data Plan { allowance: Allowance, expected_ppm: Int }
 
 // A load gets the feature if any enrollment that covers it lets it through.
-spec fn best_rate(
+pub spec fn best_rate(
   row: Row,
   grants: [Grant],
   sizes: Map<Scope, Loads>,
@@ -105,7 +106,7 @@ spec fn best_rate(
 }
 
 // In millionths of a page load.
-spec fn loads_let_through(
+pub spec fn loads_let_through(
   row: Row,
   grants: [Grant],
   sizes: Map<Scope, Loads>,

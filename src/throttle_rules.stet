@@ -1,20 +1,40 @@
 // What has to be true of the stored sizes and throttles, whatever requests are made. `State.rules`
 // has each change prove that it keeps this true, so a route that should choose a throttle again,
 // and doesn't, isn't proved. None of it runs.
+part proofs/throttle_rules
+
+import ./coverage { Grant }
 import ./enrollment { Enrollment }
 import ./host { Host }
-import ./sample { Row }
+import ./sample { Loads, Row }
+import ./scope { Scope }
 import ./site { order_changes_no_size, site_size, Suffixes }
 import ./state { are_names_in, State, SuffixTable }
+import ./throttle { Allowance, best_rate, loads_let_through, rate_for, unlimited }
+import ./trial { Trial }
 
 pub spec fn is_sound(state: State) -> Bool {
-  every feature: Text {
-    (state.samples.row(feature) is none or state.trials.row(feature) is not none)
-      and has_true_sizes(state, feature, state.suffixes)
+  is_well_formed(state) and every feature: Text {
+    has_true_sizes(state, feature, state.suffixes)
+      and fits_budget(state, feature, allowance_stored(state, feature))
   }
 }
 
-pub proof fn new_state_is_sound() { claim is_sound(State {}) }
+spec fn is_well_formed(state: State) -> Bool {
+  (every id: Text {
+    if state.enrollments.row(id) is some(row) and row.ending is none {
+      Str(row.scope.host).has('.')
+    }
+  })
+    and every feature: Text {
+      state.throttles.row(feature)?.day == state.samples.row(feature)?.day
+        and (state.samples.row(feature) is none or state.trials.row(feature) is not none)
+    }
+}
+
+pub proof fn new_state_is_sound() {
+  claim is_sound(State {}) and every feature: Text { wastes_nothing(State {}, feature) }
+}
 
 // The size that's stored for each live enrollment is its site's, in the latest sample.
 pub spec fn has_true_sizes(state: State, feature: Str, suffixes: SuffixTable) -> Bool {
@@ -27,7 +47,7 @@ pub spec fn has_true_sizes(state: State, feature: Str, suffixes: SuffixTable) ->
   }
 }
 
-pub spec fn size_stored(state: State, row: Enrollment) -> Int {
+pub spec fn size_stored(state: State, row: Enrollment) -> Loads {
   state.sizes.row((row.feature, row.scope.kind.name, row.scope.host)) else 0
 }
 
@@ -38,23 +58,140 @@ pub spec fn is_site_size(size: Int, host: Host, rows: [Row], suffixes: SuffixTab
   }
 }
 
-pub proof fn names_settle_sizes(rows: [Row], suffixes: SuffixTable, names: Suffixes) {
-  require are_names_in(suffixes, names)
-  claim every host: Host {
-    every size: Int {
-      is_site_size(size, host, rows, suffixes) == (size == site_size(host, rows, names))
-    }
-  } by {
-    prove every others: Suffixes {
-      if are_names_in(suffixes, others) {
-        site_size(host, rows, others) == site_size(host, rows, names)
+pub spec fn allowance_stored(state: State, feature: Str) -> Allowance {
+  state.throttles.row(feature)?.allowance else unlimited
+}
+
+// If the latest sample's loads came again, those that this allowance lets through would be within
+// 80% of the ceiling.
+pub spec fn fits_budget(state: State, feature: Str, allowance: Allowance) -> Bool {
+  if state.samples.row(feature) is some(latest) and state.trials.row(feature) is some(trial) {
+    5 * predicted_use(state, feature, trial, latest.sample.rows, allowance)
+      <= 4 * trial.ceiling * latest.sample.page_loads
+  } else {
+    true
+  }
+}
+
+// In millionths of a page load. A page gets the best of its rates.
+spec fn predicted_use(
+  state: State,
+  feature: Str,
+  trial: Trial,
+  rows: [Row],
+  allowance: Allowance,
+) -> Int {
+  opaque
+  rows.sum(loads => {
+    (loads.used + loads.throttled) * best_in(state, feature, trial, loads, allowance)
+  })
+}
+
+spec fn best_offer(
+  state: State,
+  entries: [(Text, Enrollment)],
+  feature: Str,
+  trial: Trial,
+  loads: Row,
+  allowance: Allowance,
+) -> Int {
+  claim result >= 0
+  claim every (_, row) in entries {
+    offer(state, row, feature, trial, loads, allowance) <= result
+  }
+
+  claim result == 0 or any (_, row) in entries {
+    offer(state, row, feature, trial, loads, allowance) == result
+  }
+
+  (_, last) = entries.last() else return 0
+  max(
+    offer(state, last, feature, trial, loads, allowance),
+    best_offer(state, entries[..entries.size - 1], feature, trial, loads, allowance),
+  )
+}
+
+// The rate that one enrollment gives to these loads.
+spec fn offer(
+  state: State,
+  row: Enrollment,
+  feature: Str,
+  trial: Trial,
+  loads: Row,
+  allowance: Allowance,
+) -> Int {
+  if row.is_live_in(feature) and row.covers(trial, loads) {
+    rate_for(size_stored(state, row), allowance)
+  } else {
+    0
+  }
+}
+
+// Any higher allowance than the stored one would pass the budget.
+pub spec fn wastes_nothing(state: State, feature: Str) -> Bool {
+  every higher: Allowance {
+    if higher > allowance_stored(state, feature) { not fits_budget(state, feature, higher) }
+  }
+}
+
+// Nobody is throttled more than the budget takes, except that what an ended enrollment frees isn't
+// shared out until the throttle is next chosen. A new sample or a change to the trial can't wait.
+pub spec fn wastes_only_what_ended(before: State, after: State) -> Bool {
+  every feature: Text {
+    wastes_nothing(after, feature)
+      or (has_same_terms(before, after, feature)
+        and (ends_one(before, after, feature) or not wastes_nothing(before, feature)))
+  }
+}
+
+spec fn has_same_terms(before: State, after: State, feature: Str) -> Bool {
+  identical(after.samples.row(feature), before.samples.row(feature))
+    and after.throttles.row(feature) == before.throttles.row(feature)
+    and (after.samples.row(feature) is none
+      or identical(after.trials.row(feature), before.trials.row(feature)))
+}
+
+spec fn ends_one(before: State, after: State, feature: Str) -> Bool {
+  any id: Text {
+    is_live(before, feature, id) and not is_live(after, feature, id)
+  }
+}
+
+spec fn is_live(state: State, feature: Str, id: Str) -> Bool {
+  state.enrollments.row(id) is some(row) and row.is_live_in(feature)
+}
+
+// The throttle is just what the latest sample calls for.
+pub spec fn is_chosen(state: State, feature: Str) -> Bool {
+  state.throttles.row(feature)?.day == state.samples.row(feature)?.day
+    and fits_budget(state, feature, allowance_stored(state, feature))
+    and wastes_nothing(state, feature)
+}
+
+// Each enrollment that's still live covers the sampled loads that it did, at the size that it had.
+pub spec fn adds_no_use(before: State, after: State, feature: Str) -> Bool {
+  has_same_terms(before, after, feature) and every id: Text {
+    if after.enrollments.row(id) is some(row)
+        and row.is_live_in(feature)
+        and after.samples.row(feature) is some(latest)
+        and after.trials.row(feature) is some(trial) {
+      every loads in latest.sample.rows {
+        if before.enrollments.row(id) is some(was)
+            and was.is_live_in(feature)
+            and was.covers(trial, loads) {
+          row.covers(trial, loads) and size_stored(after, row) == size_stored(before, was)
+        } else {
+          not row.covers(trial, loads)
+        }
       }
-    } by {
-      order_changes_no_size(host, rows, names, others)
     }
   }
 }
 
-pub spec fn latest_rows(state: State, feature: Str) -> [Row] {
-  if state.samples.row(feature) is some(latest) { latest.sample.rows } else { [] }
+// What each change has to show. `is_sound` and `wastes_only_what_ended` follow from it.
+pub spec fn chooses_where_needed(before: State, after: State) -> Bool {
+  is_well_formed(after) and every feature: Text {
+    has_true_sizes(after, feature, after.suffixes)
+      and (adds_no_use(before, after, feature) or is_chosen(after, feature))
+  }
 }

@@ -1,0 +1,185 @@
+// The lemmas that join the rules to the code, and carry a budget from one state to the next.
+part of throttle_rules
+
+pub proof fn names_settle_sizes(rows: [Row], suffixes: SuffixTable, names: Suffixes) {
+  require are_names_in(suffixes, names)
+  claim every host: Host {
+    every size: Int {
+      is_site_size(size, host, rows, suffixes) == (size == site_size(host, rows, names))
+    }
+  } by {
+    prove every others: Suffixes {
+      if are_names_in(suffixes, others) {
+        site_size(host, rows, others) == site_size(host, rows, names)
+      }
+    } by {
+      order_changes_no_size(host, rows, names, others)
+    }
+  }
+}
+
+pub spec fn latest_rows(state: State, feature: Str) -> [Row] {
+  if state.samples.row(feature) is some(latest) { latest.sample.rows } else { [] }
+}
+
+spec fn best_in(state: State, feature: Str, trial: Trial, loads: Row, allowance: Allowance) -> Int {
+  opaque
+
+  claim result >= 0
+  claim every id: Text {
+    if state.enrollments.row(id) is some(row) {
+      offer(state, row, feature, trial, loads, allowance) <= result
+    }
+  }
+
+  claim result == 0 or any id: Text {
+    state.enrollments.row(id) is some(row)
+      and offer(state, row, feature, trial, loads, allowance) == result
+  }
+
+  best_offer(state, state.enrollments.entries(), feature, trial, loads, allowance)
+}
+
+// The stored enrollments and sizes predict what `throttle.plan` did from its own.
+pub proof fn predicts_as_planned(
+  state: State,
+  feature: Str,
+  trial: Trial,
+  rows: [Row],
+  grants: [Grant],
+  sizes: Map<Scope, Loads>,
+) {
+  require is_planned_from(state, feature, trial, grants, sizes)
+  claim every allowance: Allowance {
+    predicted_use(state, feature, trial, rows, allowance)
+      == rows.sum(row => loads_let_through(row, grants, sizes, allowance))
+  } by {
+    prove every loads in rows {
+      (loads.used + loads.throttled) * best_in(state, feature, trial, loads, allowance)
+        == loads_let_through(loads, grants, sizes, allowance)
+    } by {
+      offers_as_planned(state, feature, trial, loads, allowance, grants, sizes)
+    }
+  }
+}
+
+pub spec fn is_planned_from(
+  state: State,
+  feature: Str,
+  trial: Trial,
+  grants: [Grant],
+  sizes: Map<Scope, Loads>,
+) -> Bool {
+  (every id: Text {
+    if state.enrollments.row(id) is some(row) and row.is_live_in(feature) {
+      sizes.get(row.scope) == size_stored(state, row)
+        and if row.grant_in(trial) is some(grant) { grants.has(grant) } else { true }
+    }
+  })
+    and every grant in grants {
+      any id: Text {
+        state.enrollments.row(id) is some(row)
+          and row.is_live_in(feature)
+          and row.grant_in(trial) == grant
+      }
+    }
+}
+
+proof fn offers_as_planned(
+  state: State,
+  feature: Str,
+  trial: Trial,
+  loads: Row,
+  allowance: Allowance,
+  grants: [Grant],
+  sizes: Map<Scope, Loads>,
+) {
+  require is_planned_from(state, feature, trial, grants, sizes)
+  claim best_in(state, feature, trial, loads, allowance)
+    == best_rate(loads, grants, sizes, allowance)
+
+  prove best_in(state, feature, trial, loads, allowance)
+    <= best_rate(loads, grants, sizes, allowance)
+  prove best_in(state, feature, trial, loads, allowance)
+    >= best_rate(loads, grants, sizes, allowance)
+}
+
+proof fn offers_carry_over(
+  before: State,
+  after: State,
+  feature: Text,
+  trial: Trial,
+  loads: Row,
+  allowance: Allowance,
+) {
+  require adds_no_use(before, after, feature) and after.trials.row(feature) == trial
+  require latest_rows(after, feature).has(loads)
+
+  spec was = best_in(before, feature, trial, loads, allowance)
+  spec now = best_in(after, feature, trial, loads, allowance)
+  claim now <= was
+  claim now >= was or ends_one(before, after, feature)
+}
+
+pub proof fn budget_carries_over(before: State, after: State, feature: Text, allowance: Allowance) {
+  require adds_no_use(before, after, feature)
+  claim if fits_budget(before, feature, allowance) { fits_budget(after, feature, allowance) }
+  claim if fits_budget(after, feature, allowance) {
+    fits_budget(before, feature, allowance) or ends_one(before, after, feature)
+  }
+
+  if after.samples.row(feature) is some(latest) and after.trials.row(feature) is some(trial) {
+    spec rows = latest.sample.rows
+    prove every loads in rows {
+      (loads.used + loads.throttled) * best_in(after, feature, trial, loads, allowance)
+        <= (loads.used + loads.throttled) * best_in(before, feature, trial, loads, allowance)
+    } by {
+      offers_carry_over(before, after, feature, trial, loads, allowance)
+    }
+
+    prove predicted_use(after, feature, trial, rows, allowance)
+      <= predicted_use(before, feature, trial, rows, allowance)
+
+    if not ends_one(before, after, feature) {
+      prove every loads in rows {
+        best_in(after, feature, trial, loads, allowance)
+          == best_in(before, feature, trial, loads, allowance)
+      } by {
+        offers_carry_over(before, after, feature, trial, loads, allowance)
+      }
+
+      prove predicted_use(after, feature, trial, rows, allowance)
+        == predicted_use(before, feature, trial, rows, allowance)
+    }
+  }
+}
+
+pub proof fn choices_carry_over(before: State, after: State) {
+  claim every feature: Text {
+    if adds_no_use(before, after, feature) {
+      every allowance: Allowance {
+        (not fits_budget(before, feature, allowance) or fits_budget(after, feature, allowance))
+          and (not fits_budget(after, feature, allowance)
+            or fits_budget(before, feature, allowance)
+            or ends_one(before, after, feature))
+      }
+    }
+  } by {
+    prove every allowance: Allowance {
+      (not fits_budget(before, feature, allowance) or fits_budget(after, feature, allowance))
+        and (not fits_budget(after, feature, allowance)
+          or fits_budget(before, feature, allowance)
+          or ends_one(before, after, feature))
+    } by {
+      budget_carries_over(before, after, feature, allowance)
+    }
+  }
+}
+
+pub proof fn choosing_is_enough(before: State, after: State) {
+  claim if is_sound(before) and chooses_where_needed(before, after) {
+    is_sound(after) and wastes_only_what_ended(before, after)
+  }
+
+  choices_carry_over(before, after)
+}
