@@ -14,7 +14,8 @@ import ./state { are_names_in, LatestSample, names_in, State, SuffixTable, Throt
 import ./throttle { Plan, plan, Rate, rate_for, unlimited }
 import ./throttle_rules {
   adds_no_use, choices_carry_over, chooses_where_needed, has_true_sizes, is_chosen, is_planned_from,
-  is_site_size, is_sound, latest_rows, names_settle_sizes, predicts_as_planned, size_stored,
+  is_site_size, is_sound, latest_rows, names_settle_sizes, predicts_as_planned, rate_stored,
+  size_stored,
 }
 import ./trial { Trial }
 
@@ -357,6 +358,8 @@ pub fn size_of(state: State, row: Enrollment) -> Loads {
 }
 
 pub fn rate_of(state: State, row: Enrollment) -> Rate {
+  claim result == rate_stored(state, row)
+
   rate_for(size_of(state, row), state.throttles.get(row.feature)?.allowance else unlimited)
 }
 

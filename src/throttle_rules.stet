@@ -62,6 +62,29 @@ pub spec fn allowance_stored(state: State, feature: Str) -> Allowance {
   state.throttles.row(feature)?.allowance else unlimited
 }
 
+pub spec fn rate_stored(state: State, row: Enrollment) -> Int {
+  rate_for(size_stored(state, row), allowance_stored(state, row.feature))
+}
+
+// However their owners divide their enrollments, no site has a lower rate than one that's as large.
+// So all of a site's live enrollments have one rate.
+pub proof fn small_sites_are_throttled_last(
+  state: State,
+  small_id: Text,
+  large_id: Text,
+  suffixes: Suffixes,
+) {
+  require is_sound(state) and are_names_in(state.suffixes, suffixes)
+  claim if state.enrollments.row(small_id) is some(small)
+      and state.enrollments.row(large_id) is some(large)
+      and small.ending is none
+      and large.is_live_in(small.feature)
+      and site_size(small.scope.host, latest_rows(state, small.feature), suffixes)
+        <= site_size(large.scope.host, latest_rows(state, small.feature), suffixes) {
+    rate_stored(state, small) >= rate_stored(state, large)
+  }
+}
+
 // If the latest sample's loads came again, those that this allowance lets through would be within
 // 80% of the ceiling.
 pub spec fn fits_budget(state: State, feature: Str, allowance: Allowance) -> Bool {

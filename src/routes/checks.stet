@@ -7,7 +7,8 @@ import server/verbs { Verbs }
 import ../host { Host }
 import ../metering
 import ../releases { Release }
-import ../state { database }
+import ../state { database, State }
+import ../throttle_rules { rate_stored }
 import ../verdict { Bucket, decide, PageLoad, Verdict }
 
 pub fn add_routes(edit router: http.Router<Text>) { router.read("GET /check/:id", check_load) }
@@ -22,8 +23,23 @@ data Question is http.Query {
 
 data Answer is Json { feature: Text, enabled: Bool, reason: Verdict }
 
-fn check_load(_: Anyone, id: Str, asked: Question) -> Answer {
-  state = database.state()
+fn check_load(_: Anyone, id: Str, asked: Question) -> Answer { answer(database.state(), id, asked) }
+
+fn answer(state: State, id: Str, asked: Question) -> Answer {
+  // A browser gets the feature at just the rate that throttle_rules.stet counts on, and never from
+  // an enrollment that has ended, or past its trial's last release.
+  claim succeeds == (state.enrollments.row(id) is not none)
+  claim if succeeds {
+    result.enabled
+      == (state.enrollments.row(id) is some(row)
+        and state.trials.row(row.feature) is some(trial)
+        and row.ending is none
+        and row.scope.covers(asked.page, asked.script)
+        and row.span.first <= asked.release <= row.span.last
+        and asked.release <= trial.span.last
+        and asked.bucket < rate_stored(state, row))
+  }
+
   row = error.found(state.enrollments.get(id))
   load = PageLoad {
     page: asked.page,

@@ -10,6 +10,7 @@ import ../releases { Release }
 import ../renewal { Feedback }
 import ../scope { Kind }
 import ../state { State }
+import ../throttle_rules { rate_stored }
 
 pub data EnrollmentView {
   id: Text,
@@ -29,6 +30,8 @@ pub data EnrollmentView {
 pub EnrollmentView is Json
 
 pub fn view(state: State, id: Str, row: Enrollment) -> EnrollmentView {
+  claim result.rate_ppm == if row.ending is none { rate_stored(state, row) } else { 0 }
+
   trial = state.trial_of(row)
   EnrollmentView {
     id,
