@@ -29,12 +29,7 @@ pub fn Coverage.new(grants: [Grant]) -> Coverage {
   claim every grant in grants { result.lists(grant.scope) }
 
   var index = Coverage {}
-  for at, grant in grants {
-    invariant every other: Grant { index.holds(other) == grants[..at].has(other) }
-    invariant every other in grants[..at] { index.lists(other.scope) }
-
-    index.add(grant)
-  }
+  for grant in grants { index.add(grant) }
 
   index
 }

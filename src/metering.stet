@@ -119,7 +119,6 @@ pub fn choose_throttle(edit state: State, feature: Str, trial: Trial) {
 
   sizes = live_sizes(state, feature) else return
   for enrolled, size in sizes {
-    invariant only_changes(feature, state, old state)
     invariant every one, measured in sizes {
       _rest.has(one) or stored_size(state, feature, one) == measured
     }
@@ -213,7 +212,6 @@ pub fn regroup_sites(edit state: State, suffix: Host, was: SuffixTable) {
   (before, after) = (names_in(was), names_in(state.suffixes))
   trials = state.trials.all().to_list()
   for at, (feature, trial) in trials {
-    invariant only_throttles_differ(state, old state)
     invariant every other: Text {
       if has_true_sizes(old state, other, was) {
         has_true_sizes(state, other, state.suffixes)
@@ -221,13 +219,11 @@ pub fn regroup_sites(edit state: State, suffix: Host, was: SuffixTable) {
       }
     }
 
-    invariant every other: Text {
-      leaves_alone(other, state, old state) or is_chosen(state, other)
-    }
-
     if changes_a_size(state, feature, suffix, before, after) {
       spec earlier = state
       choose_throttle(edit state, feature, trial)
+
+      // A throttle that an earlier pass chose is still right.
       prove every other: Text { other == feature or adds_no_use(earlier, state, other) }
       proof choices_carry_over(earlier, state)
     }

@@ -150,9 +150,6 @@ proof fn demand_is_met(
 
   claim demand.loads * rate_for(demand.size, allowance)
     <= loads_let_through(row, grants, sizes, higher)
-
-  prove rate_for(demand.size, allowance) <= rate_for(demand.size, higher)
-  prove demand.loads == 0 or rate_for(demand.size, higher) <= best_rate(row, grants, sizes, higher)
 }
 
 // `sizes` has the size of each grant's site.
@@ -179,6 +176,10 @@ pub fn plan(sample: Sample, grants: [Grant], sizes: Map<Scope, Loads>, ceiling: 
   } by {
     demand_bounds_use(sample.rows[i], demands[i], grants, sizes, allowance)
   }
+
+  // So the demands, which are within the budget, account for all that's let through.
+  prove sample.rows.sum(row => loads_let_through(row, grants, sizes, allowance))
+    <= demands.sum(demand => demand.loads * rate_for(demand.size, allowance))
 
   prove every higher: Allowance {
     if higher > allowance {

@@ -27,9 +27,6 @@ proof fn domain_is_in_one_site(name: Str, domain: Str, suffixes: Suffixes) {
   claim site_from(name, suffixes) == site_from(domain, suffixes)
 
   if name.size > domain.size and name.cut('.').1 is some(parent) {
-    prove is_at_or_below(parent, domain)
-    prove parent.has('.')
-    prove not suffixes.has(parent)
     domain_is_in_one_site(parent, domain, suffixes)
   }
 }
@@ -109,8 +106,6 @@ proof fn stays_in_or_out(row: Row, host: Host, suffix: Host, before: Suffixes, a
       (site_of(other, before) == site_of(host, before))
         == (site_of(other, after) == site_of(host, after))
     }
-  } by {
-    moves_only_at_home(Str(other), suffix, before, after)
   }
 }
 
@@ -129,9 +124,5 @@ pub proof fn order_changes_no_size(host: Host, rows: [Row], one: Suffixes, other
 
   prove every name: Host { site_of(name, one) == site_of(name, other) } by {
     order_changes_no_site(Str(name), one, other)
-  }
-
-  prove every row in rows {
-    counts_for(row, site_of(host, one), one) == counts_for(row, site_of(host, other), other)
   }
 }

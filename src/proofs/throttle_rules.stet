@@ -97,28 +97,6 @@ proof fn offers_as_planned(
   require is_planned_from(state, feature, trial, grants, sizes)
   claim best_in(state, feature, trial, loads, allowance)
     == best_rate(loads, grants, sizes, allowance)
-
-  prove best_in(state, feature, trial, loads, allowance)
-    <= best_rate(loads, grants, sizes, allowance)
-  prove best_in(state, feature, trial, loads, allowance)
-    >= best_rate(loads, grants, sizes, allowance)
-}
-
-proof fn offers_carry_over(
-  before: State,
-  after: State,
-  feature: Text,
-  trial: Trial,
-  loads: Row,
-  allowance: Allowance,
-) {
-  require adds_no_use(before, after, feature) and after.trials.row(feature) == trial
-  require latest_rows(after, feature).has(loads)
-
-  spec was = best_in(before, feature, trial, loads, allowance)
-  spec now = best_in(after, feature, trial, loads, allowance)
-  claim now <= was
-  claim now >= was or ends_one(before, after, feature)
 }
 
 pub proof fn budget_carries_over(before: State, after: State, feature: Text, allowance: Allowance) {
@@ -133,8 +111,6 @@ pub proof fn budget_carries_over(before: State, after: State, feature: Text, all
     prove every loads in rows {
       (loads.used + loads.throttled) * best_in(after, feature, trial, loads, allowance)
         <= (loads.used + loads.throttled) * best_in(before, feature, trial, loads, allowance)
-    } by {
-      offers_carry_over(before, after, feature, trial, loads, allowance)
     }
 
     prove predicted_use(after, feature, trial, rows, allowance)
@@ -144,12 +120,7 @@ pub proof fn budget_carries_over(before: State, after: State, feature: Text, all
       prove every loads in rows {
         best_in(after, feature, trial, loads, allowance)
           == best_in(before, feature, trial, loads, allowance)
-      } by {
-        offers_carry_over(before, after, feature, trial, loads, allowance)
       }
-
-      prove predicted_use(after, feature, trial, rows, allowance)
-        == predicted_use(before, feature, trial, rows, allowance)
     }
   }
 }
