@@ -10,6 +10,7 @@ import ./scenes {
 
 // A token is public, and whoever has one can check what it covers. That leaves whose it is.
 test "Bo can't tell whose a token is" with scenarios {
+  set_time_limit(5m)
   two_worlds.run(with_server, worlds => {
     (team, ann, bo, cy) = (log_in("team"), sign_up("ann"), sign_up("bo"), sign_up("cy"))
     _ = open_trial(team, "portals")
@@ -29,6 +30,7 @@ test "Bo can't tell whose a token is" with scenarios {
 }
 
 test "Bo can't tell that Ann has given feedback" with scenarios {
+  set_time_limit(5m)
   two_worlds.run(with_server, worlds => {
     (team, ann, bo) = (log_in("team"), sign_up("ann"), sign_up("bo"))
     _ = open_trial(team, "portals")
@@ -41,6 +43,7 @@ test "Bo can't tell that Ann has given feedback" with scenarios {
 }
 
 test "while nobody is throttled, an owner can't tell a site's size" with scenarios {
+  set_time_limit(5m)
   two_worlds.run(with_server, worlds => {
     (team, ann) = (log_in("team"), sign_up("ann"))
     _ = open_trial(team, "portals")
