@@ -6,6 +6,9 @@
   does. So an owner can give feedback on a host's enrollment for 120 to 123, enroll its domain for
   124 to 127, and in 127 renew the first with that same feedback. That's one extra term. Using it up
   would also make someone who adds a script in mid-term give feedback twice for one term.
+- **Should ending an enrollment choose the throttle again at once (rule 4)?** Today what it frees
+  waits for the next choice, as "Other rules" says. Until then the rest are throttled more than the
+  budget takes, so the second half of rule 4 holds only apart from that.
 
 ## Rules that must always hold
 

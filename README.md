@@ -87,23 +87,56 @@ keeps one random `bucket` from 0 to 999,999, and gets the feature if that's belo
 
 ## What's proved, and what isn't
 
-Proved, for every input on which the code returns, and trusting the store:
+**Proved of the saved data,** after any requests to a server that started empty. A route that's added
+later has to prove these too. They're in `State.rules` and src/throttle_rules.stet.
 
-- A sample's covered page loads each count exactly once, however many enrollments cover them.
-- Whatever requests are made, no enrollment covers a listed suffix, unless it's been withdrawn or
-  revoked. One that has stays that way, and turns nothing on.
-- No enrollment has a lower rate than one of the same trial whose recorded size is larger.
-- When a throttle is chosen, each live enrollment's recorded size becomes its site's, as defined
-  above. So a site then has one rate, and no smaller site has a lower one.
-- The sample's loads that a newly chosen throttle would let through are at most 80% of the ceiling.
-- No route extends an enrollment without feedback on its current term, or past the trial's last
-  release. A browser is never granted a feature past that release, even if it's been moved earlier.
+- No live enrollment covers a listed suffix. One that's been withdrawn or revoked stays that way.
+- Each live enrollment's recorded size is its site's, as defined above. So a site has one rate in a
+  trial, and no smaller site has a lower one.
+- Of the latest sample's loads, those that the live enrollments' rates would let through are at most
+  80% of the ceiling.
+- Any higher allowance would pass that 80%, with one exception. After an enrollment is withdrawn,
+  revoked or deleted, the allowance may stay lower than it need be. That ends, at the latest, when
+  the allowance, the latest sample or the trial next changes.
+- No enrollment is made or extended past its trial's last release, or extended without feedback on
+  its current term. None loses a release, or changes its owner, trial, kind or host.
+- An account can't enroll a host that one of its earlier enrollments in the trial took in, for a
+  release outside that one's span, without feedback on that one's current term. Nor can it delete one
+  enrollment and keep another. That feedback can still serve for a renewal too (see NOTES.md).
+- Only the team edits trials, suffixes, samples and the release. An enrollment is edited only by its
+  owner or the team, and its feedback only by its owner.
 
-Checked on every change: only the team edits trials, suffixes and samples, and an owner edits only
-their own enrollments and feedback.
+**Proved of the functions that the routes call:**
 
-Only tested: picking the enrollments that a sample is measured against; reading the suffix list that
-sites are grouped by; storing the allowance; choosing the throttle again when it should be, as for a
-new suffix or an earlier build's data; that it cuts no more than it must; that enrolling a site again
-doesn't skip feedback; that each host has one spelling; who may read what; the JSON that's read and
-sent; and surviving crashes and races.
+- A sample's loads each count exactly once if any of the trial's enrollments covers them, leaving out
+  those that ended before its day. That count is what's saved for the day, and the share is rounded up
+  from it. The sample that's kept for the throttle is the last one sent for the latest day.
+- A browser gets the feature exactly when its token's enrollment is live and covers the page, the
+  release is in that span and not past the trial's last, and its bucket is below the rate. That's the
+  rate that the rules above are about, and the one that the owner is shown.
+- `GET /enrollments/:id` shows an owner each of their own enrollments, and no other. Apart from
+  through the throttle, nobody else's enrollment or feedback makes any difference to that reply, or
+  to its refusal. `GET /enrollments` has only their own, because each row's owner is checked on every
+  call. Neither has a `sampled_loads`, but rates can give a size away (see NOTES.md).
+
+**Where the proofs stop.** They cover calls that return, and trust the store and the sign-in. They
+use the code's own definition of which pages each kind of enrollment covers, which is tested. Data
+that an earlier build saved is taken to keep the rules, except that its sizes are put right at the
+start.
+
+**Also checked at run time,** on every change: who edits what, and the rules on suffixes, endings and
+spans. Feedback for enrolling again, sizes and the budget have no such second check.
+
+**Only tested:**
+
+- That a valid request is accepted, and does what was asked.
+- That each handler passes the real caller and inputs to those functions, and the JSON that's read
+  and sent, including `full_use_up_to` and `expected_share_ppm`.
+- The other moments, listed in NOTES.md, at which what an ended enrollment freed is shared out.
+- That the team's lists are closed to owners, that an owner's list is complete, and that no other reply
+  says whose a token is or whether it has feedback.
+- That the start goes through every trial's sizes, that each host has one spelling, and surviving
+  crashes and races.
+
+src/fairness.tests checks drawn histories of requests against an exact model. A plain `stet test` draws
+only a few, so use `--thorough`.

@@ -3,17 +3,18 @@
 // decisions.
 //
 // What must never happen, and what stops it:
-// - A page load counts twice. The claims on `coverage.measure`.
+// - A page load counts twice. The claims on `coverage.measure` and `metering.record_sample`.
 // - An enrollment covers a shared suffix. `State.rules`, which is proved for every route.
 // - A small site is throttled while a larger one isn't, however either divides its enrollments.
-//   `metering.choose_throttle` is proved to give each enrollment its site's size, and
-//   `metering.larger_sites_are_throttled_first` proves the order.
-// - A throttle lets too much through. The claims on `throttle.plan`. A change that can add use or
-//   regroup sites has to call `metering.choose_throttle`, which only metering.tests and
-//   fairness.tests check.
-// - Someone renews without feedback, or past the trial's last release. `State.rules`, and the claim
-//   on `verdict.decide` for a trial that's cut short.
-// - An owner reaches another's enrollment. access.stet and `State.rules`.
+//   throttle_rules.stet, which `State.rules` has every route prove.
+// - A throttle lets too much through, or cuts more than it must. throttle_rules.stet again. A
+//   change that can add use or regroup sites isn't proved unless it calls
+//   `metering.choose_throttle`.
+// - Someone renews, or enrolls a site again, without feedback. `State.rules`.
+// - A feature is on past the trial's last release. `State.rules`, and the claim on `checks.answer`
+//   for a trial that's cut short.
+// - An owner changes or sees another's enrollment. `State.rules`, access.stet and
+//   routes/views.stet.
 
 import cores
 import settings

@@ -1,5 +1,5 @@
-// These tests break each rule in `State.rules` on purpose. The routes never do, so nothing else
-// would notice if a rule were weakened or removed.
+// These tests break each run-time rule in `State.rules` on purpose. The routes never do, so nothing
+// else would notice if a rule were weakened or removed.
 import ./fixtures { enrolled, host_named, portals, span_of, withdrawn }
 
 // Ann has enrolled the domain a.com, with the id "a".
