@@ -90,9 +90,9 @@ keeps one random `bucket` from 0 to 999,999, and gets the feature if that's belo
 **Proved of the saved data,** after any requests to a server that started empty. A route that's added
 later has to prove these too. They're in `State.rules` and src/throttle_rules.stet.
 
-- No live enrollment covers a listed suffix. One that's been withdrawn or revoked stays that way.
-- Each live enrollment's recorded size is its site's, as defined above. So a site has one rate in a
-  trial, and no smaller site has a lower one.
+- No live enrollment covers a listed suffix. One that's been withdrawn or revoked is never live again.
+- Once a trial has a sample, each live enrollment's recorded size is its site's, as defined above. So
+  a site has one rate in a trial, and no smaller site has a lower one.
 - Of the latest sample's loads, those that the live enrollments' rates would let through are at most
   80% of the ceiling.
 - Any higher allowance would pass that 80%, with one exception. After an enrollment is withdrawn,
