@@ -1,5 +1,5 @@
 import tasks
-import server/scenarios { TestClient }
+import server/scenarios { TestClient, becomes_true }
 import ./fixtures { row_of }
 import ./sample { million, Row }
 import ./scenes {
@@ -55,6 +55,33 @@ test "a site that enrolls or renews between samples is throttled at once" with s
     _ = ann.post("/enrollments/{lapsed}/renew", "")
     _ = enroll(sign_up("bo"), "domain", "a.com")
     expect percents(team) == [25, 40, 25]
+  })
+}
+
+type WayToEnd = withdraw | revoke | list_suffix | close_account
+
+test "however an enrollment ends, what it frees is shared out at once" with scenarios {
+  way = each(WayToEnd.all)
+  with_trial((team, ann) => {
+    eve = sign_up("eve")
+    small = enroll(ann, "host", "small.com").text_at("id")
+    news = enroll(eve, "host", "news.com").text_at("id")
+    _ = send_sample(team, "2027-02-28", [row_of("small.com", 3000), row_of("news.com", 47_123)])
+    expect ask(small, "small.com", 120, 999_999) == "throttled"
+
+    match way {
+      :withdraw => _ = eve.post("/enrollments/{news}/withdraw", "")
+      :revoke => _ = team.post("/enrollments/{news}/revoke", "")
+      :list_suffix => _ = team.put("/suffixes/news.com", "")
+      :close_account => {
+        _ = eve.delete("/me")
+        expect becomes_true(10s, () => percents(team).size == 1)
+      }
+    }
+
+    expect ask(small, "small.com", 120, 999_999) == "granted"
+    expect team.get("/trials/portals/throttle").body
+      == `{"day":"2027-02-28","full_use_up_to":null,"expected_share_ppm":3000}`
   })
 }
 

@@ -71,3 +71,20 @@ test "a start leaves a throttle alone if its sizes are right, and needs no room 
     expect ask(ids[0], "a.com", 120, 500_000) == "throttled"
   })
 }
+
+test "a start shares out what an earlier build held back for an ended enrollment" with scenarios {
+  scenarios.run(
+    main_after_old_build,
+    settings: ["ADMIN_NAME=team", "ADMIN_PASSWORD=team password"],
+    () => {
+      (team, ann) = (log_in("team"), sign_up("ann"))
+      _ = open_trial(team, "portals")
+      id = enroll(ann, "host", "small.com").text_at("id")
+      _ = send_sample(team, "2027-02-28", [row_of("small.com", 3000)])
+
+      kill()
+      start(["OLD_DATA=1"])
+      expect ask(id, "small.com", 120, 999_999) == "granted"
+    },
+  )
+}
