@@ -78,8 +78,7 @@ data History {
   release: Int = 120,
   today: Int = 0,
   latest_day: Int? = none,
-  rows: List<Row> = [],    // of the latest day
-  allowance: Int? = none,  // in millionths of a load, or none if nobody is throttled
+  rows: List<Row> = [],  // of the latest day
 }
 
 fn History.act(edit self, action: Action) {
@@ -104,20 +103,19 @@ fn History.act(edit self, action: Action) {
         if one.takes_in(name.text) { one.ended_on = one.ended_on else @today }
       }
 
-      @regroup(@suffixes.filter(other => other != name.text) + [Text(name.text)])
+      @suffixes.push_unique(name.text)
     }
     :unlist(at) => {
       if @suffixes.is_empty() { return }
       suffix = @suffixes[at % @suffixes.size]
       expect @team.delete("/suffixes/{suffix}").status() == 204
-      @regroup(@suffixes.filter(other => other != suffix))
+      @suffixes.retain(other => other != suffix)
     }
     :change_trial(ceiling, is_short) => {
       @ceiling = 1000 + 2000 * ceiling
       @last_release = if is_short { 123 } else { 130 }
       body = json.object().put("ceiling_ppm", @ceiling).put("last_release", @last_release)
       expect @team.patch("/trials/portals", body.finish()).status() == 200
-      @choose_throttle()
     }
     :move_release(step) => {
       @release = 119 + 2 * step
@@ -158,7 +156,6 @@ fn History.enroll(edit self, new: AnyEnrollment) {
 
   one.id = reply.text_at("id")
   @enrolled.push(one)
-  if @rows.any(row => @is_in_site(row, one.host)) { @choose_throttle() }
 }
 
 fn History.refusal_of(self, new: Enrolled) -> Text? {
@@ -193,7 +190,6 @@ fn History.renew(edit self, at: Int) {
 
   expect reply.status() == 200
   @enrolled[at] = Enrolled { ..one, last, has_feedback: false }
-  if @rows.any(row => @is_in_site(row, one.host)) { @choose_throttle() }
 }
 
 // Another account takes its place.
@@ -223,25 +219,7 @@ fn History.send(edit self, drawn: AnySample, days_ago: Int) {
   expect usage.int_at("throttled") == covered.sum(row => row.throttled)
   expect usage.int_at("uncovered") == loads_in(rows) - loads_in(covered)
 
-  if day >= (@latest_day else day) {
-    (@latest_day, @rows) = (day, rows)
-    @choose_throttle()
-  }
-}
-
-fn History.regroup(edit self, suffixes: List<Text>) {
-  before = @sizes()
-  @suffixes = suffixes
-  if @sizes() != before { @choose_throttle() }
-}
-
-// The size of each site that has any loads, and of each live enrollment.
-fn History.sizes(self) -> (Map<Text, Int>, List<Int>) {
-  loaded = Name.all.filter(name => @size_of(name.text) > 0)
-  (
-    Map.of(loaded, name => (@site_of(name.text), @size_of(name.text))),
-    @live().map(one => @size_of(one.host)),
-  )
+  if day >= (@latest_day else day) { (@latest_day, @rows) = (day, rows) }
 }
 
 fn loads_in(rows: [Row]) -> Int { rows.sum(row => row.used + row.throttled) }
@@ -270,22 +248,25 @@ fn rate_under(allowance: Int?, size: Int) -> Int {
   if allowance is some(limit) and size > 0 { min(limit / size, million) } else { million }
 }
 
-// `rates` has one for each live enrollment. A page gets the best of its rates.
-fn History.is_within_budget(self, rates: [Int]) -> Bool {
+// In millionths of a load. `rates` has one for each live enrollment, and a page gets the best of
+// its rates.
+fn History.let_through(self, rates: [Int]) -> Int {
   live = @live()
-  let_through = @rows.sum(row => {
+  @rows.sum(row => {
     offered = List.filled_by(live.size, i => if @covers(live[i], row) { rates[i] } else { 0 })
     (row.used + row.throttled) * (offered.max() else 0)
   })
-
-  5 * let_through <= 4 * @ceiling * million
 }
 
-// Finds the highest allowance that's within the budget, one digit at a time.
-fn History.choose_throttle(edit self) {
+fn History.is_within_budget(self, rates: [Int]) -> Bool {
+  5 * @let_through(rates) <= 4 * @ceiling * million
+}
+
+// The highest allowance that's within the budget, or none if nobody has to be throttled. It's
+// worked out afresh each time, so the server can't get by with one that it chose earlier.
+fn History.allowance(self) -> Int? {
   sizes = @live().map(one => @size_of(one.host))
-  @allowance = none
-  if @is_within_budget(sizes.map(_ => million)) { return }
+  if @is_within_budget(sizes.map(_ => million)) { return none }
 
   var allowance = 0
   for digit in reverse 0..40 {
@@ -293,13 +274,14 @@ fn History.choose_throttle(edit self) {
     if @is_within_budget(sizes.map(size => rate_under(higher, size))) { allowance = higher }
   }
 
-  @allowance = allowance
+  allowance
 }
 
 fn History.check_throttle(self) {
   shown = @team.get("/trials/portals/enrollments")
   expect shown.int_at("items.size") == @enrolled.size
 
+  allowance = @allowance()
   var rates = List<Int>(), sizes = List<Int>()
   for i, one in @enrolled {
     expect (shown.text_at("items.{i}.status") is "revoked" | "withdrawn")
@@ -309,12 +291,16 @@ fn History.check_throttle(self) {
     (rate, size) = (shown.int_at("items.{i}.rate_ppm"), @size_of(one.host))
     expect shown.int_at("items.{i}.last_release") == min(one.last, @last_release)
     expect shown.int_at("items.{i}.sampled_loads") == size
-    expect rate == rate_under(@allowance, size)
+    expect rate == rate_under(allowance, size)
     rates.push(rate)
     sizes.push(size)
   }
 
-  // These two don't depend on when the model chooses its throttle, or how.
+  summary = @team.get("/trials/portals/throttle")
+  expect summary.json_at("full_use_up_to") == (allowance.map(it => "{it / million}") else "null")
+  expect summary.int_at("expected_share_ppm") == @let_through(rates).ceil_div(million)
+
+  // These two don't depend on how the model chooses its throttle.
   expect @is_within_budget(rates)
   for i, size in sizes {
     for j, other in sizes {

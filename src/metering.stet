@@ -13,7 +13,7 @@ import ./site {
 import ./state { are_names_in, LatestSample, names_in, State, SuffixTable, Throttle }
 import ./throttle { Plan, plan, Rate, rate_for, unlimited }
 import ./throttle_rules {
-  adds_no_use, choices_carry_over, chooses_where_needed, has_true_sizes, is_chosen, is_planned_from,
+  has_same_use, choices_carry_over, chooses_where_needed, has_true_sizes, is_chosen, is_planned_from,
   is_site_size, is_sound, latest_rows, names_settle_sizes, predicts_as_planned, rate_stored,
   size_stored,
 }
@@ -224,7 +224,7 @@ pub fn regroup_sites(edit state: State, suffix: Host, was: SuffixTable) {
       choose_throttle(edit state, feature, trial)
 
       // A throttle that an earlier pass chose is still right.
-      prove every other: Text { other == feature or adds_no_use(earlier, state, other) }
+      prove every other: Text { other == feature or has_same_use(earlier, state, other) }
       proof choices_carry_over(earlier, state)
     }
   }

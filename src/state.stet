@@ -11,9 +11,7 @@ import ./sample { Loads, Sample }
 import ./scope { Scope }
 import ./site { Suffixes }
 import ./throttle { Allowance }
-import ./throttle_rules {
-  chooses_where_needed, choosing_is_enough, is_sound, wastes_only_what_ended,
-}
+import ./throttle_rules { chooses_where_needed, choosing_is_enough, is_sound }
 import ./trial { Trial }
 
 // The role of the browser team's accounts. Site owners have role 0.
@@ -165,7 +163,7 @@ pub State is saved_state.Stored {
       spec was_sound = before.avoids_suffixes() and is_sound(before)
       proved require if was_sound { chooses_where_needed(before, after) }
       proof choosing_is_enough(before, after)
-      proved require if was_sound { is_sound(after) and wastes_only_what_ended(before, after) }
+      proved require if was_sound { is_sound(after) }
 
       proved require enrolls_again_on_feedback(before, after)
       proved require forgets_only_whole_accounts(before, after)

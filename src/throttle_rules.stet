@@ -15,8 +15,7 @@ import ./trial { Trial }
 
 pub spec fn is_sound(state: State) -> Bool {
   is_well_formed(state) and every feature: Text {
-    has_true_sizes(state, feature, state.suffixes)
-      and fits_budget(state, feature, allowance_stored(state, feature))
+    has_true_sizes(state, feature, state.suffixes) and is_chosen(state, feature)
   }
 }
 
@@ -32,9 +31,7 @@ spec fn is_well_formed(state: State) -> Bool {
     }
 }
 
-pub proof fn new_state_is_sound() {
-  claim is_sound(State {}) and every feature: Text { wastes_nothing(State {}, feature) }
-}
+pub proof fn new_state_is_sound() { claim is_sound(State {}) }
 
 // The size that's stored for each live enrollment is its site's, in the latest sample.
 pub spec fn has_true_sizes(state: State, feature: Str, suffixes: SuffixTable) -> Bool {
@@ -157,31 +154,11 @@ pub spec fn wastes_nothing(state: State, feature: Str) -> Bool {
   }
 }
 
-// Nobody is throttled more than the budget takes, except that what an ended enrollment frees isn't
-// shared out until the throttle is next chosen. A new sample or a change to the trial can't wait.
-pub spec fn wastes_only_what_ended(before: State, after: State) -> Bool {
-  every feature: Text {
-    wastes_nothing(after, feature)
-      or (has_same_terms(before, after, feature)
-        and (ends_one(before, after, feature) or not wastes_nothing(before, feature)))
-  }
-}
-
 spec fn has_same_terms(before: State, after: State, feature: Str) -> Bool {
   identical(after.samples.row(feature), before.samples.row(feature))
     and after.throttles.row(feature) == before.throttles.row(feature)
     and (after.samples.row(feature) is none
       or identical(after.trials.row(feature), before.trials.row(feature)))
-}
-
-spec fn ends_one(before: State, after: State, feature: Str) -> Bool {
-  any id: Text {
-    is_live(before, feature, id) and not is_live(after, feature, id)
-  }
-}
-
-spec fn is_live(state: State, feature: Str, id: Str) -> Bool {
-  state.enrollments.row(id) is some(row) and row.is_live_in(feature)
 }
 
 // The throttle is just what the latest sample calls for.
@@ -191,30 +168,35 @@ pub spec fn is_chosen(state: State, feature: Str) -> Bool {
     and wastes_nothing(state, feature)
 }
 
-// Each enrollment that's still live covers the sampled loads that it did, at the size that it had.
-pub spec fn adds_no_use(before: State, after: State, feature: Str) -> Bool {
-  has_same_terms(before, after, feature) and every id: Text {
-    if after.enrollments.row(id) is some(row)
+// The same live enrollments cover each sampled load, at the same sizes.
+pub spec fn has_same_use(before: State, after: State, feature: Str) -> Bool {
+  has_same_terms(before, after, feature)
+    and keeps_use_of(before, after, feature)
+    and keeps_use_of(after, before, feature)
+}
+
+spec fn keeps_use_of(one: State, other: State, feature: Str) -> Bool {
+  every id: Text {
+    if one.enrollments.row(id) is some(row)
         and row.is_live_in(feature)
-        and after.samples.row(feature) is some(latest)
-        and after.trials.row(feature) is some(trial) {
+        and one.samples.row(feature) is some(latest)
+        and one.trials.row(feature) is some(trial) {
       every loads in latest.sample.rows {
-        if before.enrollments.row(id) is some(was)
-            and was.is_live_in(feature)
-            and was.covers(trial, loads) {
-          row.covers(trial, loads) and size_stored(after, row) == size_stored(before, was)
-        } else {
-          not row.covers(trial, loads)
+        if row.covers(trial, loads) {
+          other.enrollments.row(id) is some(kept)
+            and kept.is_live_in(feature)
+            and kept.covers(trial, loads)
+            and size_stored(other, kept) == size_stored(one, row)
         }
       }
     }
   }
 }
 
-// What each change has to show. `is_sound` and `wastes_only_what_ended` follow from it.
+// What each change has to show. `is_sound` follows from it.
 pub spec fn chooses_where_needed(before: State, after: State) -> Bool {
   is_well_formed(after) and every feature: Text {
     has_true_sizes(after, feature, after.suffixes)
-      and (adds_no_use(before, after, feature) or is_chosen(after, feature))
+      and (has_same_use(before, after, feature) or is_chosen(after, feature))
   }
 }

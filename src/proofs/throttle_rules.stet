@@ -99,48 +99,30 @@ proof fn offers_as_planned(
     == best_rate(loads, grants, sizes, allowance)
 }
 
-pub proof fn budget_carries_over(before: State, after: State, feature: Text, allowance: Allowance) {
-  require adds_no_use(before, after, feature)
-  claim if fits_budget(before, feature, allowance) { fits_budget(after, feature, allowance) }
-  claim if fits_budget(after, feature, allowance) {
-    fits_budget(before, feature, allowance) or ends_one(before, after, feature)
-  }
+proof fn budget_carries_over(before: State, after: State, feature: Text, allowance: Allowance) {
+  require has_same_use(before, after, feature)
+  claim fits_budget(after, feature, allowance) == fits_budget(before, feature, allowance)
 
   if after.samples.row(feature) is some(latest) and after.trials.row(feature) is some(trial) {
     spec rows = latest.sample.rows
     prove every loads in rows {
-      (loads.used + loads.throttled) * best_in(after, feature, trial, loads, allowance)
-        <= (loads.used + loads.throttled) * best_in(before, feature, trial, loads, allowance)
+      best_in(after, feature, trial, loads, allowance)
+        == best_in(before, feature, trial, loads, allowance)
     }
 
     prove predicted_use(after, feature, trial, rows, allowance)
-      <= predicted_use(before, feature, trial, rows, allowance)
-
-    if not ends_one(before, after, feature) {
-      prove every loads in rows {
-        best_in(after, feature, trial, loads, allowance)
-          == best_in(before, feature, trial, loads, allowance)
-      }
-    }
+      == predicted_use(before, feature, trial, rows, allowance)
   }
 }
 
 pub proof fn choices_carry_over(before: State, after: State) {
   claim every feature: Text {
-    if adds_no_use(before, after, feature) {
-      every allowance: Allowance {
-        (not fits_budget(before, feature, allowance) or fits_budget(after, feature, allowance))
-          and (not fits_budget(after, feature, allowance)
-            or fits_budget(before, feature, allowance)
-            or ends_one(before, after, feature))
-      }
+    if has_same_use(before, after, feature) and is_chosen(before, feature) {
+      is_chosen(after, feature)
     }
   } by {
     prove every allowance: Allowance {
-      (not fits_budget(before, feature, allowance) or fits_budget(after, feature, allowance))
-        and (not fits_budget(after, feature, allowance)
-          or fits_budget(before, feature, allowance)
-          or ends_one(before, after, feature))
+      fits_budget(after, feature, allowance) == fits_budget(before, feature, allowance)
     } by {
       budget_carries_over(before, after, feature, allowance)
     }
@@ -148,9 +130,7 @@ pub proof fn choices_carry_over(before: State, after: State) {
 }
 
 pub proof fn choosing_is_enough(before: State, after: State) {
-  claim if is_sound(before) and chooses_where_needed(before, after) {
-    is_sound(after) and wastes_only_what_ended(before, after)
-  }
+  claim if is_sound(before) and chooses_where_needed(before, after) { is_sound(after) }
 
   choices_carry_over(before, after)
 }
