@@ -6,9 +6,6 @@
   does. So an owner can give feedback on a host's enrollment for 120 to 123, enroll its domain for
   124 to 127, and in 127 renew the first with that same feedback. That's one extra term. Using it up
   would also make someone who adds a script in mid-term give feedback twice for one term.
-- **Should ending an enrollment choose the throttle again at once (rule 4)?** Today what it frees
-  waits for the next choice, as "Other rules" says. Until then the rest are throttled more than the
-  budget takes, so the second half of rule 4 holds only apart from that.
 
 ## Rules that must always hold
 
@@ -51,12 +48,10 @@
   in the share. Shares are rounded up, and rates down.
 - The throttle follows the latest day's sample alone. If small sites alone would pass 80% of the
   ceiling, they're throttled too, once every larger one is.
-- The throttle is chosen again at once for a new latest sample, a change to the trial, a sampled
-  site's enrollment or renewal, and a change to the suffix list that changes any site's size in that
-  trial, enrolled or not, or any live enrollment's. What an ended enrollment frees is shared out at
-  the next of those.
-- If the saved data has a live enrollment whose size isn't its site's, that trial's throttle is chosen
-  again as the server starts, before it takes a request.
+- The throttle is always the one that the latest sample calls for, given the trial, its live
+  enrollments and the suffix list. So what an ended enrollment frees is shared out at once.
+- If the saved data has any other throttle or sizes, they're put right as the server starts, before it
+  takes a request.
 - A page that several enrollments cover gets the best of their rates.
 - Only the team is shown an enrollment's size, but sizes aren't secret. An owner sees their rate,
   which for a throttled site is the trial's allowance divided by its size. Anyone may enroll any
@@ -66,4 +61,5 @@
   and whether it has ended, but not whose it is or whether it has feedback.
 - An enrollment is live until it's withdrawn or revoked, even if it has expired. After that its size
   isn't kept up to date.
-- Closing an account deletes its enrollments and its feedback.
+- Closing an account withdraws its enrollments, a trial at a time, and then deletes them and its
+  feedback. That happens just after the reply.

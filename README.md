@@ -95,9 +95,7 @@ later has to prove these too. They're in `State.rules` and src/throttle_rules.st
   a site has one rate in a trial, and no smaller site has a lower one.
 - Of the latest sample's loads, those that the live enrollments' rates would let through are at most
   80% of the ceiling.
-- Any higher allowance would pass that 80%, with one exception. After an enrollment is withdrawn,
-  revoked or deleted, the allowance may stay lower than it need be. That ends, at the latest, when
-  the allowance, the latest sample or the trial next changes.
+- Any higher allowance would pass that 80%.
 - No enrollment is made or extended past its trial's last release, or extended without feedback on
   its current term. None loses a release, or changes its owner, trial, kind or host.
 - An account can't enroll a host that one of its earlier enrollments in the trial took in, for a
@@ -121,8 +119,8 @@ later has to prove these too. They're in `State.rules` and src/throttle_rules.st
 
 **Where the proofs stop.** They cover calls that return, and trust the store and the sign-in. They
 use the code's own definition of which pages each kind of enrollment covers, which is tested. Data
-that an earlier build saved is taken to keep the rules, except that its sizes are put right at the
-start.
+that an earlier build saved is taken to keep the rules, except that its sizes and throttles are put
+right at the start.
 
 **Also checked at run time,** on every change: who edits what, and the rules on suffixes, endings and
 spans. Feedback for enrolling again, sizes and the budget have no such second check.
@@ -132,11 +130,10 @@ spans. Feedback for enrolling again, sizes and the budget have no such second ch
 - That a valid request is accepted, and does what was asked.
 - That each handler passes the real caller and inputs to those functions, and the JSON that's read
   and sent, including `full_use_up_to` and `expected_share_ppm`.
-- The other moments, listed in NOTES.md, at which what an ended enrollment freed is shared out.
 - That the team's lists are closed to owners, that an owner's list is complete, and that no other reply
   says whose a token is or whether it has feedback.
-- That the start goes through every trial's sizes, that each host has one spelling, and surviving
-  crashes and races.
+- That the start goes through every trial, that closing an account runs to its end, that each host has
+  one spelling, and surviving crashes and races.
 
 src/fairness.tests checks drawn histories of requests against an exact model. A plain `stet test` draws
 only a few, so use `--thorough`.

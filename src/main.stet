@@ -8,7 +8,7 @@
 // - A small site is throttled while a larger one isn't, however either divides its enrollments.
 //   throttle_rules.stet, which `State.rules` has every route prove.
 // - A throttle lets too much through, or cuts more than it must. throttle_rules.stet again. A
-//   change that can add use or regroup sites isn't proved unless it calls
+//   change that can add use, free some or regroup sites isn't proved unless it calls
 //   `metering.choose_throttle`.
 // - Someone renews, or enrolls a site again, without feedback. `State.rules`.
 // - A feature is on past the trial's last release. `State.rules`, and the claim on `checks.answer`
@@ -68,7 +68,10 @@ fn main() {
   with saved_state.Store = database.open() {
     members.add_admin_from_env("ADMIN_NAME", "ADMIN_PASSWORD", database)
     for feature in database.state().samples.all().keys() {
-      database.change(rules.no_caller(), (state, _) => metering.refresh_sizes(edit state, feature))
+      database.change(
+        rules.no_caller(),
+        (state, _) => metering.refresh_throttle(edit state, feature),
+      )
     }
 
     cores.each(config.core_count(port), _ => {

@@ -13,9 +13,9 @@ import ./site {
 import ./state { are_names_in, LatestSample, names_in, State, SuffixTable, Throttle }
 import ./throttle { Plan, plan, Rate, rate_for, unlimited }
 import ./throttle_rules {
-  has_same_use, choices_carry_over, chooses_where_needed, has_true_sizes, is_chosen, is_planned_from,
-  is_site_size, is_sound, latest_rows, names_settle_sizes, predicts_as_planned, rate_stored,
-  size_stored,
+  has_same_use, choices_carry_over, chooses_where_needed, has_true_sizes, is_chosen,
+  is_planned_from, is_site_size, is_sound, latest_rows, names_settle_sizes, predicts_as_planned,
+  rate_stored, size_stored,
 }
 import ./trial { Trial }
 
@@ -106,7 +106,8 @@ spec fn only_changes(feature: Str, after: State, before: State) -> Bool {
   every other: Text { other == feature or leaves_alone(other, after, before) }
 }
 
-// Call this in any change that could take a trial over its budget.
+// Call this in any change that could add to a trial's use, or free some of its budget. It saves
+// nothing if the throttle is right already.
 pub fn choose_throttle(edit state: State, feature: Str, trial: Trial) {
   proved require state.trials.row(feature) == trial
   claim only_throttles_differ(state, old state) and only_changes(feature, state, old state)
@@ -130,9 +131,9 @@ pub fn choose_throttle(edit state: State, feature: Str, trial: Trial) {
   next = state.samples.read(feature, latest => {
     Plan { allowance, expected_ppm } = plan(latest.sample, live, sizes, trial.ceiling)
     Throttle { day: latest.day, allowance, expected_ppm }
-  })
+  }) else panic("the sizes came from a sample")
 
-  state.throttles.put(feature, next else panic("the sizes came from a sample"))
+  if state.throttles.get(feature) != next { state.throttles.put(feature, next) }
   prove is_planned_from(state, feature, trial, live, sizes)
   proof predicts_as_planned(state, feature, trial, latest_rows(state, feature), live, sizes)
 }
@@ -191,9 +192,27 @@ pub fn make_room_for(edit state: State, row: Enrollment) {
   }
 }
 
-// Call this once `suffix` has been listed or removed, with the list as it was before. It chooses
-// the throttle again in each trial where that changed a size.
-pub fn regroup_sites(edit state: State, suffix: Host, was: SuffixTable) {
+// Shares out what an enrollment that has just ended was using, if that was anything.
+pub fn share_out(edit state: State, ended: Enrollment) {
+  claim only_throttles_differ(state, old state) and only_changes(ended.feature, state, old state)
+  claim (has_true_sizes(state, ended.feature, state.suffixes) and is_chosen(state, ended.feature))
+    or (identical(state, old state) and every loads in latest_rows(state, ended.feature) {
+      not ended.scope.covers(loads.page, loads.scripts)
+    })
+
+  is_sampled = state.samples.read(ended.feature, latest => {
+    latest.sample.rows.any(loads => ended.scope.covers(loads.page, loads.scripts))
+  })
+
+  if is_sampled == true {
+    choose_throttle(edit state, ended.feature, state.trial_of(ended))
+  }
+}
+
+// Call this once `suffix` has been listed or removed, with the list as it was before, and the
+// trials in which that revoked an enrollment. It chooses the throttle again in those, and wherever
+// a size may have changed.
+pub fn regroup_sites(edit state: State, suffix: Host, was: SuffixTable, revoked_in: [Text] = []) {
   proved require every other: Host {
     other == suffix or state.suffixes.row(other) == was.row(other)
   }
@@ -206,7 +225,9 @@ pub fn regroup_sites(edit state: State, suffix: Host, was: SuffixTable) {
   }
 
   claim every feature: Text {
-    leaves_alone(feature, state, old state) or is_chosen(state, feature)
+    is_chosen(state, feature)
+      or (leaves_alone(feature, state, old state)
+        and not (revoked_in.has(feature) and has_sample(state, feature)))
   }
 
   (before, after) = (names_in(was), names_in(state.suffixes))
@@ -219,7 +240,15 @@ pub fn regroup_sites(edit state: State, suffix: Host, was: SuffixTable) {
       }
     }
 
-    if changes_a_size(state, feature, suffix, before, after) {
+    invariant every other: Text {
+      is_chosen(state, other)
+        or (leaves_alone(other, state, old state)
+          and not (revoked_in.has(other)
+            and has_sample(state, other)
+            and any i in 0..at { trials[i].0 == other }))
+    }
+
+    if revoked_in.has(feature) or may_change_a_size(state, feature, suffix, before, after) {
       spec earlier = state
       choose_throttle(edit state, feature, trial)
 
@@ -230,7 +259,11 @@ pub fn regroup_sites(edit state: State, suffix: Host, was: SuffixTable) {
   }
 }
 
-fn changes_a_size(
+spec fn has_sample(state: State, feature: Str) -> Bool {
+  state.trials.row(feature) is not none and state.samples.row(feature) is not none
+}
+
+fn may_change_a_size(
   state: State,
   feature: Str,
   suffix: Host,
@@ -247,37 +280,25 @@ fn changes_a_size(
   // Hosts only move out of the suffix's own site, or back into it. Most samples have no load there,
   // and this finds that out without measuring them.
   home = site_of(suffix, after)
-  if not has_loads(state, feature, host => Str(host).ends_with(home)) {
-    spec rows = latest_rows(state, feature)
-    proof sizes_change_only_at_home(rows, suffix, before, after)
-    proof names_settle_sizes(rows, state.suffixes, after)
-    return false
-  }
+  has_loads = state.samples.read(feature, latest => {
+    latest.sample.rows.any(row => row.asked() > 0 and row.any_host(it => Str(it).ends_with(home)))
+  })
 
-  has_loads(state, feature, host => site_of(host, before) != site_of(host, after))
-    or has_stale_sizes(state, feature)
+  if has_loads == true { return true }
+
+  spec rows = latest_rows(state, feature)
+  proof sizes_change_only_at_home(rows, suffix, before, after)
+  proof names_settle_sizes(rows, state.suffixes, after)
+  false
 }
 
-// Data may have been saved by a build that sized each enrollment by itself. This brings such a
-// trial up to date, and leaves any other as it is.
-pub fn refresh_sizes(edit state: State, feature: Str) {
+// An earlier build may have saved sizes or a throttle by other rules. This brings them up to date.
+pub fn refresh_throttle(edit state: State, feature: Str) {
   claim has_true_sizes(state, feature, state.suffixes)
+  claim state.samples.row(feature) is none or is_chosen(state, feature)
 
   trial = state.trials.get(feature) else panic("a trial is never removed")
-  if has_stale_sizes(state, feature) { choose_throttle(edit state, feature, trial) }
-}
-
-fn has_loads(state: State, feature: Str, is_wanted: fn(Host) -> Bool) -> Bool {
-  state.samples.read(feature, latest => {
-    latest.sample.rows.any(row => row.asked() > 0 and row.any_host(is_wanted))
-  }) else false
-}
-
-fn has_stale_sizes(state: State, feature: Str) -> Bool {
-  claim result or has_true_sizes(state, feature, state.suffixes)
-
-  sizes = live_sizes(state, feature) else return false
-  sizes.any((enrolled, size) => stored_size(state, feature, enrolled) != size)
+  choose_throttle(edit state, feature, trial)
 }
 
 // The size of each live enrollment's site, even if its trial now ends before it starts. It's none

@@ -1,5 +1,5 @@
 import tasks
-import server/scenarios { TestClient, becomes_true }
+import server/scenarios { TestClient, becomes_true, kill, start }
 import ./fixtures { row_of }
 import ./sample { million, Row }
 import ./scenes {
@@ -82,6 +82,25 @@ test "however an enrollment ends, what it frees is shared out at once" with scen
     expect ask(small, "small.com", 120, 999_999) == "granted"
     expect team.get("/trials/portals/throttle").body
       == `{"day":"2027-02-28","full_use_up_to":null,"expected_share_ppm":3000}`
+  })
+}
+
+test "closing an account frees what it used in every trial, even across a crash" with scenarios {
+  with_trial((team, ann) => {
+    eve = sign_up("eve")
+    features = ["popups", "portals", "prerender"]
+    for feature in features {
+      _ = open_trial(team, feature)
+      _ = enroll(ann, "host", "a.com", feature)
+      for kind in ["host", "domain"] { _ = enroll(eve, kind, "b.com", feature) }
+      _ = send_sample(team, "2027-02-28", [row_of("a.com", 4000), row_of("b.com", 4000)], feature)
+      expect column(team, "rate_ppm", feature) == [500_000, 500_000, 500_000]
+    }
+
+    expect eve.delete("/me").status() == 204
+    kill()
+    start([])
+    expect becomes_true(1m, () => features.all(it => column(team, "rate_ppm", it) == [million]))
   })
 }
 
@@ -242,9 +261,9 @@ test "a host that leaves a large site takes none of its size along" with scenari
   })
 }
 
-test "a suffix has the throttle chosen again only if it changes a size" with scenarios {
+test "a suffix that regroups no enrolled site changes no rate" with scenarios {
   with_trial((team, ann) => {
-    ids = ["a.com", "b.com"].map(name => enroll(ann, "host", name).text_at("id"))
+    for name in ["a.com", "b.com"] { _ = enroll(ann, "host", name) }
     rows = [
       row_of("a.com", 4000),
       row_of("b.com", 4000),
@@ -252,16 +271,12 @@ test "a suffix has the throttle chosen again only if it changes a size" with sce
       row_of("u.d.com", 1),
     ]
     _ = send_sample(team, "2027-02-28", rows)
-    _ = ann.post("/enrollments/{ids[1]}/withdraw", "")
-    for suffix in ["com", "pages.a.com", "c.com", "pages.io"] {
+    for suffix in ["com", "pages.a.com", "c.com", "pages.io", "d.com"] {
       _ = team.put("/suffixes/{suffix}", "")
+      expect percents(team) == [50, 50]
       _ = team.delete("/suffixes/{suffix}")
+      expect percents(team) == [50, 50]
     }
-
-    _ = team.delete("/suffixes/d.com")
-    expect percents(team) == [50, 0]
-    _ = team.put("/suffixes/d.com", "")
-    expect percents(team) == [100, 0]
   })
 }
 

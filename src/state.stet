@@ -290,8 +290,9 @@ fn State.live_enrollments_over(self, suffix: Host) -> List<Text> {
   ids
 }
 
-// Adds a suffix to the list, and revokes the enrollments that cover it. Returns how many did.
-pub fn State.list_suffix(edit self, suffix: Host, now: Moment) -> Int {
+// Adds a suffix to the list, and revokes the enrollments that cover it. Returns the feature of
+// each.
+pub fn State.list_suffix(edit self, suffix: Host, now: Moment) -> List<Text> {
   claim if (old self).avoids_suffixes() { @avoids_suffixes() }
   claim identical(self, State { ..old self, suffixes: @suffixes, enrollments: @enrollments })
   claim every other: Host {
@@ -302,8 +303,15 @@ pub fn State.list_suffix(edit self, suffix: Host, now: Moment) -> Int {
     if @enrollments.row(id) is some(row) and row.is_live() { (old self).enrollments.row(id) == row }
   }
 
+  claim every id: Text {
+    if (old self).enrollments.row(id) is some(row) {
+      @enrollments.row(id) == row or result.has(row.feature)
+    }
+  }
+
   if not @suffixes.has(suffix) { @suffixes.insert(suffix, now) }
   ids = @live_enrollments_over(suffix)
+  features: List<Text> = ids.filter_map(id => @enrollments.get(id).map(row => Text(row.feature)))
   for at, id in ids {
     invariant every other: Text {
       if @enrollments.row(other) is some(row) and row.is_live() {
@@ -311,28 +319,58 @@ pub fn State.list_suffix(edit self, suffix: Host, now: Moment) -> Int {
       }
     }
 
+    invariant every other: Text {
+      ids.has(other) or @enrollments.row(other) == (old self).enrollments.row(other)
+    }
+
     _ = @enrollments.update(id, row => row.end(Ending { cause: :revoked, at: now }))
   }
 
-  ids.size
+  features
 }
 
-// Deletes what a closed account leaves behind. The library calls it as that member.
-pub fn State.remove_member(edit self, edit tx: Tx, _member_id: Str) {
+// One of an owner's live enrollments, in any trial.
+pub fn State.any_live_of(self, owner: Str) -> Enrollment? {
+  claim result is not none or every id: Text {
+    if @enrollments.row(id) is some(row) and row.owner == owner { not row.is_live() }
+  }
+
+  own = @enrollments.all_by(it => it.owner_and_feature).under(owner).to_list()
+  own.first_where(((_, row)) => row.is_live()).map(((_, row)) => row)
+}
+
+pub fn State.withdraw_all(edit self, owner: Str, feature: Str, now: Moment) {
+  claim identical(self, State { ..old self, enrollments: @enrollments })
+  claim every id: Text {
+    @enrollments.row(id) == (old self).enrollments.row(id)
+      or ((old self).enrollments.row(id) is some(was)
+        and was.owner == owner
+        and was.feature == feature
+        and @enrollments.row(id)
+          == Enrollment { ..was, ending: Ending { cause: :withdrawn, at: now } })
+  }
+
+  for id in @enrollments.all_with_key(it => it.owner_and_feature, (owner, feature)).keys() {
+    _ = @enrollments.update(id, row => row.end(Ending { cause: :withdrawn, at: now }))
+  }
+}
+
+// Deletes what a closed account leaves behind.
+pub fn State.remove_member(edit self, member_id: Str) {
   claim every id: Text {
     @enrollments.row(id)
-      == if (old self).enrollments.row(id)?.owner == tx.user_id {
+      == if (old self).enrollments.row(id)?.owner == member_id {
         none
       } else {
         (old self).enrollments.row(id)
       }
   }
 
-  own = @enrollments.all_by(it => it.owner_and_feature).under(tx.user_id).to_list()
+  own = @enrollments.all_by(it => it.owner_and_feature).under(member_id).to_list()
   prove every (id, row) in own { @enrollments.row(id) == row }
-  prove every (_, row) in own { row.owner == tx.user_id }
+  prove every (_, row) in own { row.owner == member_id }
   prove every id: Text {
-    if @enrollments.row(id)?.owner == tx.user_id { own.any(((key, _)) => key == id) }
+    if @enrollments.row(id)?.owner == member_id { own.any(((key, _)) => key == id) }
   }
 
   for at, (id, row) in own {

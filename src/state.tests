@@ -54,9 +54,9 @@ test "an owner may make 1,000 enrollments in a trial" {
 }
 
 test "a closed account's enrollments are deleted, and nobody else's are" {
-  var state = starting_state(), tx = saved_state.fake_tx("ann", Moment.epoch())
+  var state = starting_state()
   state.enroll("b", enrolled("anna", :host, "b.com"))
-  state.remove_member(edit tx, "ann")
+  state.remove_member("ann")
   expect state.enrollments.all().keys() == ["b"]
 }
 

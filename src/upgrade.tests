@@ -58,12 +58,10 @@ test "an earlier build's sizes are replaced before any request is served" with s
   )
 }
 
-test "a start leaves a throttle alone if its sizes are right, and needs no room on the disk"
-    with scenarios {
+test "a start leaves a throttle alone if it's right, and needs no room on the disk" with scenarios {
   with_trial((team, ann) => {
     ids = ["a.com", "b.com"].map(name => enroll(ann, "host", name).text_at("id"))
     _ = send_sample(team, "2027-02-28", [row_of("a.com", 4000), row_of("b.com", 4000)])
-    _ = ann.post("/enrollments/{ids[1]}/withdraw", "")
 
     kill()
     set_disk_fault(:full, optional: true)

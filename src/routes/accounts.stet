@@ -3,6 +3,7 @@ import server/account
 import server/http { Anyone, NoLimit, Request, Response, SignedIn }
 import server/members
 import server/verbs { Verbs }
+import ../metering
 import ../state { database, State }
 
 pub fn add_routes(edit router: http.Router<Text>) {
@@ -15,7 +16,25 @@ pub fn add_routes(edit router: http.Router<Text>) {
     group.write("DELETE /me", leave)
   })
 
-  members.on_removed(edit router, database, State.remove_member)
+  database.background(edit router, operator => {
+    members.clean_up_removed(operator, database, (state, tx, member_id) => {
+      tx.act_for(operator, member_id)
+      clean_up(edit state, tx.user_id, tx.now)
+    })
+  })
+}
+
+// Does one step of closing an account, and returns whether there's more to do. Each trial is a step
+// of its own, since choosing every throttle in one change could pass the limit on its time.
+fn clean_up(edit state: State, member_id: Str, now: Moment) -> Bool {
+  live = state.any_live_of(member_id) else {
+    state.remove_member(member_id)
+    return false
+  }
+
+  state.withdraw_all(member_id, live.feature, now)
+  metering.choose_throttle(edit state, live.feature, state.trial_of(live))
+  true
 }
 
 // server/members limits the rate of these two itself.

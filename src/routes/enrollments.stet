@@ -13,20 +13,20 @@ import ../metering
 import ../releases { Release }
 import ../renewal { renewed_span }
 import ../scope { Kind, Scope }
-import ../state { database }
+import ../state { database, State }
 import ../trial { Feature }
 
 pub fn add_routes(edit router: http.Router<Text>) {
   router.with(http.Options { cpu: metering.cpu_limit }, group => {
     group.write("POST /trials/:feature/enrollments", create)
     group.write("POST /enrollments/:id/renew", renew)
+    group.write("POST /enrollments/:id/withdraw", withdraw)
+    group.write("POST /enrollments/:id/revoke", revoke)
   })
 
   router.read("GET /trials/:feature/enrollments", list_in_trial)
   router.read("GET /enrollments", list_own)
   router.read("GET /enrollments/:id", show)
-  router.write("POST /enrollments/:id/withdraw", withdraw)
-  router.write("POST /enrollments/:id/revoke", revoke)
 }
 
 data NewEnrollment is Json {
@@ -106,18 +106,25 @@ fn renew(caller: SignedIn<Text>, request: Request, id: Str) -> Response {
 
 fn withdraw(caller: SignedIn<Text>, request: Request, id: Str) -> Response {
   database.write(request, caller, (state, tx) => {
-    var row = access.own_enrollment(state, tx.user_id, id)
-    row.end(Ending { cause: :withdrawn, at: tx.now })
-    state.enrollments.put(id, row)
-    http.json_of(200, view(state, id, row))
+    row = access.own_enrollment(state, tx.user_id, id)
+    end(edit state, id, row, Ending { cause: :withdrawn, at: tx.now })
   })
 }
 
 fn revoke(caller: Staff<Text>, request: Request, id: Str) -> Response {
   database.write(request, caller, (state, tx) => {
-    var row = error.found(state.enrollments.get(id))
-    row.end(Ending { cause: :revoked, at: tx.now })
-    state.enrollments.put(id, row)
-    http.json_of(200, view(state, id, row))
+    row = error.found(state.enrollments.get(id))
+    end(edit state, id, row, Ending { cause: :revoked, at: tx.now })
   })
+}
+
+// Ending one again does no work, since no quota limits how often that can be asked for.
+fn end(edit state: State, id: Str, take row: Enrollment, ending: Ending) -> Response {
+  if row.is_live() {
+    row.end(ending)
+    state.enrollments.put(id, row)
+    metering.share_out(edit state, row)
+  }
+
+  http.json_of(200, view(state, id, row))
 }

@@ -32,9 +32,9 @@ data Listed is Json { suffix: Host, revoked_enrollments: Int }
 fn add(caller: Staff<Text>, request: Request, suffix: Host) -> Response {
   database.write(request, caller, (state, tx) => {
     before = copy state.suffixes
-    revoked_enrollments = state.list_suffix(suffix, tx.now)
-    metering.regroup_sites(edit state, suffix, before)
-    http.json_of(200, Listed { suffix, revoked_enrollments })
+    revoked_in = state.list_suffix(suffix, tx.now)
+    metering.regroup_sites(edit state, suffix, before, revoked_in)
+    http.json_of(200, Listed { suffix, revoked_enrollments: revoked_in.size })
   })
 }
 
