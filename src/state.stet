@@ -20,6 +20,10 @@ pub const team_role = 1
 // The most enrollments that one account may make in one trial, including those that have ended.
 const max_enrollments = 1_000
 
+// The same for all accounts together. Choosing a throttle goes through them all in one change, and
+// anyone can make accounts. slow/flood.stet shows that trials still work at this size.
+const max_in_trial = 100_000
+
 pub data EnrollmentIndexes {
   feature: store.Index<Text>,
   host: store.Index<Text>,
@@ -107,6 +111,14 @@ pub State is saved_state.Stored {
     kept_within_trial =
       tx.keeps_rule("no span is given past the trial's last release", within_trial)
     proved require kept_within_trial
+
+    has_room = enrollments.all_new_values(
+      before.enrollments,
+      row => row.feature,
+      feature => enrollments.count_by(it => it.feature, feature) <= max_in_trial,
+    )
+    kept_has_room = tx.keeps_rule("no trial grows too large to throttle", has_room)
+    proved require kept_has_room
 
     stays_ended = enrollments.all_changes(before.enrollments, (_, was, now) => {
       not (was is some(old_row) and now is some(row) and row.is_live() and not old_row.is_live())

@@ -53,6 +53,27 @@ test "an owner may make 1,000 enrollments in a trial" {
   state.enroll("other", enrolled("bo", :host, "over.com"))
 }
 
+fn nearly_full_state() -> State {
+  var state = starting_state()
+  for i in 2..100_000 {
+    state.enrollments.insert("{i}", withdrawn(enrolled("owner{i}", :host, "b.com")))
+  }
+
+  state
+}
+
+test "no trial grows too large to throttle" {
+  set_time_limit(120s)
+  row = enrolled("bo", :host, "b.com")
+  var before = nearly_full_state()
+  expect broken_rule("bo", state => state.enrollments.put("last", row), before) is none
+
+  before.enrollments.put("last", row)
+  expect broken_rule("bo", state => state.enrollments.put("over", row), before)
+    == "no trial grows too large to throttle"
+  expect broken_rule("bo", state => state.enrollments.put("last", withdrawn(row)), before) is none
+}
+
 test "a closed account's enrollments are deleted, and nobody else's are" {
   var state = starting_state()
   state.enroll("b", enrolled("anna", :host, "b.com"))
