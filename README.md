@@ -63,7 +63,8 @@ Bodies are JSON, and `?` marks a field that may be left out. A `_ppm` is in mill
 
 **Enrollments.** The `kind` is `host`, `domain` (with its subdomains) or `script` (any page that
 embeds a script from that host). An enrollment lasts a term, which is 4 releases by default. The site
-serves its `id` to browsers as a token.
+serves its `id` to browsers as a token. A trial may have 100,000, counting those that have ended, and
+then refuses more with 409 `trial_full`.
 
 **Samples.** `page_loads` is all the loads that were sampled that day. Each one that asked for the
 feature belongs in one row, with its page's host and the hosts of all the scripts that asked. `used`
@@ -90,6 +91,7 @@ keeps one random `bucket` from 0 to 999,999, and gets the feature if that's belo
 **Proved of the saved data,** after any requests to a server that started empty. A route that's added
 later has to prove these too. They're in `State.rules` and src/throttle_rules.stet.
 
+- No enrollment is added to a trial that has 100,000.
 - No live enrollment covers a listed suffix. One that's been withdrawn or revoked is never live again.
 - Once a trial has a sample, each live enrollment's recorded size is its site's, as defined above. So
   a site has one rate in a trial, and no smaller site has a lower one.
@@ -122,8 +124,8 @@ use the code's own definition of which pages each kind of enrollment covers, whi
 that an earlier build saved is taken to keep the rules, except that its sizes and throttles are put
 right at the start.
 
-**Also checked at run time,** on every change: who edits what, and the rules on suffixes, endings and
-spans. Feedback for enrolling again, sizes and the budget have no such second check.
+**Also checked at run time,** on every change: who edits what, and the rules on suffixes, endings, spans
+and a trial's enrollment limit. Feedback for enrolling again, sizes and the budget have no such second check.
 
 **Only tested:**
 
@@ -136,4 +138,5 @@ spans. Feedback for enrolling again, sizes and the budget have no such second ch
   one spelling, and surviving crashes and races.
 
 src/fairness.tests checks drawn histories of requests against an exact model. A plain `stet test` draws
-only a few, so use `--thorough`.
+only a few, so use `--thorough`. slow/flood.stet, which the gate doesn't run, checks that the team can
+still run three full trials with the largest samples.

@@ -42,6 +42,7 @@ pub type Refusal =
   | shared_suffix
   | already_enrolled
   | over_quota
+  | trial_full
   | ended
   | at_last_release
   | too_early

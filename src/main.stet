@@ -10,6 +10,8 @@
 // - A throttle lets too much through, or cuts more than it must. throttle_rules.stet again. A
 //   change that can add use, free some or regroup sites isn't proved unless it calls
 //   `metering.choose_throttle`.
+// - Strangers enroll so much that the team can't send a sample or change a trial. `State.rules`
+//   limits a trial's enrollments.
 // - Someone renews, or enrolls a site again, without feedback. `State.rules`.
 // - A feature is on past the trial's last release. `State.rules`, and the claim on `checks.answer`
 //   for a trial that's cut short.
@@ -63,9 +65,12 @@ fn main() {
     logged_params: ["feature", "id", "suffix"],
   }
 
+  // One suffix may change the sizes in every trial, which takes up to 30 MB for a full one.
+  store_options = saved_state.Options { max_change_bytes: 1 << 30 }
+
   // Check the settings first, since opening the data may upgrade it, and that can't be undone.
   http_config.validate(host)
-  with saved_state.Store = database.open() {
+  with saved_state.Store = database.open(store_options) {
     members.add_admin_from_env("ADMIN_NAME", "ADMIN_PASSWORD", database)
     for feature in database.state().samples.all().keys() {
       database.change(

@@ -19,8 +19,9 @@ import ./throttle_rules {
 }
 import ./trial { Trial }
 
-// The CPU time for a route that may go through the largest sample.
+// The limits for a route that may go through the largest sample, in a full trial.
 pub const cpu_limit = 10s
+pub const memory_limit = 1 << 30
 
 // Whether the loads are covered by some enrollment in the trial that hadn't ended before that day.
 spec fn is_counted(state: State, feature: Str, trial: Trial, day: time.Date, loads: Row) -> Bool {

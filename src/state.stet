@@ -245,6 +245,10 @@ pub fn State.enroll(edit self, id: Str, new: Enrollment) {
   }
 
   if earlier.size >= max_enrollments { fail Refusal.over_quota }
+  if @enrollments.count_by(it => it.feature, new.feature) >= max_in_trial {
+    fail Refusal.trial_full
+  }
+
   @enrollments.insert(id, new)
 }
 

@@ -62,6 +62,14 @@ fn nearly_full_state() -> State {
   state
 }
 
+test "a trial takes 100,000 enrollments from all accounts together" {
+  set_time_limit(120s)
+  var state = nearly_full_state()
+  state.enroll("last", enrolled("bo", :host, "last.com"))
+  expect state.enroll("over", enrolled("cy", :host, "over.com")) fails :trial_full
+  state.enroll("other", Enrollment { ..enrolled("cy", :host, "over.com"), feature: "popups" })
+}
+
 test "no trial grows too large to throttle" {
   set_time_limit(120s)
   row = enrolled("bo", :host, "b.com")

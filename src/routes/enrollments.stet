@@ -17,7 +17,7 @@ import ../state { database, State }
 import ../trial { Feature }
 
 pub fn add_routes(edit router: http.Router<Text>) {
-  router.with(http.Options { cpu: metering.cpu_limit }, group => {
+  router.with(http.Options { cpu: metering.cpu_limit, memory: metering.memory_limit }, group => {
     group.write("POST /trials/:feature/enrollments", create)
     group.write("POST /enrollments/:id/renew", renew)
     group.write("POST /enrollments/:id/withdraw", withdraw)

@@ -11,6 +11,7 @@ pub fn to_error(refusal: Refusal) -> error.Error {
     :shared_suffix => error.conflict("that would cover a shared hosting suffix", code)
     :already_enrolled => error.conflict("you have enrolled that already", code)
     :over_quota => error.conflict("you have too many enrollments in this trial", code)
+    :trial_full => error.conflict("the trial has no room for more enrollments", code)
     :ended => error.conflict("the enrollment was withdrawn or revoked", code)
     :at_last_release => error.conflict("it already lasts to the trial's last release", code)
     :too_early => error.conflict("it already lasts a whole term past the current release", code)

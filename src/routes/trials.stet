@@ -15,7 +15,7 @@ pub fn add_routes(edit router: http.Router<Text>) {
   router.read("GET /trials", list)
   router.write("POST /trials", open)
   router.read("GET /trials/:feature", show)
-  router.with(http.Options { cpu: metering.cpu_limit }, group => {
+  router.with(http.Options { cpu: metering.cpu_limit, memory: metering.memory_limit }, group => {
     group.write("PATCH /trials/:feature", change)
   })
 }

@@ -18,7 +18,7 @@ pub fn add_routes(edit router: http.Router<Text>) {
 
   // A body full of short script names takes many times its size once it's read.
   router.with(
-    http.Options { max_body: 16 << 20, memory: 1 << 30, cpu: metering.cpu_limit },
+    http.Options { max_body: 16 << 20, memory: metering.memory_limit, cpu: metering.cpu_limit },
     group => { group.write("PUT /trials/:feature/usage/:day", record) },
   )
 }
