@@ -100,6 +100,8 @@ later has to prove these too. They're in `State.rules` and src/throttle_rules.st
 - Any higher allowance would pass that 80%.
 - No enrollment is made or extended past its trial's last release, or extended without feedback on
   its current term. None loses a release, or changes its owner, trial, kind or host.
+- A new enrollment lasts at most a term, and a renewal reaches at most a term past the current
+  release. Feedback can't be saved ahead for a later term.
 - An account can't enroll a host that one of its earlier enrollments in the trial took in, for a
   release outside that one's span, without feedback on that one's current term. Nor can it delete one
   enrollment and keep another. That feedback can still serve for a renewal too (see NOTES.md).

@@ -161,6 +161,29 @@ pub State is saved_state.Stored {
     kept_renews_on_feedback = tx.keeps_rule("renewal needs feedback", renews_on_feedback)
     proved require kept_renews_on_feedback
 
+    // Otherwise a route could give a site the whole trial at once, and it would never owe feedback.
+    one_term_at_a_time = enrollments.all_changes(before.enrollments, (_, was, now) => {
+      row = now else return true
+      if was?.span == row.span { return true }
+      trial = trials.get(row.feature) else return false
+      from = if was is none { row.span.first - 1 } else { current_release }
+      row.span.last <= from + trial.term
+    })
+
+    kept_one_term_at_a_time =
+      tx.keeps_rule("releases are given a term at a time", one_term_at_a_time)
+    proved require kept_one_term_at_a_time
+
+    on_current_term = feedback.all_changes(before.feedback, ((feature, id, last), _, given) => {
+      given is none
+        or (before.enrollments.get(id) is some(row)
+          and row.feature == feature
+          and row.span.last == last)
+    })
+
+    kept_on_current_term = tx.keeps_rule("feedback is about the current term", on_current_term)
+    proved require kept_on_current_term
+
     own_feedback = feedback.all_changes(before.feedback, ((_, id, _), _, _) => {
       before.enrollments.get(id) is some(row) and row.owner == tx.user_id
     })

@@ -134,8 +134,28 @@ test "renewal needs feedback" {
   expect broken_rule("ann", state => state.enrollments.put("a", longer)) == "renewal needs feedback"
 
   var before = starting_state()
+  before.current_release = 123
   leave_feedback(edit before)
   expect broken_rule("ann", state => state.enrollments.put("a", longer), before) is none
+}
+
+test "releases are given a term at a time" {
+  rule = "releases are given a term at a time"
+  var before = starting_state()
+  before.current_release = 123
+  leave_feedback(edit before)
+
+  new = Enrollment { ..enrolled("ann", :host, "b.com"), span: span_of(120, 124) }
+  expect broken_rule("ann", state => state.enrollments.put("b", new), before) == rule
+  renewed = Enrollment { ..enrolled("ann", :domain, "a.com"), span: span_of(120, 128) }
+  expect broken_rule("ann", state => state.enrollments.put("a", renewed), before) == rule
+}
+
+test "feedback is about the current term" {
+  key = each(("portals", "a", 127), ("portals", "a", 119), ("popups", "a", 123))
+  given = Feedback { text: "It works.", given_at: Moment.epoch() }
+  expect broken_rule("ann", state => state.feedback.put((key.0, key.1, key.2), given))
+    == "feedback is about the current term"
 }
 
 test "feedback comes from the enrollment's owner" {
