@@ -113,6 +113,7 @@ later has to prove these too. They're in `State.rules` and src/throttle_rules.st
 - A sample's loads each count exactly once if any of the trial's enrollments covers them, leaving out
   those that ended before its day. That count is what's saved for the day, and the share is rounded up
   from it. The sample that's kept for the throttle is the last one sent for the latest day.
+- Listing a suffix puts it on the list, and changes no enrollment that doesn't cover it.
 - A browser gets the feature exactly when its token's enrollment is live and covers the page, the
   release is in that span and not past the trial's last, and its bucket is below the rate. That's the
   rate that the rules above are about, and the one that the owner is shown.

@@ -305,13 +305,12 @@ spec fn State.is_live_over(self, id: Str, suffix: Host) -> Bool {
 }
 
 fn State.live_enrollments_over(self, suffix: Host) -> List<Text> {
-  claim every id: Text {
-    if @is_live_over(id, suffix) { result.has(id) }
-  }
+  claim every id: Text { result.has(id) == @is_live_over(id, suffix) }
 
   names = suffix.enclosing_names()
   var ids = List<Text>()
   for at, name in names {
+    invariant every id in ids { @is_live_over(id, suffix) }
     invariant every id: Text {
       if @is_live_over(id, suffix)
           and @enrollments.row(id) is some(row)
@@ -332,20 +331,20 @@ fn State.live_enrollments_over(self, suffix: Host) -> List<Text> {
 // Adds a suffix to the list, and revokes the enrollments that cover it. Returns the feature of
 // each.
 pub fn State.list_suffix(edit self, suffix: Host, now: Moment) -> List<Text> {
+  claim @suffixes.row(suffix) is not none
+  claim every id: Text {
+    if (old self).is_live_over(id, suffix) and (old self).enrollments.row(id) is some(was) {
+      @enrollments.row(id) == Enrollment { ..was, ending: Ending { cause: :revoked, at: now } }
+        and result.has(was.feature)
+    } else {
+      @enrollments.row(id) == (old self).enrollments.row(id)
+    }
+  }
+
   claim if (old self).avoids_suffixes() { @avoids_suffixes() }
   claim identical(self, State { ..old self, suffixes: @suffixes, enrollments: @enrollments })
   claim every other: Host {
     other == suffix or @suffixes.row(other) == (old self).suffixes.row(other)
-  }
-
-  claim every id: Text {
-    if @enrollments.row(id) is some(row) and row.is_live() { (old self).enrollments.row(id) == row }
-  }
-
-  claim every id: Text {
-    if (old self).enrollments.row(id) is some(row) {
-      @enrollments.row(id) == row or result.has(row.feature)
-    }
   }
 
   if not @suffixes.has(suffix) { @suffixes.insert(suffix, now) }
@@ -353,13 +352,11 @@ pub fn State.list_suffix(edit self, suffix: Host, now: Moment) -> List<Text> {
   features: List<Text> = ids.filter_map(id => @enrollments.get(id).map(row => Text(row.feature)))
   for at, id in ids {
     invariant every other: Text {
-      if @enrollments.row(other) is some(row) and row.is_live() {
-        (old self).enrollments.row(other) == row and not ids[..at].has(other)
+      if ids[..at].has(other) and (old self).enrollments.row(other) is some(was) {
+        @enrollments.row(other) == Enrollment { ..was, ending: Ending { cause: :revoked, at: now } }
+      } else {
+        @enrollments.row(other) == (old self).enrollments.row(other)
       }
-    }
-
-    invariant every other: Text {
-      ids.has(other) or @enrollments.row(other) == (old self).enrollments.row(other)
     }
 
     _ = @enrollments.update(id, row => row.end(Ending { cause: :revoked, at: now }))
