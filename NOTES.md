@@ -2,6 +2,16 @@
 
 ## Open questions
 
+- **Should the team be able to approve or remove accounts, and is 100,000 enrollments a trial
+  enough?** Anyone may sign up, so strangers can fill a trial in about two minutes. Its enrollments,
+  samples and throttle go on working, but no new site can join it. Revoking frees no room, and only
+  an account's owner can close it. Each account can also store 10 MB of feedback a trial and term,
+  which is limited only by the server's memory.
+- **Should feedback be owed by a site, and not by a host (rule 5)?** Today an owner can enroll the
+  script v1.a.com for one term, v2.a.com for the next, and so on, and keep the feature on the same
+  pages for the whole trial with no feedback. Going by site would stop that, though not a script on
+  another domain or a new account. It would also ask for feedback from someone who adds an unrelated
+  subdomain in mid-term.
 - **Should enrolling a site again use up the feedback that allowed it (rule 5)?** Today only a renewal
   does. So an owner can give feedback on a host's enrollment for 120 to 123, enroll its domain for
   124 to 127, and in 127 renew the first with that same feedback. That's one extra term. Using it up
@@ -18,6 +28,7 @@
 5. Nobody renews without giving new feedback.
 6. No enrollment, renewed or not, turns a feature on past the trial's last release.
 7. Only the team runs trials, and no other site owner can see or change my enrollments.
+8. However much strangers enroll in a trial, the team can still send its samples and change it.
 
 ## Other rules
 
@@ -37,8 +48,8 @@
   Only the team reads it.
 - A renewal reaches one term past the current release, or the trial's last if that's sooner. It keeps
   the id and the first release. An expired enrollment can be renewed until the trial is over.
-- If an account enrolls a site that overlaps one of its earlier enrollments, for any release outside
-  that one's span, the earlier one needs feedback first.
+- If an account enrolls any host that one of its earlier enrollments in the trial took in, for a
+  release outside that one's span, the earlier one needs feedback first.
 - Moving a trial's last release earlier cuts its enrollments short. Moving it back restores them.
 - The current release is 1 until the team sets it, and may be set back to mend a mistake.
 - Days are in UTC, and a future day's sample is refused. A day's second sample replaces its first.

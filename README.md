@@ -104,7 +104,8 @@ later has to prove these too. They're in `State.rules` and src/throttle_rules.st
   release. Feedback can't be saved ahead for a later term.
 - An account can't enroll a host that one of its earlier enrollments in the trial took in, for a
   release outside that one's span, without feedback on that one's current term. Nor can it delete one
-  enrollment and keep another. That feedback can still serve for a renewal too (see NOTES.md).
+  enrollment and keep another. That feedback can still serve for a renewal too, and a script from
+  another host needs none (see NOTES.md).
 - Only the team edits trials, suffixes, samples and the release. An enrollment is edited only by its
   owner or the team, and its feedback only by its owner.
 

@@ -12,7 +12,7 @@
 //   `metering.choose_throttle`.
 // - Strangers enroll so much that the team can't send a sample or change a trial. `State.rules`
 //   limits a trial's enrollments.
-// - Someone renews, or enrolls a site again, without feedback. `State.rules`.
+// - Someone renews, or enrolls a host again, without feedback. `State.rules`.
 // - A feature is on past the trial's last release. `State.rules`, and the claim on `checks.answer`
 //   for a trial that's cut short.
 // - An owner changes or sees another's enrollment. `State.rules`, access.stet and

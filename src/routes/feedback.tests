@@ -59,6 +59,16 @@ test "enrolling a site again leaves the earlier enrollment's feedback for its re
   })
 }
 
+// So is this.
+test "a script from another host of the same site needs no feedback" with scenarios {
+  with_trial((team, ann) => {
+    for release in [120, 124, 128] {
+      set_release(team, release)
+      expect enroll(ann, "script", "v{release}.a.com").text_at("status") == "active"
+    }
+  })
+}
+
 test "closing an account deletes its enrollments and feedback" with scenarios {
   with_trial((team, ann) => {
     _ = give_feedback(ann, enroll(ann, "host", "a.com").text_at("id"))
