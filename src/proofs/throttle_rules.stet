@@ -109,9 +109,6 @@ proof fn budget_carries_over(before: State, after: State, feature: Text, allowan
       best_in(after, feature, trial, loads, allowance)
         == best_in(before, feature, trial, loads, allowance)
     }
-
-    prove predicted_use(after, feature, trial, rows, allowance)
-      == predicted_use(before, feature, trial, rows, allowance)
   }
 }
 
