@@ -128,8 +128,9 @@ use the code's own definition of which pages each kind of enrollment covers, whi
 that an earlier build saved is taken to keep the rules, except that its sizes and throttles are put
 right at the start.
 
-**Also checked at run time,** on every change: who edits what, and the rules on suffixes, endings, spans
-and a trial's enrollment limit. Feedback for enrolling again, sizes and the budget have no such second check.
+**Also checked at run time,** on every change: who edits what, and the rules on suffixes, endings,
+spans and a trial's enrollment limit. Feedback for enrolling again, sizes and the budget have no such
+second check.
 
 **Only tested:**
 

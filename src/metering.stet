@@ -13,7 +13,7 @@ import ./site {
 import ./state { are_names_in, LatestSample, names_in, State, SuffixTable, Throttle }
 import ./throttle { Plan, plan, Rate, rate_for, unlimited }
 import ./throttle_rules {
-  has_same_use, choices_carry_over, chooses_where_needed, has_true_sizes, is_chosen,
+  choices_carry_over, chooses_where_needed, has_same_use, has_true_sizes, is_chosen,
   is_planned_from, is_site_size, is_sound, latest_rows, names_settle_sizes, predicts_as_planned,
   rate_stored, size_stored,
 }

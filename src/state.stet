@@ -320,6 +320,14 @@ fn State.live_enrollments_over(self, suffix: Host) -> List<Text> {
     }
 
     rows = @enrollments.all_with_key(it => it.host, name).to_list()
+
+    // The index has every enrollment with this host.
+    prove every id: Text {
+      if @enrollments.row(id) is some(row) and Text(row.scope.host) == name {
+        any (key, found) in rows { key == id and found == row }
+      }
+    }
+
     ids += rows
       .filter(((_, row)) => row.is_live() and row.scope.includes(suffix))
       .map(((id, _)) => Text(id))
