@@ -11,7 +11,8 @@ that nears the trial's ceiling, and renews an enrollment only in return for feed
 
 Those two settings create an account for the browser team. To add another, start it with a new name.
 It listens on `HOST` and `PORT` (127.0.0.1:8080), and keeps its data in the folder `DATA` (data/).
-When you deploy it, set `HOSTS` to the names that it's called by.
+When you deploy it, set `HOSTS` to the names that it's called by. All its data is in memory, and samples
+are refused once that's full, so allow for a full trial's feedback: up to 1 GB for each term.
 
 ```sh
 api=127.0.0.1:8080
