@@ -5,12 +5,10 @@
 //     PROGRAM=tmp/main DATA=$(mktemp -d) PORT=8099 URL=http://127.0.0.1:8099 stet run slow/flood.stet
 import exec
 import json { Json }
-import settings
 import tasks
 import web
+import ../test/support/driver { call, open_trial, signed_in, start }
 
-data Login is Json { name: Text, password: Text }
-data Joined is Json { token: Text }
 data Enrollment is Json { id: Text, rate_ppm: Int }
 data Row { page: Text, scripts: List<Text> = [], release: Int = 120, used: Int }
 data Sample is Json { page_loads: Int, rows: List<Row> }
@@ -23,36 +21,6 @@ const tries_each = 600
 
 // With a label in front, this is about as long as a host can be.
 const long_name: Text = ("a".repeat(58) + ".").repeat(4) + "eve.com"
-
-// Starts the server, and waits until it says that it's ready.
-fn start() -> exec.Child {
-  program = settings.program("PROGRAM") else panic("PROGRAM isn't set")
-  options = exec.Start {
-    settings: [
-      exec.EnvVar { name: "ADMIN_NAME", value: "team" },
-      exec.EnvVar { name: "ADMIN_PASSWORD", value: "a long password" },
-    ],
-    output: :pipe,
-    overrides: exec.any_environment(),
-  }
-
-  :started(server) = exec.start(program, options) else panic("the server didn't start")
-  if Exec.stream(server, :output)?.next() is none { panic("the server didn't start") }
-  server
-}
-
-fn signed_in(path: Url, name: Str) -> web.Client {
-  url = settings.url("URL") else panic("URL isn't set")
-  var api = web.Client { site: web.site(url), timeout: 120s }
-  token =
-    api.post_json<Joined>(path, json.encode(Login { name, password: "a long password" })).token
-  api.auth = web.bearer_from_secret(copy token, url)
-  api
-}
-
-fn call(method: Literal, body: Str) -> web.Request {
-  web.Request { method, body: :bytes("application/json", body.bytes) }
-}
 
 fn host_body(host: Str) -> Text { json.object().put("kind", "host").put("host", host).finish() }
 
@@ -97,8 +65,7 @@ fn main() {
 
   var anns = List<Text>()
   for feature in features {
-    trial = json.object().put("feature", feature).put("first_release", 120).put("last_release", 130)
-    _ = team.request("/trials", call("POST", trial.put("ceiling_ppm", 5000).finish()))
+    open_trial(team, feature)
     (big, news) = (enroll(ann, feature, "big.com"), enroll(bo, feature, "news.com"))
     made = tasks.map_index(strangers, max_tasks: 16, i => enroll_until_refused(eves[i], feature, i))
     Console.print("strangers made {made.sum()} enrollments in {feature}")

@@ -1,12 +1,9 @@
 // Runs the built server on real sockets and files, with the largest samples that it accepts.
 import exec
 import json { Json }
-import settings
 import unix
 import web
-
-data Login is Json { name: Text, password: Text }
-data Joined is Json { token: Text }
+import ./support/driver { call, open_trial, signed_in, start }
 
 data Enrollment is Json { id: Text, host: Text, rate_ppm: Int }
 data Row { page: Text, scripts: List<Text>, release: Int, used: Int }
@@ -17,35 +14,8 @@ data Answer is Json { reason: Text }
 const max_rows = 50_000
 const max_enrollments = 1_000
 
-// Starts the server, and waits until it says that it's ready.
-fn start() -> exec.Child {
-  program = settings.program("PROGRAM") else panic("PROGRAM isn't set")
-  options = exec.Start {
-    settings: [
-      exec.EnvVar { name: "ADMIN_NAME", value: "team" },
-      exec.EnvVar { name: "ADMIN_PASSWORD", value: "a long password" },
-    ],
-    output: :pipe,
-    error: :inherit,
-    overrides: exec.any_environment(),
-  }
-
-  :started(server) = exec.start(program, options) else panic("the server didn't start")
-  if Exec.stream(server, :output)?.next() is none { panic("the server didn't start") }
-  server
-}
-
-fn signed_in(path: Url, name: Str) -> web.Client {
-  url = settings.url("URL") else panic("URL isn't set")
-  var api = web.Client { site: web.site(url), timeout: 60s }
-  token =
-    api.post_json<Joined>(path, json.encode(Login { name, password: "a long password" })).token
-  api.auth = web.bearer_from_secret(copy token, url)
-  api
-}
-
 fn send(api: web.Client, method: Literal, path: Url, body: Str) -> web.Response {
-  api.request(path, web.Request { method, body: :bytes("application/json", body.bytes) })
+  api.request(path, call(method, body))
 }
 
 fn enroll(owner: web.Client, kind: Str, host: Str) -> Enrollment {
@@ -74,11 +44,10 @@ fn send_largest_sample(team: web.Client, subdomain: Str, scripts: List<Text>) {
 }
 
 fn main() {
-  var server = start()
+  var server = start(log: :inherit)
   (team, ann, bo) =
     (signed_in("/login", "team"), signed_in("/join", "ann"), signed_in("/join", "bo"))
-  trial = `{"feature":"portals","first_release":120,"last_release":130,"ceiling_ppm":5000}`
-  _ = send(team, "POST", "/trials", trial)
+  open_trial(team, "portals")
   sites = List.filled_by(max_enrollments, i => enroll(ann, "domain", "site{i}.com"))
 
   // Each is nearly 16 MiB. The first takes the most memory, and the second the most time.
@@ -88,7 +57,7 @@ fn main() {
   // Everything is really on the disk. Each site gets 4 of the budget's 4,000 loads, and asks
   // for 50.
   _ = exec.stop(server, :kill, 0s)
-  server = start()
+  server = start(log: :inherit)
   if not has_rate(ann, sites[0], 80_000) { panic("the throttle is lost") }
   if enroll(bo, "script", "widgets.com").rate_ppm != 80 { panic("the sample is lost") }
 
