@@ -7,13 +7,14 @@ import web
 data Login is Json { name: Text, password: Text }
 data Joined is Json { token: Text }
 
-// Starts the server, and waits until it says that it's ready.
-pub fn start(take log: exec.Stdio = :default) -> exec.Child {
+// Starts the server, and waits until it says that it's ready. `memory` is its limit, as in "512M".
+pub fn start(memory: Setting = "8G", take log: exec.Stdio = :default) -> exec.Child {
   program = settings.program("PROGRAM") else panic("PROGRAM isn't set")
   options = exec.Start {
     settings: [
       exec.EnvVar { name: "ADMIN_NAME", value: "team" },
       exec.EnvVar { name: "ADMIN_PASSWORD", value: "a long password" },
+      exec.EnvVar { name: "STET_MEMORY", value: memory },
     ],
     output: :pipe,
     error: log,
