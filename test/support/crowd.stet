@@ -5,7 +5,7 @@ import tasks
 import web
 import ./driver { call, signed_in }
 
-pub const enrollments_each = 1_000
+const enrollments_each = 1_000
 
 pub data Owner { client: web.Client, ids: List<Text> }
 
@@ -26,20 +26,24 @@ pub fn join_and_enroll(count: Size) -> List<Owner> {
 }
 
 // It's 10,000 bytes that don't compress well, and differs for each enrollment.
-pub fn longest_text(id: Str) -> Text {
+fn longest_text(id: Str) -> Text {
   var rng = random.new(id.last_bytes(12).parse_digits(16) else panic("an id is in hex"))
   var text = ""
   for _ in 0..1_000 { text.add(rng.below(1 << 40).hex(10)) }
   text
 }
 
-pub fn feedback_body(id: Str) -> Text { json.object().put("text", longest_text(id)).finish() }
+// Calls `send` with each enrollment's owner and id, several at a time.
+pub fn for_each<E>(owners: [Owner], send: concurrent fn(web.Client, Str) fails E) {
+  for owner in owners {
+    _ = tasks.map_index(owner.ids.size, max_tasks: 16, i => send(owner.client, owner.ids[i]))
+  }
+}
 
 pub fn send_feedback(owners: [Owner]) {
-  _ = tasks.map_index(owners.size, max_tasks: 16, i => {
-    for id in owners[i].ids {
-      _ = owners[i].client.request("/enrollments/{id}/feedback", call("PUT", feedback_body(id)))
-    }
+  for_each(owners, (owner, id) => {
+    body = json.object().put("text", longest_text(id)).finish()
+    _ = owner.request("/enrollments/{id}/feedback", call("PUT", body))
   })
 }
 
