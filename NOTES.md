@@ -5,9 +5,7 @@
 - **Should the team be able to approve or remove accounts, and is 100,000 enrollments a trial
   enough?** Anyone may sign up, so strangers can fill a trial in about two minutes. Its enrollments,
   samples and throttle go on working, but no new site can join it. Revoking frees no room, and only
-  an account's owner can close it. They can also send 1 GB of feedback for each term of a full trial.
-  If that fills the server's memory, samples are refused: with 512 MB, 33 accounts were enough.
-  Shorter feedback, or keeping it on disk, would be other ways to limit that.
+  an account's owner can close it.
 - **Should feedback be owed by a site, and not by a host (rule 5)?** Today an owner can enroll the
   script v1.a.com for one term, v2.a.com for the next, and so on, and keep the feature on the same
   pages for the whole trial with no feedback. Going by site would stop that, though not a script on
@@ -30,6 +28,7 @@
 6. No enrollment, renewed or not, turns a feature on past the trial's last release.
 7. Only the team runs trials, and no other site owner can see or change my enrollments.
 8. No trial has so many enrollments that the team can't send its samples or change it.
+9. The text of feedback never takes the memory that samples need.
 
 ## Other rules
 
@@ -73,5 +72,5 @@
   and whether it has ended, but not whose it is or whether it has feedback.
 - An enrollment is live until it's withdrawn or revoked, even if it has expired. After that its size
   isn't kept up to date.
-- Closing an account withdraws its enrollments, a trial at a time, and then deletes them and its
-  feedback. That happens just after the reply.
+- Closing an account withdraws its enrollments, a trial at a time, and then deletes its feedback and
+  them. That happens just after the reply.

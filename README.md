@@ -11,8 +11,20 @@ that nears the trial's ceiling, and renews an enrollment only in return for feed
 
 Those two settings create an account for the browser team. To add another, start it with a new name.
 It listens on `HOST` and `PORT` (127.0.0.1:8080), and keeps its data in the folder `DATA` (data/).
-When you deploy it, set `HOSTS` to the names that it's called by. All its data is in memory, and samples
-are refused once that's full, so allow for a full trial's feedback: up to 1 GB for each term.
+When you deploy it, set `HOSTS` to the names that it's called by.
+
+Feedback is kept on disk, and everything else in memory. Samples can be refused once either is full, so
+allow this much for each full trial, of 100,000 enrollments:
+
+| | Measured, with the longest hosts and feedback | Allow |
+|-|-|-|
+| Memory (`STET_MEMORY`), with small samples | 140 MB, however much feedback there is | 512 MB |
+| Memory, with the largest samples | 1.4 GB while one replaces another | 2 GB |
+| Disk | 1 GB for each term's feedback, and 0.5 GB besides | 3 GB for each term |
+
+The disk needs that margin because replaced and deleted texts take room until its files are merged.
+The first start on data from a build that kept feedback in memory moves it to disk, and that build
+can't open the data afterward, so take a backup first.
 
 ```sh
 api=127.0.0.1:8080
@@ -140,9 +152,17 @@ second check.
   and sent, including `full_use_up_to` and `expected_share_ppm`.
 - That the team's lists are closed to owners, that an owner's list is complete, and that no other reply
   says whose a token is or whether it has feedback.
+- That the text of feedback doesn't take the memory that samples need (test/memory.stet).
 - That the start goes through every trial, that closing an account runs to its end, that each host has
   one spelling, and surviving crashes and races.
 
 src/fairness.tests checks drawn histories of requests against an exact model. A plain `stet test` draws
-only a few, so use `--thorough`. slow/flood.stet, which the gate doesn't run, checks that the team can
-still run three full trials with the largest samples.
+only a few, so use `--thorough`. The gate doesn't run the scripts in slow/:
+
+- flood.stet checks that the team can still run three full trials with the largest samples.
+- feedback.stet sends 400 MB of feedback to a server with 512 MB.
+
+To run one:
+
+    stet build
+    PROGRAM=tmp/main DATA=$(mktemp -d) PORT=8099 URL=http://127.0.0.1:8099 stet run slow/flood.stet

@@ -1,8 +1,5 @@
 // Strangers enroll all that they can, with the longest hosts, and the team must still be able to
-// run its trials. This takes some minutes, so the gate doesn't run it:
-//
-//     stet build
-//     PROGRAM=tmp/main DATA=$(mktemp -d) PORT=8099 URL=http://127.0.0.1:8099 stet run slow/flood.stet
+// run its trials. This takes some minutes, so the gate doesn't run it. README.md says how to.
 import exec
 import json { Json }
 import tasks

@@ -12,6 +12,8 @@
 //   `metering.choose_throttle`.
 // - Strangers enroll so much that the team can't send a sample or change a trial. `State.rules`
 //   limits a trial's enrollments.
+// - Feedback takes the memory that samples need. Its table is on disk, and test/memory.stet sends,
+//   reads and deletes more of it than the server could hold.
 // - Someone renews, or enrolls a host again, without feedback. `State.rules`.
 // - A feature is on past the trial's last release. `State.rules`, and the claim on `checks.answer`
 //   for a trial that's cut short.
@@ -27,6 +29,7 @@ import server/http
 import server/members
 import server/rules
 import server/saved_state
+import server/saved_state_disk
 import ./metering
 import ./routes/accounts
 import ./routes/checks
@@ -70,7 +73,7 @@ fn main() {
 
   // Check the settings first, since opening the data may upgrade it, and that can't be undone.
   http_config.validate(host)
-  with saved_state.Store = database.open(store_options) {
+  with saved_state.Store = saved_state_disk.open(database, store_options) {
     members.add_admin_from_env("ADMIN_NAME", "ADMIN_PASSWORD", database)
     for feature in database.state().samples.all().keys() {
       database.change(

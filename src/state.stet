@@ -24,6 +24,9 @@ const max_enrollments = 1_000
 // anyone can make accounts. slow/flood.stet shows that trials still work at this size.
 const max_in_trial = 100_000
 
+// The most feedback that one change deletes, since it holds their texts in memory.
+const feedback_batch = 500
+
 pub data EnrollmentIndexes {
   feature: store.Index<Text>,
   host: store.Index<Text>,
@@ -53,7 +56,8 @@ pub type State {
 
   // Feedback is about one term, so its key is the feature, the enrollment's id and the release that
   // the enrollment then ran to. A renewal moves that release, which is what uses the feedback up.
-  pub feedback: store.Table<(Text, Text, Int), Feedback> = store.Table(),
+  // It's on disk because strangers can send a gigabyte for each term of a trial.
+  pub feedback: store.Table<(Text, Text, Int), Feedback, store.OnDisk> = store.Table(),
 
   pub usage: store.Table<(Text, time.Date), Usage> = store.Table(),  // by feature and day
   pub samples: store.Table<Text, LatestSample> = store.Table(),      // by feature
@@ -399,7 +403,18 @@ pub fn State.withdraw_all(edit self, owner: Str, feature: Str, now: Moment) {
   }
 }
 
-// Deletes what a closed account leaves behind.
+// Deletes a batch of a closed account's feedback, and returns whether there may be more.
+pub fn State.remove_some_feedback(edit self, member_id: Str) -> Bool {
+  var left = feedback_batch
+  for (id, row) in @enrollments.all_by(it => it.owner_and_feature).under(member_id).to_list() {
+    left -= @feedback.remove_range(:under((row.feature, id)), limit: left).size
+    if left <= 0 { return true }
+  }
+
+  false
+}
+
+// Deletes a closed account's enrollments, once its feedback has gone.
 pub fn State.remove_member(edit self, member_id: Str) {
   claim every id: Text {
     @enrollments.row(id)
@@ -417,7 +432,7 @@ pub fn State.remove_member(edit self, member_id: Str) {
     if @enrollments.row(id)?.owner == member_id { own.any(((key, _)) => key == id) }
   }
 
-  for at, (id, row) in own {
+  for at, (id, _) in own {
     invariant every other: Text {
       @enrollments.row(other)
         == if own[..at].any(((key, _)) => key == other) {
@@ -427,7 +442,6 @@ pub fn State.remove_member(edit self, member_id: Str) {
         }
     }
 
-    _ = @feedback.remove_range(:under((row.feature, id)))
     @enrollments.remove(id)
   }
 }

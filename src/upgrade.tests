@@ -2,6 +2,7 @@
 // the same types, so its rows are written out here.
 import server/rules
 import server/saved_state
+import server/saved_state_disk
 import server/scenarios { kill, set_disk_fault, start }
 import ./fixtures { host_named, row_of }
 import ./main
@@ -9,7 +10,7 @@ import ./scenes { ask, enroll, log_in, open_trial, send_sample, sign_up, with_tr
 import ./state { database }
 
 fn save_old_throttle() {
-  with saved_state.Store = database.open() {
+  with saved_state.Store = saved_state_disk.open(database) {
     database.change(rules.no_caller(), (state, _) => {
       for name in ["www.big.com", "m.big.com", "shop.big.com"] {
         state.sizes.put(("portals", "host", host_named(name)), 1000)

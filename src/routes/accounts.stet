@@ -28,6 +28,7 @@ pub fn add_routes(edit router: http.Router<Text>) {
 // of its own, since choosing every throttle in one change could pass the limit on its time.
 fn clean_up(edit state: State, member_id: Str, now: Moment) -> Bool {
   live = state.any_live_of(member_id) else {
+    if state.remove_some_feedback(member_id) { return true }
     state.remove_member(member_id)
     return false
   }

@@ -101,5 +101,6 @@ pub fn others_make_no_difference(
 
   key = (term.0, Text(other_id), term.1)
   if feedback is some(given) { state.feedback.put(key, given) } else { state.feedback.remove(key) }
-  proof_only(identical(before, outcome_of(state, user_id, asked_id)))
+  after = outcome_of(state, user_id, asked_id)
+  proof_only(identical(before, after))
 }
