@@ -46,9 +46,11 @@ pub fn enroll(
   host: Str,
   feature: Str = "portals",
   first_release: Int? = none,
+  last_release: Int? = none,
 ) -> Reply {
   var body = json.object().put("kind", kind).put("host", host)
   if first_release is some(first) { body = body.put("first_release", first) }
+  if last_release is some(last) { body = body.put("last_release", last) }
   owner.post("/trials/{feature}/enrollments", body.finish())
 }
 
