@@ -1,6 +1,6 @@
 // Draws histories of requests, and after each request checks the server against a plain model of
 // NOTES.md. The model shares no code with the server. Add an Action for any new route that can
-// change a size or a rate.
+// change a size, a rate or what an owner owes.
 import json
 import time
 import server/scenarios { becomes_true, kill, start, TestClient, wait }
@@ -30,8 +30,15 @@ data AnyLoads { page: Name, scripts: FewNames, is_late: Bool, used: Few, throttl
 type AnyEnrollments = List<AnyEnrollment> where 3 <= it.size <= 6
 type AnySample = List<AnyLoads> where it.size <= 6
 
+// A request for any span. It starts `start` releases into the trial, and has `more` after that one.
+type Start = Int where 0 <= it <= 9
+data AnyRequest { kind: Kind, name: Name, start: Start?, more: Few? }
+
 type Action =
   | enroll(AnyEnrollment)
+  | request(AnyRequest)
+  | give_feedback(Few)
+  | renew_as_it_is(Few)
   | renew(Few)
   | revoke(Few)
   | withdraw(Few)
@@ -83,8 +90,22 @@ data History {
 
 fn History.act(edit self, action: Action) {
   match action {
-    :enroll(new) => @enroll(new)
-    :renew(at) => if at < @enrolled.size { @renew(at) }
+    :enroll(new) => {
+      owner = if new.is_anns { @ann } else { @bo }
+      @enroll(owner, AnyRequest {
+        kind: new.kind,
+        name: new.name,
+        start: if new.is_late { 4 } else { 0 },
+        more: none,
+      })
+    }
+    :request(asked) => @enroll(@ann, asked)
+    :give_feedback(at) => if at < @enrolled.size { @give_feedback(at) }
+    :renew_as_it_is(at) => if at < @enrolled.size { @renew(at) }
+    :renew(at) => if at < @enrolled.size {
+      @give_feedback(at)
+      @renew(at)
+    }
     :revoke(at) => {
       edit one = @enrolled.get(at) else return
       expect @team.post("/enrollments/{one.id}/revoke", "").status() == 200
@@ -136,31 +157,44 @@ fn History.owner_of(self, one: Enrolled) -> TestClient {
   if one.owner == @ann.name { @ann.client } else { @bo.client }
 }
 
-fn History.enroll(edit self, new: AnyEnrollment) {
-  owner = if new.is_anns { @ann } else { @bo }
-  first = if new.is_late { 124 } else { 120 }
-  reply = enroll(owner.client, new.kind.name, new.name.text, first_release: first)
-  var one = Enrolled {
-    id: "",
-    owner: owner.name,
-    kind: new.kind,
-    host: new.name.text,
-    first,
-    last: min(first + 3, @last_release),
-  }
+fn History.enroll(edit self, owner: Account, asked: AnyRequest) {
+  (kind, host) = (asked.kind, asked.name.text)
+  first_sent = asked.start.map(start => 120 + start)
+  first = first_sent else max(@release, 120)
+  last_sent = asked.more.map(more => first + more)
+  reply = enroll(owner.client, kind.name, host, "portals", first_sent, last_sent)
 
-  if @refusal_of(one) is some(expected) {
+  in_site =
+    @enrolled.filter(one => one.owner == owner.name and @site_of(one.host) == @site_of(host))
+  held = in_site.flat_map(one => releases(one.first, one.last))
+  usual = releases(first, min(first + 3, @last_release))
+  gap = if held.has(first) { usual.first_where(release => not held.has(release)) } else { none }
+  last = last_sent else gap.map(release => release - 1) else min(first + 3, @last_release)
+  var new = Enrolled { id: "", owner: owner.name, kind, host, first, last }
+
+  is_extension = not in_site.is_empty() and releases(first, last).any(it => not held.has(it))
+  giver = in_site.first_where(one => one.has_feedback)?.id
+  if @refusal_of(new, is_extension, giver is not none) is some(expected) {
     expect refusal(reply) == expected
     return
   }
 
-  one.id = reply.text_at("id")
-  @enrolled.push(one)
+  expect (reply.int_at("first_release"), reply.int_at("last_release")) == (first, last)
+  for edit one in @enrolled {
+    if is_extension and one.id == giver { one.has_feedback = false }
+  }
+
+  new.id = reply.text_at("id")
+  @enrolled.push(new)
 }
 
-fn History.refusal_of(self, new: Enrolled) -> Text? {
+fn releases(first: Int, last: Int) -> List<Int> {
+  List.filled_by(max(last - first + 1, 0), i => first + i)
+}
+
+fn History.refusal_of(self, new: Enrolled, is_extension: Bool, has_feedback: Bool) -> Text? {
   if @release > @last_release { return "409 trial_over" }
-  if new.last < max(new.first, @release) { return "400 bad_span" }
+  if not (max(new.first, @release) <= new.last <= @last_release) { return "400 bad_span" }
   if @suffixes.any(suffix => new.takes_in(suffix)) { return "409 shared_suffix" }
 
   own = @enrolled.filter(one => one.owner == new.owner)
@@ -168,23 +202,23 @@ fn History.refusal_of(self, new: Enrolled) -> Text? {
     return "409 already_enrolled"
   }
 
-  owing = own.filter(one => not one.has_feedback and (new.first < one.first or one.last < new.last))
-  if owing.any(one => one.takes_in(new.host) or new.takes_in(one.host)) {
-    return "409 overlap_needs_feedback"
-  }
-
+  if is_extension and not has_feedback { return "409 overlap_needs_feedback" }
+  if is_extension and new.last > @release + 4 { return "409 too_early" }
   none
 }
 
-// Feedback is given first, and is left over if the renewal is refused.
+fn History.give_feedback(edit self, at: Int) {
+  expect give_feedback(@owner_of(@enrolled[at]), @enrolled[at].id).status() == 204
+  @enrolled[at].has_feedback = true
+}
+
 fn History.renew(edit self, at: Int) {
   one = @enrolled[at]
-  expect give_feedback(@owner_of(one), one.id).status() == 204
   reply = @owner_of(one).post("/enrollments/{one.id}/renew", "")
   last = min(@release + 4, @last_release)
-  if one.ended_on is not none or @release > @last_release or last <= one.last {
+  is_over = one.ended_on is not none or @release > @last_release
+  if is_over or not one.has_feedback or last <= one.last {
     expect reply.status() == 409
-    @enrolled[at].has_feedback = true
     return
   }
 
@@ -286,6 +320,7 @@ fn History.check_throttle(self) {
   for i, one in @enrolled {
     expect (shown.text_at("items.{i}.status") is "revoked" | "withdrawn")
       == (one.ended_on is not none)
+    expect shown.json_at("items.{i}.has_feedback") == "{one.has_feedback}"
     if one.ended_on is not none { continue }
 
     (rate, size) = (shown.int_at("items.{i}.rate_ppm"), @size_of(one.host))
@@ -331,6 +366,26 @@ test "after any requests, larger sites are throttled first, and just enough for 
   play(enrollments, first_sample, actions)
 }
 
+// One owner tries for more releases in each round, so that these histories are full of extensions.
+data Round { release: Few, feedback_on: Few?, asked: AnyRequest, renewed: Few?, listed: Name? }
+type Rounds = List<Round> where 6 <= it.size <= 12
+
+test "after any requests, an owner has just the releases that their feedback has earned" (
+  rounds: Rounds,
+) with scenarios {
+  set_time_limit(5m)
+  var actions = List<Action>()
+  for round in rounds {
+    actions.push(:move_release(round.release))
+    if round.feedback_on is some(at) { actions.push(:give_feedback(at)) }
+    actions.push(:request(round.asked))
+    if round.renewed is some(at) { actions.push(:renew_as_it_is(at)) }
+    actions.push(if round.listed is some(name) { :list(name) } else { :unlist(0) })
+  }
+
+  play([], [], actions)
+}
+
 // A plain `stet test` draws only a few histories, so this one has every kind of step, each while
 // some site is throttled.
 test "a history with every kind of request agrees with the model" with scenarios {
@@ -350,6 +405,12 @@ test "a history with every kind of request agrees with the model" with scenarios
     :renew(0),
     :withdraw(2),
     :enroll(AnyEnrollment { ..small, is_late: true }),
+    :give_feedback(0),
+    :request(AnyRequest { kind: :script, name: :eu, start: 6, more: 2 }),
+    :request(AnyRequest { kind: :script, name: :eu, start: 6, more: none }),
+    :give_feedback(2),
+    :enroll(AnyEnrollment { ..small, is_late: true }),
+    :renew_as_it_is(2),
     :send(loads[1..], 3),
     :next_day,
     :send(loads, 1),

@@ -4,9 +4,10 @@ import server/saved_state { Tx }
 import server/store
 import ./coverage { Usage }
 import ./enrollment { Ending, Enrollment, Refusal }
+import ./feedback_rules { extends_on_feedback, forgets_only_whole_accounts }
 import ./host { Host }
 import ./releases { Release }
-import ./renewal { amounts_to_renewal, Feedback, share_a_host }
+import ./renewal { amounts_to_renewal, Feedback }
 import ./sample { Loads, Sample }
 import ./scope { Scope }
 import ./site { Suffixes }
@@ -204,37 +205,8 @@ pub State is saved_state.Stored {
       proof choosing_is_enough(before, after)
       proved require if was_sound { is_sound(after) }
 
-      proved require enrolls_again_on_feedback(before, after)
+      proved require extends_on_feedback(before, after)
       proved require forgets_only_whole_accounts(before, after)
-    }
-  }
-}
-
-// If a new enrollment shares a host with an earlier one of that owner's in the trial, even one that
-// has ended, and has a release that the earlier one hasn't, there's feedback on the earlier one's
-// current term.
-spec fn enrolls_again_on_feedback(before: State, after: State) -> Bool {
-  every id: Text {
-    every earlier_id: Text {
-      if before.enrollments.row(id) is none
-          and after.enrollments.row(id) is some(new)
-          and before.enrollments.row(earlier_id) is some(earlier)
-          and (earlier.owner, earlier.feature) == (new.owner, new.feature)
-          and share_a_host(earlier.scope, new.scope)
-          and (new.span.first < earlier.span.first or earlier.span.last < new.span.last) {
-        before.feedback.row((earlier.feature, earlier_id, earlier.span.last)) is not none
-      }
-    }
-  }
-}
-
-// Nobody can lose an enrollment that owes feedback, except by losing them all.
-spec fn forgets_only_whole_accounts(before: State, after: State) -> Bool {
-  every id: Text {
-    every other: Text {
-      if before.enrollments.row(id) is some(gone) and after.enrollments.row(id) is none {
-        after.enrollments.row(other)?.owner != gone.owner
-      }
     }
   }
 }
@@ -258,8 +230,6 @@ pub fn State.trial_of(self, row: Enrollment) -> Trial {
 }
 
 pub fn State.enroll(edit self, id: Str, new: Enrollment) {
-  claim if succeeds { enrolls_again_on_feedback(old self, self) }
-
   if @includes_suffix(new.scope) { fail Refusal.shared_suffix }
   earlier =
     @enrollments.all_with_key(it => it.owner_and_feature, (new.owner, new.feature)).to_list()
