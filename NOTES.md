@@ -6,15 +6,6 @@
   enough?** Anyone may sign up, so strangers can fill a trial in about two minutes. Its enrollments,
   samples and throttle go on working, but no new site can join it. Revoking frees no room, and only
   an account's owner can close it.
-- **Should feedback be owed by a site, and not by a host (rule 5)?** Today an owner can enroll the
-  script v1.a.com for one term, v2.a.com for the next, and so on, and keep the feature on the same
-  pages for the whole trial with no feedback. Going by site would stop that, though not a script on
-  another domain or a new account. It would also ask for feedback from someone who adds an unrelated
-  subdomain in mid-term.
-- **Should enrolling a site again use up the feedback that allowed it (rule 5)?** Today only a renewal
-  does. So an owner can give feedback on a host's enrollment for 120 to 123, enroll its domain for
-  124 to 127, and in 127 renew the first with that same feedback. That's one extra term. Using it up
-  would also make someone who adds a script in mid-term give feedback twice for one term.
 
 ## Rules that must always hold
 
@@ -24,7 +15,7 @@
    its enrollments.
 4. The use that the latest sample predicts stays within 80% of the ceiling, also after the suffix
    list changes, and nobody is throttled more than that takes.
-5. Nobody renews without giving new feedback.
+5. Each renewal and each extension takes a piece of feedback, and no piece serves twice.
 6. No enrollment, renewed or not, turns a feature on past the trial's last release.
 7. Only the team runs trials, and no other site owner can see or change my enrollments.
 8. No trial has so many enrollments that the team can't send its samples or change it.
@@ -32,8 +23,7 @@
 
 ## Other rules
 
-- An owner needn't prove that a site is theirs, and several accounts may enroll the same one. So a
-  new account can enroll a site afresh without feedback. The team can revoke an enrollment, but can't
+- An owner needn't prove that a site is theirs, and several accounts may enroll the same one. The team can revoke an enrollment, but can't
   ban an account.
 - Host names are ASCII, so international ones are sent as punycode. Case and a final dot are ignored.
   An IP address or a single label, such as `com`, can't be enrolled.
@@ -44,12 +34,15 @@
 - A suffix can't be enrolled as any kind, and nor can a domain above it. Sites below it can, and a
   script from another host still works on its pages.
 - Listing a suffix revokes the enrollments that cover it. Removing it doesn't bring them back.
-- Feedback is any text that isn't blank, up to 10,000 bytes. Sending more in one term replaces it.
-  Only the team reads it.
+- Feedback is any text that isn't blank, up to 10,000 bytes. Sending more in one term replaces it,
+  and counts as a new piece even if the text is the same. Only the team reads it. It can be sent on an
+  enrollment that has ended, and then serves for an extension.
 - A renewal reaches one term past the current release, or the trial's last if that's sooner. It keeps
   the id and the first release. An expired enrollment can be renewed until the trial is over.
-- If an account enrolls any host that one of its earlier enrollments in the trial took in, for a
-  release outside that one's span, the earlier one needs feedback first.
+- A span that stops with the releases that are held is still refused if it's wholly past. So at 124,
+  an account that holds 120 to 123 gets 400 `bad_span` for a `first_release` of 123 alone.
+- An extension's two refusals come after `shared_suffix` and `already_enrolled`, and before
+  `over_quota` and `trial_full`.
 - Moving a trial's last release earlier cuts its enrollments short. Moving it back restores them.
 - The current release is 1 until the team sets it, and may be set back to mend a mistake.
 - Days are in UTC, and a future day's sample is refused. A day's second sample replaces its first.

@@ -79,6 +79,22 @@ embeds a script from that host). An enrollment lasts a term, which is 4 releases
 serves its `id` to browsers as a token. A trial may have 100,000, counting those that have ended, and
 then refuses more with 409 `trial_full`.
 
+**Feedback is owed by a site** (see Sites, below), going by the suffix list at the time of the request.
+In a trial, an account *holds* a release for a site if any of its enrollments in that site, even one
+that has ended, has the release in its span.
+
+- An account's first enrollment in a site needs no feedback. Nor does one that has only releases that
+  it holds there. So if `last_release` is left out and the first release is held, the span stops
+  before the first one that isn't.
+- Any other is an *extension*. It needs unused feedback on the current term of one of the account's
+  enrollments in that site and trial, or it gets 409 `overlap_needs_feedback`. Like a renewal, it may
+  reach at most a term past the current release, or it gets 409 `too_early`.
+- An extension uses up the feedback of the first-made enrollment that has any. That one then shows
+  `has_feedback` false, and can't be renewed until its owner sends more, which replaces the text. The
+  team can still read used feedback. A refusal uses nothing up.
+
+A new account, or another site, still starts afresh and owes nothing.
+
 **Samples.** `page_loads` is all the loads that were sampled that day. Each one that asked for the
 feature belongs in one row, with its page's host and the hosts of all the scripts that asked. `used`
 counts those that got the feature, and `throttled` those that a throttle turned away. A sample may
@@ -102,7 +118,8 @@ keeps one random `bucket` from 0 to 999,999, and gets the feature if that's belo
 ## What's proved, and what isn't
 
 **Proved of the saved data,** after any requests to a server that started empty. A route that's added
-later has to prove these too. They're in `State.rules` and src/throttle_rules.stet.
+later has to prove these too. They're in `State.rules`, src/feedback_rules.stet and
+src/throttle_rules.stet.
 
 - No enrollment is added to a trial that has 100,000.
 - No live enrollment covers a listed suffix. One that's been withdrawn or revoked is never live again.
@@ -111,14 +128,14 @@ later has to prove these too. They're in `State.rules` and src/throttle_rules.st
 - Of the latest sample's loads, those that the live enrollments' rates would let through are at most
   80% of the ceiling.
 - Any higher allowance would pass that 80%.
-- No enrollment is made or extended past its trial's last release, or extended without feedback on
-  its current term. None loses a release, or changes its owner, trial, kind or host.
+- No enrollment is made or renewed past its trial's last release, or renewed without unused feedback
+  on its current term. None loses a release, or changes its owner, trial, kind or host.
 - A new enrollment lasts at most a term, and a renewal reaches at most a term past the current
   release. Feedback can't be saved ahead for a later term.
-- An account can't enroll a host that one of its earlier enrollments in the trial took in, for a
-  release outside that one's span, without feedback on that one's current term. Nor can it delete one
-  enrollment and keep another. That feedback can still serve for a renewal too, and a script from
-  another host needs none (see NOTES.md).
+- An extension reaches at most a term past the current release, and uses up feedback on one of the
+  account's enrollments in that site and trial. The same change renews or adds no other enrollment.
+- Used feedback keeps its text and stays used, until its owner saves some with the time of that
+  request, or it's deleted. An account can't delete one enrollment and keep another.
 - Only the team edits trials, suffixes, samples and the release. An enrollment is edited only by its
   owner or the team, and its feedback only by its owner.
 
@@ -127,6 +144,8 @@ later has to prove these too. They're in `State.rules` and src/throttle_rules.st
 - A sample's loads each count exactly once if any of the trial's enrollments covers them, leaving out
   those that ended before its day. That count is what's saved for the day, and the share is rounded up
   from it. The sample that's kept for the throttle is the last one sent for the latest day.
+- An enrollment that isn't an extension is never refused for feedback or as too early, and uses none
+  up. Nor does one that's refused.
 - Listing a suffix puts it on the list, and changes no enrollment that doesn't cover it.
 - A browser gets the feature exactly when its token's enrollment is live and covers the page, the
   release is in that span and not past the trial's last, and its bucket is below the rate. That's the
@@ -142,12 +161,13 @@ that an earlier build saved is taken to keep the rules, except that its sizes an
 right at the start.
 
 **Also checked at run time,** on every change: who edits what, and the rules on suffixes, endings,
-spans and a trial's enrollment limit. Feedback for enrolling again, sizes and the budget have no such
+spans, used feedback and a trial's enrollment limit. Extensions, sizes and the budget have no such
 second check.
 
 **Only tested:**
 
-- That a valid request is accepted, and does what was asked.
+- That a valid request is accepted, and does what was asked. That includes which piece of feedback an
+  extension uses, and where a span stops if `last_release` is left out.
 - That each handler passes the real caller and inputs to those functions, and the JSON that's read
   and sent, including `full_use_up_to` and `expected_share_ppm`.
 - That the team's lists are closed to owners, that an owner's list is complete, and that no other reply

@@ -1,7 +1,7 @@
 // One owner's use of a trial, for one scope and a span of releases.
 import time
 import ./coverage { Grant }
-import ./releases { Release, Span }
+import ./releases { first_gap, is_in_any, Release, Span }
 import ./sample { Row }
 import ./scope { Scope }
 import ./trial { Feature, Trial }
@@ -49,18 +49,36 @@ pub type Refusal =
   | feedback_needed
   | overlap_needs_feedback
 
-// The span of a new enrollment. An end that isn't given is as early, or as late, as it can be.
-pub fn first_span(trial: Trial, current: Release, first: Release?, last: Release?) -> Span {
+// The span of a new enrollment. An end that isn't given is as early, or as late, as it can be. But
+// if it starts in the spans that its owner has `held` for the site, it ends where those do, so that
+// it needs no feedback.
+pub fn first_span(
+  trial: Trial,
+  current: Release,
+  first: Release?,
+  last: Release?,
+  held: [Span] = [],
+) -> Span {
   claim if succeeds {
     trial.span.first <= result.first and current <= result.last <= trial.span.last
   }
 
   claim if succeeds { result.last - result.first < trial.term }
   claim if first is none and last is none { succeeds == (current <= trial.span.last) }
+  claim if succeeds and last is none {
+    spec is_longest = result.last == min(result.first + trial.term - 1, trial.span.last)
+    if is_in_any(held, result.first) {
+      (every release in result.first..=result.last { is_in_any(held, release) })
+        and (is_longest or not is_in_any(held, result.last + 1))
+    } else {
+      is_longest
+    }
+  }
 
   if current > trial.span.last { fail Refusal.trial_over }
   start = first else max(current, trial.span.first)
-  end = last else min(start + trial.term - 1, trial.span.last)
+  (latest, gap) = (min(start + trial.term - 1, trial.span.last), first_gap(held, start))
+  end = last else if gap > start { min(gap - 1, latest) } else { latest }
   span = Span.between(start, end) else fail Refusal.bad_span
   if not trial.span.contains(span) or end < current { fail Refusal.bad_span }
   if end - start >= trial.term { fail Refusal.span_too_long }

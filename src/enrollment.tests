@@ -16,6 +16,15 @@ test "a span that's asked for is given exactly, or refused" {
   expect first_span(portals(), 124, 120, 123) fails :bad_span
 }
 
+test "a span that starts in held releases stops with them, unless its end is asked for" {
+  held = [span_of(125, 130), span_of(122, 123), span_of(120, 121)]
+  expect first_span(portals(), 121, none, none, held) == span_of(121, 123)
+  expect first_span(portals(), 124, none, none, held) == span_of(124, 127)
+  expect first_span(portals(), 125, none, none, held) == span_of(125, 128)
+  expect first_span(portals(), 121, none, 124, held) == span_of(121, 124)
+  expect first_span(portals(), 124, 123, none, held) fails :bad_span
+}
+
 test "an enrollment expires with its span, or with a trial that's cut short" {
   site = enrolled("ann", :host, "a.com")
   expect [119, 120, 123, 124].map(release => site.status(portals(), release))

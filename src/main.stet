@@ -14,7 +14,8 @@
 //   limits a trial's enrollments.
 // - Feedback takes the memory that samples need. Its table is on disk, and test/memory.stet sends,
 //   reads and deletes more of it than the server could hold.
-// - Someone renews, or enrolls a host again, without feedback. `State.rules`.
+// - Someone renews or extends a site without feedback, or one piece serves twice. `State.rules` and
+//   feedback_rules.stet.
 // - A feature is on past the trial's last release. `State.rules`, and the claim on `checks.answer`
 //   for a trial that's cut short.
 // - An owner changes or sees another's enrollment. `State.rules`, access.stet and

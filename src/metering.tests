@@ -200,7 +200,7 @@ test "an enrollment has its site's rate even if the trial now ends before it sta
     with scenarios {
   with_trial((team, ann) => {
     _ = enroll(ann, "host", "www.big.com")
-    _ = enroll(ann, "host", "m.big.com", first_release: 124)
+    _ = enroll(sign_up("bo"), "host", "m.big.com", first_release: 124)
     _ = team.patch("/trials/portals", `{"last_release":123}`)
     _ = send_sample(team, "2027-02-28", [row_of("www.big.com", 8000)])
     expect column(team, "rate_ppm") == [500_000, 500_000]

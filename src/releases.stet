@@ -13,3 +13,22 @@ pub fn Span.between(first: Release, last: Release) -> Span? {
 pub fn Span.has(self, release: Release) -> Bool { @first <= release <= @last }
 
 pub fn Span.contains(self, other: Span) -> Bool { @first <= other.first and other.last <= @last }
+
+pub spec fn is_in_any(spans: [Span], release: Int) -> Bool {
+  any span in spans { span.first <= release <= span.last }
+}
+
+// The first release, from `start` on, that none of the spans has.
+pub fn first_gap(spans: [Span], start: Release) -> Int {
+  claim result >= start and not is_in_any(spans, result)
+  claim every release in start..result { is_in_any(spans, release) }
+
+  var next: Int = start
+  while spans.first_where(span => span.first <= next <= span.last) is some(span) {
+    invariant next >= start and every release in start..next { is_in_any(spans, release) }
+
+    next = span.last + 1
+  }
+
+  next
+}

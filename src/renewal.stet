@@ -1,16 +1,15 @@
-// Renewal, and the feedback that it depends on.
+// Renewals and extensions, and the feedback that they depend on.
 import unicode
 import ./enrollment { Enrollment, Refusal }
-import ./host { Host }
-import ./releases { Release, Span }
-import ./scope { Scope }
+import ./releases { first_gap, is_in_any, Release, Span }
 import ./trial { Trial }
 
 pub type FeedbackText = Text
   where it.size <= 10_000 and not unicode.trim(it).is_empty(),
     "must be 1 to 10,000 bytes, and not blank"
 
-pub data Feedback { text: FeedbackText, given_at: Moment }
+// `is_used` is set by an extension. A renewal needn't set it, since that starts another term.
+pub data Feedback { text: FeedbackText, given_at: Moment, is_used: Bool = false }
 
 // A renewal reaches one term past the current release. Counting from there, and not from the old
 // span's end, means that renewals can't be stacked up in advance.
@@ -36,17 +35,13 @@ pub fn renewed_span(trial: Trial, current: Release, row: Enrollment, has_feedbac
   Span { first: row.span.first, last }
 }
 
-pub spec fn share_a_host(a: Scope, b: Scope) -> Bool {
-  any name: Host { a.covers(name, [name]) and b.covers(name, [name]) }
-}
-
-// Whether `new` would give more releases to a site that `earlier` took in. An owner could otherwise
-// skip feedback by enrolling a host, then its domain, then its scripts.
-pub fn amounts_to_renewal(earlier: Enrollment, new: Enrollment) -> Bool {
+// Whether a new enrollment would add a release to the spans that its owner has `held` for the site.
+// The first one in a site doesn't count.
+pub fn extends(held: [Span], new: Span) -> Bool {
   claim result
-    == (share_a_host(earlier.scope, new.scope)
-      and (new.span.first < earlier.span.first or earlier.span.last < new.span.last))
+    == (held.size > 0 and any release: Int {
+      new.first <= release <= new.last and not is_in_any(held, release)
+    })
 
-  overlaps = earlier.scope.includes(new.scope.host) or new.scope.includes(earlier.scope.host)
-  overlaps and not earlier.span.contains(new.span)
+  not held.is_empty() and first_gap(held, new.first) <= new.last
 }

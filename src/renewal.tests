@@ -16,11 +16,9 @@ test "a renewal that's refused says why" {
   expect renewed_span(portals(), 129, to_the_end, true) fails :at_last_release
 }
 
-test "enrolling a site again for other releases amounts to a renewal" {
-  earlier = Enrollment { ..enrolled("ann", :host, "www.a.com"), span: span_of(124, 127) }
-  expect amounts_to_renewal(earlier, enrolled("ann", :domain, "a.com"))
-  expect amounts_to_renewal(enrolled("ann", :domain, "a.com"), earlier)
-  expect amounts_to_renewal(earlier, enrolled("ann", :script, "www.a.com"))
-  expect not amounts_to_renewal(earlier, enrolled("ann", :host, "blog.a.com"))
-  expect not amounts_to_renewal(earlier, Enrollment { ..earlier, span: span_of(125, 127) })
+test "an enrollment extends a site if it has a release that none of the earlier ones has" {
+  held = [span_of(128, 130), span_of(122, 123), span_of(120, 121), span_of(121, 121)]
+  expect not extends([], span_of(120, 123))
+  expect not extends(held, each(span_of(120, 123), span_of(121, 122), span_of(130, 130)))
+  expect extends(held, each(span_of(119, 120), span_of(123, 124), span_of(123, 128)))
 }

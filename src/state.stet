@@ -4,13 +4,16 @@ import server/saved_state { Tx }
 import server/store
 import ./coverage { Usage }
 import ./enrollment { Ending, Enrollment, Refusal }
-import ./feedback_rules { extends_on_feedback, forgets_only_whole_accounts }
+import ./feedback_rules {
+  are_siblings, extends_on_feedback, forgets_only_whole_accounts, has_unused_feedback, is_extension,
+  is_within_reach, names_settle_sites, share_a_site,
+}
 import ./host { Host }
-import ./releases { Release }
-import ./renewal { amounts_to_renewal, Feedback }
+import ./releases { Release, Span }
+import ./renewal { extends, Feedback }
 import ./sample { Loads, Sample }
 import ./scope { Scope }
-import ./site { Suffixes }
+import ./site { site_of, Suffixes }
 import ./throttle { Allowance }
 import ./throttle_rules { chooses_where_needed, choosing_is_enough, is_sound }
 import ./trial { Trial }
@@ -56,7 +59,7 @@ pub type State {
   pub enrollments: store.Table<Text, Enrollment, store.InMemory, EnrollmentIndexes> = store.Table(),
 
   // Feedback is about one term, so its key is the feature, the enrollment's id and the release that
-  // the enrollment then ran to. A renewal moves that release, which is what uses the feedback up.
+  // the enrollment then ran to. A renewal moves that release, which is how it uses feedback up.
   // It's on disk because strangers can send a gigabyte for each term of a trial.
   pub feedback: store.Table<(Text, Text, Int), Feedback, store.OnDisk> = store.Table(),
 
@@ -196,6 +199,15 @@ pub State is saved_state.Stored {
     kept_own_feedback = tx.keeps_rule("feedback comes from the enrollment's owner", own_feedback)
     proved require kept_own_feedback
 
+    serves_once = feedback.all_changes(before.feedback, (_, was, now) => {
+      given = now else return true
+      if given.is_used { was?.text == given.text } else { given.given_at == tx.now }
+    })
+
+    kept_serves_once =
+      tx.keeps_rule("used feedback keeps its text, and stays used until there's more", serves_once)
+    proved require kept_serves_once
+
     if not tx.skips_proof {
       proved require if before.avoids_suffixes() { after.avoids_suffixes() }
 
@@ -229,28 +241,107 @@ pub fn State.trial_of(self, row: Enrollment) -> Trial {
   @trials.get(row.feature) else panic("a trial is never removed")
 }
 
+spec fn State.are_all_in_site(
+  self,
+  found: [(Text, Enrollment)],
+  owner: Str,
+  feature: Str,
+  host: Host,
+) -> Bool {
+  (every (id, row) in found {
+    @enrollments.row(id) == row
+      and row.owner == owner
+      and row.feature == feature
+      and share_a_site(row.scope.host, host, @suffixes)
+  })
+    and every id: Text {
+      if @enrollments.row(id) is some(row)
+          and row.owner == owner
+          and row.feature == feature
+          and share_a_site(row.scope.host, host, @suffixes) {
+        any (key, one) in found { key == id and one == row }
+      }
+    }
+}
+
+// An owner's enrollments in a trial that are in the same site as `host`, even those that have
+// ended, in the order that they were made.
+fn State.own_in_site(self, owner: Str, feature: Str, host: Host) -> List<(Text, Enrollment)> {
+  claim @are_all_in_site(result, owner, feature, host)
+
+  suffixes = names_in(@suffixes)
+  proof names_settle_sites(@suffixes, suffixes)
+  site = site_of(host, suffixes)
+  own = @enrollments.all_with_key(it => it.owner_and_feature, (owner, feature)).to_list()
+  own.filter(((_, row)) => site_of(row.scope.host, suffixes) == site)
+}
+
+pub fn State.spans_held(self, owner: Str, feature: Str, host: Host) -> List<Span> {
+  @own_in_site(owner, feature, host).map(((_, row)) => row.span)
+}
+
 pub fn State.enroll(edit self, id: Str, new: Enrollment) {
+  claim if succeeds { extends_on_feedback(old self, self) }
+  claim if fails { identical(self, old self) }
+  claim identical(self, State { ..old self, enrollments: @enrollments, feedback: @feedback })
+  claim if succeeds {
+    (old self).enrollments.row(id) is none
+      and @enrollments.row(id) == new
+      and @enrollments.differs_only_at((old self).enrollments, id)
+      and every suffix: Host {
+        @suffixes.row(suffix) is none or not new.scope.covers(suffix, [suffix])
+      }
+  }
+
+  claim if not is_extension(old self, new) { identical(@feedback, (old self).feedback) }
+
   if @includes_suffix(new.scope) { fail Refusal.shared_suffix }
-  earlier =
-    @enrollments.all_with_key(it => it.owner_and_feature, (new.owner, new.feature)).to_list()
-  if earlier.any(((_, row)) => row.is_live() and row.scope == new.scope) {
+  siblings = @own_in_site(new.owner, new.feature, new.scope.host)
+  if siblings.any(((_, row)) => row.is_live() and row.scope == new.scope) {
     fail Refusal.already_enrolled
   }
 
-  if earlier.any(((key, row)) => amounts_to_renewal(row, new) and not @has_feedback(key, row)) {
-    fail Refusal.overlap_needs_feedback
+  to_use = @feedback_for(new, siblings)
+  if @enrollments.count_by(it => it.owner_and_feature, (new.owner, new.feature))
+      >= max_enrollments {
+    fail Refusal.over_quota
   }
 
-  if earlier.size >= max_enrollments { fail Refusal.over_quota }
   if @enrollments.count_by(it => it.feature, new.feature) >= max_in_trial {
     fail Refusal.trial_full
+  }
+
+  if to_use is some(key) {
+    _ = @feedback.update(key, given => { given.is_used = true })
   }
 
   @enrollments.insert(id, new)
 }
 
+// The key of the feedback that a new enrollment would use up, or none if it isn't an extension.
+fn State.feedback_for(self, new: Enrollment, siblings: [(Text, Enrollment)]) -> (Text, Text, Int)? {
+  proved require @are_all_in_site(siblings, new.owner, new.feature, new.scope.host)
+  claim (succeeds and result is none) == not is_extension(self, new)
+  claim if succeeds and result is some(key) {
+    is_within_reach(self, new)
+      and @enrollments.row(key.1) is some(row)
+      and are_siblings(self, row, new)
+      and has_unused_feedback(self, key.1, row)
+      and key.0 == row.feature
+      and key.2 == row.span.last
+  }
+
+  if not extends(siblings.map(((_, row)) => row.span), new.span) { return none }
+  (id, row) = siblings.first_where(((id, row)) => @has_feedback(id, row))
+    else fail Refusal.overlap_needs_feedback
+  if new.span.last > @current_release + @trial_of(new).term { fail Refusal.too_early }
+  (row.feature, id, row.span.last)
+}
+
 pub fn State.has_feedback(self, id: Str, row: Enrollment) -> Bool {
-  @feedback.has((row.feature, id, row.span.last))
+  claim result == has_unused_feedback(self, id, row)
+
+  @feedback.read((row.feature, id, row.span.last), given => given.is_used) == false
 }
 
 pub fn State.give_feedback(edit self, id: Str, row: Enrollment, take given: Feedback) {
@@ -373,10 +464,22 @@ pub fn State.withdraw_all(edit self, owner: Str, feature: Str, now: Moment) {
   }
 }
 
+spec fn removes_only_feedback_of(owner: Str, before: State, after: State) -> Bool {
+  every key: (Text, Text, Int) {
+    after.feedback.row(key) == before.feedback.row(key)
+      or (after.feedback.row(key) is none and before.enrollments.row(key.1)?.owner == owner)
+  }
+}
+
 // Deletes a batch of a closed account's feedback, and returns whether there may be more.
 pub fn State.remove_some_feedback(edit self, member_id: Str) -> Bool {
+  claim identical(self, State { ..old self, feedback: @feedback })
+  claim removes_only_feedback_of(member_id, old self, self)
+
   var left = feedback_batch
   for (id, row) in @enrollments.all_by(it => it.owner_and_feature).under(member_id).to_list() {
+    invariant removes_only_feedback_of(member_id, old self, self)
+
     left -= @feedback.remove_range(:under((row.feature, id)), limit: left).size
     if left <= 0 { return true }
   }

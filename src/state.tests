@@ -163,3 +163,28 @@ test "feedback comes from the enrollment's owner" {
   expect broken_rule(each("bo", "team"), leave_feedback)
     == "feedback comes from the enrollment's owner"
 }
+
+test "used feedback keeps its text, and stays used until there's more" {
+  rule = "used feedback keeps its text, and stays used until there's more"
+  key = (Text("portals"), Text("a"), 123)
+  used = Feedback { text: "It works.", given_at: Moment.epoch() - 1s, is_used: true }
+  var before = starting_state()
+  before.feedback.put(key, used)
+
+  changed = each(Feedback { ..used, is_used: false }, Feedback { ..used, text: "Used." })
+  expect broken_rule("ann", state => state.feedback.put(key, changed), before) == rule
+  expect broken_rule("ann", leave_feedback, before) is none
+}
+
+test "an extension that's refused for want of room uses nothing up" {
+  var state = starting_state()
+  state.current_release = 124
+  leave_feedback(edit state)
+  for i in 1..1_000 {
+    state.enrollments.insert("{i}", enrolled("ann", :host, "{i}.com"))
+  }
+
+  later = Enrollment { ..enrolled("ann", :host, "a.com"), span: span_of(124, 127) }
+  expect state.enroll("over", later) fails :over_quota
+  expect state.has_feedback("a", enrolled("ann", :domain, "a.com"))
+}

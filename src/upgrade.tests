@@ -1,13 +1,16 @@
-// Starts the server on data from the build that sized each enrollment by itself. That build saved
-// the same types, so its rows are written out here.
+// Starts the server on data from earlier builds. The one that sized each enrollment by itself saved
+// the same rows as this one, so those are written out here.
 import server/rules
 import server/saved_state
 import server/saved_state_disk
 import server/scenarios { kill, set_disk_fault, start }
-import ./fixtures { host_named, row_of }
+import server/store
+import ./enrollment { Enrollment }
+import ./fixtures { enrolled, host_named, portals, row_of }
 import ./main
 import ./scenes { ask, enroll, log_in, open_trial, send_sample, sign_up, with_trial }
 import ./state { database }
+import ./trial { Trial }
 
 fn save_old_throttle() {
   with saved_state.Store = saved_state_disk.open(database) {
@@ -84,6 +87,49 @@ test "a start shares out what an earlier build held back for an ended enrollment
       kill()
       start(["OLD_DATA=1"])
       expect ask(id, "small.com", 120, 999_999) == "granted"
+    },
+  )
+}
+
+// Part of what was saved when feedback was kept in memory, and couldn't be marked as used.
+data OldFeedback { text: Text, given_at: Moment }
+
+type OldState {
+  trials: store.Table<Text, Trial> = store.Table(),
+  enrollments: store.Table<Text, Enrollment> = store.Table(),
+  feedback: store.Table<(Text, Text, Int), OldFeedback> = store.Table(),
+}
+
+OldState is store.Tables
+
+OldState is saved_state.Stored {
+  fn rules(_before: OldState, _after: OldState, edit _tx: saved_state.Tx) {}
+}
+
+fn save_old_feedback() {
+  old_database = saved_state.Database<OldState>.new()
+  with saved_state.Store = old_database.open() {
+    old_database.change(rules.no_caller(), (state, tx) => {
+      state.trials.insert("portals", portals())
+      state.enrollments.insert("a", enrolled("ann", :host, "a.com"))
+      state.feedback.insert(("portals", "a", 123), OldFeedback { text: "Fine.", given_at: tx.now })
+    })
+  }
+}
+
+fn main_after_old_feedback() -> u8 {
+  save_old_feedback() catch _ { return 1 }
+  main.main()
+}
+
+test "feedback that an earlier build saved can still be read, and is unused" with scenarios {
+  scenarios.run(
+    main_after_old_feedback,
+    settings: ["ADMIN_NAME=team", "ADMIN_PASSWORD=team password"],
+    () => {
+      team = log_in("team")
+      expect team.get("/trials/portals/feedback").text_at("items.0.text") == "Fine."
+      expect team.get("/trials/portals/enrollments").json_at("items.0.has_feedback") == "true"
     },
   )
 }

@@ -118,11 +118,16 @@ proof fn order_changes_no_site(name: Str, one: Suffixes, other: Suffixes) {
 }
 
 // To a proof, sets with the same names in another order are different values.
+pub proof fn order_changes_no_sites(one: Suffixes, other: Suffixes) {
+  require every suffix: Text { one.has(suffix) == other.has(suffix) }
+  claim every name: Host { site_of(name, one) == site_of(name, other) } by {
+    order_changes_no_site(Str(name), one, other)
+  }
+}
+
 pub proof fn order_changes_no_size(host: Host, rows: [Row], one: Suffixes, other: Suffixes) {
   require every suffix: Text { one.has(suffix) == other.has(suffix) }
   claim site_size(host, rows, one) == site_size(host, rows, other)
 
-  prove every name: Host { site_of(name, one) == site_of(name, other) } by {
-    order_changes_no_site(Str(name), one, other)
-  }
+  order_changes_no_sites(one, other)
 }

@@ -49,8 +49,9 @@ fn create(
   scope = Scope { kind: new.kind, host: new.host }
   database.write(request, caller, (state, tx) => {
     trial = error.found(state.trials.get(feature))
+    held = state.spans_held(tx.user_id, feature, scope.host)
     span = first_span(
-      trial, state.current_release, new.first_release, new.last_release,
+      trial, state.current_release, new.first_release, new.last_release, held,
     ) catch refusal {
       fail refusals.to_error(refusal)
     }

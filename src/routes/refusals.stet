@@ -14,9 +14,9 @@ pub fn to_error(refusal: Refusal) -> error.Error {
     :trial_full => error.conflict("the trial has no room for more enrollments", code)
     :ended => error.conflict("the enrollment was withdrawn or revoked", code)
     :at_last_release => error.conflict("it already lasts to the trial's last release", code)
-    :too_early => error.conflict("it already lasts a whole term past the current release", code)
+    :too_early => error.conflict("releases are given only up to a term past the current one", code)
     :feedback_needed => error.conflict("give feedback on this term before you renew", code)
     :overlap_needs_feedback =>
-      error.conflict("give feedback on your other enrollments of that site first", code)
+      error.conflict("give new feedback on one of your enrollments in that site first", code)
   }
 }
