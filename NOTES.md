@@ -2,10 +2,7 @@
 
 ## Open questions
 
-- **Should the team be able to approve or remove accounts, and is 100,000 enrollments a trial
-  enough?** Anyone may sign up, so strangers can fill a trial in about two minutes. Its enrollments,
-  samples and throttle go on working, but no new site can join it. Revoking frees no room, and only
-  an account's owner can close it.
+None.
 
 ## Rules that must always hold
 
@@ -20,11 +17,13 @@
 7. Only the team runs trials, and no other site owner can see or change my enrollments.
 8. No trial has so many enrollments that the team can't send its samples or change it.
 9. The text of feedback never takes the memory that samples need.
+10. Only the team can remove someone else's account, and that deletes nothing of any other account's.
 
 ## Other rules
 
-- An owner needn't prove that a site is theirs, and several accounts may enroll the same one. The team can revoke an enrollment, but can't
-  ban an account.
+- An owner needn't prove that a site is theirs, and several accounts may enroll the same one.
+- The team can revoke an enrollment or remove an account, but can't ban anyone. A removed account's
+  name is free to sign up with again.
 - Host names are ASCII, so international ones are sent as punycode. Case and a final dot are ignored.
   An IP address or a single label, such as `com`, can't be enrolled.
 - A new enrollment starts at the current release by default, or with the trial if that's later. A
@@ -65,5 +64,5 @@
   and whether it has ended, but not whose it is or whether it has feedback.
 - An enrollment is live until it's withdrawn or revoked, even if it has expired. After that its size
   isn't kept up to date.
-- Closing an account withdraws its enrollments, a trial at a time, and then deletes its feedback and
-  them. That happens just after the reply.
+- Closing or removing an account withdraws its enrollments, a trial at a time, and then deletes its
+  feedback and them. That happens just after the reply, and they take up room until it's done.
