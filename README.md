@@ -71,13 +71,19 @@ Bodies are JSON, and `?` marks a field that may be left out. A `_ppm` is in mill
 | | `PUT /trials/:feature/usage/:day` | `{page_loads, rows: [{page, scripts?, release, used, throttled?}]}` |
 | | `GET /trials/:feature/usage` | Each day's `share_ppm`, newest first |
 | | `GET /trials/:feature/throttle` | The size at which throttling starts. 404 until there's a sample |
-| | `GET /trials/:feature/enrollments`, `/trials/:feature/feedback` | |
+| | `GET /trials/:feature/enrollments` | Each also has `owner`, its account's id |
+| | `GET /trials/:feature/feedback` | |
 | | `POST /enrollments/:id/revoke` | |
+| | `DELETE /accounts/:id` | Removes an account. One of the team's gets 409 `team_account` |
 
 **Enrollments.** The `kind` is `host`, `domain` (with its subdomains) or `script` (any page that
 embeds a script from that host). An enrollment lasts a term, which is 4 releases by default. The site
 serves its `id` to browsers as a token. A trial may have 100,000, counting those that have ended, and
 then refuses more with 409 `trial_full`.
+
+**Removing an account** frees its room in every trial. It's signed out at once, and the rest is as when
+an owner closes their own: its enrollments and feedback go just after the reply, and throttles are
+chosen again. Days that were already measured keep their figures.
 
 **Feedback is owed by a site** (see Sites, below), going by the suffix list at the time of the request.
 In a trial, an account *holds* a release for a site if any of its enrollments in that site, even one
@@ -137,7 +143,8 @@ src/throttle_rules.stet.
 - Used feedback keeps its text and stays used, until its owner saves some with the time of that
   request, or it's deleted. An account can't delete one enrollment and keep another.
 - Only the team edits trials, suffixes, samples and the release. An enrollment is edited only by its
-  owner or the team, and its feedback only by its owner.
+  owner or the team, and its feedback only by its owner. Either is deleted only in a change that's
+  made for its owner, so clearing up after one account deletes neither of another's.
 
 **Proved of the functions that the routes call:**
 
@@ -153,14 +160,14 @@ src/throttle_rules.stet.
 - `GET /enrollments/:id` shows an owner each of their own enrollments, and no other. Apart from
   through the throttle, nobody else's enrollment or feedback makes any difference to that reply, or
   to its refusal. `GET /enrollments` has only their own, because each row's owner is checked on every
-  call. Neither has a `sampled_loads`, but rates can give a size away (see NOTES.md).
+  call. Neither has an `owner` or a `sampled_loads`, but rates can give a size away (see NOTES.md).
 
 **Where the proofs stop.** They cover calls that return, and trust the store and the sign-in. They
 use the code's own definition of which pages each kind of enrollment covers, which is tested. Data
 that an earlier build saved is taken to keep the rules, except that its sizes and throttles are put
 right at the start.
 
-**Also checked at run time,** on every change: who edits what, and the rules on suffixes, endings,
+**Also checked at run time,** on every change: who edits or deletes what, and the rules on suffixes, endings,
 spans, used feedback and a trial's enrollment limit. Extensions, sizes and the budget have no such
 second check.
 
@@ -172,8 +179,10 @@ second check.
   and sent, including `full_use_up_to` and `expected_share_ppm`.
 - That the team's lists are closed to owners, that an owner's list is complete, and that no other reply
   says whose a token is or whether it has feedback.
+- That only the team can remove someone else's account, and that it's signed out at once. The sign-in
+  library checks the caller's role on every call, and package.stet forbids the way around that.
 - That the text of feedback doesn't take the memory that samples need (test/memory.stet).
-- That the start goes through every trial, that closing an account runs to its end, that each host has
+- That the start goes through every trial, that clearing up after an account runs to its end, that each host has
   one spelling, and surviving crashes and races.
 
 src/fairness.tests checks drawn histories of requests against an exact model. A plain `stet test` draws

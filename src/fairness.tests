@@ -43,6 +43,7 @@ type Action =
   | revoke(Few)
   | withdraw(Few)
   | close_account(is_anns: Bool)
+  | remove_account(Few)
   | send(loads: AnySample, days_ago: Few)
   | list(Name)
   | unlist(Few)
@@ -116,7 +117,18 @@ fn History.act(edit self, action: Action) {
       expect @owner_of(one).post("/enrollments/{one.id}/withdraw", "").status() == 200
       @enrolled[at].ended_on = one.ended_on else @today
     }
-    :close_account(is_anns) => @close_account(is_anns)
+    :close_account(is_anns) => {
+      account = if is_anns { @ann } else { @bo }
+      body = json.object().put("password", "{account.name} password").finish()
+      expect account.client.call("DELETE", "/me", body).status() == 204
+      @replace_account(is_anns)
+    }
+    :remove_account(at) => {
+      one = @enrolled.get(at) else return
+      id = @team.get("/trials/portals/enrollments").text_at("items.{at}.owner")
+      expect @team.delete("/accounts/{id}").status() == 204
+      @replace_account(one.owner == @ann.name)
+    }
     :send(drawn, days_ago) => @send(drawn, days_ago)
     :list(name) => {
       expect @team.put("/suffixes/{name.text}", "").status() == 200
@@ -226,11 +238,10 @@ fn History.renew(edit self, at: Int) {
   @enrolled[at] = Enrolled { ..one, last, has_feedback: false }
 }
 
-// Another account takes its place.
-fn History.close_account(edit self, is_anns: Bool) {
+// Call this once an account has been closed or removed. Another takes its place.
+fn History.replace_account(edit self, is_anns: Bool) {
   edit account = if is_anns { @ann } else { @bo }
-  body = json.object().put("password", "{account.name} password").finish()
-  expect account.client.call("DELETE", "/me", body).status() == 204
+  expect account.client.get("/enrollments").status() == 401
   @enrolled.retain(one => one.owner != account.name)
   account = Account("{account.name}x")
   expect becomes_true(10s, () => {
@@ -422,5 +433,6 @@ test "a history with every kind of request agrees with the model" with scenarios
     :unlist(0),
     :revoke(2),
     :change_trial(0, true),
+    :remove_account(0),
   ])
 }

@@ -20,6 +20,8 @@
 //   for a trial that's cut short.
 // - An owner changes or sees another's enrollment. `State.rules`, access.stet and
 //   routes/views.stet.
+// - An owner removes another's account, or a removal deletes someone else's rows. The limits in
+//   package.stet, and `State.rules`.
 
 import cores
 import settings

@@ -34,6 +34,7 @@ fn set_up_customer(name: Str) -> Customer {
       "/trials/:feature/usage/*",
       "GET /trials/:feature/throttle",
       "POST /enrollments/:id/revoke",
+      "DELETE /accounts/:id",
     ],
   }
 }

@@ -109,6 +109,14 @@ pub State is saved_state.Stored {
       tx.keeps_rule("an owner changes only their own enrollments", is_team or only_own)
     proved require kept_only_own
 
+    // Even the team can't. A removed account's rows are deleted in changes that act for it.
+    deletes_own = enrollments.all_changes(before.enrollments, (_, was, now) => {
+      now is not none or was?.owner == tx.user_id
+    })
+
+    kept_deletes_own = tx.keeps_rule("nobody deletes another account's enrollment", deletes_own)
+    proved require kept_deletes_own
+
     within_trial = enrollments.all_new_values(
       before.enrollments,
       row => (row.feature, row.span.last),

@@ -36,6 +36,11 @@ test "an owner changes only their own enrollments" {
     == rule
 }
 
+test "nobody deletes another account's enrollment" {
+  expect broken_rule("team", state => state.enrollments.remove("a"))
+    == "nobody deletes another account's enrollment"
+}
+
 test "no span is given past the trial's last release" {
   late = Enrollment { ..enrolled("ann", :host, "b.com"), span: span_of(130, 131) }
   expect broken_rule("ann", state => state.enrollments.put("b", late))

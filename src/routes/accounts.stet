@@ -1,13 +1,15 @@
-// Signing up, logging in and leaving.
+// Signing up, logging in, and leaving or being removed.
+import error
 import server/account
-import server/http { Anyone, NoLimit, Request, Response, SignedIn }
+import server/http { Anyone, NoLimit, Request, Response, SignedIn, Staff }
 import server/members
 import server/verbs { Verbs }
 import ../metering
-import ../state { database, State }
+import ../state { database, State, team_role }
 
 pub fn add_routes(edit router: http.Router<Text>) {
   router.write("POST /logout", log_out)
+  router.write("DELETE /accounts/:id", remove)
 
   // These hash a password, so they get a longer time limit.
   router.with(members.slow, group => {
@@ -24,8 +26,9 @@ pub fn add_routes(edit router: http.Router<Text>) {
   })
 }
 
-// Does one step of closing an account, and returns whether there's more to do. Each trial is a step
-// of its own, since choosing every throttle in one change could pass the limit on its time.
+// Does one step of clearing up after a closed or removed account, and returns whether there's more
+// to do. Each trial is a step of its own, since choosing every throttle in one change could pass
+// the limit on its time.
 fn clean_up(edit state: State, member_id: Str, now: Moment) -> Bool {
   live = state.any_live_of(member_id) else {
     if state.remove_some_feedback(member_id) { return true }
@@ -55,4 +58,16 @@ fn log_out(caller: SignedIn<Text>, request: Request) -> Response {
 fn leave(caller: SignedIn<Text>, request: Request) -> Response {
   password = account.password_if_sent(request)
   members.delete_account(request, caller, password, database, password_grace: 600s)
+}
+
+fn remove(caller: Staff<Text>, request: Request, id: Str) -> Response {
+  permission = members.as_staff(caller)
+  database.write(request, caller, (_, tx) => {
+    if error.found(tx.members.get(id)).role >= team_role {
+      fail error.conflict("an account of the team's can't be removed", code: "team_account")
+    }
+
+    members.remove_account(edit tx, id, permission, database)
+    http.empty(204)
+  })
 }

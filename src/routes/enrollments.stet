@@ -81,7 +81,11 @@ fn list_in_trial(
     if not state.trials.has(feature) { fail error.not_found() }
     rows = state.enrollments.all_with_key(it => it.feature, feature)
     Page(rows.page(wanted.from, wanted.limit, (id, row) => {
-      EnrollmentView { ..view(state, id, row), sampled_loads: metering.size_of(state, row) }
+      EnrollmentView {
+        ..view(state, id, row),
+        sampled_loads: metering.size_of(state, row),
+        owner: row.owner,
+      }
     }))
   })
 }

@@ -25,12 +25,16 @@ pub data EnrollmentView {
 
   // Only the team is shown this, though a throttled site's rate can give it away (NOTES.md).
   sampled_loads: Int? = none,
+
+  // The account's id. Only the team is shown it.
+  owner: Text? = none,
 }
 
 pub EnrollmentView is Json
 
 pub fn view(state: State, id: Str, row: Enrollment) -> EnrollmentView {
   claim result.rate_ppm == if row.ending is none { rate_stored(state, row) } else { 0 }
+  claim result.owner is none
 
   trial = state.trial_of(row)
   EnrollmentView {
@@ -48,7 +52,9 @@ pub fn view(state: State, id: Str, row: Enrollment) -> EnrollmentView {
 
 pub fn own_view(state: State, user_id: Str, id: Str) -> EnrollmentView {
   claim succeeds == (state.enrollments.row(id)?.owner == user_id)
-  claim if succeeds { result.id == id and result.sampled_loads is none }
+  claim if succeeds {
+    result.id == id and result.sampled_loads is none and result.owner is none
+  }
 
   view(state, id, access.own_enrollment(state, user_id, id))
 }
@@ -56,7 +62,9 @@ pub fn own_view(state: State, user_id: Str, id: Str) -> EnrollmentView {
 pub fn own_page(state: State, user_id: Str, wanted: Paging) -> Page<EnrollmentView> {
   claim if succeeds {
     every item in result.items {
-      state.enrollments.row(item.id)?.owner == user_id and item.sampled_loads is none
+      state.enrollments.row(item.id)?.owner == user_id
+        and item.sampled_loads is none
+        and item.owner is none
     }
   }
 
