@@ -190,6 +190,7 @@ only a few, so use `--thorough`. The gate doesn't run the scripts in slow/:
 
 - flood.stet checks that the team can still run three full trials with the largest samples.
 - feedback.stet sends 400 MB of feedback to a server with 512 MB.
+- full_trial.stet fills a trial, and makes room by removing an account.
 
 To run one:
 
