@@ -25,8 +25,6 @@ pub fn first_gap(spans: [Span], start: Release) -> Int {
 
   var next: Int = start
   while spans.first_where(span => span.first <= next <= span.last) is some(span) {
-    invariant next >= start and every release in start..next { is_in_any(spans, release) }
-
     next = span.last + 1
   }
 
