@@ -151,8 +151,8 @@ src/throttle_rules.stet.
 - A sample's loads each count exactly once if any of the trial's enrollments covers them, leaving out
   those that ended before its day. That count is what's saved for the day, and the share is rounded up
   from it. The sample that's kept for the throttle is the last one sent for the latest day.
-- An enrollment that isn't an extension is never refused for feedback or as too early, and uses none
-  up. Nor does one that's refused.
+- The check for feedback passes every enrollment that isn't an extension. Those use no feedback up,
+  and nor does one that's refused.
 - Listing a suffix puts it on the list, and changes no enrollment that doesn't cover it.
 - A browser gets the feature exactly when its token's enrollment is live and covers the page, the
   release is in that span and not past the trial's last, and its bucket is below the rate. That's the
@@ -167,14 +167,15 @@ use the code's own definition of which pages each kind of enrollment covers, whi
 that an earlier build saved is taken to keep the rules, except that its sizes and throttles are put
 right at the start.
 
-**Also checked at run time,** on every change: who edits or deletes what, and the rules on suffixes, endings,
-spans, used feedback and a trial's enrollment limit. Extensions, sizes and the budget have no such
-second check.
+**Also checked at run time,** on every change: who edits or deletes what, and the rules on suffixes,
+endings, spans, used feedback and a trial's enrollment limit. Extensions, sizes and the budget have no
+such second check.
 
 **Only tested:**
 
 - That a valid request is accepted, and does what was asked. That includes which piece of feedback an
-  extension uses, and where a span stops if `last_release` is left out.
+  extension uses, that the team can still read it, and where a span stops if `last_release` is left
+  out.
 - That each handler passes the real caller and inputs to those functions, and the JSON that's read
   and sent, including `full_use_up_to` and `expected_share_ppm`.
 - That the team's lists are closed to owners, that an owner's list is complete, and that no other reply
@@ -182,8 +183,8 @@ second check.
 - That only the team can remove someone else's account, and that it's signed out at once. The sign-in
   library checks the caller's role on every call, and package.stet forbids the way around that.
 - That the text of feedback doesn't take the memory that samples need (test/memory.stet).
-- That the start goes through every trial, that clearing up after an account runs to its end, that each host has
-  one spelling, and surviving crashes and races.
+- That the start goes through every trial, that clearing up after an account runs to its end, that each
+  host has one spelling, and surviving crashes and races.
 
 src/fairness.tests checks drawn histories of requests against an exact model. A plain `stet test` draws
 only a few, so use `--thorough`. The gate doesn't run the scripts in slow/:

@@ -290,7 +290,10 @@ pub fn State.spans_held(self, owner: Str, feature: Str, host: Host) -> List<Span
 
 pub fn State.enroll(edit self, id: Str, new: Enrollment) {
   claim if succeeds { extends_on_feedback(old self, self) }
+  claim if not is_extension(old self, new) { identical(@feedback, (old self).feedback) }
   claim if fails { identical(self, old self) }
+
+  // The proofs about suffixes and throttles need these two.
   claim identical(self, State { ..old self, enrollments: @enrollments, feedback: @feedback })
   claim if succeeds {
     (old self).enrollments.row(id) is none
@@ -300,8 +303,6 @@ pub fn State.enroll(edit self, id: Str, new: Enrollment) {
         @suffixes.row(suffix) is none or not new.scope.covers(suffix, [suffix])
       }
   }
-
-  claim if not is_extension(old self, new) { identical(@feedback, (old self).feedback) }
 
   if @includes_suffix(new.scope) { fail Refusal.shared_suffix }
   siblings = @own_in_site(new.owner, new.feature, new.scope.host)
