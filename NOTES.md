@@ -9,15 +9,16 @@ None.
 1. A page load counts once, however many enrollments cover it.
 2. No enrollment covers a shared hosting suffix on the team's list.
 3. A small site is never throttled while a larger one is left at full use, however either divides
-   its enrollments.
-4. The use that the latest sample predicts stays within 80% of the ceiling, also after the suffix
-   list changes, and nobody is throttled more than that takes.
+   its enrollments. A site's size is that of its busiest day in the trial's window.
+4. No day in the window is predicted to pass 80% of the ceiling, also after the suffix list changes,
+   and nobody is throttled more than that takes.
 5. Each renewal and each extension takes a piece of feedback, and no piece serves twice.
 6. No enrollment, renewed or not, turns a feature on past the trial's last release.
 7. Only the team runs trials, and no other site owner can see or change my enrollments.
 8. No trial has so many enrollments that the team can't send its samples or change it.
 9. The text of feedback never takes the memory that samples need.
 10. Only the team can remove someone else's account, and that deletes nothing of any other account's.
+11. The order in which different days' samples arrive makes no difference to the throttle.
 
 ## Other rules
 
@@ -45,13 +46,17 @@ None.
 - Moving a trial's last release earlier cuts its enrollments short. Moving it back restores them.
 - The current release is 1 until the team sets it, and may be set back to mend a mistake.
 - Days are in UTC, and a future day's sample is refused. A day's second sample replaces its first.
-  One that's older than the latest is measured, and leaves the throttle alone.
+  One for a day before the window is measured, and leaves the throttle alone.
+- The window moves only when a later day's sample arrives, and not with the clock. A sample with no
+  rows is still a sampled day.
 - A sample is measured against the enrollments that exist when it arrives, less those that were
   withdrawn or revoked before its day. Loads that none covers are reported as `uncovered`, and aren't
   in the share. Shares are rounded up, and rates down.
-- The throttle follows the latest day's sample alone. If small sites alone would pass 80% of the
-  ceiling, they're throttled too, once every larger one is.
-- The throttle is always the one that the latest sample calls for, given the trial, its live
+- If small sites alone would pass 80% of the ceiling, they're throttled too, once every larger one is.
+- Days are compared for `peak_day` after their counts are scaled and rounded up.
+- The list of throttled sites is worked out for each page, and a cursor is a size and a name. So a site
+  whose size changes between two pages may be on both, or on neither.
+- The throttle is always the one that the window calls for, given the trial, its live
   enrollments and the suffix list. So what an ended enrollment frees is shared out at once.
 - If the saved data has any other throttle or sizes, they're put right as the server starts, before it
   takes a request.
