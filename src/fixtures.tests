@@ -1,9 +1,10 @@
 // Short ways to write the values that tests need.
+import time
 import ./coverage { Grant }
 import ./enrollment { Ending, Enrollment }
 import ./host { Host }
 import ./releases { Release, Span }
-import ./sample { Loads, Row, Sample }
+import ./sample { DaySample, Loads, million, Row, Sample, TotalLoads }
 import ./scope { Kind, Scope }
 import ./trial { Trial }
 
@@ -31,6 +32,10 @@ pub fn grant_of(kind: Kind, name: Str) -> Grant {
 
 pub fn row_of(page: Str, used: Loads, scripts: [Str] = []) -> Row {
   Row { page: host_named(page), scripts: scripts.map(host_named), release: 120, used }
+}
+
+pub fn sample_on(day: time.DayNumber, rows: [Row], page_loads: TotalLoads = million) -> DaySample {
+  DaySample { day: time.Date.from_day_number(day), sample: Frozen.of(Sample { page_loads, rows }) }
 }
 
 // Generated tests draw from a few sites and releases, so that grants and rows often overlap.

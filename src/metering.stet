@@ -4,13 +4,13 @@ import time
 import ./coverage { Grant, is_covered, measure, Usage }
 import ./enrollment { Enrollment }
 import ./host { Host }
-import ./sample { Loads, Row, Sample }
+import ./sample { DaySample, Loads, Row, Sample }
 import ./scope { Scope }
 import ./site {
   covered_loads_are_in_site, differ_only_at, is_in_site, site_of, site_size,
   sizes_change_only_at_home, sizes_in, Suffixes,
 }
-import ./state { are_names_in, LatestSample, names_in, State, SuffixTable, Throttle }
+import ./state { are_names_in, names_in, State, SuffixTable, Throttle }
 import ./throttle { Plan, plan, Rate, rate_for, unlimited }
 import ./throttle_rules {
   choices_carry_over, chooses_where_needed, has_same_use, has_true_sizes, is_chosen,
@@ -18,6 +18,7 @@ import ./throttle_rules {
   rate_stored, size_stored,
 }
 import ./trial { Trial }
+import ./window { is_kept, keep_sample }
 
 // The limits for a route that may go through the largest sample, in a full trial.
 pub const cpu_limit = 10s
@@ -72,22 +73,13 @@ pub fn record_sample(
   claim state.usage.row((feature, day)) == result
   claim state.usage.differs_only_at((old state).usage, (feature, day))
   claim if is_sound(old state) { chooses_where_needed(old state, state) }
-
-  // The sample that's kept is the last one sent for the latest day.
-  claim if is_sound(old state) {
-    state.samples.row(feature) is some(kept)
-      and if (old state).samples.row(feature) is some(was) and was.day > day {
-        identical(kept, was)
-      } else {
-        kept.day == day and identical(kept.sample, sample)
-      }
-  }
+  claim is_kept(old state, state, feature, day, sample)
 
   measured = usage_on(state, feature, trial, day, sample)
   state.usage.put((feature, day), measured)
+  keep_sample(edit state, feature, DaySample { day, sample: Frozen.of(sample) })
   if state.throttles.get(feature) is some(current) and current.day > day { return measured }
 
-  state.samples.put(feature, LatestSample { day, sample })
   _ = state.sizes.remove_range(:under(feature))
   choose_throttle(edit state, feature, trial)
   measured

@@ -1,5 +1,6 @@
 // One day's sample of page loads, as the team's telemetry reports it for one feature.
 import json { Json }
+import time
 import ./host { Host }
 import ./releases { Release }
 
@@ -37,3 +38,6 @@ pub data Sample { page_loads: TotalLoads, rows: Rows }
   where rows.sum(row => row.asked()) <= page_loads, "has more loads in its rows than page_loads"
 
 pub Sample is Json
+
+// The sample is shared, so that a whole week of them can be read without copying any.
+pub data DaySample { day: time.Date, sample: Frozen<Sample> }

@@ -11,7 +11,7 @@ import ./feedback_rules {
 import ./host { Host }
 import ./releases { Release, Span }
 import ./renewal { extends, Feedback }
-import ./sample { Loads, Sample }
+import ./sample { DaySample, Loads }
 import ./scope { Scope }
 import ./site { site_of, Suffixes }
 import ./throttle { Allowance }
@@ -45,9 +45,6 @@ pub EnrollmentIndexes is store.Indexes<Text, Enrollment> {
   }
 }
 
-// The sample of a trial's latest day. It's kept so that the throttle can be chosen again.
-pub data LatestSample { day: time.Date, sample: Sample }
-
 pub data Throttle { day: time.Date, allowance: Allowance, expected_ppm: Int }
 
 pub type SuffixTable = store.Table<Host, Moment>
@@ -64,8 +61,12 @@ pub type State {
   pub feedback: store.Table<(Text, Text, Int), Feedback, store.OnDisk> = store.Table(),
 
   pub usage: store.Table<(Text, time.Date), Usage> = store.Table(),  // by feature and day
-  pub samples: store.Table<Text, LatestSample> = store.Table(),      // by feature
   pub throttles: store.Table<Text, Throttle> = store.Table(),        // by feature
+
+  // Each trial's latest sample, by feature, and those of the six days before it, by feature and day
+  // number. They're kept so that the throttle can be chosen again.
+  pub samples: store.Table<Text, DaySample> = store.Table(),
+  pub earlier_samples: store.Table<(Text, Int), DaySample> = store.Table(),
 
   // The size of each enrolled scope's site in the latest sample, by feature, kind and host. A size
   // of 0 has no row.
@@ -89,6 +90,7 @@ pub State is saved_state.Stored {
       feedback,
       usage,
       samples,
+      earlier_samples,
       throttles: _,
       sizes: _,
     } = after
@@ -99,6 +101,7 @@ pub State is saved_state.Stored {
       and suffixes.all_changes(before.suffixes, (_, _, _) => false)
       and usage.all_changes(before.usage, (_, _, _) => false)
       and samples.all_changes(before.samples, (_, _, _) => false)
+      and earlier_samples.all_changes(before.earlier_samples, (_, _, _) => false)
       and current_release == before.current_release
     kept_same_trials = tx.keeps_rule("only the team runs trials", is_team or same_trials)
     proved require kept_same_trials

@@ -1,6 +1,6 @@
 // These tests break each run-time rule in `State.rules` on purpose. The routes never do, so nothing
 // else would notice if a rule were weakened or removed.
-import ./fixtures { enrolled, host_named, portals, span_of, withdrawn }
+import ./fixtures { enrolled, host_named, portals, sample_on, span_of, withdrawn }
 
 // Ann has enrolled the domain a.com, with the id "a".
 fn starting_state() -> State {
@@ -26,6 +26,9 @@ test "only the team runs trials" {
   expect broken_rule("ann", state => { state.current_release = 121 }) == rule
   expect broken_rule("ann", state => state.suffixes.put(host_named("b.com"), Moment.epoch()))
     == rule
+
+  kept = sample_on(0, [])
+  expect broken_rule("ann", state => state.earlier_samples.put(("portals", 0), kept)) == rule
 }
 
 test "an owner changes only their own enrollments" {
