@@ -7,18 +7,18 @@ import ./host { Host }
 import ./sample { DaySample, Loads, Row, Sample }
 import ./scope { Scope }
 import ./site {
-  covered_loads_are_in_site, differ_only_at, is_in_site, site_of, site_size,
+  covered_loads_are_in_site, differ_only_at, is_in_site, site_of, site_size, SiteSize,
   sizes_change_only_at_home, sizes_in, Suffixes,
 }
 import ./state { are_names_in, names_in, State, SuffixTable, Throttle }
 import ./throttle { Plan, plan, Rate, rate_for, unlimited }
 import ./throttle_rules {
   choices_carry_over, chooses_where_needed, has_same_use, has_true_sizes, is_chosen,
-  is_planned_from, is_site_size, is_sound, latest_rows, names_settle_sizes, predicts_as_planned,
-  rate_stored, size_stored,
+  is_planned_from, is_site_size, is_sound, names_settle_sizes, predicts_as_planned, rate_stored,
+  size_stored,
 }
 import ./trial { Trial }
-import ./window { is_kept, keep_sample }
+import ./window { is_before_window, is_kept, keep_sample, read_window, window_of }
 
 // The limits for a route that may go through the largest sample, in a full trial.
 pub const cpu_limit = 10s
@@ -59,8 +59,8 @@ fn usage_on(state: State, feature: Str, trial: Trial, day: time.Date, sample: Sa
   measure(sample, counted)
 }
 
-// Replaces whatever was recorded for that day, so a sample that's sent twice counts once. One that
-// arrives after a later day's is measured, and leaves the throttle alone.
+// Replaces whatever was recorded for that day, so a sample that's sent twice counts once. One for a
+// day before the window is measured, and leaves the throttle alone.
 pub fn record_sample(
   edit state: State,
   feature: Str,
@@ -78,7 +78,7 @@ pub fn record_sample(
   measured = usage_on(state, feature, trial, day, sample)
   state.usage.put((feature, day), measured)
   keep_sample(edit state, feature, DaySample { day, sample: Frozen.of(sample) })
-  if state.throttles.get(feature) is some(current) and current.day > day { return measured }
+  if is_before_window(state, feature, day) { return measured }
 
   _ = state.sizes.remove_range(:under(feature))
   choose_throttle(edit state, feature, trial)
@@ -111,7 +111,9 @@ pub fn choose_throttle(edit state: State, feature: Str, trial: Trial) {
     is_chosen(state, feature)
   }
 
-  sizes = live_sizes(state, feature) else return
+  window = read_window(state, feature)
+  if window.is_empty() { return }
+  sizes = live_sizes(state, feature, window)
   for enrolled, size in sizes {
     invariant every one, measured in sizes {
       _rest.has(one) or stored_size(state, feature, one) == measured
@@ -121,14 +123,23 @@ pub fn choose_throttle(edit state: State, feature: Str, trial: Trial) {
   }
 
   live = grants(state, feature, trial, row => row.is_live())
-  next = state.samples.read(feature, latest => {
-    Plan { allowance, expected_ppm } = plan(latest.sample, live, sizes, trial.ceiling)
-    Throttle { day: latest.day, allowance, expected_ppm }
-  }) else panic("the sizes came from a sample")
-
+  Plan { allowance, days } = plan(window, live, sizes, trial.ceiling)
+  expected_ppm = days.map(day => day.expected_ppm).max() else panic("the window has a day")
+  next = Throttle { day: window[0].day, allowance, expected_ppm }
   if state.throttles.get(feature) != next { state.throttles.put(feature, next) }
   prove is_planned_from(state, feature, trial, live, sizes)
-  proof predicts_as_planned(state, feature, trial, latest_rows(state, feature), live, sizes)
+  proof predicts_as_planned(state, feature, trial, window, live, sizes)
+}
+
+// Whether any row in the trial's window passes the test.
+fn has_row(state: State, feature: Str, is_wanted: fn(Row) -> Bool) -> Bool {
+  read_window(state, feature).any(day => day.sample.rows.any(is_wanted))
+}
+
+spec fn covers_no_row(state: State, feature: Str, one: Scope) -> Bool {
+  every day in window_of(state, feature) {
+    every loads in day.sample.rows { not one.covers(loads.page, loads.scripts) }
+  }
 }
 
 spec fn covers_no_suffix(state: State, one: Scope) -> Bool {
@@ -138,24 +149,26 @@ spec fn covers_no_suffix(state: State, one: Scope) -> Bool {
 }
 
 // Fits a new or renewed enrollment into the budget, so that a large site doesn't have full use
-// until the next sample. Most sites aren't in the sample, and leave the throttle alone.
+// until the next sample. Most sites aren't in the samples, and leave the throttle alone.
 pub fn make_room_for(edit state: State, row: Enrollment) {
   claim only_throttles_differ(state, old state) and only_changes(row.feature, state, old state)
   claim every id: Text {
     if state.enrollments.row(id) is some(one)
         and one.is_live_in(row.feature)
-        and state.samples.row(row.feature) is some(latest) {
-      is_site_size(size_stored(state, one), one.scope.host, latest.sample.rows, state.suffixes)
-        or (one.scope != row.scope and size_stored(state, one) == size_stored(old state, one))
+        and state.samples.row(row.feature) is not none {
+      is_site_size(
+        size_stored(state, one),
+        one.scope.host,
+        window_of(state, row.feature),
+        state.suffixes,
+      ) or (one.scope != row.scope and size_stored(state, one) == size_stored(old state, one))
     }
   }
 
   claim if Str(row.scope.host).has('.') and covers_no_suffix(state, row.scope) {
     is_chosen(state, row.feature)
       or (state.throttles.row(row.feature) == (old state).throttles.row(row.feature)
-        and (every loads in latest_rows(state, row.feature) {
-          not row.scope.covers(loads.page, loads.scripts)
-        })
+        and covers_no_row(state, row.feature, row.scope)
         and every one: Enrollment {
           one.scope == row.scope or size_stored(state, one) == size_stored(old state, one)
         })
@@ -163,25 +176,24 @@ pub fn make_room_for(edit state: State, row: Enrollment) {
 
   suffixes = names_in(state.suffixes)
   own_site = site_of(row.scope.host, suffixes)
-  is_sampled = state.samples.read(row.feature, latest => {
-    latest.sample.rows.any(loads => is_in_site(loads, own_site, suffixes))
-  })
-
-  if is_sampled == true {
+  if has_row(state, row.feature, loads => is_in_site(loads, own_site, suffixes)) {
     choose_throttle(edit state, row.feature, state.trial_of(row))
   } else {
-    proof names_settle_sizes(latest_rows(state, row.feature), state.suffixes, suffixes)
-    prove site_size(row.scope.host, latest_rows(state, row.feature), suffixes) == 0
-    prove every loads in latest_rows(state, row.feature) {
-      if Str(row.scope.host).has('.') and covers_no_suffix(state, row.scope) {
-        not row.scope.covers(loads.page, loads.scripts)
+    spec window = window_of(state, row.feature)
+    proof names_settle_sizes(window, state.suffixes, suffixes)
+    prove every day in window { site_size(row.scope.host, day.sample.rows, suffixes) == 0 }
+    prove every day in window {
+      every loads in day.sample.rows {
+        if Str(row.scope.host).has('.') and covers_no_suffix(state, row.scope) {
+          not row.scope.covers(loads.page, loads.scripts)
+        }
       }
     } by {
       covered_loads_are_in_site(row.scope, loads, suffixes)
     }
 
     // An ended enrollment may have left a size here, from when its host was in another site.
-    store_size(edit state, row.feature, row.scope, 0)
+    store_size(edit state, row.feature, row.scope, SiteSize {})
   }
 }
 
@@ -189,15 +201,9 @@ pub fn make_room_for(edit state: State, row: Enrollment) {
 pub fn share_out(edit state: State, ended: Enrollment) {
   claim only_throttles_differ(state, old state) and only_changes(ended.feature, state, old state)
   claim (has_true_sizes(state, ended.feature, state.suffixes) and is_chosen(state, ended.feature))
-    or (identical(state, old state) and every loads in latest_rows(state, ended.feature) {
-      not ended.scope.covers(loads.page, loads.scripts)
-    })
+    or (identical(state, old state) and covers_no_row(state, ended.feature, ended.scope))
 
-  is_sampled = state.samples.read(ended.feature, latest => {
-    latest.sample.rows.any(loads => ended.scope.covers(loads.page, loads.scripts))
-  })
-
-  if is_sampled == true {
+  if has_row(state, ended.feature, loads => ended.scope.covers(loads.page, loads.scripts)) {
     choose_throttle(edit state, ended.feature, state.trial_of(ended))
   }
 }
@@ -273,15 +279,24 @@ fn may_change_a_size(
   // Hosts only move out of the suffix's own site, or back into it. Most samples have no load there,
   // and this finds that out without measuring them.
   home = site_of(suffix, after)
-  has_loads = state.samples.read(feature, latest => {
-    latest.sample.rows.any(row => row.asked() > 0 and row.any_host(it => Str(it).ends_with(home)))
-  })
+  if has_row(
+    state,
+    feature,
+    row => row.asked() > 0 and row.any_host(it => Str(it).ends_with(home)),
+  ) {
+    return true
+  }
 
-  if has_loads == true { return true }
+  spec window = window_of(state, feature)
+  prove every day in window {
+    every host: Host {
+      site_size(host, day.sample.rows, before) == site_size(host, day.sample.rows, after)
+    }
+  } by {
+    sizes_change_only_at_home(day.sample.rows, suffix, before, after)
+  }
 
-  spec rows = latest_rows(state, feature)
-  proof sizes_change_only_at_home(rows, suffix, before, after)
-  proof names_settle_sizes(rows, state.suffixes, after)
+  proof names_settle_sizes(window, state.suffixes, after)
   false
 }
 
@@ -294,27 +309,20 @@ pub fn refresh_throttle(edit state: State, feature: Str) {
   choose_throttle(edit state, feature, trial)
 }
 
-// The size of each live enrollment's site, even if its trial now ends before it starts. It's none
-// until there's a sample.
-fn live_sizes(state: State, feature: Str) -> Map<Scope, Loads>? {
+// The size of each live enrollment's site, even if its trial now ends before it starts.
+fn live_sizes(state: State, feature: Str, window: [DaySample]) -> Map<Scope, SiteSize> {
   claim every id: Text {
-    if state.enrollments.row(id) is some(row)
-        and row.feature == feature
-        and row.is_live()
-        and state.samples.row(feature) is some(latest) {
-      result is some(sizes)
-        and sizes.get(row.scope) is some(size)
-        and is_site_size(size, row.scope.host, latest.sample.rows, state.suffixes)
+    if state.enrollments.row(id) is some(row) and row.feature == feature and row.is_live() {
+      result.get(row.scope) is some(size)
+        and is_site_size(size, row.scope.host, window, state.suffixes)
     }
   }
 
-  state.samples.read(feature, latest => {
-    rows = state.enrollments.all_with_key(it => it.feature, feature).values()
-    scopes = rows.filter_map(row => if row.is_live() { row.scope } else { none })
-    suffixes = names_in(state.suffixes)
-    proof names_settle_sizes(latest.sample.rows, state.suffixes, suffixes)
-    sizes_in(latest.sample, scopes, suffixes)
-  })
+  rows = state.enrollments.all_with_key(it => it.feature, feature).values()
+  scopes = rows.filter_map(row => if row.is_live() { row.scope } else { none })
+  suffixes = names_in(state.suffixes)
+  proof names_settle_sizes(window, state.suffixes, suffixes)
+  sizes_in(window, scopes, suffixes)
 }
 
 fn grants(state: State, feature: Str, trial: Trial, counts: fn(Enrollment) -> Bool) -> List<Grant> {
@@ -344,11 +352,11 @@ fn size_key(feature: Str, enrolled: Scope) -> (Text, Text, Host) {
   (feature, enrolled.kind.name, enrolled.host)
 }
 
-fn stored_size(state: State, feature: Str, enrolled: Scope) -> Loads {
-  state.sizes.get(size_key(feature, enrolled)) else 0
+fn stored_size(state: State, feature: Str, enrolled: Scope) -> SiteSize {
+  state.sizes.get(size_key(feature, enrolled)) else SiteSize {}
 }
 
-fn store_size(edit state: State, feature: Str, enrolled: Scope, size: Loads) {
+fn store_size(edit state: State, feature: Str, enrolled: Scope, size: SiteSize) {
   claim every one: Scope {
     stored_size(state, feature, one)
       == if one == enrolled { size } else { stored_size(old state, feature, one) }
@@ -358,13 +366,13 @@ fn store_size(edit state: State, feature: Str, enrolled: Scope, size: Loads) {
 
   if stored_size(state, feature, enrolled) == size { return }
   key = size_key(feature, enrolled)
-  if size == 0 { state.sizes.remove(key) } else { state.sizes.put(key, size) }
+  if size == SiteSize {} { state.sizes.remove(key) } else { state.sizes.put(key, size) }
 }
 
 pub fn size_of(state: State, row: Enrollment) -> Loads {
-  claim result == size_stored(state, row)
+  claim result == size_stored(state, row).loads
 
-  stored_size(state, row.feature, row.scope)
+  stored_size(state, row.feature, row.scope).loads
 }
 
 pub fn rate_of(state: State, row: Enrollment) -> Rate {

@@ -3,13 +3,7 @@ import server/scenarios { TestClient, becomes_true, kill, start }
 import ./fixtures { row_of }
 import ./sample { million, Row }
 import ./scenes {
-  ask, enroll, give_feedback, open_trial, send_sample, set_release, sign_up, with_trial,
-}
-
-// One field of each enrollment, oldest first.
-fn column(team: TestClient, field: Str, feature: Str = "portals") -> List<Int> {
-  reply = team.get("/trials/{feature}/enrollments")
-  List.filled_by(reply.int_at("items.size"), i => reply.int_at("items.{i}.{field}"))
+  ask, column, enroll, give_feedback, open_trial, send_sample, set_release, sign_up, with_trial,
 }
 
 fn percents(team: TestClient) -> List<Int> { column(team, "rate_ppm").map(rate => rate / 10_000) }

@@ -63,7 +63,24 @@ pub fn give_feedback(owner: TestClient, id: Str, text: Str = "It works.") -> Rep
   owner.put("/enrollments/{id}/feedback", json.object().put("text", text).finish())
 }
 
-// Sends a sample of a million page loads, so a load is one millionth. A scene starts on 2027-03-01.
-pub fn send_sample(team: TestClient, day: Str, rows: [Row], feature: Str = "portals") -> Reply {
-  team.put("/trials/{feature}/usage/{day}", json.encode(Sample { page_loads: 1_000_000, rows }))
+// In a sample of a million page loads, a load is one millionth. A scene starts on 2027-03-01.
+pub fn send_sample(
+  team: TestClient,
+  day: Str,
+  rows: [Row],
+  feature: Str = "portals",
+  page_loads: Int = 1_000_000,
+) -> Reply {
+  team.put("/trials/{feature}/usage/{day}", json.encode(Sample { page_loads, rows }))
+}
+
+pub fn set_window(team: TestClient, days: Int) {
+  expect team.patch("/trials/portals", json.object().put("window_days", days).finish()).status()
+    == 200
+}
+
+// One field of each enrollment, oldest first.
+pub fn column(team: TestClient, field: Str, feature: Str = "portals") -> List<Int> {
+  reply = team.get("/trials/{feature}/enrollments")
+  List.filled_by(reply.int_at("items.size"), i => reply.int_at("items.{i}.{field}"))
 }

@@ -2,8 +2,9 @@
 // no difference how the site divides its enrollments.
 part proofs/site
 
+import server/store
 import ./host { Host }
-import ./sample { Loads, Row, Sample }
+import ./sample { DaySample, Loads, Row, Sample }
 import ./scope { Scope }
 
 // The team's list of shared hosting suffixes.
@@ -64,21 +65,85 @@ pub spec fn site_size(host: Host, rows: [Row], suffixes: Suffixes) -> Int {
   true_size(site_of(host, suffixes), rows, suffixes)
 }
 
+// A site's loads on its busiest day, scaled to the latest day's sample. `peak` is that day's
+// position in the window, which is newest first.
+pub data SiteSize { loads: Loads = 0, peak: Size = 0 }
+
+// Version 1 had just the loads, of the latest day.
+pub SiteSize is store.Row {
+  version = 2
+  fn upgrade(take old: Loads) -> SiteSize { SiteSize { loads: old } }
+}
+
+spec fn scaled_size(host: Host, window: [DaySample], at: Int, suffixes: Suffixes) -> Int {
+  require 0 <= at < window.size
+
+  (site_size(host, window[at].sample.rows, suffixes) * window[0].sample.page_loads).ceil_div(
+    window[at].sample.page_loads
+  )
+}
+
+// No day's scaled count is larger, and no later day's is as large.
+pub spec fn is_size_in(
+  size: SiteSize,
+  host: Host,
+  window: [DaySample],
+  suffixes: Suffixes,
+) -> Bool {
+  size.peak < window.size
+    and size.loads == scaled_size(host, window, size.peak, suffixes)
+    and every at in 0..window.size {
+      scaled_size(host, window, at, suffixes) <= size.loads - if at < size.peak { 1 } else { 0 }
+    }
+}
+
 // The size of each scope's site.
-pub fn sizes_in(sample: Sample, scopes: [Scope], suffixes: Suffixes) -> Map<Scope, Loads> {
+pub fn sizes_in(window: [DaySample], scopes: [Scope], suffixes: Suffixes) -> Map<Scope, SiteSize> {
+  require not window.is_empty()
   claim every one in scopes {
-    result.get(one) is some(size) and size == site_size(one.host, sample.rows, suffixes)
+    result.get(one) is some(size) and is_size_in(size, one.host, window, suffixes)
   }
 
   // A sample may name millions of other sites, so those aren't counted.
-  var sizes: Map<Text, Loads> = Map.of(scopes, one => (Text(site_of(one.host, suffixes)), 0))
-  for at, row in sample.rows {
-    invariant every site, size in sizes { size == true_size(site, sample.rows[..at], suffixes) }
+  sites = scopes.map(one => site_of(one.host, suffixes))
+  counts = window.map(day => count_loads(day.sample.value, sites, suffixes))
+  var sizes = Map<Scope, SiteSize>()
+  for i, one in scopes {
+    invariant every j in 0..i {
+      sizes.get(scopes[j]) is some(size) and is_size_in(size, scopes[j].host, window, suffixes)
+    }
 
-    add_to_each(edit sizes, sites_of(row, suffixes), row.asked())
+    sizes[one] = busiest(window, counts, sites[i])
   }
 
-  Map.of(scopes, one => (one, sizes[site_of(one.host, suffixes)]))
+  sizes
+}
+
+// `counts` has each day's loads by site.
+fn busiest(window: [DaySample], counts: [Map<Text, Loads>], site: Str) -> SiteSize {
+  var size = SiteSize {}
+  for at, day in window {
+    loads = counts[at][site].mul_div(window[0].sample.page_loads, day.sample.page_loads, :ceiling)
+      else panic("a site has no more loads than its sample")
+    if loads > size.loads { size = SiteSize { loads, peak: at } }
+  }
+
+  size
+}
+
+fn count_loads(sample: Sample, sites: [Str], suffixes: Suffixes) -> Map<Text, Loads> {
+  claim every site in sites {
+    result.get(site) is some(count) and count == true_size(site, sample.rows, suffixes)
+  }
+
+  var counts: Map<Text, Loads> = Map.of(sites, site => (Text(site), 0))
+  for at, row in sample.rows {
+    invariant every site, count in counts { count == true_size(site, sample.rows[..at], suffixes) }
+
+    add_to_each(edit counts, sites_of(row, suffixes), row.asked())
+  }
+
+  counts
 }
 
 fn sites_of(row: Row, suffixes: Suffixes) -> Set<Str> {

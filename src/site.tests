@@ -1,4 +1,4 @@
-import ./fixtures { host_named, row_of, scope_of }
+import ./fixtures { host_named, row_of, sample_on, scope_of }
 
 fn site_named(name: Str, listed: List<Text> = []) -> Text {
   site_of(host_named(name), Set.of(listed))
@@ -33,6 +33,27 @@ test "a load counts once for each site that it's in, in any release, throttled o
     scope_of(:domain, "b.com"),
     scope_of(:host, "c.com"),
   ]
-  sizes = sizes_in(Sample { page_loads: 5000, rows }, scopes, Set())
-  expect scopes.map(one => Int(sizes[one])) == [321, 321, 4001, 0]
+  sizes = sizes_in([sample_on(0, rows, 5000)], scopes, Set())
+  expect scopes.map(one => Int(sizes[one].loads)) == [321, 321, 4001, 0]
+}
+
+// The size of a.com, given its loads and all the page loads on each day, newest first.
+fn size_over(days: [(Int, Int)]) -> (Int, Int) {
+  one = scope_of(:host, "a.com")
+  window = List.filled_by(days.size, i => sample_on(-i, [row_of("a.com", days[i].0)], days[i].1))
+  size = sizes_in(window, [one], Set())[one]
+  (size.loads, size.peak)
+}
+
+test "a size is the largest count once they're scaled and rounded up, and its peak is the latest" {
+  expect size_over([(5, 100), (20, 300), (12, 1000)]) == (7, 1)
+  expect size_over([(5, 100), (19, 300), (20, 300)]) == (7, 1)
+  expect size_over([(7, 100), (20, 300)]) == (7, 0)
+  expect size_over([(0, 100), (0, 300)]) == (0, 0)
+}
+
+test "the largest and smallest samples scale to each other" {
+  most = 1_000_000_000_000
+  expect size_over([(0, most), (most - 1, most), (1, 1)]) == (most, 2)
+  expect size_over([(0, 1), (1, most)]) == (1, 1)
 }

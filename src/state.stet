@@ -11,9 +11,9 @@ import ./feedback_rules {
 import ./host { Host }
 import ./releases { Release, Span }
 import ./renewal { extends, Feedback }
-import ./sample { DaySample, Loads }
+import ./sample { DaySample }
 import ./scope { Scope }
-import ./site { site_of, Suffixes }
+import ./site { site_of, SiteSize, Suffixes }
 import ./throttle { Allowance }
 import ./throttle_rules { chooses_where_needed, choosing_is_enough, is_sound }
 import ./trial { Trial }
@@ -48,6 +48,7 @@ pub EnrollmentIndexes is store.Indexes<Text, Enrollment> {
 pub data Throttle { day: time.Date, allowance: Allowance, expected_ppm: Int }
 
 pub type SuffixTable = store.Table<Host, Moment>
+pub type EarlierSamples = store.Table<(Text, Int), DaySample>
 
 pub type State {
   pub current_release: Release = 1,
@@ -66,11 +67,11 @@ pub type State {
   // Each trial's latest sample, by feature, and those of the six days before it, by feature and day
   // number. They're kept so that the throttle can be chosen again.
   pub samples: store.Table<Text, DaySample> = store.Table(),
-  pub earlier_samples: store.Table<(Text, Int), DaySample> = store.Table(),
+  pub earlier_samples: EarlierSamples = store.Table(),
 
-  // The size of each enrolled scope's site in the latest sample, by feature, kind and host. A size
+  // The size of each enrolled scope's site in its trial's window, by feature, kind and host. A size
   // of 0 has no row.
-  pub sizes: store.Table<(Text, Text, Host), Loads> = store.Table(),
+  pub sizes: store.Table<(Text, Text, Host), SiteSize> = store.Table(),
 }
 
 pub State is store.Tables

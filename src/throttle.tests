@@ -1,15 +1,20 @@
-import ./fixtures { AnyGrant, AnyRow, grant_of, grants_from, row_of, sample_from }
+import ./fixtures { AnyGrant, AnyRow, grant_of, grants_from, row_of, sample_from, sample_on }
 import ./host { Host }
 import ./site { sizes_in }
 
-fn sizes_of(grants: [Grant], sampled: Sample) -> Map<Scope, Loads> {
-  sizes_in(sampled, grants.map(grant => grant.scope), Set())
+fn sizes_of(grants: [Grant], sampled: Sample) -> Map<Scope, SiteSize> {
+  sizes_in(
+    [sample_on(0, sampled.rows, sampled.page_loads)],
+    grants.map(grant => grant.scope),
+    Set(),
+  )
 }
 
 fn planned_rates(sampled: Sample, grants: [Grant], ceiling: Ceiling) -> Map<Grant, Int> {
   sizes = sizes_of(grants, sampled)
-  allowance = plan(sampled, grants, sizes, ceiling).allowance
-  Map.of(grants, grant => (grant, Int(rate_for(sizes[grant.scope], allowance))))
+  allowance =
+    plan([sample_on(0, sampled.rows, sampled.page_loads)], grants, sizes, ceiling).allowance
+  Map.of(grants, grant => (grant, Int(rate_for(sizes[grant.scope].loads, allowance))))
 }
 
 // Each grant's rate, when the budget is 4,000 loads.
@@ -67,7 +72,7 @@ test "any plan is fair and wastes little of its budget, by a plain count" (
     size = drawn.rows
       .filter(row => (row.scripts + [row.page]).any(host => same_site(host, grant.scope.host)))
       .sum(row => row.used + row.throttled)
-    expect sizes[grant.scope] == size
+    expect sizes[grant.scope].loads == size
   }
 
   // A load gets the feature if any enrollment that covers it lets it through.

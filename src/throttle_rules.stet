@@ -6,12 +6,13 @@ part proofs/throttle_rules
 import ./coverage { Grant }
 import ./enrollment { Enrollment }
 import ./host { Host }
-import ./sample { Loads, Row }
+import ./sample { DaySample, Row }
 import ./scope { Scope }
-import ./site { order_changes_no_size, site_size, Suffixes }
+import ./site { is_size_in, order_changes_no_size, SiteSize, Suffixes }
 import ./state { are_names_in, State, SuffixTable }
 import ./throttle { Allowance, best_rate, loads_let_through, rate_for, unlimited }
 import ./trial { Trial }
+import ./window { window_of }
 
 pub spec fn is_sound(state: State) -> Bool {
   is_well_formed(state) and every feature: Text {
@@ -33,25 +34,30 @@ spec fn is_well_formed(state: State) -> Bool {
 
 pub proof fn new_state_is_sound() { claim is_sound(State {}) }
 
-// The size that's stored for each live enrollment is its site's, in the latest sample.
+// The size that's stored for each live enrollment is its site's, in the trial's window.
 pub spec fn has_true_sizes(state: State, feature: Str, suffixes: SuffixTable) -> Bool {
   every id: Text {
     if state.enrollments.row(id) is some(row)
         and row.is_live_in(feature)
-        and state.samples.row(feature) is some(latest) {
-      is_site_size(size_stored(state, row), row.scope.host, latest.sample.rows, suffixes)
+        and state.samples.row(feature) is not none {
+      is_site_size(size_stored(state, row), row.scope.host, window_of(state, feature), suffixes)
     }
   }
 }
 
-pub spec fn size_stored(state: State, row: Enrollment) -> Loads {
-  state.sizes.row((row.feature, row.scope.kind.name, row.scope.host)) else 0
+pub spec fn size_stored(state: State, row: Enrollment) -> SiteSize {
+  state.sizes.row((row.feature, row.scope.kind.name, row.scope.host)) else SiteSize {}
 }
 
-pub spec fn is_site_size(size: Int, host: Host, rows: [Row], suffixes: SuffixTable) -> Bool {
+pub spec fn is_site_size(
+  size: SiteSize,
+  host: Host,
+  window: [DaySample],
+  suffixes: SuffixTable,
+) -> Bool {
   opaque
   every names: Suffixes {
-    if are_names_in(suffixes, names) { size == site_size(host, rows, names) }
+    if are_names_in(suffixes, names) { is_size_in(size, host, window, names) }
   }
 }
 
@@ -60,7 +66,7 @@ pub spec fn allowance_stored(state: State, feature: Str) -> Allowance {
 }
 
 pub spec fn rate_stored(state: State, row: Enrollment) -> Int {
-  rate_for(size_stored(state, row), allowance_stored(state, row.feature))
+  rate_for(size_stored(state, row).loads, allowance_stored(state, row.feature))
 }
 
 // However their owners divide their enrollments, no site has a lower rate than one that's as large.
@@ -69,6 +75,8 @@ pub proof fn small_sites_are_throttled_last(
   state: State,
   small_id: Text,
   large_id: Text,
+  small_size: SiteSize,
+  large_size: SiteSize,
   suffixes: Suffixes,
 ) {
   require is_sound(state) and are_names_in(state.suffixes, suffixes)
@@ -76,20 +84,21 @@ pub proof fn small_sites_are_throttled_last(
       and state.enrollments.row(large_id) is some(large)
       and small.ending is none
       and large.is_live_in(small.feature)
-      and site_size(small.scope.host, latest_rows(state, small.feature), suffixes)
-        <= site_size(large.scope.host, latest_rows(state, small.feature), suffixes) {
+      and (state.samples.row(small.feature) is none
+        or (is_size_in(small_size, small.scope.host, window_of(state, small.feature), suffixes)
+          and is_size_in(large_size, large.scope.host, window_of(state, small.feature), suffixes)
+          and small_size.loads <= large_size.loads)) {
     rate_stored(state, small) >= rate_stored(state, large)
   }
 }
 
-// If the latest sample's loads came again, those that this allowance lets through would be within
-// 80% of the ceiling.
+// If any one day of the window came again, the loads that this allowance lets through would be
+// within 80% of the ceiling.
 pub spec fn fits_budget(state: State, feature: Str, allowance: Allowance) -> Bool {
-  if state.samples.row(feature) is some(latest) and state.trials.row(feature) is some(trial) {
-    5 * predicted_use(state, feature, trial, latest.sample.rows, allowance)
-      <= 4 * trial.ceiling * latest.sample.page_loads
-  } else {
-    true
+  trial = state.trials.row(feature) else return true
+  every day in window_of(state, feature) {
+    5 * predicted_use(state, feature, trial, day.sample.rows, allowance)
+      <= 4 * trial.ceiling * day.sample.page_loads
   }
 }
 
@@ -141,7 +150,7 @@ spec fn offer(
   allowance: Allowance,
 ) -> Int {
   if row.is_live_in(feature) and row.covers(trial, loads) {
-    rate_for(size_stored(state, row), allowance)
+    rate_for(size_stored(state, row).loads, allowance)
   } else {
     0
   }
@@ -155,13 +164,13 @@ pub spec fn wastes_nothing(state: State, feature: Str) -> Bool {
 }
 
 spec fn has_same_terms(before: State, after: State, feature: Str) -> Bool {
-  identical(after.samples.row(feature), before.samples.row(feature))
+  identical(window_of(after, feature), window_of(before, feature))
     and after.throttles.row(feature) == before.throttles.row(feature)
     and (after.samples.row(feature) is none
       or identical(after.trials.row(feature), before.trials.row(feature)))
 }
 
-// The throttle is just what the latest sample calls for.
+// The throttle is just what the window calls for.
 pub spec fn is_chosen(state: State, feature: Str) -> Bool {
   state.throttles.row(feature)?.day == state.samples.row(feature)?.day
     and fits_budget(state, feature, allowance_stored(state, feature))
@@ -179,14 +188,15 @@ spec fn keeps_use_of(one: State, other: State, feature: Str) -> Bool {
   every id: Text {
     if one.enrollments.row(id) is some(row)
         and row.is_live_in(feature)
-        and one.samples.row(feature) is some(latest)
         and one.trials.row(feature) is some(trial) {
-      every loads in latest.sample.rows {
-        if row.covers(trial, loads) {
-          other.enrollments.row(id) is some(kept)
-            and kept.is_live_in(feature)
-            and kept.covers(trial, loads)
-            and size_stored(other, kept) == size_stored(one, row)
+      every day in window_of(one, feature) {
+        every loads in day.sample.rows {
+          if row.covers(trial, loads) {
+            other.enrollments.row(id) is some(kept)
+              and kept.is_live_in(feature)
+              and kept.covers(trial, loads)
+              and size_stored(other, kept) == size_stored(one, row)
+          }
         }
       }
     }

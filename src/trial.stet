@@ -15,4 +15,14 @@ pub type Term = Int where 1 <= it <= 1_000_000
 
 pub type Description = Text where it.size <= 4_000
 
-pub data Trial { description: Description, span: Span, term: Term, ceiling: Ceiling }
+// How many calendar days of samples the throttle goes by.
+pub const week = 7
+pub type WindowDays = Int where 1 <= it <= week
+
+pub data Trial {
+  description: Description,
+  span: Span,
+  term: Term,
+  ceiling: Ceiling,
+  window: WindowDays = 1,
+}

@@ -9,6 +9,7 @@ import ./enrollment { Enrollment }
 import ./fixtures { enrolled, host_named, portals, row_of }
 import ./main
 import ./scenes { ask, enroll, log_in, open_trial, send_sample, sign_up, with_trial }
+import ./site { SiteSize }
 import ./state { database }
 import ./trial { Trial }
 
@@ -16,7 +17,7 @@ fn save_old_throttle() {
   with saved_state.Store = saved_state_disk.open(database) {
     database.change(rules.no_caller(), (state, _) => {
       for name in ["www.big.com", "m.big.com", "shop.big.com"] {
-        state.sizes.put(("portals", "host", host_named(name)), 1000)
+        state.sizes.put(("portals", "host", host_named(name)), SiteSize { loads: 1000 })
       }
 
       state.sizes.remove(("portals", "host", host_named("new.big.com")))

@@ -1,10 +1,9 @@
-// Which of a trial's samples are kept. That's a week of them, ending on the latest day that has
-// one.
+// Which of a trial's samples are kept, and which of those its throttle goes by. A whole week is
+// kept, ending on the latest day that has a sample, so that the window can be widened at any time.
 import time
 import ./sample { DaySample, Sample }
-import ./state { State }
-
-const week = 7
+import ./state { EarlierSamples, State }
+import ./trial { week }
 
 spec fn kept_on(state: State, feature: Str, day_number: Int) -> DaySample? {
   latest = try state.samples.row(feature)
@@ -54,4 +53,48 @@ pub fn keep_sample(edit state: State, feature: Str, sent: DaySample) {
   for key in state.earlier_samples.keys_in(:under(feature)) {
     if key.1 <= too_old { state.earlier_samples.remove(key) }
   }
+}
+
+// The samples in a trial's window, newest first. It's empty until there's a sample.
+pub spec fn window_of(state: State, feature: Str) -> [DaySample] {
+  latest = state.samples.row(feature) else return []
+  ending_with(latest, state.earlier_samples, feature, state.trials.row(feature)?.window else 1)
+}
+
+spec fn ending_with(
+  latest: DaySample,
+  earlier: EarlierSamples,
+  feature: Str,
+  days: Int,
+) -> [DaySample] {
+  decreases days
+  claim result.size >= 1 and identical(result[0], latest)
+
+  if days <= 1 { return [latest] }
+  later = ending_with(latest, earlier, feature, days - 1)
+  first = earlier.row((feature, latest.day.day_number() - (days - 1))) else return later
+  later + [first]
+}
+
+pub fn read_window(state: State, feature: Str) -> List<DaySample> {
+  claim identical(result[..], window_of(state, feature))
+
+  latest = state.samples.get(feature) else return []
+  trial = state.trials.get(feature) else panic("a trial is never removed")
+  var window: List<DaySample> = [latest]
+  for back in 1..trial.window {
+    invariant identical(window[..], ending_with(latest, state.earlier_samples, feature, back))
+
+    if state.earlier_samples.get((feature, latest.day.day_number() - back)) is some(one) {
+      window.push(one)
+    }
+  }
+
+  window
+}
+
+pub fn is_before_window(state: State, feature: Str, day: time.Date) -> Bool {
+  latest = state.samples.get(feature) else return false
+  trial = state.trials.get(feature) else panic("a trial is never removed")
+  day.day_number() <= latest.day.day_number() - trial.window
 }

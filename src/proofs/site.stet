@@ -125,9 +125,16 @@ pub proof fn order_changes_no_sites(one: Suffixes, other: Suffixes) {
   }
 }
 
-pub proof fn order_changes_no_size(host: Host, rows: [Row], one: Suffixes, other: Suffixes) {
+pub proof fn order_changes_no_size(
+  host: Host,
+  window: [DaySample],
+  one: Suffixes,
+  other: Suffixes,
+) {
   require every suffix: Text { one.has(suffix) == other.has(suffix) }
-  claim site_size(host, rows, one) == site_size(host, rows, other)
+  claim every day in window {
+    site_size(host, day.sample.rows, one) == site_size(host, day.sample.rows, other)
+  }
 
   order_changes_no_sites(one, other)
 }

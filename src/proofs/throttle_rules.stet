@@ -1,25 +1,21 @@
 // The lemmas that join the rules to the code, and carry a budget from one state to the next.
 part of throttle_rules
 
-pub proof fn names_settle_sizes(rows: [Row], suffixes: SuffixTable, names: Suffixes) {
+pub proof fn names_settle_sizes(window: [DaySample], suffixes: SuffixTable, names: Suffixes) {
   require are_names_in(suffixes, names)
   claim every host: Host {
-    every size: Int {
-      is_site_size(size, host, rows, suffixes) == (size == site_size(host, rows, names))
+    every size: SiteSize {
+      is_site_size(size, host, window, suffixes) == is_size_in(size, host, window, names)
     }
   } by {
     prove every others: Suffixes {
       if are_names_in(suffixes, others) {
-        site_size(host, rows, others) == site_size(host, rows, names)
+        is_size_in(size, host, window, others) == is_size_in(size, host, window, names)
       }
     } by {
-      order_changes_no_size(host, rows, names, others)
+      order_changes_no_size(host, window, names, others)
     }
   }
-}
-
-pub spec fn latest_rows(state: State, feature: Str) -> [Row] {
-  if state.samples.row(feature) is some(latest) { latest.sample.rows } else { [] }
 }
 
 spec fn best_in(state: State, feature: Str, trial: Trial, loads: Row, allowance: Allowance) -> Int {
@@ -45,16 +41,18 @@ pub proof fn predicts_as_planned(
   state: State,
   feature: Str,
   trial: Trial,
-  rows: [Row],
+  window: [DaySample],
   grants: [Grant],
-  sizes: Map<Scope, Loads>,
+  sizes: Map<Scope, SiteSize>,
 ) {
   require is_planned_from(state, feature, trial, grants, sizes)
   claim every allowance: Allowance {
-    predicted_use(state, feature, trial, rows, allowance)
-      == rows.sum(row => loads_let_through(row, grants, sizes, allowance))
+    every day in window {
+      predicted_use(state, feature, trial, day.sample.rows, allowance)
+        == day.sample.rows.sum(row => loads_let_through(row, grants, sizes, allowance))
+    }
   } by {
-    prove every loads in rows {
+    prove every loads in day.sample.rows {
       (loads.used + loads.throttled) * best_in(state, feature, trial, loads, allowance)
         == loads_let_through(loads, grants, sizes, allowance)
     } by {
@@ -68,7 +66,7 @@ pub spec fn is_planned_from(
   feature: Str,
   trial: Trial,
   grants: [Grant],
-  sizes: Map<Scope, Loads>,
+  sizes: Map<Scope, SiteSize>,
 ) -> Bool {
   (every id: Text {
     if state.enrollments.row(id) is some(row) and row.is_live_in(feature) {
@@ -92,7 +90,7 @@ proof fn offers_as_planned(
   loads: Row,
   allowance: Allowance,
   grants: [Grant],
-  sizes: Map<Scope, Loads>,
+  sizes: Map<Scope, SiteSize>,
 ) {
   require is_planned_from(state, feature, trial, grants, sizes)
   claim best_in(state, feature, trial, loads, allowance)
@@ -103,11 +101,15 @@ proof fn budget_carries_over(before: State, after: State, feature: Text, allowan
   require has_same_use(before, after, feature)
   claim fits_budget(after, feature, allowance) == fits_budget(before, feature, allowance)
 
-  if after.samples.row(feature) is some(latest) and after.trials.row(feature) is some(trial) {
-    spec rows = latest.sample.rows
-    prove every loads in rows {
-      best_in(after, feature, trial, loads, allowance)
-        == best_in(before, feature, trial, loads, allowance)
+  if after.trials.row(feature) is some(trial) {
+    prove every day in window_of(after, feature) {
+      predicted_use(after, feature, trial, day.sample.rows, allowance)
+        == predicted_use(before, feature, trial, day.sample.rows, allowance)
+    } by {
+      prove every loads in day.sample.rows {
+        best_in(after, feature, trial, loads, allowance)
+          == best_in(before, feature, trial, loads, allowance)
+      }
     }
   }
 }

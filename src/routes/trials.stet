@@ -7,7 +7,7 @@ import ./paging { Page, Paging }
 import ../metering
 import ../releases { Release, Span }
 import ../state { database }
-import ../trial { Ceiling, Description, Feature, Term, Trial }
+import ../trial { Ceiling, Description, Feature, Term, Trial, WindowDays }
 
 pub fn add_routes(edit router: http.Router<Text>) {
   router.read("GET /release", show_release)
@@ -40,6 +40,7 @@ data TrialBody is Json {
   last_release: Release,
   term_releases: Term = 4,
   ceiling_ppm: Ceiling,
+  window_days: WindowDays = 1,
 }
 
 fn TrialBody.new(feature: Feature, trial: Trial) -> TrialBody {
@@ -50,6 +51,7 @@ fn TrialBody.new(feature: Feature, trial: Trial) -> TrialBody {
     last_release: trial.span.last,
     term_releases: trial.term,
     ceiling_ppm: trial.ceiling,
+    window_days: trial.window,
   }
 }
 
@@ -74,6 +76,7 @@ fn open(caller: Staff<Text>, request: Request, new: TrialBody) -> Response {
     span: span_of(new.first_release, new.last_release),
     term: new.term_releases,
     ceiling: new.ceiling_ppm,
+    window: new.window_days,
   }
 
   database.write(request, caller, (state, _) => {
@@ -91,6 +94,7 @@ data TrialChanges {
   last_release: Release?,
   term_releases: Term?,
   ceiling_ppm: Ceiling?,
+  window_days: WindowDays?,
 }
 
 TrialChanges is Json { null_is_none = false }
@@ -108,6 +112,7 @@ fn change(
       span: span_of(was.span.first, changes.last_release else was.span.last),
       term: changes.term_releases else was.term,
       ceiling: changes.ceiling_ppm else was.ceiling,
+      window: changes.window_days else was.window,
     }
 
     state.trials.put(feature, trial)

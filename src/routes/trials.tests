@@ -52,3 +52,23 @@ test "the team says which release is current" with scenarios {
     expect anonymous().get("/release").int_at("release") == 121
   })
 }
+
+test "a trial's window is 1 to 7 days, and 1 by default" with scenarios {
+  with_server(() => {
+    team = log_in("team")
+    expect open_trial(team, "portals").int_at("window_days") == 1
+    expect team.patch("/trials/portals", `{"window_days":7}`).int_at("window_days") == 7
+
+    new = `{"feature":"popups","first_release":120,"last_release":130,"ceiling_ppm":5000,`
+    for days in ["0", "8", "-1", "1.5", "null"] {
+      changes = `{"ceiling_ppm":1,"window_days":` + days + `}`
+      expect refusal(team.patch("/trials/portals", changes)) == "400 bad_request"
+      expect refusal(team.post("/trials", new + `"window_days":` + days + `}`)) == "400 bad_request"
+    }
+
+    kept = team.patch("/trials/portals", `{"description":"Seamless pages."}`)
+    expect kept.int_at("window_days") == 7 and kept.int_at("ceiling_ppm") == 5000
+    expect team.post("/trials", new + `"window_days":3}`).status() == 201
+    expect anonymous().get("/trials/popups").int_at("window_days") == 3
+  })
+}
