@@ -125,7 +125,7 @@ pub fn choose_throttle(edit state: State, feature: Str, trial: Trial) {
   live = grants(state, feature, trial, row => row.is_live())
   Plan { allowance, days } = plan(window, live, sizes, trial.ceiling)
   expected_ppm = days.map(day => day.expected_ppm).max() else panic("the window has a day")
-  next = Throttle { day: window[0].day, allowance, expected_ppm }
+  next = Throttle { day: window[0].day, allowance, expected_ppm, days }
   if state.throttles.get(feature) != next { state.throttles.put(feature, next) }
   prove is_planned_from(state, feature, trial, live, sizes)
   proof predicts_as_planned(state, feature, trial, window, live, sizes)

@@ -14,7 +14,7 @@ test "a large site is throttled for as long as it asks for too much" with scenar
     small = enroll(ann, "host", "small.com").text_at("id")
     _ = send_sample(team, "2027-02-25", [row_of("big.com", 6000), row_of("small.com", 1000)])
     expect team.get("/trials/portals/throttle").body
-      == `{"day":"2027-02-25","full_use_up_to":3000,"expected_share_ppm":4000}`
+      == `{"day":"2027-02-25","full_use_up_to":3000,"expected_share_ppm":4000,"days":[{"day":"2027-02-25","expected_share_ppm":4000}]}`
     expect ask(big, "big.com", 120, 499_999) == "granted"
     expect ask(big, "big.com", 120, 500_000) == "throttled"
     expect ask(small, "small.com", 120, 999_999) == "granted"
@@ -75,7 +75,7 @@ test "however an enrollment ends, what it frees is shared out at once" with scen
 
     expect ask(small, "small.com", 120, 999_999) == "granted"
     expect team.get("/trials/portals/throttle").body
-      == `{"day":"2027-02-28","full_use_up_to":null,"expected_share_ppm":3000}`
+      == `{"day":"2027-02-28","full_use_up_to":null,"expected_share_ppm":3000,"days":[{"day":"2027-02-28","expected_share_ppm":3000}]}`
   })
 }
 
@@ -145,7 +145,7 @@ test "a large site with several hosts is throttled before a small one" with scen
     expect column(team, "rate_ppm") == [833_333, 833_333, 833_333, 833_333, million]
     expect column(team, "sampled_loads") == [3000, 3000, 3000, 3000, 1500]
     expect team.get("/trials/portals/throttle").body
-      == `{"day":"2027-02-28","full_use_up_to":2500,"expected_share_ppm":4000}`
+      == `{"day":"2027-02-28","full_use_up_to":2500,"expected_share_ppm":4000,"days":[{"day":"2027-02-28","expected_share_ppm":4000}]}`
     expect ask(ids[1], "m.big.com", 120, 833_332) == "granted"
     expect ask(ids[1], "m.big.com", 120, 833_333) == "throttled"
   })

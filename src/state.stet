@@ -14,7 +14,7 @@ import ./renewal { extends, Feedback }
 import ./sample { DaySample }
 import ./scope { Scope }
 import ./site { site_of, SiteSize, Suffixes }
-import ./throttle { Allowance }
+import ./throttle { Allowance, DayShare }
 import ./throttle_rules { chooses_where_needed, choosing_is_enough, is_sound }
 import ./trial { Trial }
 
@@ -45,7 +45,14 @@ pub EnrollmentIndexes is store.Indexes<Text, Enrollment> {
   }
 }
 
-pub data Throttle { day: time.Date, allowance: Allowance, expected_ppm: Int }
+// `days` has the window's sampled days, newest first, and `expected_ppm` is the highest of their
+// shares. An earlier build saved no `days`, and the start fills them in.
+pub data Throttle {
+  day: time.Date,
+  allowance: Allowance,
+  expected_ppm: Int,
+  days: List<DayShare> = [],
+}
 
 pub type SuffixTable = store.Table<Host, Moment>
 pub type EarlierSamples = store.Table<(Text, Int), DaySample>

@@ -47,6 +47,15 @@ fn sizes(team: TestClient) -> List<Int> { column(team, "sampled_loads") }
 fn rates(team: TestClient) -> List<Int> { column(team, "rate_ppm") }
 fn throttle(team: TestClient) -> Reply { team.get("/trials/portals/throttle") }
 
+// The number and the expected share of each day that the throttle shows.
+fn shares(team: TestClient) -> List<(Int, Int)> {
+  shown = throttle(team)
+  List.filled_by(shown.int_at("days.size"), i => {
+    day = shown.text_at("days.{i}.day").trim_prefix("2027-02-").to_int() else panic("not February")
+    (day, shown.int_at("days.{i}.expected_share_ppm"))
+  })
+}
+
 // What follows from 8,000 and 1,000 on day 1, and 2,000 and 500 on day 2.
 fn expect_busy_day_counts(team: TestClient) {
   expect sizes(team) == [8000, 1000] and rates(team) == [375_000, million]
@@ -57,6 +66,7 @@ fn expect_busy_day_counts(team: TestClient) {
   shown = throttle(team)
   expect shown.text_at("day") == "2027-02-02"
   expect shown.int_at("full_use_up_to") == 3000 and shown.int_at("expected_share_ppm") == 4000
+  expect shares(team) == [(2, 1250), (1, 4000)]
 }
 
 test "a busy day holds the throttle until it leaves the window" with scenarios {
@@ -69,6 +79,7 @@ test "a busy day holds the throttle until it leaves the window" with scenarios {
     expect rates(team) == [375_000, million]
     _ = send(team, 8, 2000, 500)
     expect rates(team) == [million, million]
+    expect shares(team) == [(8, 2500), (7, 2500), (2, 2500)]
 
     before = throttle(team).body
     expect send(team, 1, 9000, 1000).int_at("share_ppm") == 10_000
@@ -81,7 +92,7 @@ test "a wider window counts the samples that were sent while it was narrower" wi
     set_window(team, 1)
     _ = send(team, 2, 2000, 500)
     _ = send(team, 1, 8000, 1000)
-    expect rates(team) == [million, million]
+    expect rates(team) == [million, million] and shares(team) == [(2, 2500)]
 
     kill()
     start([])
@@ -104,6 +115,7 @@ test "different days' peaks aren't added together" with scenarios {
 
     _ = send(team, 3, 3500, 3500)
     expect rates(team) == [571_428, 571_428]
+    expect shares(team) == [(3, 4000), (2, 2229), (1, 2229)]
   })
 }
 

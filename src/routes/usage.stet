@@ -65,8 +65,16 @@ fn list(_: Staff<Text>, request: Request, feature: Feature, wanted: Paging) -> P
   })
 }
 
+data DayView is Json { day: time.Date, expected_share_ppm: Int }
+
 // Sites with more sampled loads than `full_use_up_to` are throttled. It's null if none are.
-data ThrottleView { day: time.Date, full_use_up_to: Int?, expected_share_ppm: Int }
+data ThrottleView {
+  day: time.Date,
+  full_use_up_to: Int?,
+  expected_share_ppm: Int,
+  days: List<DayView>,
+}
+
 ThrottleView is Json { writes_null = true }
 
 fn show_throttle(_: Staff<Text>, feature: Feature) -> ThrottleView {
@@ -75,5 +83,6 @@ fn show_throttle(_: Staff<Text>, feature: Feature) -> ThrottleView {
     day: current.day,
     full_use_up_to: if current.allowance < unlimited { current.allowance / million } else { none },
     expected_share_ppm: current.expected_ppm,
+    days: current.days.map(one => DayView { day: one.day, expected_share_ppm: one.expected_ppm }),
   }
 }
