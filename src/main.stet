@@ -39,6 +39,7 @@ import ./routes/checks
 import ./routes/enrollments
 import ./routes/feedback
 import ./routes/suffixes
+import ./routes/throttled
 import ./routes/trials
 import ./routes/usage
 import ./state { database, team_role }
@@ -50,6 +51,7 @@ fn add_routes(edit router: http.Router<Text>) {
   enrollments.add_routes(edit router)
   feedback.add_routes(edit router)
   usage.add_routes(edit router)
+  throttled.add_routes(edit router)
   checks.add_routes(edit router)
   router.health("/healthz", () => true)
 }

@@ -33,6 +33,7 @@ fn set_up_customer(name: Str) -> Customer {
       "GET /trials/:feature/feedback",
       "/trials/:feature/usage/*",
       "GET /trials/:feature/throttle",
+      "GET /trials/:feature/throttle/sites",
       "POST /enrollments/:id/revoke",
       "DELETE /accounts/:id",
     ],

@@ -352,7 +352,7 @@ fn size_key(feature: Str, enrolled: Scope) -> (Text, Text, Host) {
   (feature, enrolled.kind.name, enrolled.host)
 }
 
-fn stored_size(state: State, feature: Str, enrolled: Scope) -> SiteSize {
+pub fn stored_size(state: State, feature: Str, enrolled: Scope) -> SiteSize {
   state.sizes.get(size_key(feature, enrolled)) else SiteSize {}
 }
 

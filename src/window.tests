@@ -56,6 +56,16 @@ fn shares(team: TestClient) -> List<(Int, Int)> {
   })
 }
 
+// Each throttled site's name, size, peak day and rate.
+fn listed(team: TestClient) -> List<Text> {
+  shown = team.get("/trials/portals/throttle/sites")
+  fields = ["site", "sampled_loads", "peak_day", "rate_ppm"]
+  List.filled_by(
+    shown.int_at("items.size"),
+    i => fields.map(it => shown.text_at("items.{i}.{it}")).join(" "),
+  )
+}
+
 // What follows from 8,000 and 1,000 on day 1, and 2,000 and 500 on day 2.
 fn expect_busy_day_counts(team: TestClient) {
   expect sizes(team) == [8000, 1000] and rates(team) == [375_000, million]
@@ -67,6 +77,7 @@ fn expect_busy_day_counts(team: TestClient) {
   expect shown.text_at("day") == "2027-02-02"
   expect shown.int_at("full_use_up_to") == 3000 and shown.int_at("expected_share_ppm") == 4000
   expect shares(team) == [(2, 1250), (1, 4000)]
+  expect listed(team) == ["a.com 8000 2027-02-01 375000"]
 }
 
 test "a busy day holds the throttle until it leaves the window" with scenarios {
@@ -79,7 +90,7 @@ test "a busy day holds the throttle until it leaves the window" with scenarios {
     expect rates(team) == [375_000, million]
     _ = send(team, 8, 2000, 500)
     expect rates(team) == [million, million]
-    expect shares(team) == [(8, 2500), (7, 2500), (2, 2500)]
+    expect shares(team) == [(8, 2500), (7, 2500), (2, 2500)] and listed(team).is_empty()
 
     before = throttle(team).body
     expect send(team, 1, 9000, 1000).int_at("share_ppm") == 10_000
@@ -116,6 +127,13 @@ test "different days' peaks aren't added together" with scenarios {
     _ = send(team, 3, 3500, 3500)
     expect rates(team) == [571_428, 571_428]
     expect shares(team) == [(3, 4000), (2, 2229), (1, 2229)]
+
+    first = team.get("/trials/portals/throttle/sites?limit=1")
+    second = team.get("/trials/portals/throttle/sites?limit=1&from={first.text_at("next")}")
+    expect first.json_at("items")
+      == `[{"site":"a.com","sampled_loads":3500,"peak_day":"2027-02-03","rate_ppm":571428}]`
+    expect second.body
+      == `{"items":` + first.json_at("items").replace("a.com", "b.com") + `,"next":null}`
   })
 }
 
@@ -139,11 +157,12 @@ test "enrollments and suffixes go by a site that's only in an earlier day's samp
     expect anns.int_at("rate_ppm") == 666_666
     _ = enroll(sign_up("bob"), "host", "v.pages.io")
     expect rates(team)[2..] == [571_428, 571_428]
+    expect listed(team) == ["pages.io 7000 2027-02-01 571428"]
 
     _ = team.put("/suffixes/pages.io", "")
     expect rates(team)[2..] == [500_000, million]
     _ = ann.post("/enrollments/{anns.text_at("id")}/withdraw", "")
-    expect throttle(team).json_at("full_use_up_to") == "null"
+    expect throttle(team).json_at("full_use_up_to") == "null" and listed(team).is_empty()
   })
 }
 
