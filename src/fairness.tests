@@ -6,7 +6,9 @@ import time
 import server/scenarios { becomes_true, kill, start, TestClient, wait }
 import ./fixtures { row_of }
 import ./sample { million, Row }
-import ./scenes { enroll, give_feedback, refusal, send_sample, set_release, sign_up, with_trial }
+import ./scenes {
+  enroll, give_feedback, refusal, send_sample, set_release, set_window, sign_up, with_trial,
+}
 import ./scope { Kind }
 
 // Any of these may be enrolled, sampled or listed as a suffix.
@@ -30,6 +32,17 @@ data AnyLoads { page: Name, scripts: FewNames, is_late: Bool, used: Few, throttl
 type AnyEnrollments = List<AnyEnrollment> where 3 <= it.size <= 6
 type AnySample = List<AnyLoads> where it.size <= 6
 
+type DaysAgo = Int where 0 <= it <= 9
+type Window = Int where 1 <= it <= 7
+
+table Traffic | page_loads: Int {
+  usual       | 1_000_000
+  heavy       | 3_000_000
+  light       | 700_001
+}
+
+data AnyDay { loads: AnySample, days_ago: DaysAgo, traffic: Traffic }
+
 // A request for any span. It starts `start` releases into the trial, and has `more` after that one.
 type Start = Int where 0 <= it <= 9
 data AnyRequest { kind: Kind, name: Name, start: Start?, more: Few? }
@@ -44,7 +57,8 @@ type Action =
   | withdraw(Few)
   | close_account(is_anns: Bool)
   | remove_account(Few)
-  | send(loads: AnySample, days_ago: Few)
+  | send(AnyDay)
+  | set_window(Window)
   | list(Name)
   | unlist(Few)
   | change_trial(ceiling: Few, is_short: Bool)
@@ -74,6 +88,8 @@ data Account { name: Text, client: TestClient }
 
 fn Account.new(name: Str) -> Account { Account { name, client: sign_up(name) } }
 
+data Sampled { day: Int, date: Text, page_loads: Int, rows: List<Row> }
+
 // The clients, and what they've told the server so far.
 data History {
   team: TestClient,
@@ -85,8 +101,8 @@ data History {
   last_release: Int = 130,
   release: Int = 120,
   today: Int = 0,
-  latest_day: Int? = none,
-  rows: List<Row> = [],  // of the latest day
+  window_days: Int = 1,
+  samples: List<Sampled> = [],  // the last one sent for each day, however old
 }
 
 fn History.act(edit self, action: Action) {
@@ -129,7 +145,11 @@ fn History.act(edit self, action: Action) {
       expect @team.delete("/accounts/{id}").status() == 204
       @replace_account(one.owner == @ann.name)
     }
-    :send(drawn, days_ago) => @send(drawn, days_ago)
+    :send(drawn) => @send(drawn)
+    :set_window(days) => {
+      @window_days = days
+      set_window(@team, days)
+    }
     :list(name) => {
       expect @team.put("/suffixes/{name.text}", "").status() == 200
       for edit one in @enrolled {
@@ -249,22 +269,30 @@ fn History.replace_account(edit self, is_anns: Bool) {
   })
 }
 
-fn History.send(edit self, drawn: AnySample, days_ago: Int) {
-  rows = drawn.map(loads => Row {
+fn History.send(edit self, drawn: AnyDay) {
+  rows = drawn.loads.map(loads => Row {
     ..row_of(loads.page.text, 1500 * loads.used, loads.scripts.map(name => name.text)),
     release: if loads.is_late { 124 } else { 120 },
     throttled: 700 * loads.throttled,
   })
 
-  day = @today - days_ago
-  usage = send_sample(@team, "{time.date(Clock.now() - 24h * days_ago)}", rows)
+  (day, page_loads) = (@today - drawn.days_ago, drawn.traffic.page_loads)
+  date = "{time.date(Clock.now() - 24h * drawn.days_ago)}"
+  usage = send_sample(@team, date, rows, page_loads: page_loads)
   counted = @enrolled.filter(one => (one.ended_on else day) >= day)
   covered = rows.filter(row => counted.any(one => @covers(one, row)))
   expect usage.int_at("used") == covered.sum(row => row.used)
   expect usage.int_at("throttled") == covered.sum(row => row.throttled)
   expect usage.int_at("uncovered") == loads_in(rows) - loads_in(covered)
 
-  if day >= (@latest_day else day) { (@latest_day, @rows) = (day, rows) }
+  @samples.retain(other => other.day != day)
+  @samples.push(Sampled { day, date, page_loads, rows })
+}
+
+// Newest first.
+fn History.window(self) -> List<Sampled> {
+  all = @samples.sorted_by(one => -one.day)
+  all.filter(one => all[0].day - one.day < @window_days)
 }
 
 fn loads_in(rows: [Row]) -> Int { rows.sum(row => row.used + row.throttled) }
@@ -287,7 +315,14 @@ fn History.is_in_site(self, row: Row, host: Str) -> Bool {
   (row.scripts + [row.page]).any(other => @site_of(Str(other)) == @site_of(host))
 }
 
-fn History.size_of(self, host: Str) -> Int { loads_in(@rows.filter(row => @is_in_site(row, host))) }
+fn History.size_on(self, day: Sampled, host: Str) -> Int {
+  loads = loads_in(day.rows.filter(row => @is_in_site(row, host)))
+  (loads * @window()[0].page_loads).ceil_div(day.page_loads)
+}
+
+fn History.size_of(self, host: Str) -> Int {
+  @window().map(day => @size_on(day, host)).max() else 0
+}
 
 fn rate_under(allowance: Int?, size: Int) -> Int {
   if allowance is some(limit) and size > 0 { min(limit / size, million) } else { million }
@@ -295,16 +330,16 @@ fn rate_under(allowance: Int?, size: Int) -> Int {
 
 // In millionths of a load. `rates` has one for each live enrollment, and a page gets the best of
 // its rates.
-fn History.let_through(self, rates: [Int]) -> Int {
+fn History.let_through(self, day: Sampled, rates: [Int]) -> Int {
   live = @live()
-  @rows.sum(row => {
+  day.rows.sum(row => {
     offered = List.filled_by(live.size, i => if @covers(live[i], row) { rates[i] } else { 0 })
     (row.used + row.throttled) * (offered.max() else 0)
   })
 }
 
 fn History.is_within_budget(self, rates: [Int]) -> Bool {
-  5 * @let_through(rates) <= 4 * @ceiling * million
+  @window().all(day => 5 * @let_through(day, rates) <= 4 * @ceiling * day.page_loads)
 }
 
 // The highest allowance that's within the budget, or none if nobody has to be throttled. It's
@@ -344,7 +379,16 @@ fn History.check_throttle(self) {
 
   summary = @team.get("/trials/portals/throttle")
   expect summary.json_at("full_use_up_to") == (allowance.map(it => "{it / million}") else "null")
-  expect summary.int_at("expected_share_ppm") == @let_through(rates).ceil_div(million)
+  window = @window()
+  shares = window.map(day => @let_through(day, rates).ceil_div(day.page_loads))
+  expect summary.text_at("day") == window[0].date and summary.int_at("days.size") == window.size
+  expect summary.int_at("expected_share_ppm") == shares.max()
+  for i, day in window {
+    expect summary.text_at("days.{i}.day") == day.date
+    expect summary.int_at("days.{i}.expected_share_ppm") == shares[i]
+  }
+
+  @check_sites(allowance)
 
   // These two don't depend on how the model chooses its throttle.
   expect @is_within_budget(rates)
@@ -355,11 +399,37 @@ fn History.check_throttle(self) {
   }
 }
 
-fn play(enrollments: [AnyEnrollment], first_sample: AnySample, actions: [Action]) {
+fn History.check_sites(self, allowance: Int?) {
+  throttled = @live().filter(one => rate_under(allowance, @size_of(one.host)) < million)
+  var expected = List<(Int, Text, Text)>()
+  for one in throttled {
+    size = @size_of(one.host)
+    peaks = @window().filter(day => @size_on(day, one.host) == size)
+    expected.push_unique((size, @site_of(one.host), peaks[0].date))
+  }
+
+  shown = @team.get("/trials/portals/throttle/sites")
+  expect shown.int_at("items.size") == expected.size
+  for i, (size, site, peak_day) in expected.sorted_by(it => (-it.0, it.1[..])) {
+    item = json.object().put("site", site).put("sampled_loads", size).put("peak_day", peak_day)
+    expect shown.json_at("items.{i}") == item.put("rate_ppm", rate_under(allowance, size)).finish()
+  }
+}
+
+fn sent(loads: AnySample, days_ago: DaysAgo, traffic: Traffic = :usual) -> Action {
+  :send(AnyDay { loads, days_ago, traffic })
+}
+
+fn play(
+  enrollments: [AnyEnrollment],
+  first_sample: AnySample,
+  actions: [Action],
+  first_days_ago: DaysAgo = 2,
+) {
   with_trial((team, ann) => {
     var history = History { team, ann: Account { name: "ann", client: ann }, bo: Account("bo") }
     for new in enrollments { history.act(:enroll(new)) }
-    history.act(:send(first_sample, 2))
+    history.act(sent(first_sample, first_days_ago))
     history.check_throttle()
     for action in actions {
       history.act(action)
@@ -375,6 +445,26 @@ test "after any requests, larger sites are throttled first, and just enough for 
 ) with scenarios {
   set_time_limit(5m)
   play(enrollments, first_sample, actions)
+}
+
+// Each round sends a sample, so that these histories have full windows, and days that leave them.
+data Report { day: AnyDay, window: Window?, other: Action }
+type Reports = List<Report> where 5 <= it.size <= 10
+
+test "after any samples, in any order, the throttle goes by just the days in the window" (
+  enrollments: AnyEnrollments,
+  first_sample: AnySample,
+  reports: Reports,
+) with scenarios {
+  set_time_limit(5m)
+  var actions: List<Action> = [:set_window(7)]
+  for report in reports {
+    actions.push(:send(report.day))
+    if report.window is some(days) { actions.push(:set_window(days)) }
+    actions.push(report.other)
+  }
+
+  play(enrollments, first_sample, actions, first_days_ago: 9)
 }
 
 // One owner tries for more releases in each round, so that these histories are full of extensions.
@@ -422,10 +512,13 @@ test "a history with every kind of request agrees with the model" with scenarios
     :give_feedback(2),
     :enroll(AnyEnrollment { ..small, is_late: true }),
     :renew_as_it_is(2),
-    :send(loads[1..], 3),
+    sent(loads[1..], 3, :light),
     :next_day,
-    :send(loads, 1),
-    :send(loads, 0),
+    sent(loads, 1),
+    sent(loads, 0),
+    :set_window(5),
+    sent(loads, 2, :heavy),
+    sent(loads[..1], 0),
     :enroll(AnyEnrollment { ..small, kind: :script, name: :lookalike }),
     :list(:apex),
     :close_account(false),

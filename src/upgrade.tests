@@ -1,5 +1,6 @@
 // Starts the server on data from earlier builds. The one that sized each enrollment by itself saved
 // the same rows as this one, so those are written out here.
+import time
 import server/rules
 import server/saved_state
 import server/saved_state_disk
@@ -8,10 +9,17 @@ import server/store
 import ./enrollment { Enrollment }
 import ./fixtures { enrolled, host_named, portals, row_of }
 import ./main
-import ./scenes { ask, enroll, log_in, open_trial, send_sample, sign_up, with_trial }
+import ./host { Host }
+import ./releases { Span }
+import ./sample { million, Row, Sample }
+import ./scenes {
+  ask, column, enroll, log_in, open_trial, send_sample, set_window, sign_up, with_trial,
+}
+import ./throttle { unlimited }
 import ./site { SiteSize }
 import ./state { database }
 import ./trial { Trial }
+import ./window_scenes { expect_busy_day_counts }
 
 fn save_old_throttle() {
   with saved_state.Store = saved_state_disk.open(database) {
@@ -131,6 +139,79 @@ test "feedback that an earlier build saved can still be read, and is unused" wit
       team = log_in("team")
       expect team.get("/trials/portals/feedback").text_at("items.0.text") == "Fine."
       expect team.get("/trials/portals/enrollments").json_at("items.0.has_feedback") == "true"
+    },
+  )
+}
+
+// Part of what was saved when the throttle followed one day.
+data OneDayTrial { description: Text, span: Span, term: Int, ceiling: Int }
+data OneDaySample { day: time.Date, sample: Sample }
+data OneDayThrottle { day: time.Date, allowance: Int, expected_ppm: Int }
+
+type OneDayState {
+  trials: store.Table<Text, OneDayTrial> = store.Table(),
+  enrollments: store.Table<Text, Enrollment> = store.Table(),
+  samples: store.Table<Text, OneDaySample> = store.Table(),
+  throttles: store.Table<Text, OneDayThrottle> = store.Table(),
+  sizes: store.Table<(Text, Text, Host), Int> = store.Table(),
+}
+
+OneDayState is store.Tables
+
+OneDayState is saved_state.Stored {
+  fn rules(_before: OneDayState, _after: OneDayState, edit _tx: saved_state.Tx) {}
+}
+
+// A busy day came before this quiet one, and nothing of it was kept.
+fn save_quiet_day() {
+  day = time.Date.of(2027, 2, 2) else panic("that's a date")
+  rows: List<Row> = [row_of("a.com", 2000), row_of("b.com", 500)]
+  old_database = saved_state.Database<OneDayState>.new()
+  with saved_state.Store = old_database.open() {
+    old_database.change(rules.no_caller(), (state, _) => {
+      Trial { description, span, term, ceiling, .. } = portals()
+      state.trials.insert("portals", OneDayTrial { description, span, term, ceiling })
+      state.samples.insert("portals", OneDaySample {
+        day,
+        sample: Sample { page_loads: million, rows },
+      })
+
+      state.throttles.insert("portals", OneDayThrottle {
+        day,
+        allowance: unlimited,
+        expected_ppm: 2500,
+      })
+
+      for row in rows {
+        state.enrollments.insert(Text(row.page), enrolled("ann", :domain, Str(row.page)))
+        state.sizes.insert(("portals", "domain", row.page), row.used)
+      }
+    })
+  }
+}
+
+fn main_after_quiet_day() -> u8 {
+  save_quiet_day() catch _ { return 1 }
+  main.main()
+}
+
+test "an earlier build's trial has a window of 1, and its sample counts in a wider one"
+    with scenarios {
+  scenarios.run(
+    main_after_quiet_day,
+    settings: ["ADMIN_NAME=team", "ADMIN_PASSWORD=team password"],
+    () => {
+      team = log_in("team")
+      expect team.get("/trials/portals").int_at("window_days") == 1
+      expect team.get("/trials/portals/throttle").json_at("days")
+        == `[{"day":"2027-02-02","expected_share_ppm":2500}]`
+      expect column(team, "sampled_loads") == [2000, 500]
+      expect column(team, "rate_ppm") == [million, million]
+      set_window(team, 7)
+      expect column(team, "rate_ppm") == [million, million]
+
+      _ = send_sample(team, "2027-02-01", [row_of("a.com", 8000), row_of("b.com", 1000)])
+      expect_busy_day_counts(team)
     },
   )
 }
