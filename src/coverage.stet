@@ -44,26 +44,21 @@ fn Coverage.add(edit self, grant: Grant) {
   @spans.get_or_insert(grant.scope, []).push_unique(grant.span)
 }
 
-// The enrolled scopes that cover a row's page or scripts, for whichever releases.
-pub fn Coverage.scopes_of(self, row: Row) -> Set<Scope> {
+// The enrolled scopes that cover a row's page or scripts, for whichever releases. One may come
+// twice. Strangers can enroll a hundred over each row of a week's samples, so none is copied.
+pub fn Coverage.scopes_of(self, row: Row) -> List<read Scope> {
+  from self
   claim every enrolled in result { enrolled.covers(row.page, row.scripts) }
   claim every enrolled: Scope {
     if @lists(enrolled) and enrolled.covers(row.page, row.scripts) { result.has(enrolled) }
   }
 
-  names = row.page.enclosing_names() + row.scripts.map(script => Text(script))
-
-  Set.of(@scopes_named(names).filter(candidate => candidate.covers(row.page, row.scripts)))
-}
-
-fn Coverage.scopes_named(self, names: [Text]) -> List<Scope> {
-  claim every enrolled: Scope {
-    if @lists(enrolled) and names.has(Text(enrolled.host)) { result.has(enrolled) }
-  }
-
-  var found = List<Scope>()
-  for name in names {
-    if @scopes.get(name) is some(scopes) { found.extend(scopes) }
+  var found = List<read Scope>()
+  for name in row.page.enclosing_names() + row.scripts.map(script => Str(script)) {
+    scopes = @scopes.get(name) else continue
+    for enrolled in scopes {
+      if enrolled.covers(row.page, row.scripts) { found.push(enrolled) }
+    }
   }
 
   found

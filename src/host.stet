@@ -40,16 +40,17 @@ pub fn Host.is_within(self, domain: Host) -> Bool {
 
 // The names of all the domains that it's within, as in "a.b.com", "b.com" and "com". Looking these
 // up finds whatever includes this host, with no search.
-pub fn Host.enclosing_names(self) -> List<Text> {
+pub fn Host.enclosing_names(self) -> List<Str> {
+  from self
   claim every domain: Host {
-    if @is_within(domain) { result.has(Text(domain)) }
+    if @is_within(domain) { result.has(Str(domain)) }
   }
 
   name = Str(self)
-  var names = List<Text>()
+  var names = List<Str>()
   for start in 0..name.size {
     invariant every domain: Host {
-      if @is_within(domain) and name.size - Str(domain).size < start { names.has(Text(domain)) }
+      if @is_within(domain) and name.size - Str(domain).size < start { names.has(Str(domain)) }
     }
 
     if start == 0 or name[start - 1] == '.' { names.push(name[start..]) }

@@ -20,8 +20,8 @@ import ./throttle_rules {
 import ./trial { Trial }
 import ./window { is_before_window, is_kept, keep_sample, read_window, window_of }
 
-// The limits for a route that may go through the largest sample, in a full trial.
-pub const cpu_limit = 10s
+// The limits for a route that may go through a week of the largest samples, in a full trial.
+pub const cpu_limit = 60s
 pub const memory_limit = 1 << 30
 
 // Whether the loads are covered by some enrollment in the trial that hadn't ended before that day.

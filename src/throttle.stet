@@ -82,7 +82,7 @@ fn demand_of(row: Row, index: Coverage, sizes: Map<Scope, SiteSize>) -> Demand {
       and result.size == size_in(sizes, grant.scope)
   }
 
-  covering = index.scopes_of(row).keys().filter(enrolled => index.allows(enrolled, row.release))
+  covering = index.scopes_of(row).filter(enrolled => index.allows(enrolled, row.release))
   size = covering.map(enrolled => sizes[enrolled].loads).min()
     else return Demand { loads: 0, size: 0 }
   Demand { loads: row.asked(), size }

@@ -28,7 +28,7 @@ pub fn add_routes(edit router: http.Router<Text>) {
 
 // Does one step of clearing up after a closed or removed account, and returns whether there's more
 // to do. Each trial is a step of its own, since choosing every throttle in one change could pass
-// the limit on its time.
+// the limit on its time, which is 10 s and can't be raised.
 fn clean_up(edit state: State, member_id: Str, now: Moment) -> Bool {
   live = state.any_live_of(member_id) else {
     if state.remove_some_feedback(member_id) { return true }

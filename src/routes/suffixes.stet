@@ -11,7 +11,7 @@ import ../state { database }
 pub fn add_routes(edit router: http.Router<Text>) {
   router.read("GET /suffixes", list)
 
-  // These may go through every trial's sample, so they get the most CPU time that a route can.
+  // These may go through every trial's samples, so they get the most CPU time that a route can.
   router.with(http.Options { cpu: 60s, memory: metering.memory_limit }, group => {
     group.write("PUT /suffixes/:suffix", add)
     group.write("DELETE /suffixes/:suffix", remove)
