@@ -37,7 +37,7 @@ fn send_eight_days(team: web.Client, first_day: Int, row_at: fn(Int) -> Row) {
   rows = List.filled_by(49_999, row_at)
   for day in first_day..first_day + 8 {
     big = Row { page: "big.com", used: if day == first_day + 1 { 80_000 } else { 1 } }
-    body = json.encode(Sample { page_loads: 1_000_000, rows: rows + [big] })
+    body = json.encode(Sample { page_loads: 1_000_000, rows: copy rows + [big] })
     _ = timed(team, "PUT", "/trials/portals/usage/2020-01-{day.zero_pad(2)}", body)
   }
 }

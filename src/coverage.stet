@@ -53,11 +53,30 @@ pub fn Coverage.scopes_of(self, row: Row) -> List<read Scope> {
     if @lists(enrolled) and enrolled.covers(row.page, row.scripts) { result.has(enrolled) }
   }
 
+  names = row.page.enclosing_names() + row.scripts.map(script => Str(script))
+  @scopes_named(names).filter(candidate => candidate.covers(row.page, row.scripts))
+}
+
+fn Coverage.scopes_named(self, names: [Str]) -> List<read Scope> {
+  from self
+  claim every enrolled: Scope {
+    if @lists(enrolled) and names.has(Str(enrolled.host)) { result.has(enrolled) }
+  }
+
   var found = List<read Scope>()
-  for name in row.page.enclosing_names() + row.scripts.map(script => Str(script)) {
+  for at, name in names {
+    invariant every enrolled: Scope {
+      if @lists(enrolled) and names[..at].has(Str(enrolled.host)) { found.has(enrolled) }
+    }
+
     scopes = @scopes.get(name) else continue
-    for enrolled in scopes {
-      if enrolled.covers(row.page, row.scripts) { found.push(enrolled) }
+    spec before = found
+    for i, one in scopes {
+      invariant every enrolled: Scope {
+        if before.has(enrolled) or scopes[..i].has(enrolled) { found.has(enrolled) }
+      }
+
+      found.push(one)
     }
   }
 

@@ -18,7 +18,7 @@ import ./throttle_rules {
   size_stored,
 }
 import ./trial { Trial }
-import ./window { is_before_window, is_kept, keep_sample, read_window, window_of }
+import ./window { is_before_window, is_kept, is_sampled, keep_sample, read_window, window_of }
 
 // The limits for a route that may go through a week of the largest samples, in a full trial.
 pub const cpu_limit = 60s
@@ -137,8 +137,8 @@ fn has_row(state: State, feature: Str, is_wanted: fn(Row) -> Bool) -> Bool {
 }
 
 spec fn covers_no_row(state: State, feature: Str, one: Scope) -> Bool {
-  every day in window_of(state, feature) {
-    every loads in day.sample.rows { not one.covers(loads.page, loads.scripts) }
+  every loads: Row {
+    if is_sampled(loads, window_of(state, feature)) { not one.covers(loads.page, loads.scripts) }
   }
 }
 
@@ -146,6 +146,19 @@ spec fn covers_no_suffix(state: State, one: Scope) -> Bool {
   every suffix: Host {
     state.suffixes.row(suffix) is none or not one.covers(suffix, [suffix])
   }
+}
+
+// Enrolls, and fits the enrollment into its trial's budget.
+pub fn add_enrollment(edit state: State, id: Str, row: Enrollment) {
+  require Str(row.scope.host).has('.')
+  claim if succeeds and is_sound(old state) { chooses_where_needed(old state, state) }
+
+  spec before = state
+  state.enroll(id, row)
+  make_room_for(edit state, row)
+  prove every other: Text { other == row.feature or has_same_use(before, state, other) }
+  prove is_chosen(state, row.feature) or covers_no_row(state, row.feature, row.scope)
+  prove has_same_use(before, state, row.feature) or is_chosen(state, row.feature)
 }
 
 // Fits a new or renewed enrollment into the budget, so that a large site doesn't have full use

@@ -75,15 +75,18 @@ pub SiteSize is store.Row {
   fn upgrade(take old: Loads) -> SiteSize { SiteSize { loads: old } }
 }
 
-spec fn scaled_size(host: Host, window: [DaySample], at: Int, suffixes: Suffixes) -> Int {
-  require 0 <= at < window.size
-
-  (site_size(host, window[at].sample.rows, suffixes) * window[0].sample.page_loads).ceil_div(
-    window[at].sample.page_loads
-  )
+// One day's count, on the scale of the latest day's sample.
+spec fn scaled(loads: Int, window: [DaySample], at: Int) -> Int {
+  opaque
+  day = window.get(at) else return 0
+  (loads * window[0].sample.page_loads).ceil_div(day.sample.page_loads)
 }
 
-// No day's scaled count is larger, and no later day's is as large.
+// Of two days with the same count, the later one is the peak.
+spec fn is_ahead_of(size: SiteSize, at: Int, loads: Int) -> Bool {
+  size.loads > loads or (size.loads == loads and size.peak <= at)
+}
+
 pub spec fn is_size_in(
   size: SiteSize,
   host: Host,
@@ -91,9 +94,10 @@ pub spec fn is_size_in(
   suffixes: Suffixes,
 ) -> Bool {
   size.peak < window.size
-    and size.loads == scaled_size(host, window, size.peak, suffixes)
+    and size.loads
+      == scaled(site_size(host, window[size.peak].sample.rows, suffixes), window, size.peak)
     and every at in 0..window.size {
-      scaled_size(host, window, at, suffixes) <= size.loads - if at < size.peak { 1 } else { 0 }
+      is_ahead_of(size, at, scaled(site_size(host, window[at].sample.rows, suffixes), window, at))
     }
 }
 
@@ -109,23 +113,45 @@ pub fn sizes_in(window: [DaySample], scopes: [Scope], suffixes: Suffixes) -> Map
   counts = window.map(day => count_loads(day.sample.value, sites, suffixes))
   var sizes = Map<Scope, SiteSize>()
   for i, one in scopes {
-    invariant every j in 0..i {
-      sizes.get(scopes[j]) is some(size) and is_size_in(size, scopes[j].host, window, suffixes)
+    invariant every j in 0..i { sizes.has(scopes[j]) }
+    invariant every other, size in sizes { is_size_in(size, other.host, window, suffixes) }
+
+    loads = counts.map(by_site => by_site[sites[i]])
+    prove every at in 0..window.size {
+      loads[at] == site_size(one.host, window[at].sample.rows, suffixes)
     }
 
-    sizes[one] = busiest(window, counts, sites[i])
+    size = busiest(window, loads)
+    prove is_size_in(size, one.host, window, suffixes)
+    sizes[one] = size
   }
 
   sizes
 }
 
-// `counts` has each day's loads by site.
-fn busiest(window: [DaySample], counts: [Map<Text, Loads>], site: Str) -> SiteSize {
+// `loads` has a site's count on each day of the window.
+fn busiest(window: [DaySample], loads: [Loads]) -> SiteSize {
+  require loads.size == window.size > 0
+  claim result.peak < window.size
+    and result.loads == scaled(loads[result.peak], window, result.peak)
+  claim every at in 0..window.size { is_ahead_of(result, at, scaled(loads[at], window, at)) }
+
   var size = SiteSize {}
   for at, day in window {
-    loads = counts[at][site].mul_div(window[0].sample.page_loads, day.sample.page_loads, :ceiling)
+    invariant if at == 0 {
+      size == SiteSize {}
+    } else {
+      size.peak < at and size.loads == scaled(loads[size.peak], window, size.peak)
+    }
+
+    invariant every other in 0..at {
+      is_ahead_of(size, other, scaled(loads[other], window, other))
+    }
+
+    on_day = loads[at].mul_div(window[0].sample.page_loads, day.sample.page_loads, :ceiling)
       else panic("a site has no more loads than its sample")
-    if loads > size.loads { size = SiteSize { loads, peak: at } }
+    prove on_day == scaled(loads[at], window, at)
+    if on_day > size.loads { size = SiteSize { loads: on_day, peak: at } }
   }
 
   size

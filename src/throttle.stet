@@ -3,6 +3,8 @@
 // Every site in a trial gets the same allowance of page loads. Those that ask for no more stay at
 // full use, and larger ones are cut down to it. The allowance is the highest that keeps every day
 // of the window within its own budget.
+part proofs/throttle
+
 import time
 import ./coverage { Coverage, Grant }
 import ./sample { DaySample, Loads, max_loads, million, Row, Sample }
@@ -40,17 +42,21 @@ data DayDemand { demands: List<Demand>, budget: Allowance }
 
 // In millionths of a page load.
 fn expected_use(demands: [Demand], allowance: Allowance) -> Int {
+  claim result == use_of(demands, allowance)
+
   demands.sum(demand => demand.loads * rate_for(demand.size, allowance))
 }
 
 fn all_fit(days: [DayDemand], allowance: Allowance) -> Bool {
+  claim result == can_afford(days, allowance)
+
   days.all(day => expected_use(day.demands, allowance) <= day.budget)
 }
 
 fn highest_allowance(days: [DayDemand]) -> Allowance {
-  claim all_fit(days, result)
-  claim result == unlimited or not all_fit(days, result + 1)
-  claim if all_fit(days, unlimited) { result == unlimited }
+  claim can_afford(days, result)
+  claim result == unlimited or not can_afford(days, result + 1)
+  claim if can_afford(days, unlimited) { result == unlimited }
 
   if all_fit(days, unlimited) { return unlimited }
   var fits: Allowance = 0, too_high: Allowance = unlimited
@@ -86,6 +92,18 @@ fn demand_of(row: Row, index: Coverage, sizes: Map<Scope, SiteSize>) -> Demand {
   size = covering.map(enrolled => sizes[enrolled].loads).min()
     else return Demand { loads: 0, size: 0 }
   Demand { loads: row.asked(), size }
+}
+
+fn demand_on(
+  sample: Sample,
+  index: Coverage,
+  sizes: Map<Scope, SiteSize>,
+  ceiling: Ceiling,
+) -> DayDemand {
+  DayDemand {
+    demands: sample.rows.map(row => demand_of(row, index, sizes)),
+    budget: budget_for(sample.page_loads, ceiling),
+  }
 }
 
 // The share that a day's sample would have had under the allowance, rounded up.
@@ -129,40 +147,6 @@ pub spec fn loads_let_through(
   (row.used + row.throttled) * best_rate(row, grants, sizes, allowance)
 }
 
-proof fn demand_bounds_use(
-  row: Row,
-  demand: Demand,
-  grants: [Grant],
-  sizes: Map<Scope, SiteSize>,
-  allowance: Allowance,
-) {
-  require every grant in grants {
-    if grant.covers(row) {
-      demand.loads == row.asked() and demand.size <= size_in(sizes, grant.scope)
-    }
-  }
-
-  claim loads_let_through(row, grants, sizes, allowance)
-    <= demand.loads * rate_for(demand.size, allowance)
-}
-
-proof fn demand_is_met(
-  row: Row,
-  demand: Demand,
-  grants: [Grant],
-  sizes: Map<Scope, SiteSize>,
-  allowance: Allowance,
-  higher: Allowance,
-) {
-  require allowance <= higher
-  require demand.loads == 0 or any grant in grants {
-    grant.covers(row) and demand.loads == row.asked() and demand.size == size_in(sizes, grant.scope)
-  }
-
-  claim demand.loads * rate_for(demand.size, allowance)
-    <= loads_let_through(row, grants, sizes, higher)
-}
-
 // If the sample's loads came again, those let through would be within 80% of the ceiling.
 pub spec fn is_within_budget(
   sample: Sample,
@@ -186,7 +170,13 @@ pub fn plan(
     is_within_budget(day.sample.value, grants, sizes, ceiling, result.allowance)
   }
 
-  claim every day in result.days { day.expected_ppm <= ceiling }
+  claim result.days.size == window.size and every at in 0..window.size {
+    spec let_through =
+      window[at].sample.rows.sum(row => loads_let_through(row, grants, sizes, result.allowance))
+    result.days[at].day == window[at].day
+      and result.days[at].expected_ppm == let_through.ceil_div(window[at].sample.page_loads)
+      and result.days[at].expected_ppm <= ceiling
+  }
 
   // Nobody is throttled more than that takes: any higher allowance would pass some day's budget.
   claim every higher: Allowance {
@@ -198,12 +188,9 @@ pub fn plan(
   }
 
   index = Coverage(grants)
-  asked = window.map(day => DayDemand {
-    demands: day.sample.rows.map(row => demand_of(row, index, sizes)),
-    budget: budget_for(day.sample.page_loads, ceiling),
-  })
-
+  asked = window.map(day => demand_on(day.sample.value, index, sizes, ceiling))
   allowance = highest_allowance(asked)
+  proof demands_settle_budgets(window, asked, grants, sizes, ceiling)
   days = List.filled_by(window.size, at => DayShare {
     day: window[at].day,
     expected_ppm: expected_use(asked[at].demands, allowance).ceil_div(window[at].sample.page_loads),

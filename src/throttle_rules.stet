@@ -12,7 +12,7 @@ import ./site { is_size_in, order_changes_no_size, SiteSize, Suffixes }
 import ./state { are_names_in, State, SuffixTable }
 import ./throttle { Allowance, best_rate, loads_let_through, rate_for, unlimited }
 import ./trial { Trial }
-import ./window { window_of }
+import ./window { is_sampled, window_of }
 
 pub spec fn is_sound(state: State) -> Bool {
   is_well_formed(state) and every feature: Text {
@@ -95,6 +95,7 @@ pub proof fn small_sites_are_throttled_last(
 // If any one day of the window came again, the loads that this allowance lets through would be
 // within 80% of the ceiling.
 pub spec fn fits_budget(state: State, feature: Str, allowance: Allowance) -> Bool {
+  opaque
   trial = state.trials.row(feature) else return true
   every day in window_of(state, feature) {
     5 * predicted_use(state, feature, trial, day.sample.rows, allowance)
@@ -189,14 +190,12 @@ spec fn keeps_use_of(one: State, other: State, feature: Str) -> Bool {
     if one.enrollments.row(id) is some(row)
         and row.is_live_in(feature)
         and one.trials.row(feature) is some(trial) {
-      every day in window_of(one, feature) {
-        every loads in day.sample.rows {
-          if row.covers(trial, loads) {
-            other.enrollments.row(id) is some(kept)
-              and kept.is_live_in(feature)
-              and kept.covers(trial, loads)
-              and size_stored(other, kept) == size_stored(one, row)
-          }
+      every loads: Row {
+        if is_sampled(loads, window_of(one, feature)) and row.covers(trial, loads) {
+          other.enrollments.row(id) is some(kept)
+            and kept.is_live_in(feature)
+            and kept.covers(trial, loads)
+            and size_stored(other, kept) == size_stored(one, row)
         }
       }
     }

@@ -1,14 +1,15 @@
 // Which of a trial's samples are kept, and which of those its throttle goes by. A whole week is
 // kept, ending on the latest day that has a sample, so that the window can be widened at any time.
+part proofs/window
+
 import time
-import ./sample { DaySample, Sample }
+import ./sample { DaySample, Row, Sample }
 import ./state { EarlierSamples, State }
-import ./trial { week }
+import ./trial { week, WindowDays }
 
 spec fn kept_on(state: State, feature: Str, day_number: Int) -> DaySample? {
-  latest = try state.samples.row(feature)
-  if day_number >= latest.day.day_number() {
-    return if day_number == latest.day.day_number() { latest } else { none }
+  if state.samples.row(feature) is some(latest) and latest.day.day_number() == day_number {
+    return latest
   }
 
   state.earlier_samples.row((feature, day_number))
@@ -26,8 +27,10 @@ pub spec fn is_kept(
   latest = after.samples.row(feature)?.day else return false
   last = latest.day_number()
   last == max(day.day_number(), (before.samples.row(feature)?.day else day).day_number())
-    and every number in last - week + 1..=last {
-      if number == day.day_number() {
+    and every number: Int {
+      if number <= last - week {
+        kept_on(after, feature, number) is none
+      } else if number == day.day_number() {
         kept_on(after, feature, number) is some(kept)
           and kept.day == day
           and identical(kept.sample.value, sent)
@@ -37,9 +40,44 @@ pub spec fn is_kept(
     }
 }
 
+// Two days' samples leave the same week, whichever of them arrives first.
+pub proof fn order_makes_no_difference(
+  start: State,
+  one_first: (State, State),
+  other_first: (State, State),
+  feature: Text,
+  one: DaySample,
+  other: DaySample,
+) {
+  require one.day.day_number() != other.day.day_number()
+  require is_kept(start, one_first.0, feature, one.day, one.sample.value)
+  require is_kept(one_first.0, one_first.1, feature, other.day, other.sample.value)
+  require is_kept(start, other_first.0, feature, other.day, other.sample.value)
+  require is_kept(other_first.0, other_first.1, feature, one.day, one.sample.value)
+  claim every number: Int {
+    identical(kept_on(one_first.1, feature, number), kept_on(other_first.1, feature, number))
+  }
+}
+
 pub fn keep_sample(edit state: State, feature: Str, sent: DaySample) {
   claim is_kept(old state, state, feature, sent.day, sent.sample.value)
+  claim identical(state, State {
+    ..old state,
+    samples: state.samples,
+    earlier_samples: state.earlier_samples,
+  })
 
+  claim state.samples.differs_only_at((old state).samples, feature)
+  claim every other: Text {
+    other == feature or identical(window_of(state, other), window_of(old state, other))
+  }
+
+  claim if (old state).samples.row(feature) is some(latest)
+      and sent.day.day_number() <= latest.day.day_number() - days_of(state, feature) {
+    identical(window_of(state, feature), window_of(old state, feature))
+  }
+
+  spec before = state
   was = state.samples.get(feature) else sent
   (was_number, sent_number) = (was.day.day_number(), sent.day.day_number())
   too_old = max(was_number, sent_number) - week
@@ -50,22 +88,45 @@ pub fn keep_sample(edit state: State, feature: Str, sent: DaySample) {
     state.earlier_samples.put((feature, older.day.day_number()), older)
   }
 
-  for key in state.earlier_samples.keys_in(:under(feature)) {
+  spec added = state.earlier_samples
+  keys = state.earlier_samples.keys_in(:under(feature))
+  for at, key in keys {
+    invariant every other: (Text, Int) {
+      if keys[..at].has(other) and other.1 <= too_old {
+        state.earlier_samples.row(other) is none
+      } else {
+        identical(state.earlier_samples.row(other), added.row(other))
+      }
+    }
+
     if key.1 <= too_old { state.earlier_samples.remove(key) }
   }
+
+  proof windows_carry_over(before, state)
 }
 
 // The samples in a trial's window, newest first. It's empty until there's a sample.
 pub spec fn window_of(state: State, feature: Str) -> [DaySample] {
   latest = state.samples.row(feature) else return []
-  ending_with(latest, state.earlier_samples, feature, state.trials.row(feature)?.window else 1)
+  ending_with(latest, state.earlier_samples, feature, days_of(state, feature))
+}
+
+// Whether these loads are in any of the window's samples.
+pub spec fn is_sampled(loads: Row, window: [DaySample]) -> Bool {
+  any day in window {
+    any row in day.sample.rows { identical(row, loads) }
+  }
+}
+
+spec fn days_of(state: State, feature: Str) -> WindowDays {
+  state.trials.row(feature)?.window else 1
 }
 
 spec fn ending_with(
   latest: DaySample,
   earlier: EarlierSamples,
   feature: Str,
-  days: Int,
+  days: WindowDays,
 ) -> [DaySample] {
   decreases days
   claim result.size >= 1 and identical(result[0], latest)
@@ -76,13 +137,17 @@ spec fn ending_with(
   later + [first]
 }
 
+fn window_days(state: State, feature: Str) -> WindowDays {
+  trial = state.trials.get(feature) else panic("a trial is never removed")
+  trial.window
+}
+
 pub fn read_window(state: State, feature: Str) -> List<DaySample> {
   claim identical(result[..], window_of(state, feature))
 
   latest = state.samples.get(feature) else return []
-  trial = state.trials.get(feature) else panic("a trial is never removed")
   var window: List<DaySample> = [latest]
-  for back in 1..trial.window {
+  for back in 1..window_days(state, feature) {
     invariant identical(window[..], ending_with(latest, state.earlier_samples, feature, back))
 
     if state.earlier_samples.get((feature, latest.day.day_number() - back)) is some(one) {
@@ -95,6 +160,5 @@ pub fn read_window(state: State, feature: Str) -> List<DaySample> {
 
 pub fn is_before_window(state: State, feature: Str, day: time.Date) -> Bool {
   latest = state.samples.get(feature) else return false
-  trial = state.trials.get(feature) else panic("a trial is never removed")
-  day.day_number() <= latest.day.day_number() - trial.window
+  day.day_number() <= latest.day.day_number() - window_days(state, feature)
 }

@@ -57,8 +57,7 @@ fn create(
     }
 
     (id, row) = (tx.new_id(), Enrollment { owner: tx.user_id, feature, scope, span })
-    state.enroll(id, row) catch refusal { fail refusals.to_error(refusal) }
-    metering.make_room_for(edit state, row)
+    metering.add_enrollment(edit state, id, row) catch refusal { fail refusals.to_error(refusal) }
     Created(view(state, id, row)).respond()
   })
 }
