@@ -1,8 +1,8 @@
 import tasks
 import server/scenarios { kill, start }
 import ./fixtures { row_of, sample_on }
-import ./sample { million }
-import ./scenes { enroll, send_sample, set_window, sign_up }
+import ./sample { million, Row }
+import ./scenes { enroll, send_sample, set_window, sign_up, with_trial }
 import ./window_scenes {
   expect_busy_day_counts, listed, rates, send, shares, sizes, throttle, with_week,
 }
@@ -132,5 +132,28 @@ test "whatever fails or races, two days' samples and a wider window end alike" w
     if quiet.end is not :status(200) { _ = send(team, 2, 2000, 500) }
     if widened.end is not :status(200) { set_window(team, 7) }
     expect_busy_day_counts(team)
+  })
+}
+
+// Each day's use is what the rates from the day before let through. 2027-02-01 is a Monday.
+test "a quiet weekend takes Monday past the ceiling, unless the window is a week" with scenarios {
+  window = each(1, 7)
+  with_trial((team, ann) => {
+    set_window(team, window)
+    for i in 0..20 { _ = enroll(ann, "domain", "site{i}.com") }
+
+    var share = 0
+    for day in 1..=8 {
+      allowed = rates(team)
+      rows = List.filled_by(20, i => {
+        asked = 40 * (i + 1) / if day is 6 | 7 { 2 } else { 1 }
+        used = asked * allowed[i] / million
+        Row { ..row_of("site{i}.com", used), throttled: asked - used }
+      })
+
+      share = send_sample(team, "2027-02-0{day}", rows).int_at("share_ppm")
+    }
+
+    expect if window == 7 { 3900 < share <= 4000 } else { share > 5000 }
   })
 }
