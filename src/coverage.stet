@@ -64,20 +64,9 @@ fn Coverage.scopes_named(self, names: [Str]) -> List<read Scope> {
   }
 
   var found = List<read Scope>()
-  for at, name in names {
-    invariant every enrolled: Scope {
-      if @lists(enrolled) and names[..at].has(Str(enrolled.host)) { found.has(enrolled) }
-    }
-
+  for name in names {
     scopes = @scopes.get(name) else continue
-    spec before = found
-    for i, one in scopes {
-      invariant every enrolled: Scope {
-        if before.has(enrolled) or scopes[..i].has(enrolled) { found.has(enrolled) }
-      }
-
-      found.push(one)
-    }
+    for one in scopes { found.push(one) }
   }
 
   found
@@ -116,6 +105,7 @@ pub fn measure(sample: Sample, grants: [Grant]) -> Usage {
   index = Coverage(grants)
   var usage = Usage { page_loads: sample.page_loads }
   for at, row in sample.rows {
+    // The proof needs only one of these, but they belong together.
     invariant usage.used
       == sample.rows[..at].sum(done => if is_covered(done, grants) { done.used } else { 0 })
     invariant usage.throttled

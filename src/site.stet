@@ -113,17 +113,12 @@ pub fn sizes_in(window: [DaySample], scopes: [Scope], suffixes: Suffixes) -> Map
   counts = window.map(day => count_loads(day.sample.value, sites, suffixes))
   var sizes = Map<Scope, SiteSize>()
   for i, one in scopes {
-    invariant every j in 0..i { sizes.has(scopes[j]) }
-    invariant every other, size in sizes { is_size_in(size, other.host, window, suffixes) }
-
     loads = counts.map(by_site => by_site[sites[i]])
     prove every at in 0..window.size {
       loads[at] == site_size(one.host, window[at].sample.rows, suffixes)
     }
 
-    size = busiest(window, loads)
-    prove is_size_in(size, one.host, window, suffixes)
-    sizes[one] = size
+    sizes[one] = busiest(window, loads)
   }
 
   sizes
@@ -150,7 +145,6 @@ fn busiest(window: [DaySample], loads: [Loads]) -> SiteSize {
 
     on_day = loads[at].mul_div(window[0].sample.page_loads, day.sample.page_loads, :ceiling)
       else panic("a site has no more loads than its sample")
-    prove on_day == scaled(loads[at], window, at)
     if on_day > size.loads { size = SiteSize { loads: on_day, peak: at } }
   }
 

@@ -35,21 +35,6 @@ spec fn are_demands_of(
     and every i in 0..rows.size { is_demand_of(demands[i], rows[i], grants, sizes) }
 }
 
-proof fn demand_is_let_through(
-  row: Row,
-  demand: Demand,
-  grants: [Grant],
-  sizes: Map<Scope, SiteSize>,
-  allowance: Allowance,
-) {
-  require is_demand_of(demand, row, grants, sizes)
-  claim loads_let_through(row, grants, sizes, allowance)
-    == demand.loads * rate_for(demand.size, allowance)
-
-  prove demand.loads == 0
-    or best_rate(row, grants, sizes, allowance) == rate_for(demand.size, allowance)
-}
-
 proof fn demands_are_let_through(
   rows: [Row],
   demands: [Demand],
@@ -64,17 +49,6 @@ proof fn demands_are_let_through(
   prove every i in 0..demands.size {
     loads_let_through(rows[i], grants, sizes, allowance)
       == demands[i].loads * rate_for(demands[i].size, allowance)
-  } by {
-    demand_is_let_through(rows[i], demands[i], grants, sizes, allowance)
-  }
-}
-
-proof fn use_grows(demands: [Demand], lower: Allowance, higher: Allowance) {
-  require lower <= higher
-  claim use_of(demands, lower) <= use_of(demands, higher)
-
-  prove every demand in demands {
-    demand.loads * rate_for(demand.size, lower) <= demand.loads * rate_for(demand.size, higher)
   }
 }
 
@@ -103,10 +77,6 @@ proof fn demands_settle_budgets(
   claim every lower: Allowance {
     every higher: Allowance {
       if lower <= higher and can_afford(asked, higher) { can_afford(asked, lower) }
-    }
-  } by {
-    prove every day in asked { use_of(day.demands, lower) <= use_of(day.demands, higher) } by {
-      use_grows(day.demands, lower, higher)
     }
   }
 }

@@ -41,7 +41,6 @@ pub proof fn window_is_its_days(state: State, feature: Text, latest: DaySample) 
   }
 
   holds_each_day(latest, state.earlier_samples, feature, days_of(state, feature))
-  prove identical(kept_on(state, feature, last - 0), some(latest))
 }
 
 proof fn needs_only_its_days(
