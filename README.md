@@ -19,12 +19,27 @@ allow this much for each full trial, of 100,000 enrollments:
 | | Measured, with the longest hosts and feedback | Allow |
 |-|-|-|
 | Memory (`STET_MEMORY`), with small samples | 140 MB, however much feedback there is | 512 MB |
-| Memory, with the largest samples | 1.4 GB while one replaces another | 2 GB |
-| Disk | 1 GB for each term's feedback, and 0.5 GB besides | 3 GB for each term |
+| Memory, with a week of samples of 50,000 short rows | 220 MB | 512 MB |
+| Memory, with a week of the largest samples | 2.4 GB while another arrives | 4 GB |
+| Disk for feedback | 1 GB for each term's | 3 GB for each term |
+| Disk for the rest, with a week of the largest samples | 1 GB | 2 GB |
 
-The disk needs that margin because replaced and deleted texts take room until its files are merged.
-The first start on data from a build that kept feedback in memory moves it to disk, and that build
-can't open the data afterward, so take a backup first.
+Every trial keeps its latest week of samples, whatever its window, and even once it's over. The disk
+needs its margin because what's replaced or deleted takes room until its files are merged or rewritten.
+An earlier build can't open the data once this one has started on it, so take a backup first.
+
+Choosing a throttle goes through every sample in the window, and other writes wait meanwhile. These
+times are for a full trial with a window of 7:
+
+| Each day's sample | Sending one | Changing the trial, or a sampled site's enrollment or suffix | Starting |
+|-|-|-|-|
+| 50,000 short rows | 1.4 s | 1 s | 2 s |
+| The largest, full of scripts | 3 to 5 s | 1 to 3 s | 4 s |
+| The largest, with 119 enrolled domains over each page | 7 s | 6 s | 7 s |
+
+A page of throttled sites takes 0.1 to 0.3 s. A request may use 60 s of CPU time, which a suffix has to
+share among all the trials that it regroups. Clearing up after an account may use only 10 s for each
+trial. If a slow machine can't do that, narrow the window until the account's enrollments have gone.
 
 ```sh
 api=127.0.0.1:8080
@@ -65,12 +80,13 @@ Bodies are JSON, and `?` marks a field that may be left out. A `_ppm` is in mill
 | | `POST /enrollments/:id/renew`, `/enrollments/:id/withdraw` | |
 | | `POST /logout`, `DELETE /me` | Leaving takes `{password}`, ten minutes after a login |
 | The team | `PUT /release` | `{release}`, the browser's current one |
-| | `POST /trials` | `{feature, first_release, last_release, ceiling_ppm, term_releases?, description?}` |
-| | `PATCH /trials/:feature` | Any of the last four of those |
+| | `POST /trials` | `{feature, first_release, last_release, ceiling_ppm, term_releases?, description?, window_days?}` |
+| | `PATCH /trials/:feature` | Any of the last five of those |
 | | `PUT`, `DELETE /suffixes/:suffix` | Edits the list of shared hosting suffixes, which regroups sites |
 | | `PUT /trials/:feature/usage/:day` | `{page_loads, rows: [{page, scripts?, release, used, throttled?}]}` |
 | | `GET /trials/:feature/usage` | Each day's `share_ppm`, newest first |
-| | `GET /trials/:feature/throttle` | The size at which throttling starts. 404 until there's a sample |
+| | `GET /trials/:feature/throttle` | `{day, full_use_up_to, expected_share_ppm, days}`. 404 until there's a sample |
+| | `GET /trials/:feature/throttle/sites` | Each throttled site's `{site, sampled_loads, peak_day, rate_ppm}`, largest first and then by name |
 | | `GET /trials/:feature/enrollments` | Each also has `owner`, its account's id |
 | | `GET /trials/:feature/feedback` | |
 | | `POST /enrollments/:id/revoke` | |
@@ -106,20 +122,34 @@ feature belongs in one row, with its page's host and the hosts of all the script
 counts those that got the feature, and `throttled` those that a throttle turned away. A sample may
 have 50,000 rows, 100 scripts in a row, and 16 MiB in all.
 
+**The window** is the `window_days` calendar days, from 1 to 7, that end on the latest day with a sample.
+Days without one are skipped. It's 1 by default, so a quiet Sunday lifts the throttle just before a busy
+Monday, which can then pass the ceiling. Choose 7 if use varies through the week, since the window then
+always has last week's busy days. The cost is that a site stays throttled for a week after one spike.
+
+A late or replaced sample for a day in the window changes the throttle at once. So does a change to
+`window_days`, and a wider window counts the samples that were sent while it was narrower. Of those
+that an earlier build was sent, only the latest counts, unless the team sends the others again.
+
 **Sites.** A host's site is the longest listed suffix that it's strictly below, plus one label. With
 no such suffix, it's the host's last two labels. An enrollment belongs to its host's site, whatever
-its kind or owner. A site's size is how many loads in the latest sample asked for the feature with
-their page or any script in that site, in any release, enrolled or not. The team sees it as each live
-enrollment's `sampled_loads`. Listing or removing a suffix regroups sites at once, in every trial.
+its kind or owner. Listing or removing a suffix regroups sites at once, in every trial.
+
+A site's count for a day is how many loads in that sample asked for the feature with their page or any
+script in that site, in any release, enrolled or not. Each count in the window is multiplied by the
+latest day's `page_loads`, divided by its own day's, and rounded up. The largest is the site's *size*,
+which the team sees as `sampled_loads`. Its `peak_day` is the latest day that gave that size.
 
 That grouping has two limits. One owner's separate domains, such as big.com and big.org, are separate
 sites. And everything under a suffix that isn't listed, such as co.uk, is one site until the team
 lists it.
 
-**Throttling** begins past 80% of the ceiling. Sites over a common allowance are cut down to it, and
+**Throttling** begins once any day of the window, replayed by itself against today's live enrollments,
+would pass 80% of the ceiling. Sites over a common allowance, `full_use_up_to`, are cut down to it, and
 the rest are left alone, so all of a site's live enrollments in a trial have one rate. Each browser
 keeps one random `bucket` from 0 to 999,999, and gets the feature if that's below the enrollment's
-`rate_ppm`.
+`rate_ppm`. The throttle's `days` has a `{day, expected_share_ppm}` for each sampled day of the window,
+newest first, and its own `expected_share_ppm` is the highest of those.
 
 ## What's proved, and what isn't
 
@@ -129,11 +159,11 @@ src/throttle_rules.stet.
 
 - No enrollment is added to a trial that has 100,000.
 - No live enrollment covers a listed suffix. One that's been withdrawn or revoked is never live again.
-- Once a trial has a sample, each live enrollment's recorded size is its site's, as defined above. So
-  a site has one rate in a trial, and no smaller site has a lower one.
-- Of the latest sample's loads, those that the live enrollments' rates would let through are at most
-  80% of the ceiling.
-- Any higher allowance would pass that 80%.
+- Once a trial has a sample, each live enrollment's recorded size and peak are its site's, as defined
+  above. So a site has one rate in a trial, and no smaller site has a lower one.
+- On each day of the window, the loads that the live enrollments' rates would let through are at most
+  80% of the ceiling, as a share of that day's page loads.
+- Any higher allowance would pass that 80% on one of those days.
 - No enrollment is made or renewed past its trial's last release, or renewed without unused feedback
   on its current term. None loses a release, or changes its owner, trial, kind or host.
 - A new enrollment lasts at most a term, and a renewal reaches at most a term past the current
@@ -150,7 +180,12 @@ src/throttle_rules.stet.
 
 - A sample's loads each count exactly once if any of the trial's enrollments covers them, leaving out
   those that ended before its day. That count is what's saved for the day, and the share is rounded up
-  from it. The sample that's kept for the throttle is the last one sent for the latest day.
+  from it.
+- The last sample that was sent is kept for each of the seven days that end on the latest, and none
+  for an earlier day. Two days' samples leave the same ones kept, whichever arrives first. The window
+  has just those that are for its days.
+- The share that's worked out for each day of the window is what the rates would let through, rounded
+  up.
 - The check for feedback passes every enrollment that isn't an extension. Those use no feedback up,
   and nor does one that's refused.
 - Listing a suffix puts it on the list, and changes no enrollment that doesn't cover it.
@@ -177,7 +212,8 @@ such second check.
   extension uses, that the team can still read it, and where a span stops if `last_release` is left
   out.
 - That each handler passes the real caller and inputs to those functions, and the JSON that's read
-  and sent, including `full_use_up_to` and `expected_share_ppm`.
+  and sent, including `full_use_up_to` and `expected_share_ppm`. So is saving each day's share.
+- The list of throttled sites: which are on it, their order, their `peak_day` dates and its pages.
 - That the team's lists are closed to owners, that an owner's list is complete, and that no other reply
   says whose a token is or whether it has feedback.
 - That only the team can remove someone else's account, and that it's signed out at once. The sign-in
@@ -190,6 +226,7 @@ src/fairness.tests checks drawn histories of requests against an exact model. A 
 only a few, so use `--thorough`. The gate doesn't run the scripts in slow/:
 
 - flood.stet checks that the team can still run three full trials with the largest samples.
+- week.stet sends a full trial eight days of the largest samples, twice, with 4 GB of memory.
 - feedback.stet sends 400 MB of feedback to a server with 512 MB.
 - full_trial.stet fills a trial, and makes room by removing an account.
 

@@ -7,9 +7,11 @@
 // - An enrollment covers a shared suffix. `State.rules`, which is proved for every route.
 // - A small site is throttled while a larger one isn't, however either divides its enrollments.
 //   throttle_rules.stet, which `State.rules` has every route prove.
-// - A throttle lets too much through, or cuts more than it must. throttle_rules.stet again. A
-//   change that can add use, free some or regroup sites isn't proved unless it calls
-//   `metering.choose_throttle`.
+// - A throttle lets too much through on any day of the window, or cuts more than it must.
+//   throttle_rules.stet again. A change that can add use, free some, regroup sites or move the
+//   window isn't proved unless it calls `metering.choose_throttle`.
+// - The throttle depends on the order in which different days' samples arrive. The claims in
+//   window.stet, and the model in fairness.tests.
 // - Strangers enroll so much that the team can't send a sample or change a trial. `State.rules`
 //   limits a trial's enrollments.
 // - Feedback takes the memory that samples need. Its table is on disk, and test/memory.stet sends,
