@@ -2,7 +2,11 @@
 
 ## Open questions
 
-None.
+- What should the throttle go by when deleting the latest day moves the window back onto days whose rows
+  an earlier build threw away? Those builds kept only the latest week, or the latest day. For now such a
+  day stays in the usage list, and the throttle takes it as a day without a sample until it's sent again.
+  So if only such days are left, nobody is throttled. Refusing the deletion instead would leave the wrong
+  sample in force.
 
 ## Rules that must always hold
 
@@ -19,6 +23,9 @@ None.
 9. The text of feedback never takes the memory that samples need.
 10. Only the team can remove someone else's account, and that deletes nothing of any other account's.
 11. The order in which different days' samples arrive makes no difference to the throttle.
+12. Only the team can delete a sample. That changes no other day's measured figures, and nothing in any
+    other trial.
+13. A deleted sample leaves the throttle as if its day had never been sent, even if it was the latest.
 
 ## Other rules
 
@@ -47,8 +54,8 @@ None.
 - The current release is 1 until the team sets it, and may be set back to mend a mistake.
 - Days are in UTC, and a future day's sample is refused. A day's second sample replaces its first.
   One for a day before the window is measured, and leaves the throttle alone.
-- The window moves only when a later day's sample arrives, and not with the clock. A sample with no
-  rows is still a sampled day.
+- The window moves forward when a later day's sample arrives, and back when the latest day's is deleted,
+  however far that is. It doesn't move with the clock. A sample with no rows is still a sampled day.
 - A sample is measured against the enrollments that exist when it arrives, less those that were
   withdrawn or revoked before its day. Loads that none covers are reported as `uncovered`, and aren't
   in the share. Shares are rounded up, and rates down.
