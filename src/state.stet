@@ -76,6 +76,10 @@ pub type State {
   pub samples: store.Table<Text, DaySample> = store.Table(),
   pub earlier_samples: EarlierSamples = store.Table(),
 
+  // All the samples from before that week, with the same keys. Deleting the latest days can move
+  // the window back onto any of them.
+  pub archived_samples: store.Table<(Text, Int), DaySample, store.OnDisk> = store.Table(),
+
   // The size of each enrolled scope's site in its trial's window, by feature, kind and host. A size
   // of 0 has no row.
   pub sizes: store.Table<(Text, Text, Host), SiteSize> = store.Table(),
@@ -99,6 +103,7 @@ pub State is saved_state.Stored {
       usage,
       samples,
       earlier_samples,
+      archived_samples,
       throttles: _,
       sizes: _,
     } = after
@@ -110,6 +115,7 @@ pub State is saved_state.Stored {
       and usage.all_changes(before.usage, (_, _, _) => false)
       and samples.all_changes(before.samples, (_, _, _) => false)
       and earlier_samples.all_changes(before.earlier_samples, (_, _, _) => false)
+      and archived_samples.all_changes(before.archived_samples, (_, _, _) => false)
       and current_release == before.current_release
     kept_same_trials = tx.keeps_rule("only the team runs trials", is_team or same_trials)
     proved require kept_same_trials

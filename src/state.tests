@@ -29,6 +29,7 @@ test "only the team runs trials" {
 
   kept = sample_on(0, [])
   expect broken_rule("ann", state => state.earlier_samples.put(("portals", 0), kept)) == rule
+  expect broken_rule("ann", state => state.archived_samples.put(("portals", 0), kept)) == rule
 }
 
 test "an owner changes only their own enrollments" {

@@ -1,5 +1,6 @@
 // Which of a trial's samples are kept, and which of those its throttle goes by. A whole week is
 // kept, ending on the latest day that has a sample, so that the window can be widened at any time.
+// Older samples are archived on disk, since the week moves back if its latest day is deleted.
 part proofs/window
 
 import time
@@ -65,6 +66,7 @@ pub fn keep_sample(edit state: State, feature: Str, sent: DaySample) {
     ..old state,
     samples: state.samples,
     earlier_samples: state.earlier_samples,
+    archived_samples: state.archived_samples,
   })
 
   claim state.samples.differs_only_at((old state).samples, feature)
@@ -84,7 +86,7 @@ pub fn keep_sample(edit state: State, feature: Str, sent: DaySample) {
   if sent_number >= was_number { state.samples.put(feature, sent) }
 
   older = if sent_number < was_number { sent } else { was }
-  if sent_number != was_number and older.day.day_number() > too_old {
+  if sent_number != was_number {
     state.earlier_samples.put((feature, older.day.day_number()), older)
   }
 
@@ -99,7 +101,10 @@ pub fn keep_sample(edit state: State, feature: Str, sent: DaySample) {
       }
     }
 
-    if key.1 <= too_old { state.earlier_samples.remove(key) }
+    if key.1 <= too_old and state.earlier_samples.get(key) is some(leaving) {
+      state.archived_samples.put(key, leaving)
+      state.earlier_samples.remove(key)
+    }
   }
 
   proof windows_carry_over(before, state)

@@ -7,16 +7,26 @@ import ./window_scenes {
   expect_busy_day_counts, listed, rates, send, shares, sizes, throttle, with_week,
 }
 
-// The kept samples' day numbers and loads, oldest first.
+fn day_and_loads(one: DaySample) -> (Int, Int) {
+  (Int(one.day.day_number()), one.sample.rows.sum(row => row.asked()))
+}
+
+// These two are oldest first.
 fn days_kept(state: State, feature: Str) -> List<(Int, Int)> {
   kept = state.earlier_samples.all().under(feature).values()
     + state.samples.get_all([feature]).map(it => it.1)
-  kept.map(one => (Int(one.day.day_number()), one.sample.rows.sum(row => row.asked())))
+  kept.map(day_and_loads)
+}
+
+fn days_archived(state: State, feature: Str) -> List<(Int, Int)> {
+  state.archived_samples.all().under(feature).values().map(day_and_loads)
 }
 
 type FewDays = Int where -3 <= it <= 16
 
-test "just the last sample for each day of the latest week is kept" (sent: List<(FewDays, u8)>) {
+test "each day's last sample is kept if it's in the latest week, and else archived" (
+  sent: List<(FewDays, u8)>,
+) {
   var state = State {}, last_sent = Map<Int, Int>()
   keep_sample(edit state, "popups", sample_on(-4, []))
   keep_sample(edit state, "popups", sample_on(-5, []))
@@ -26,8 +36,9 @@ test "just the last sample for each day of the latest week is kept" (sent: List<
   }
 
   latest = last_sent.keys().max() else 0
-  expect days_kept(state, "portals")
-    == last_sent.map((day, loads) => (day, loads)).filter(((day, _)) => latest - day < 7).sorted()
+  all = last_sent.map((day, loads) => (day, loads)).sorted()
+  expect days_kept(state, "portals") == all.filter(((day, _)) => latest - day < 7)
+  expect days_archived(state, "portals") == all.filter(((day, _)) => latest - day >= 7)
   expect days_kept(state, "popups") == [(-5, 0), (-4, 0)]
 }
 
