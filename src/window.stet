@@ -110,6 +110,31 @@ pub fn keep_sample(edit state: State, feature: Str, sent: DaySample) {
   proof windows_carry_over(before, state)
 }
 
+pub fn forget_sample(edit state: State, feature: Str, day: time.Date) {
+  state.earlier_samples.remove((feature, day.day_number()))
+  state.archived_samples.remove((feature, day.day_number()))
+  if state.samples.get(feature)?.day != day { return }
+
+  state.samples.remove(feature)
+  last = latest_left(state, feature) else return
+  for number in last - (week - 1)..last + 1 {
+    if state.archived_samples.get((feature, number)) is some(returning) {
+      state.earlier_samples.put((feature, number), returning)
+      state.archived_samples.remove((feature, number))
+    }
+  }
+
+  latest = state.earlier_samples.get((feature, last)) else panic("that day has a sample")
+  state.samples.put(feature, latest)
+  state.earlier_samples.remove((feature, last))
+}
+
+// The number of the day that takes the latest's place. This doesn't read through the archive.
+fn latest_left(state: State, feature: Str) -> Int? {
+  if state.earlier_samples.keys_in(:under(feature)).last() is some(key) { return key.1 }
+  state.archived_samples.all().under(feature).reversed().limit(1).keys().first().map(key => key.1)
+}
+
 // The samples in a trial's window, newest first. It's empty until there's a sample.
 pub spec fn window_of(state: State, feature: Str) -> [DaySample] {
   latest = state.samples.row(feature) else return []

@@ -42,6 +42,39 @@ test "each day's last sample is kept if it's in the latest week, and else archiv
   expect days_kept(state, "popups") == [(-5, 0), (-4, 0)]
 }
 
+type FewWeeks = Int where -3 <= it <= 30
+
+// Deleting a drawn day would seldom hit one that has a sample, so a step counts back from the
+// latest.
+type Step = send(FewWeeks, u8) | delete_latest | delete(back: u8)
+
+test "after any deletions, the week is the latest that's left, and the rest is archived" (
+  steps: List<Step>,
+) {
+  var state = State {}, left = Map<Int, Int>()
+  for day in [0, 9, 10] { keep_sample(edit state, "popups", sample_on(day, [])) }
+  for step in steps {
+    if step is :send(day, loads) {
+      keep_sample(edit state, "portals", sample_on(day, [row_of("a.com", loads)]))
+      left[day] = loads
+    } else if not left.is_empty() {
+      back = if step is :delete(drawn) { Int(drawn) % left.size } else { 0 }
+      day = left.keys().sorted().reversed()[back]
+      forget_sample(edit state, "portals", time.Date.from_day_number(day))
+      _ = left.swap_remove(day)
+    }
+
+    latest = left.keys().max() else 0
+    all = left.map((day, loads) => (day, loads)).sorted()
+    expect state.samples.get("portals").map(day_and_loads) == all.last()
+    expect days_kept(state, "portals") == all.filter(((day, _)) => latest - day < 7)
+    expect days_archived(state, "portals") == all.filter(((day, _)) => latest - day >= 7)
+  }
+
+  expect days_kept(state, "popups") == [(9, 0), (10, 0)]
+  expect days_archived(state, "popups") == [(0, 0)]
+}
+
 test "a busy day holds the throttle until it leaves the window" with scenarios {
   with_week((team, _) => {
     _ = send(team, 1, 8000, 1000)
