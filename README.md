@@ -84,6 +84,7 @@ Bodies are JSON, and `?` marks a field that may be left out. A `_ppm` is in mill
 | | `PATCH /trials/:feature` | Any of the last five of those |
 | | `PUT`, `DELETE /suffixes/:suffix` | Edits the list of shared hosting suffixes, which regroups sites |
 | | `PUT /trials/:feature/usage/:day` | `{page_loads, rows: [{page, scripts?, release, used, throttled?}]}` |
+| | `DELETE /trials/:feature/usage/:day` | Deletes that day's sample and figures. 204, or 404 if it has none |
 | | `GET /trials/:feature/usage` | Each day's `share_ppm`, newest first |
 | | `GET /trials/:feature/throttle` | `{day, full_use_up_to, expected_share_ppm, days}`. 404 until there's a sample |
 | | `GET /trials/:feature/throttle/sites` | Each throttled site's `{site, sampled_loads, peak_day, rate_ppm}`, largest first and then by name |

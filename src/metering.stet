@@ -18,7 +18,9 @@ import ./throttle_rules {
   size_stored,
 }
 import ./trial { Trial }
-import ./window { is_before_window, is_kept, is_sampled, keep_sample, read_window, window_of }
+import ./window {
+  forget_sample, is_before_window, is_kept, is_sampled, keep_sample, read_window, window_of,
+}
 
 // The limits for a route that may go through a week of the largest samples, in a full trial.
 pub const cpu_limit = 60s
@@ -83,6 +85,21 @@ pub fn record_sample(
   _ = state.sizes.remove_range(:under(feature))
   choose_throttle(edit state, feature, trial)
   measured
+}
+
+// Makes it a day without a sample. One before the window leaves the throttle alone.
+pub fn delete_sample(edit state: State, feature: Str, trial: Trial, day: time.Date) {
+  proved require state.trials.row(feature) == trial
+
+  was_before_window = is_before_window(state, feature, day)
+  state.usage.remove((feature, day))
+  forget_sample(edit state, feature, day)
+  if was_before_window { return }
+
+  // If no sample is left, nothing takes the place of these.
+  _ = state.sizes.remove_range(:under(feature))
+  state.throttles.remove(feature)
+  choose_throttle(edit state, feature, trial)
 }
 
 spec fn only_throttles_differ(after: State, before: State) -> Bool {

@@ -19,17 +19,30 @@ pub fn send(team: TestClient, day: Int, a: Int, b: Int, page_loads: Int = millio
   send_sample(team, "2027-02-{day.zero_pad(2)}", rows, page_loads: page_loads)
 }
 
+pub fn delete_day(client: TestClient, day: Int) -> Reply {
+  client.delete("/trials/portals/usage/2027-02-{day.zero_pad(2)}")
+}
+
 pub fn sizes(team: TestClient) -> List<Int> { column(team, "sampled_loads") }
 pub fn rates(team: TestClient) -> List<Int> { column(team, "rate_ppm") }
 pub fn throttle(team: TestClient) -> Reply { team.get("/trials/portals/throttle") }
 
+fn by_day(shown: Reply, list: Str, field: Str) -> List<(Int, Int)> {
+  List.filled_by(shown.int_at("{list}.size"), i => {
+    day = shown.text_at("{list}.{i}.day").trim_prefix("2027-02-").to_int()
+      else panic("not February")
+    (day, shown.int_at("{list}.{i}.{field}"))
+  })
+}
+
 // The number and the expected share of each day that the throttle shows.
 pub fn shares(team: TestClient) -> List<(Int, Int)> {
-  shown = throttle(team)
-  List.filled_by(shown.int_at("days.size"), i => {
-    day = shown.text_at("days.{i}.day").trim_prefix("2027-02-").to_int() else panic("not February")
-    (day, shown.int_at("days.{i}.expected_share_ppm"))
-  })
+  by_day(throttle(team), "days", "expected_share_ppm")
+}
+
+// The number and the measured share of each day in the usage list.
+pub fn measured(team: TestClient, feature: Str = "portals") -> List<(Int, Int)> {
+  by_day(team.get("/trials/{feature}/usage"), "items", "share_ppm")
 }
 
 // Each throttled site's name, size, peak day and rate.

@@ -1,4 +1,4 @@
-// The routes by which the team sends daily samples, and sees what they measured.
+// The routes by which the team sends and deletes daily samples, and sees what they measured.
 import error
 import json { Json }
 import time
@@ -21,6 +21,10 @@ pub fn add_routes(edit router: http.Router<Text>) {
     http.Options { max_body: 16 << 20, memory: metering.memory_limit, cpu: metering.cpu_limit },
     group => { group.write("PUT /trials/:feature/usage/:day", record) },
   )
+
+  router.with(http.Options { cpu: metering.cpu_limit, memory: metering.memory_limit }, group => {
+    group.write("DELETE /trials/:feature/usage/:day", delete)
+  })
 }
 
 data UsageView is Json {
@@ -54,6 +58,17 @@ fn record(
     trial = error.found(state.trials.get(feature))
     error.check(day <= time.date(tx.now), "that day hasn't begun yet in UTC", code: "future_day")
     http.json_of(200, view(day, metering.record_sample(edit state, feature, trial, day, sample)))
+  })
+}
+
+fn delete(caller: Staff<Text>, request: Request, feature: Feature, day: time.Date) -> Response {
+  database.write(request, caller, (state, _) => {
+    trial = error.found(state.trials.get(feature))
+
+    // An earlier build may have kept the day's figures, and not its rows.
+    if not state.usage.has((feature, day)) { fail error.not_found() }
+    metering.delete_sample(edit state, feature, trial, day)
+    http.empty(204)
   })
 }
 
