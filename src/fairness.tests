@@ -58,6 +58,7 @@ type Action =
   | close_account(is_anns: Bool)
   | remove_account(Few)
   | send(AnyDay)
+  | delete(Few)
   | set_window(Window)
   | list(Name)
   | unlist(Few)
@@ -88,7 +89,8 @@ data Account { name: Text, client: TestClient }
 
 fn Account.new(name: Str) -> Account { Account { name, client: sign_up(name) } }
 
-data Sampled { day: Int, date: Text, page_loads: Int, rows: List<Row> }
+// `figures` is the reply that it got.
+data Sampled { day: Int, date: Text, page_loads: Int, rows: List<Row>, figures: Text }
 
 // The clients, and what they've told the server so far.
 data History {
@@ -102,7 +104,7 @@ data History {
   release: Int = 120,
   today: Int = 0,
   window_days: Int = 1,
-  samples: List<Sampled> = [],  // the last one sent for each day, however old
+  samples: List<Sampled> = [],  // the last one sent for each day, however old, unless deleted
 }
 
 fn History.act(edit self, action: Action) {
@@ -146,6 +148,11 @@ fn History.act(edit self, action: Action) {
       @replace_account(one.owner == @ann.name)
     }
     :send(drawn) => @send(drawn)
+    :delete(back) => {
+      date = @newest_first().get(back)?.date else return
+      expect @team.delete("/trials/portals/usage/{date}").status() == 204
+      @samples.retain(other => other.date != date)
+    }
     :set_window(days) => {
       @window_days = days
       set_window(@team, days)
@@ -286,12 +293,13 @@ fn History.send(edit self, drawn: AnyDay) {
   expect usage.int_at("uncovered") == loads_in(rows) - loads_in(covered)
 
   @samples.retain(other => other.day != day)
-  @samples.push(Sampled { day, date, page_loads, rows })
+  @samples.push(Sampled { day, date, page_loads, rows, figures: usage.body })
 }
 
-// Newest first.
+fn History.newest_first(self) -> List<Sampled> { @samples.sorted_by(one => -one.day) }
+
 fn History.window(self) -> List<Sampled> {
-  all = @samples.sorted_by(one => -one.day)
+  all = @newest_first()
   all.filter(one => all[0].day - one.day < @window_days)
 }
 
@@ -377,7 +385,27 @@ fn History.check_throttle(self) {
     sizes.push(size)
   }
 
+  @check_summary(allowance, rates)
+  @check_sites(allowance)
+  expect @team.get("/trials/portals/usage").json_at("items")
+    == "[{@newest_first().map(day => day.figures).join(",")}]"
+
+  // These two don't depend on how the model chooses its throttle.
+  expect @is_within_budget(rates)
+  for i, size in sizes {
+    for j, other in sizes {
+      if size <= other { expect rates[i] >= rates[j] }
+    }
+  }
+}
+
+fn History.check_summary(self, allowance: Int?, rates: [Int]) {
   summary = @team.get("/trials/portals/throttle")
+  if @samples.is_empty() {
+    expect summary.status() == 404
+    return
+  }
+
   expect summary.json_at("full_use_up_to") == (allowance.map(it => "{it / million}") else "null")
   window = @window()
   shares = window.map(day => @let_through(day, rates).ceil_div(day.page_loads))
@@ -386,16 +414,6 @@ fn History.check_throttle(self) {
   for i, day in window {
     expect summary.text_at("days.{i}.day") == day.date
     expect summary.int_at("days.{i}.expected_share_ppm") == shares[i]
-  }
-
-  @check_sites(allowance)
-
-  // These two don't depend on how the model chooses its throttle.
-  expect @is_within_budget(rates)
-  for i, size in sizes {
-    for j, other in sizes {
-      if size <= other { expect rates[i] >= rates[j] }
-    }
   }
 }
 
@@ -448,6 +466,7 @@ test "after any requests, larger sites are throttled first, and just enough for 
 }
 
 // Each round sends a sample, so that these histories have full windows, and days that leave them.
+// At the end the samples are deleted, latest first, so that the window moves back over them all.
 data Report { day: AnyDay, window: Window?, other: Action }
 type Reports = List<Report> where 5 <= it.size <= 10
 
@@ -464,6 +483,7 @@ test "after any samples, in any order, the throttle goes by just the days in the
     actions.push(report.other)
   }
 
+  for _ in 0..=reports.size { actions.push(:delete(0)) }
   play(enrollments, first_sample, actions, first_days_ago: 9)
 }
 
@@ -524,6 +544,9 @@ test "a history with every kind of request agrees with the model" with scenarios
     :close_account(false),
     :restart,
     :unlist(0),
+    sent(loads, 9),
+    :delete(1),
+    :delete(0),
     :revoke(2),
     :change_trial(0, true),
     :remove_account(0),

@@ -4,8 +4,9 @@ import time
 import server/rules
 import server/saved_state
 import server/saved_state_disk
-import server/scenarios { kill, set_disk_fault, start }
+import server/scenarios { kill, set_disk_fault, start, TestClient }
 import server/store
+import ./coverage { Usage }
 import ./enrollment { Enrollment }
 import ./fixtures { enrolled, host_named, portals, row_of }
 import ./main
@@ -19,7 +20,7 @@ import ./throttle { unlimited }
 import ./site { SiteSize }
 import ./state { database }
 import ./trial { Trial }
-import ./window_scenes { expect_busy_day_counts }
+import ./window_scenes { delete_day, expect_busy_day_counts, measured, rates, send }
 
 fn save_old_throttle() {
   with saved_state.Store = saved_state_disk.open(database) {
@@ -151,6 +152,7 @@ data OneDayThrottle { day: time.Date, allowance: Int, expected_ppm: Int }
 type OneDayState {
   trials: store.Table<Text, OneDayTrial> = store.Table(),
   enrollments: store.Table<Text, Enrollment> = store.Table(),
+  usage: store.Table<(Text, time.Date), Usage> = store.Table(),
   samples: store.Table<Text, OneDaySample> = store.Table(),
   throttles: store.Table<Text, OneDayThrottle> = store.Table(),
   sizes: store.Table<(Text, Text, Host), Int> = store.Table(),
@@ -162,7 +164,7 @@ OneDayState is saved_state.Stored {
   fn rules(_before: OneDayState, _after: OneDayState, edit _tx: saved_state.Tx) {}
 }
 
-// A busy day came before this quiet one, and nothing of it was kept.
+// A busy day came before this quiet one, and only its figures were kept.
 fn save_quiet_day() {
   day = time.Date.of(2027, 2, 2) else panic("that's a date")
   rows: List<Row> = [row_of("a.com", 2000), row_of("b.com", 500)]
@@ -175,6 +177,11 @@ fn save_quiet_day() {
         day,
         sample: Sample { page_loads: million, rows },
       })
+
+      for (back, used) in [(1, 9000), (0, 2500)] {
+        figures = Usage { page_loads: million, used, throttled: 0, uncovered: 0 }
+        state.usage.insert(("portals", time.Date.from_day_number(day.day_number() - back)), figures)
+      }
 
       state.throttles.insert("portals", OneDayThrottle {
         day,
@@ -214,4 +221,44 @@ test "an earlier build's trial has a window of 1, and its sample counts in a wid
       expect_busy_day_counts(team)
     },
   )
+}
+
+const throttle_path = "/trials/portals/throttle"
+
+fn with_quiet_day(scene: fn(TestClient)) {
+  scenarios.run(
+    main_after_quiet_day,
+    settings: ["ADMIN_NAME=team", "ADMIN_PASSWORD=team password"],
+    () => {
+      team = log_in("team")
+      set_window(team, 7)
+      scene(team)
+    },
+  )
+}
+
+test "a day can be deleted even if an earlier build kept only its figures" with scenarios {
+  with_quiet_day(team => {
+    before = team.get(throttle_path).body
+    expect delete_day(team, 1).status() == 204
+    expect measured(team) == [(2, 2500)] and team.get(throttle_path).body == before
+    expect delete_day(team, 1).status() == 404
+  })
+}
+
+test "the window moves back onto an earlier build's sample, but not onto figures alone"
+    with scenarios {
+  with_quiet_day(team => {
+    before = team.get(throttle_path).body
+    _ = send(team, 20, 80_000, 1000)
+    expect delete_day(team, 20).status() == 204
+    expect team.get(throttle_path).body == before
+
+    expect delete_day(team, 2).status() == 204
+    expect measured(team) == [(1, 9000)] and team.get(throttle_path).status() == 404
+    expect rates(team) == [million, million]
+
+    _ = send(team, 1, 8000, 1000)
+    expect rates(team) == [375_000, million]
+  })
 }

@@ -4,7 +4,8 @@ import ./fixtures { row_of, sample_on }
 import ./sample { million, Row }
 import ./scenes { enroll, send_sample, set_window, sign_up, with_trial }
 import ./window_scenes {
-  expect_busy_day_counts, listed, rates, send, shares, sizes, throttle, with_week,
+  delete_day, expect_busy_day_counts, listed, measured, rates, send, shares, sizes, throttle,
+  with_week,
 }
 
 fn day_and_loads(one: DaySample) -> (Int, Int) {
@@ -175,6 +176,65 @@ test "whatever fails or races, two days' samples and a wider window end alike" w
     if busy.end is not :status(200) { _ = send(team, 1, 8000, 1000) }
     if quiet.end is not :status(200) { _ = send(team, 2, 2000, 500) }
     if widened.end is not :status(200) { set_window(team, 7) }
+    expect_busy_day_counts(team)
+  })
+}
+
+test "deleting a sample with too late a date brings back the week that it displaced"
+    with scenarios {
+  wrong_day = each(3, 8, 9, 28)
+  with_week((team, _) => {
+    _ = send(team, 1, 8000, 1000)
+    _ = send(team, 2, 2000, 500)
+    _ = send(team, wrong_day, 100, 100, 3_000_000)
+
+    kill()
+    start([])
+    expect delete_day(team, wrong_day).status() == 204
+    expect_busy_day_counts(team)
+
+    kill()
+    start([])
+    expect_busy_day_counts(team)
+  })
+}
+
+test "the window moves back onto days that were sent or replaced while they were outside it"
+    with scenarios {
+  with_week((team, _) => {
+    _ = send(team, 1, 50_000, 1000)
+    for day in [10, 20] { _ = send(team, day, 100, 100) }
+    _ = send(team, 1, 8000, 1000)
+    _ = send(team, 2, 2000, 500)
+
+    expect delete_day(team, 20).status() == 204
+    expect shares(team) == [(10, 200)]
+    expect delete_day(team, 10).status() == 204
+    expect_busy_day_counts(team)
+  })
+}
+
+test "whatever fails or races, two deletions and a late sample end alike" with scenarios {
+  with_week((team, _) => {
+    _ = send(team, 1, 8000, 1000)
+    for day in [3, 20] { _ = send(team, day, 80_000, 1000) }
+    (archived, latest, late) = simulate(
+      () => tasks.all(
+        () => delete_day(team, 3),
+        () => delete_day(team, 20),
+        () => send(team, 2, 2000, 500),
+      )
+    )
+
+    // A deletion that wasn't confirmed may have been saved, but never in part.
+    for (day, reply) in [(3, archived), (20, latest)] {
+      if measured(team).any(it => it.0 == day) {
+        expect reply.end is not :status(204) and shares(team)[0].0 >= day
+        expect delete_day(team, day).status() == 204
+      }
+    }
+
+    if late.end is not :status(200) { _ = send(team, 2, 2000, 500) }
     expect_busy_day_counts(team)
   })
 }
