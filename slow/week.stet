@@ -51,6 +51,16 @@ fn expect_rate(owner: web.Client, id: Str, expected: Int) {
   if rate != expected { panic("the rate is {rate}, and should be {expected}") }
 }
 
+// A sample with too late a date sends the whole week to the archive, and deleting it brings that
+// back.
+fn take_back_wrong_date(team: web.Client, owner: web.Client, id: Str) {
+  rate = rate_of(owner, id)
+  _ = timed(team, "PUT", "/trials/portals/usage/2021-01-01", `{"page_loads":1,"rows":[]}`)
+  expect_rate(owner, id, 1_000_000)
+  _ = timed(team, "DELETE", "/trials/portals/usage/2021-01-01")
+  expect_rate(owner, id, rate)
+}
+
 fn main() {
   var server = start(memory)
   (team, ann, bo, eve) = (
@@ -107,6 +117,7 @@ fn main() {
   server = start(memory)
   Console.print("a start took {(Clock.monotonic() - began).ms()} ms")
   expect_rate(ann, big, 100)
+  take_back_wrong_date(team, ann, big)
 
   // These take the most time. big.com shares its busy day's budget with Eve, and with the one
   // load of Bo's script.
@@ -117,12 +128,20 @@ fn main() {
 
   _ = timed(team, "PATCH", "/trials/portals", `{"ceiling_ppm":5000}`)
   expect_rate(ann, big, 24_994)
+  take_back_wrong_date(team, ann, big)
 
   // Clearing up after an account has less CPU time than a request does.
   _ = bo.request("/me", call("DELETE", `{"password":"a long password"}`))
   deadline = Clock.monotonic() + 1m
   while rate_of(ann, big) == 24_994 and Clock.monotonic() < deadline { _ = tasks.sleep(100ms) }
   expect_rate(ann, big, 25_000)
+
+  // The window moves back a day at a time, until it has just the first eight days' samples.
+  for day in reverse 9..17 {
+    _ = timed(team, "DELETE", "/trials/portals/usage/2020-01-{day.zero_pad(2)}")
+  }
+
+  expect_rate(ann, big, 50_000)
 
   _ = exec.stop(server, :term, 10s)
   Console.print("passed")
