@@ -7,7 +7,7 @@ import ./host { Host }
 import ./sample { DaySample, Loads, Row, Sample }
 import ./scope { Scope }
 import ./site {
-  covered_loads_are_in_site, differ_only_at, is_in_site, site_of, site_size, SiteSize,
+  covered_loads_are_in_site, differ_only_at, is_in_site, is_size_in, site_of, site_size, SiteSize,
   sizes_change_only_at_home, sizes_in, Suffixes,
 }
 import ./state { are_names_in, names_in, State, SuffixTable, Throttle }
@@ -19,7 +19,8 @@ import ./throttle_rules {
 }
 import ./trial { Trial }
 import ./window {
-  forget_sample, is_before_window, is_kept, is_sampled, keep_sample, read_window, window_of,
+  forget_sample, is_before_window, is_filed, keeps_other_days, saved_on, is_kept, is_sampled,
+  keep_sample, read_window, window_of,
 }
 
 // The limits for a route that may go through a week of the largest samples, in a full trial.
@@ -76,6 +77,12 @@ pub fn record_sample(
   claim state.usage.differs_only_at((old state).usage, (feature, day))
   claim if is_sound(old state) { chooses_where_needed(old state, state) }
   claim is_kept(old state, state, feature, day, sample)
+  claim if is_filed(old state) {
+    is_filed(state)
+      and saved_on(state, feature, day.day_number()) is some(saved)
+      and identical(saved.sample.value, sample)
+      and keeps_other_days(old state, state, feature, day)
+  }
 
   measured = usage_on(state, feature, trial, day, sample)
   state.usage.put((feature, day), measured)
@@ -90,6 +97,22 @@ pub fn record_sample(
 // Makes it a day without a sample. One before the window leaves the throttle alone.
 pub fn delete_sample(edit state: State, feature: Str, trial: Trial, day: time.Date) {
   proved require state.trials.row(feature) == trial
+  claim state.usage.row((feature, day)) is none
+  claim state.usage.differs_only_at((old state).usage, (feature, day))
+  claim if is_filed(old state) {
+    is_filed(state)
+      and saved_on(state, feature, day.day_number()) is none
+      and keeps_other_days(old state, state, feature, day)
+  }
+
+  claim identical(state.trials, (old state).trials)
+    and identical(state.enrollments, (old state).enrollments)
+  claim only_changes(feature, state, old state)
+  claim if is_sound(old state) { chooses_where_needed(old state, state) }
+  claim if state.samples.row(feature) is none {
+    state.throttles.row(feature) is none
+      and every row: Enrollment { row.feature != feature or size_stored(state, row).loads == 0 }
+  }
 
   was_before_window = is_before_window(state, feature, day)
   state.usage.remove((feature, day))
@@ -212,6 +235,8 @@ pub fn make_room_for(edit state: State, row: Enrollment) {
     spec window = window_of(state, row.feature)
     proof names_settle_sizes(window, state.suffixes, suffixes)
     prove every day in window { site_size(row.scope.host, day.sample.rows, suffixes) == 0 }
+    prove window.is_empty() or is_size_in(SiteSize {}, row.scope.host, window, suffixes)
+    prove window.is_empty() or is_site_size(SiteSize {}, row.scope.host, window, state.suffixes)
     prove every day in window {
       every loads in day.sample.rows {
         if Str(row.scope.host).has('.') and covers_no_suffix(state, row.scope) {

@@ -17,6 +17,7 @@ import ./site { site_of, SiteSize, Suffixes }
 import ./throttle { Allowance, DayShare }
 import ./throttle_rules { chooses_where_needed, choosing_is_enough, is_sound }
 import ./trial { Trial }
+import ./window { is_filed }
 
 // The role of the browser team's accounts. Site owners have role 0.
 pub const team_role = 1
@@ -235,6 +236,7 @@ pub State is saved_state.Stored {
 
     if not tx.skips_proof {
       proved require if before.avoids_suffixes() { after.avoids_suffixes() }
+      proved require if is_filed(before) { is_filed(after) }
 
       // Each change has to show the first of these two, and the lemma gets the second from it.
       spec was_sound = before.avoids_suffixes() and is_sound(before)

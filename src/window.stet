@@ -16,6 +16,51 @@ spec fn kept_on(state: State, feature: Str, day_number: Int) -> DaySample? {
   state.earlier_samples.row((feature, day_number))
 }
 
+// A day's sample, whether it's in the week or the archive.
+pub spec fn saved_on(state: State, feature: Str, day_number: Int) -> DaySample? {
+  kept_on(state, feature, day_number) else state.archived_samples.row((feature, day_number))
+}
+
+// Each sample is under its own day. None is later than its trial's latest, and just those from
+// before that one's week are archived. So the window misses none that's saved for one of its days.
+pub spec fn is_filed(state: State) -> Bool {
+  every feature: Text {
+    every number: Int {
+      (if state.earlier_samples.row((feature, number)) is some(one) {
+        one.day.day_number() == number
+          and state.samples.row(feature) is some(latest)
+          and latest.day.day_number() - week < number < latest.day.day_number()
+      })
+        and if state.archived_samples.row((feature, number)) is some(one) {
+          one.day.day_number() == number
+            and state.samples.row(feature) is some(latest)
+            and number <= latest.day.day_number() - week
+        }
+    }
+  }
+}
+
+pub proof fn new_state_is_filed() { claim is_filed(State {}) }
+
+// Every other day, of this trial or any other, has the sample that it had.
+pub spec fn keeps_other_days(before: State, after: State, feature: Str, day: time.Date) -> Bool {
+  every other: Text {
+    every number: Int {
+      (other == feature and number == day.day_number())
+        or identical(saved_on(after, other, number), saved_on(before, other, number))
+    }
+  }
+}
+
+spec fn only_samples_differ(after: State, before: State) -> Bool {
+  identical(after, State {
+    ..before,
+    samples: after.samples,
+    earlier_samples: after.earlier_samples,
+    archived_samples: after.archived_samples,
+  })
+}
+
 // The week ends on the latest day that was sent. It has what was sent for that day, and what it had
 // before for the others.
 pub spec fn is_kept(
@@ -62,13 +107,13 @@ pub proof fn order_makes_no_difference(
 
 pub fn keep_sample(edit state: State, feature: Str, sent: DaySample) {
   claim is_kept(old state, state, feature, sent.day, sent.sample.value)
-  claim identical(state, State {
-    ..old state,
-    samples: state.samples,
-    earlier_samples: state.earlier_samples,
-    archived_samples: state.archived_samples,
-  })
+  claim if is_filed(old state) {
+    is_filed(state)
+      and identical(saved_on(state, feature, sent.day.day_number()), some(sent))
+      and keeps_other_days(old state, state, feature, sent.day)
+  }
 
+  claim only_samples_differ(state, old state)
   claim state.samples.differs_only_at((old state).samples, feature)
   claim every other: Text {
     other == feature or identical(window_of(state, other), window_of(old state, other))
@@ -101,9 +146,27 @@ pub fn keep_sample(edit state: State, feature: Str, sent: DaySample) {
       }
     }
 
+    invariant every other: (Text, Int) {
+      if keys[..at].has(other) and other.1 <= too_old {
+        identical(state.archived_samples.row(other), added.row(other))
+      } else {
+        identical(state.archived_samples.row(other), before.archived_samples.row(other))
+      }
+    }
+
     if key.1 <= too_old and state.earlier_samples.get(key) is some(leaving) {
       state.archived_samples.put(key, leaving)
       state.earlier_samples.remove(key)
+    }
+  }
+
+  prove every key: (Text, Int) {
+    if key.0 == feature and key.1 <= too_old and added.row(key) is not none {
+      state.earlier_samples.row(key) is none
+        and identical(state.archived_samples.row(key), added.row(key))
+    } else {
+      identical(state.earlier_samples.row(key), added.row(key))
+        and identical(state.archived_samples.row(key), before.archived_samples.row(key))
     }
   }
 
@@ -111,13 +174,49 @@ pub fn keep_sample(edit state: State, feature: Str, sent: DaySample) {
 }
 
 pub fn forget_sample(edit state: State, feature: Str, day: time.Date) {
+  claim if is_filed(old state) {
+    is_filed(state)
+      and saved_on(state, feature, day.day_number()) is none
+      and keeps_other_days(old state, state, feature, day)
+  }
+
+  claim only_samples_differ(state, old state)
+  claim state.samples.differs_only_at((old state).samples, feature)
+  claim every other: Text {
+    other == feature or identical(window_of(state, other), window_of(old state, other))
+  }
+
+  claim if (old state).samples.row(feature) is some(latest)
+      and day.day_number() <= latest.day.day_number() - days_of(state, feature) {
+    identical(window_of(state, feature), window_of(old state, feature))
+  }
+
+  spec before = state
   state.earlier_samples.remove((feature, day.day_number()))
   state.archived_samples.remove((feature, day.day_number()))
-  if state.samples.get(feature)?.day != day { return }
+  if state.samples.get(feature)?.day == day {
+    state.samples.remove(feature)
+    if latest_left(state, feature) is some(last) { move_week_back(edit state, feature, last) }
+  }
 
-  state.samples.remove(feature)
-  last = latest_left(state, feature) else return
+  proof windows_carry_over(before, state)
+}
+
+fn move_week_back(edit state: State, feature: Str, last: Int) {
   for number in last - (week - 1)..last + 1 {
+    invariant every key: (Text, Int) {
+      if key.0 == feature and last - week < key.1 < number {
+        state.archived_samples.row(key) is none
+          and identical(
+            state.earlier_samples.row(key),
+            (old state).archived_samples.row(key) else (old state).earlier_samples.row(key),
+          )
+      } else {
+        identical(state.archived_samples.row(key), (old state).archived_samples.row(key))
+          and identical(state.earlier_samples.row(key), (old state).earlier_samples.row(key))
+      }
+    }
+
     if state.archived_samples.get((feature, number)) is some(returning) {
       state.earlier_samples.put((feature, number), returning)
       state.archived_samples.remove((feature, number))
@@ -131,6 +230,27 @@ pub fn forget_sample(edit state: State, feature: Str, day: time.Date) {
 
 // The number of the day that takes the latest's place. This doesn't read through the archive.
 fn latest_left(state: State, feature: Str) -> Int? {
+  claim every number: Int {
+    if state.earlier_samples.row((feature, number)) is not none {
+      result is some(last)
+        and number <= last
+        and state.earlier_samples.row((feature, last)) is not none
+    }
+  }
+
+  claim if every number: Int { state.earlier_samples.row((feature, number)) is none } {
+    every number: Int {
+      if state.archived_samples.row((feature, number)) is not none {
+        result is some(last) and number <= last
+      }
+    }
+  }
+
+  claim if result is some(last) {
+    state.earlier_samples.row((feature, last)) is not none
+      or state.archived_samples.row((feature, last)) is not none
+  }
+
   if state.earlier_samples.keys_in(:under(feature)).last() is some(key) { return key.1 }
   state.archived_samples.all().under(feature).reversed().limit(1).keys().first().map(key => key.1)
 }

@@ -43,6 +43,28 @@ pub proof fn window_is_its_days(state: State, feature: Text, latest: DaySample) 
   holds_each_day(latest, state.earlier_samples, feature, days_of(state, feature))
 }
 
+// However it got there, the window ends on the latest day that's saved, and none of its days is
+// left in the archive. It's empty only if nothing is saved.
+pub proof fn window_misses_nothing(state: State, feature: Text, number: Int) {
+  require is_filed(state) and saved_on(state, feature, number) is not none
+  claim state.samples.row(feature) is some(latest)
+    and number <= latest.day.day_number()
+    and (number <= latest.day.day_number() - days_of(state, feature)
+      or any one in window_of(state, feature) {
+        identical(some(one), saved_on(state, feature, number))
+      })
+
+  if state.samples.row(feature) is some(latest) {
+    window_is_its_days(state, feature, latest)
+    spec back = latest.day.day_number() - number
+    prove back >= week
+      or identical(
+        saved_on(state, feature, number),
+        kept_on(state, feature, latest.day.day_number() - back),
+      )
+  }
+}
+
 proof fn needs_only_its_days(
   latest: DaySample,
   one: EarlierSamples,
