@@ -13,19 +13,21 @@ Those two settings create an account for the browser team. To add another, start
 It listens on `HOST` and `PORT` (127.0.0.1:8080), and keeps its data in the folder `DATA` (data/).
 When you deploy it, set `HOSTS` to the names that it's called by.
 
-Feedback is kept on disk, and everything else in memory. Samples can be refused once either is full, so
-allow this much for each full trial, of 100,000 enrollments:
+Feedback and older samples are kept on disk, and everything else in memory. Samples can be refused once
+either is full, so allow this much for each full trial, of 100,000 enrollments:
 
 | | Measured, with the longest hosts and feedback | Allow |
 |-|-|-|
 | Memory (`STET_MEMORY`), with small samples | 140 MB, however much feedback there is | 512 MB |
 | Memory, with a week of samples of 50,000 short rows | 220 MB | 512 MB |
-| Memory, with a week of the largest samples | 2.4 GB while another arrives | 4 GB |
+| Memory, with a week of the largest samples | 2.4 GB while another arrives, and 3 GB while the whole week is archived | 4 GB |
 | Disk for feedback | 1 GB for each term's | 3 GB for each term |
+| Disk for each archived sample | 1.4 MB with 50,000 short rows. The largest are sent as 16 MiB | 3 times that |
 | Disk for the rest, with a week of the largest samples | 1 GB | 2 GB |
 
-Every trial keeps its latest week of samples, whatever its window, and even once it's over. The disk
-needs its margin because what's replaced or deleted takes room until its files are merged or rewritten.
+Every trial keeps its latest week of samples in memory, whatever its window, and even once it's over.
+Older ones are archived on disk until they're deleted, so the disk's use grows with each day. It needs
+its margin because what's replaced or deleted takes room until its files are merged or rewritten.
 An earlier build can't open the data once this one has started on it, so take a backup first.
 
 Choosing a throttle goes through every sample in the window, and other writes wait meanwhile. These
@@ -36,6 +38,9 @@ times are for a full trial with a window of 7:
 | 50,000 short rows | 1.4 s | 1 s | 2 s |
 | The largest, full of scripts | 3 to 5 s | 1 to 3 s | 4 s |
 | The largest, with 119 enrolled domains over each page | 7 s | 6 s | 7 s |
+
+Deleting a day in the window takes about as long as sending one, and up to 8 s if a whole week of the
+largest samples comes back from the archive.
 
 A page of throttled sites takes 0.1 to 0.3 s. A request may use 60 s of CPU time, which a suffix has to
 share among all the trials that it regroups. Clearing up after an account may use only 10 s for each
@@ -130,7 +135,13 @@ always has last week's busy days. The cost is that a site stays throttled for a 
 
 A late or replaced sample for a day in the window changes the throttle at once. So does a change to
 `window_days`, and a wider window counts the samples that were sent while it was narrower. Of those
-that an earlier build was sent, only the latest counts, unless the team sends the others again.
+that an earlier build was sent, only the ones that it kept count, unless the team sends the others
+again. It kept a trial's latest week, or before there were windows, its latest day.
+
+**Deleting a sample** makes its day one without a sample, at once, and it can be sent again. If it was
+the latest, the window moves back to end on the latest that's left, however long ago that was. If none
+is left, the throttle gets 404 and every site has full use. A day that an earlier build measured can be
+deleted even if its rows weren't kept, but the window can't move back onto it (see NOTES.md).
 
 **Sites.** A host's site is the longest listed suffix that it's strictly below, plus one label. With
 no such suffix, it's the host's last two labels. An enrollment belongs to its host's site, whatever
@@ -155,8 +166,8 @@ newest first, and its own `expected_share_ppm` is the highest of those.
 ## What's proved, and what isn't
 
 **Proved of the saved data,** after any requests to a server that started empty. A route that's added
-later has to prove these too. They're in `State.rules`, src/feedback_rules.stet and
-src/throttle_rules.stet.
+later has to prove these too. They're in `State.rules`, src/feedback_rules.stet,
+src/throttle_rules.stet and src/window.stet.
 
 - No enrollment is added to a trial that has 100,000.
 - No live enrollment covers a listed suffix. One that's been withdrawn or revoked is never live again.
@@ -165,6 +176,8 @@ src/throttle_rules.stet.
 - On each day of the window, the loads that the live enrollments' rates would let through are at most
   80% of the ceiling, as a share of that day's page loads.
 - Any higher allowance would pass that 80% on one of those days.
+- The window ends on the latest day whose sample is saved, and has every saved sample for its days,
+  even one that had been archived.
 - No enrollment is made or renewed past its trial's last release, or renewed without unused feedback
   on its current term. None loses a release, or changes its owner, trial, kind or host.
 - A new enrollment lasts at most a term, and a renewal reaches at most a term past the current
@@ -182,9 +195,12 @@ src/throttle_rules.stet.
 - A sample's loads each count exactly once if any of the trial's enrollments covers them, leaving out
   those that ended before its day. That count is what's saved for the day, and the share is rounded up
   from it.
-- The last sample that was sent is kept for each of the seven days that end on the latest, and none
-  for an earlier day. Two days' samples leave the same ones kept, whichever arrives first. The window
-  has just those that are for its days.
+- Sending a sample saves it for its day, and every other day keeps the one that it had. Just those for
+  the seven days that end on the latest are in memory. Two days' samples leave the same ones there,
+  whichever arrives first. The window has just those that are for its days.
+- Deleting a day removes its sample and its figures. Every other day keeps both, in every trial, and no
+  other trial's sizes or throttle change. A trial that's left with no sample has no throttle, and all
+  its sizes are 0.
 - The share that's worked out for each day of the window is what the rates would let through, rounded
   up.
 - The check for feedback passes every enrollment that isn't an extension. Those use no feedback up,
@@ -214,6 +230,7 @@ such second check.
   out.
 - That each handler passes the real caller and inputs to those functions, and the JSON that's read
   and sent, including `full_use_up_to` and `expected_share_ppm`. So is saving each day's share.
+- That deleting a day that has no sample gets 404, and that a refused deletion changes nothing.
 - The list of throttled sites: which are on it, their order, their `peak_day` dates and its pages.
 - That the team's lists are closed to owners, that an owner's list is complete, and that no other reply
   says whose a token is or whether it has feedback.
@@ -227,7 +244,8 @@ src/fairness.tests checks drawn histories of requests against an exact model. A 
 only a few, so use `--thorough`. The gate doesn't run the scripts in slow/:
 
 - flood.stet checks that the team can still run three full trials with the largest samples.
-- week.stet sends a full trial eight days of the largest samples, twice, with 4 GB of memory.
+- week.stet sends a full trial eight days of the largest samples, twice, with 4 GB of memory. It
+  also deletes days, which brings the archived ones back.
 - feedback.stet sends 400 MB of feedback to a server with 512 MB.
 - full_trial.stet fills a trial, and makes room by removing an account.
 

@@ -12,6 +12,10 @@
 //   window isn't proved unless it calls `metering.choose_throttle`.
 // - The throttle depends on the order in which different days' samples arrive. The claims in
 //   window.stet, and the model in fairness.tests.
+// - An owner deletes a sample, or a deletion changes another day's figures or another trial.
+//   `State.rules`, and the claims on `metering.delete_sample`.
+// - Deleting the latest sample leaves an earlier day out of the window. `window.is_filed`, which
+//   `State.rules` has every route prove.
 // - Strangers enroll so much that the team can't send a sample or change a trial. `State.rules`
 //   limits a trial's enrollments.
 // - Feedback takes the memory that samples need. Its table is on disk, and test/memory.stet sends,
