@@ -236,7 +236,6 @@ pub fn make_room_for(edit state: State, row: Enrollment) {
     proof names_settle_sizes(window, state.suffixes, suffixes)
     prove every day in window { site_size(row.scope.host, day.sample.rows, suffixes) == 0 }
     prove window.is_empty() or is_size_in(SiteSize {}, row.scope.host, window, suffixes)
-    prove window.is_empty() or is_site_size(SiteSize {}, row.scope.host, window, state.suffixes)
     prove every day in window {
       every loads in day.sample.rows {
         if Str(row.scope.host).has('.') and covers_no_suffix(state, row.scope) {

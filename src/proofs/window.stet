@@ -54,15 +54,7 @@ pub proof fn window_misses_nothing(state: State, feature: Text, number: Int) {
         identical(some(one), saved_on(state, feature, number))
       })
 
-  if state.samples.row(feature) is some(latest) {
-    window_is_its_days(state, feature, latest)
-    spec back = latest.day.day_number() - number
-    prove back >= week
-      or identical(
-        saved_on(state, feature, number),
-        kept_on(state, feature, latest.day.day_number() - back),
-      )
-  }
+  if state.samples.row(feature) is some(latest) { window_is_its_days(state, feature, latest) }
 }
 
 proof fn needs_only_its_days(
