@@ -173,38 +173,39 @@ src/throttle_rules.stet and src/window.stet.
 - No live enrollment covers a listed suffix. One that's been withdrawn or revoked is never live again.
 - Once a trial has a sample, each live enrollment's recorded size and peak are its site's, as defined
   above. So a site has one rate in a trial, and no smaller site has a lower one.
-- On each day of the window, the loads that the live enrollments' rates would let through are at most
-  80% of the ceiling, as a share of that day's page loads.
+- If any day of the window came again, the loads that the live enrollments' rates would let through
+  are at most 80% of the ceiling, as a share of that day's page loads. A busier day can still pass it.
 - Any higher allowance would pass that 80% on one of those days.
 - The window ends on the latest day whose sample is saved, and has every saved sample for its days,
   even one that had been archived.
 - No enrollment is made or renewed past its trial's last release, or renewed without unused feedback
-  on its current term. None loses a release, or changes its owner, trial, kind or host.
+  on its current term. None changes its owner, trial, kind or host. None loses a release, except
+  while the team has the trial end sooner.
 - A new enrollment lasts at most a term, and a renewal reaches at most a term past the current
   release. Feedback can't be saved ahead for a later term.
 - An extension reaches at most a term past the current release, and uses up feedback on one of the
   account's enrollments in that site and trial. The same change renews or adds no other enrollment.
-- Used feedback keeps its text and stays used, until its owner saves some with the time of that
-  request, or it's deleted. An account can't delete one enrollment and keep another.
+- Used feedback keeps its text and stays used, until a request of its owner's saves feedback again, or
+  it's deleted. That only sending feedback does the first, and only closing or removing the account
+  does the second, isn't proved.
+- An account can't delete one enrollment and keep another.
 - Only the team edits trials, suffixes, samples and the release. An enrollment is edited only by its
   owner or the team, and its feedback only by its owner. Either is deleted only in a change that's
   made for its owner, so clearing up after one account deletes neither of another's.
 
 **Proved of the functions that the routes call:**
 
-- A sample's loads each count exactly once if any of the trial's enrollments covers them, leaving out
-  those that ended before its day. That count is what's saved for the day, and the share is rounded up
-  from it.
-- Sending a sample saves it for its day, and every other day keeps the one that it had. Just those for
-  the seven days that end on the latest are in memory. Two days' samples leave the same ones there,
-  whichever arrives first. The window has just those that are for its days.
+- Each of a sample's loads counts exactly once if any enrollment covers it. That goes by the trial's
+  enrollments when the sample arrives, less any that were withdrawn or revoked before its day. Those
+  counts are saved for the day, and its share is the counted `used` loads, rounded up.
+- Sending a sample saves it for its day, and every other day keeps the one that it had. The latest
+  week of samples, which the window is taken from, is the same whichever of two days arrives first.
 - Deleting a day removes its sample and its figures. Every other day keeps both, in every trial, and no
   other trial's sizes or throttle change. A trial that's left with no sample has no throttle, and all
   its sizes are 0.
-- The share that's worked out for each day of the window is what the rates would let through, rounded
-  up.
-- The check for feedback passes every enrollment that isn't an extension. Those use no feedback up,
-  and nor does one that's refused.
+- The expected share for each day of the window is what the rates would let through, rounded up.
+- An enrollment that isn't an extension needs no feedback, and uses none up. Nor does a refused one
+  use any up.
 - Listing a suffix puts it on the list, and changes no enrollment that doesn't cover it.
 - A browser gets the feature exactly when its token's enrollment is live and covers the page, the
   release is in that span and not past the trial's last, and its bucket is below the rate. That's the
@@ -214,14 +215,17 @@ src/throttle_rules.stet and src/window.stet.
   to its refusal. `GET /enrollments` has only their own, because each row's owner is checked on every
   call. Neither has an `owner` or a `sampled_loads`, but rates can give a size away (see NOTES.md).
 
-**Where the proofs stop.** They cover calls that return, and trust the store and the sign-in. They
-use the code's own definition of which pages each kind of enrollment covers, which is tested. Data
-that an earlier build saved is taken to keep the rules, except that its sizes and throttles are put
-right at the start.
+**Where the proofs stop.** They cover calls that return, so a valid sample or deletion can still be
+refused for lack of memory or time (REVIEWS.md has two cases). They trust the store and the sign-in,
+and use the code's own definition of which pages each kind of enrollment covers, which is tested.
+
+Data that an earlier build saved is taken to keep the rules, except that its sizes and throttles are
+put right at the start. If that build threw a day's rows away, the rules on the window, sizes and the
+80% leave that day out, though it's still in the usage list.
 
 **Also checked at run time,** on every change: who edits or deletes what, and the rules on suffixes,
-endings, spans, used feedback and a trial's enrollment limit. Extensions, sizes and the budget have no
-such second check.
+endings, spans, used feedback and a trial's enrollment limit. Extensions, the window, sizes and the
+budget have no such second check.
 
 **Only tested:**
 
@@ -229,7 +233,8 @@ such second check.
   extension uses, that the team can still read it, and where a span stops if `last_release` is left
   out.
 - That each handler passes the real caller and inputs to those functions, and the JSON that's read
-  and sent, including `full_use_up_to` and `expected_share_ppm`. So is saving each day's share.
+  and sent, including `full_use_up_to` and `expected_share_ppm`.
+- That the expected shares are saved as they were worked out.
 - That deleting a day that has no sample gets 404, and that a refused deletion changes nothing.
 - The list of throttled sites: which are on it, their order, their `peak_day` dates and its pages.
 - That the team's lists are closed to owners, that an owner's list is complete, and that no other reply
