@@ -82,3 +82,81 @@ README.md or NOTES.md allows each of these, but each could hurt a user. I saw th
    once an owner had closed their account.
 9. **The default window of 1 forgets a busy day.** One quiet day lifted the throttle that a day of
    9,000 ppm had called for.
+
+## 2027-01-09, at ff20c80
+
+I looked where the review above didn't, and found two more bugs. In both, a valid request of the team's
+is refused after 30 s. I saw no lost data, and no wrong figure. The program hasn't changed since that
+review, and its bug 2 still shows.
+
+### What I tried
+
+All of it was over HTTP, on the built server, with four cores. Times were about half of README.md's.
+
+- 15,000 random steps against a model of the rules on spans, feedback, extensions and renewals, with
+  withdrawals, suffixes, changes to the trial and the release, and 65 kills. Everything matched.
+- 150 races of renewals and an extension for one piece of feedback. It never served twice.
+- Odd hosts, JSON, dates, names and feedback, other people's cursors and idempotency keys, 10^12 page
+  loads, and a list of 10,000 suffixes.
+- Upgrading from builds 5b0be58 and 6e3e829, with feedback and a closed account.
+- A small store with each file cut short, altered or missing, and a second server on the same data. It
+  either refused to start or had all its rows. I didn't damage feedback or archives that had been moved
+  to files of their own.
+- Filling 512 MB with samples and restarting, and removing an account with 40,000 enrollments.
+- Many accounts writing at once, and suffixes that regroup many trials. `/check` stayed quick.
+
+### Bugs
+
+Both start at release 120, with trials for 120 to 130 that have a ceiling of 5,000 ppm and a window of 7.
+Every sample has `page_loads` 1,000,000.
+
+**1. Strangers who keep enrolling stop the team from sending samples.**
+
+- Input: with `STET_MEMORY=4G`, 250 new accounts each enroll 200 of the hosts `s0.com` to `s49999.com` in
+  trial `p`, of kind `host`. Send 2025-01-01 to 2025-01-07, each with the 50,000 rows
+  `{"page":"sN.com","release":120,"used":15}`. Then each account enrolls `www.sN.com` for its own sites,
+  one request at a time, going on to the next whatever the reply. Meanwhile the team sends the same
+  sample for 2025-01-08.
+- Right answer: 200, within seconds. It takes 0.6 s when nobody else is writing. The trial is only half
+  full and no account is near a limit. Rule 8 in NOTES.md, and the list in src/main.stet of what must
+  never happen, say that strangers can't enroll so much that the team can't send a sample.
+- What it did: 503 `unavailable`, "it can't be done now", after 30 s, in six tries of six. The day wasn't
+  saved until the strangers stopped, so the throttle stayed on the old samples. That took them about nine
+  requests a second. Only 371 of those enrolled in 200 s, so they could have gone on for hours.
+- It did the same with 500 accounts, and with 100 accounts that each had two requests open in a trial of
+  99,000 long hosts. The team's login, and writes to other trials, then took about 30 s. It didn't show
+  with 4 accounts of 32 open requests each.
+- The 503 is the server library's. I count it because it's the team that's held off, by so few requests.
+
+**2. A suffix is refused after 30 s, though README.md gives it 60 s.**
+
+- Input: with `STET_MEMORY=12G`, open 12 trials. In each, enroll the host `x.host.com`, and the 119 domains
+  `eve.com`, `a.eve.com` and so on, up to 118 `a.`s. Send each trial seven days' samples. Each has one row
+  for `x.host.com` with `used` 8,000, and 49,999 for the longest of those domains with `used` 1. That's
+  like the last row of README.md's table of times. Then send `PUT /suffixes/host.com` to the idle server.
+- Right answer: 200, after about 35 s. Each trial takes 3 s, and README.md says that a request may use
+  60 s of CPU time, "which a suffix has to share among all the trials that it regroups".
+- What it did: 503 `unavailable` at 30.0 s, and the suffix wasn't listed. `PUT /suffixes/h11.host.com` did
+  the same. A name like that took 11 s with 4 trials, and 24 s with 8. With 10, it passed in one run of two.
+  At README.md's 6 s for each trial, about five would be enough to fail.
+
+### For the owner to decide
+
+These are beside the nine above. I saw them all.
+
+1. **A big site can have full use while a smaller one is throttled, by dividing its loads among scripts.**
+   With pages.net listed, enroll the 20 scripts `c0.pages.net` to `c19.pages.net`, and the hosts big.com and
+   mid.com. Of 1,000,000 loads, big.com has 150 with each script, and mid.com has 2,000. At a ceiling of
+   5,000 ppm, the team's list shows big.com (3,000) at 333,333. But `/check` grants every one of its loads
+   by the scripts' tokens, while mid.com gets 500,000. NOTES.md gives a page the best of its rates, but
+   its rule 3 and SPEC.md read as if this couldn't happen. Names under a hosting suffix are often free.
+2. **Strangers can make a trial slower than README.md's table.** In a trial for 120 to 250, 500 accounts each
+   enrolled bug 2's 119 domains, with different spans. Sending a sample like that bug's then took 17 s, and
+   changing the trial 15 s. With 34 accounts, each took about 4 s.
+3. **The team's last account can close itself.** A stranger then joined as `team`, with no rights, and a
+   restart with the same `ADMIN_NAME` didn't bring the team's account back. It takes a new name. Also, no
+   route changes a password or removes another of the team's accounts, so a leaked one can't be shut out
+   by the others.
+4. **One odd page loses a day's sample.** A row whose `page` is `[::1]`, or isn't ASCII, gets 400 for the
+   whole sample. The reply does name the row.
+5. **A garbled `from` starts a list again,** with 200 and no warning, so a client may read rows twice.
