@@ -2,18 +2,15 @@
 
 ## Open questions
 
-- What should the throttle go by when deleting the latest day moves the window back onto days whose rows
-  an earlier build threw away? Those builds kept only the latest week, or the latest day. For now such a
-  day stays in the usage list, and the throttle takes it as a day without a sample until it's sent again.
-  So if only such days are left, nobody is throttled. Refusing the deletion instead would leave the wrong
-  sample in force.
+None.
 
 ## Rules that must always hold
 
 1. A page load counts once, however many enrollments cover it.
 2. No enrollment covers a shared hosting suffix on the team's list.
-3. A small site is never throttled while a larger one is left at full use, however either divides
-   its enrollments. A site's size is that of its busiest day in the trial's window.
+3. A small site's enrollments are never throttled while a larger site's are left at full use, however
+   either divides its own. A site's size is that of its busiest day in the trial's window. A throttled
+   site's pages can still get the feature through other sites' scripts, at those sites' rates.
 4. No day in the window is predicted to pass 80% of the ceiling, also after the suffix list changes,
    and nobody is throttled more than that takes.
 5. Each renewal and each extension takes a piece of feedback, and no piece serves twice.
@@ -56,6 +53,8 @@
   One for a day before the window is measured, and leaves the throttle alone.
 - The window moves forward when a later day's sample arrives, and back when the latest day's is deleted,
   however far that is. It doesn't move with the clock. A sample with no rows is still a sampled day.
+- A day whose rows an earlier build dropped keeps its figures in the usage list, and the throttle skips
+  it until it's sent again. So if a deletion leaves only such days, nobody is throttled.
 - A sample is measured against the enrollments that exist when it arrives, less those that were
   withdrawn or revoked before its day. Loads that none covers are reported as `uncovered`, and aren't
   in the share. Shares are rounded up, and rates down.

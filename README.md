@@ -152,9 +152,15 @@ script in that site, in any release, enrolled or not. Each count in the window i
 latest day's `page_loads`, divided by its own day's, and rounded up. The largest is the site's *size*,
 which the team sees as `sampled_loads`. Its `peak_day` is the latest day that gave that size.
 
-That grouping has two limits. One owner's separate domains, such as big.com and big.org, are separate
-sites. And everything under a suffix that isn't listed, such as co.uk, is one site until the team
-lists it.
+That grouping has three limits:
+
+- One owner's separate domains, such as big.com and big.org, are separate sites.
+- Everything under a suffix that isn't listed, such as co.uk, is one site until the team lists it.
+- A page gets the best rate of the enrollments that cover it. So a throttled site's pages can get the
+  feature through scripts from many small sites, and a sample can't show whether those have one owner.
+  Their loads still count toward the 80% below, so other sites are cut instead. The team can look for
+  such scripts in its samples, and revoke their enrollments, or remove the account that's their `owner`.
+  If they share a listed suffix, removing it makes them one site, along with everything else under it.
 
 **Throttling** begins once any day of the window, replayed by itself against today's live enrollments,
 would pass 80% of the ceiling. Sites over a common allowance, `full_use_up_to`, are cut down to it, and
@@ -172,7 +178,7 @@ src/throttle_rules.stet and src/window.stet.
 - No enrollment is added to a trial that has 100,000.
 - No live enrollment covers a listed suffix. One that's been withdrawn or revoked is never live again.
 - Once a trial has a sample, each live enrollment's recorded size and peak are its site's, as defined
-  above. So a site has one rate in a trial, and no smaller site has a lower one.
+  above. So a site's enrollments have one rate in a trial, and no smaller site's have a lower one.
 - If any day of the window came again, the loads that the live enrollments' rates would let through
   are at most 80% of the ceiling, as a share of that day's page loads. A busier day can still pass it.
 - Any higher allowance would pass that 80% on one of those days.

@@ -5,8 +5,8 @@
 // What must never happen, and what stops it:
 // - A page load counts twice. The claims on `coverage.measure` and `metering.record_sample`.
 // - An enrollment covers a shared suffix. `State.rules`, which is proved for every route.
-// - A small site is throttled while a larger one isn't, however either divides its enrollments.
-//   throttle_rules.stet, which `State.rules` has every route prove.
+// - A small site's enrollments are throttled while a larger site's aren't, however either divides
+//   its own. throttle_rules.stet, which `State.rules` has every route prove.
 // - A throttle lets too much through on any day of the window, or cuts more than it must.
 //   throttle_rules.stet again. A change that can add use, free some, regroup sites or move the
 //   window isn't proved unless it calls `metering.choose_throttle`.

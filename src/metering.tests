@@ -175,6 +175,27 @@ test "a site's pages and scripts add up, and a load with both counts once" with 
   })
 }
 
+test "a throttled site's pages get the feature through small sites' scripts" with scenarios {
+  with_trial((team, ann) => {
+    _ = team.put("/suffixes/pages.net", "")
+    for name in ["big.com", "mid.com"] { _ = enroll(ann, "host", name) }
+    scripts = List.filled_by(20, i => "c{i}.pages.net")
+    ids = scripts.map(name => enroll(ann, "script", name).text_at("id"))
+    rows = scripts.map(name => row_of("big.com", 150, [name])) + [row_of("mid.com", 2000)]
+    _ = send_sample(team, "2027-02-28", rows)
+
+    expect column(team, "sampled_loads")[0] == 3000
+    expect column(team, "rate_ppm") == [333_333, 500_000] + List.filled(20, million)
+    expect team.get("/trials/portals/throttle").int_at("expected_share_ppm") == 4000
+    question = "page=big.com&script=c0.pages.net&release=120&bucket=999999"
+    expect ann.get("/check/{ids[0]}?{question}").text_at("reason") == "granted"
+
+    // README.md suggests this.
+    for id in ids { _ = team.post("/enrollments/{id}/revoke", "") }
+    expect column(team, "rate_ppm")[..2] == [666_666, million]
+  })
+}
+
 test "hosts that aren't enrolled count toward a site's size, but not the share" with scenarios {
   with_trial((team, ann) => {
     _ = enroll(ann, "host", "shop.big.com")
