@@ -4,8 +4,8 @@ import ./fixtures { row_of, sample_on }
 import ./sample { million, Row }
 import ./scenes { enroll, send_sample, set_window, sign_up, with_trial }
 import ./window_scenes {
-  delete_day, expect_busy_day_counts, listed, measured, rates, send, shares, sizes, throttle,
-  with_week,
+  delete_day, expect_busy_day_counts, expect_tiny_day_is_harmless, listed, measured, rates, send,
+  shares, sizes, throttle, with_week,
 }
 
 fn day_and_loads(one: DaySample) -> (Int, Int) {
@@ -142,6 +142,21 @@ test "counts are scaled to the latest day's sample, however large" with scenario
     _ = send(team, 1, 2_000_000_000, 300_000_000, 300_000_000_000)
     _ = send(team, 2, 5_000_000_000, 500_000_000, 1_000_000_000_000)
     expect sizes(team) == [6_666_666_667, 1_000_000_000] and rates(team) == [450_000, million]
+  })
+}
+
+test "a tiny sample changes no size or rate, even as the latest" with scenarios {
+  days = each([1, 2], [2, 1])
+  with_week((team, _) => {
+    for day in days {
+      _ = if day == 1 {
+        send(team, 1, 8000, 1000)
+      } else {
+        send_sample(team, "2027-02-02", [], page_loads: 1)
+      }
+    }
+
+    expect_tiny_day_is_harmless(team)
   })
 }
 

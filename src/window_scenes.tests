@@ -68,3 +68,11 @@ pub fn expect_busy_day_counts(team: TestClient) {
   expect shares(team) == [(2, 1250), (1, 4000)]
   expect listed(team) == ["a.com 8000 2027-02-01 375000"]
 }
+
+// What follows from 8,000 and 1,000 on day 1, and an empty sample of one page load on day 2.
+pub fn expect_tiny_day_is_harmless(team: TestClient) {
+  expect sizes(team) == [8000, 1000] and rates(team) == [375_000, million]
+  expect throttle(team).int_at("full_use_up_to") == 3000
+  expect shares(team) == [(2, 0), (1, 4000)]
+  expect listed(team) == ["a.com 8000 2027-02-01 375000"]
+}
