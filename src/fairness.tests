@@ -39,6 +39,7 @@ table Traffic | page_loads: Int {
   usual       | 1_000_000
   heavy       | 3_000_000
   light       | 700_001
+  tiny        | 1
 }
 
 data AnyDay { loads: AnySample, days_ago: DaysAgo, traffic: Traffic }
@@ -277,7 +278,9 @@ fn History.replace_account(edit self, is_anns: Bool) {
 }
 
 fn History.send(edit self, drawn: AnyDay) {
-  rows = drawn.loads.map(loads => Row {
+  // A tiny sample has no room for any of them.
+  kept = drawn.loads.filter(_ => drawn.traffic != :tiny)
+  rows = kept.map(loads => Row {
     ..row_of(loads.page.text, 1500 * loads.used, loads.scripts.map(name => name.text)),
     release: if loads.is_late { 124 } else { 120 },
     throttled: 700 * loads.throttled,
@@ -323,9 +326,12 @@ fn History.is_in_site(self, row: Row, host: Str) -> Bool {
   (row.scripts + [row.page]).any(other => @site_of(Str(other)) == @site_of(host))
 }
 
+fn History.loads_on(self, day: Sampled, host: Str) -> Int {
+  loads_in(day.rows.filter(row => @is_in_site(row, host)))
+}
+
 fn History.size_on(self, day: Sampled, host: Str) -> Int {
-  loads = loads_in(day.rows.filter(row => @is_in_site(row, host)))
-  (loads * @window()[0].page_loads).ceil_div(day.page_loads)
+  (@loads_on(day, host) * @window()[0].page_loads).ceil_div(day.page_loads)
 }
 
 fn History.size_of(self, host: Str) -> Int {
@@ -390,13 +396,21 @@ fn History.check_throttle(self) {
   expect @team.get("/trials/portals/usage").json_at("items")
     == "[{@newest_first().map(day => day.figures).join(",")}]"
 
-  // These two don't depend on how the model chooses its throttle.
+  // These don't depend on how the model chooses its throttle.
   expect @is_within_budget(rates)
+  live = @live()
   for i, size in sizes {
     for j, other in sizes {
       if size <= other { expect rates[i] >= rates[j] }
+      if @is_outdone(live[i].host, live[j].host) { expect size < other }
     }
   }
+}
+
+// Whether the host's site has fewer loads than the other's on every day that it has any.
+fn History.is_outdone(self, host: Str, other: Str) -> Bool {
+  counts = @window().map(day => (@loads_on(day, host), @loads_on(day, other)))
+  counts.any(it => it.0 < it.1) and counts.all(it => it.0 < it.1 or it.0 == 0)
 }
 
 fn History.check_summary(self, allowance: Int?, rates: [Int]) {
@@ -538,6 +552,7 @@ test "a history with every kind of request agrees with the model" with scenarios
     sent(loads, 0),
     :set_window(5),
     sent(loads, 2, :heavy),
+    sent([], 0, :tiny),
     sent(loads[..1], 0),
     :enroll(AnyEnrollment { ..small, kind: :script, name: :lookalike }),
     :list(:apex),

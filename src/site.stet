@@ -101,6 +101,26 @@ pub spec fn is_size_in(
     }
 }
 
+// Of two sites that peak on the same day, the one with fewer loads has the smaller size, however
+// small any sample is.
+pub proof fn sizes_tell_sites_apart(
+  window: [DaySample],
+  suffixes: Suffixes,
+  one: Host,
+  one_size: SiteSize,
+  other: Host,
+  other_size: SiteSize,
+) {
+  require is_size_in(one_size, one, window, suffixes)
+  require is_size_in(other_size, other, window, suffixes)
+  require one_size.peak == other_size.peak
+
+  spec rows = window[one_size.peak].sample.rows
+  claim if site_size(one, rows, suffixes) < site_size(other, rows, suffixes) {
+    one_size.loads < other_size.loads
+  }
+}
+
 // The size of each scope's site.
 pub fn sizes_in(window: [DaySample], scopes: [Scope], suffixes: Suffixes) -> Map<Scope, SiteSize> {
   require not window.is_empty()
