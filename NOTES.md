@@ -23,6 +23,8 @@ None.
 12. Only the team can delete a sample. That changes no other day's measured figures, and nothing in any
     other trial.
 13. A deleted sample leaves the throttle as if its day had never been sent, even if it was the latest.
+14. Of two sites that peak on the same day, the one with fewer loads has the smaller size, however small
+    any sample is.
 
 ## Other rules
 

@@ -149,8 +149,9 @@ its kind or owner. Listing or removing a suffix regroups sites at once, in every
 
 A site's count for a day is how many loads in that sample asked for the feature with their page or any
 script in that site, in any release, enrolled or not. Each count in the window is multiplied by the
-latest day's `page_loads`, divided by its own day's, and rounded up. The largest is the site's *size*,
-which the team sees as `sampled_loads`. Its `peak_day` is the latest day that gave that size.
+largest `page_loads` in the window, divided by its own day's, and rounded up. The largest result is the
+site's *size*, which the team sees as `sampled_loads`. `full_use_up_to` is on the same scale. A site's
+`peak_day` is the latest day that gave its size.
 
 That grouping has three limits:
 
@@ -179,6 +180,8 @@ src/throttle_rules.stet and src/window.stet.
 - No live enrollment covers a listed suffix. One that's been withdrawn or revoked is never live again.
 - Once a trial has a sample, each live enrollment's recorded size and peak are its site's, as defined
   above. So a site's enrollments have one rate in a trial, and no smaller site's have a lower one.
+- Of two sites that peak on the same day, the one with fewer loads that day has the smaller size,
+  however small any sample is.
 - If any day of the window came again, the loads that the live enrollments' rates would let through
   are at most 80% of the ceiling, as a share of that day's page loads. A busier day can still pass it.
 - Any higher allowance would pass that 80% on one of those days.

@@ -331,7 +331,8 @@ fn History.loads_on(self, day: Sampled, host: Str) -> Int {
 }
 
 fn History.size_on(self, day: Sampled, host: Str) -> Int {
-  (@loads_on(day, host) * @window()[0].page_loads).ceil_div(day.page_loads)
+  largest = @window().sorted_by(one => -one.page_loads)[0]
+  (@loads_on(day, host) * largest.page_loads).ceil_div(day.page_loads)
 }
 
 fn History.size_of(self, host: Str) -> Int {

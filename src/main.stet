@@ -7,6 +7,7 @@
 // - An enrollment covers a shared suffix. `State.rules`, which is proved for every route.
 // - A small site's enrollments are throttled while a larger site's aren't, however either divides
 //   its own. throttle_rules.stet, which `State.rules` has every route prove.
+// - A tiny sample makes a small site as large as a big one. `site.sizes_tell_sites_apart`.
 // - A throttle lets too much through on any day of the window, or cuts more than it must.
 //   throttle_rules.stet again. A change that can add use, free some, regroup sites or move the
 //   window isn't proved unless it calls `metering.choose_throttle`.

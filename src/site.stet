@@ -65,7 +65,7 @@ pub spec fn site_size(host: Host, rows: [Row], suffixes: Suffixes) -> Int {
   true_size(site_of(host, suffixes), rows, suffixes)
 }
 
-// A site's loads on its busiest day, scaled to the latest day's sample. `peak` is that day's
+// A site's loads on its busiest day, scaled to the window's largest sample. `peak` is that day's
 // position in the window, which is newest first.
 pub data SiteSize { loads: Loads = 0, peak: Size = 0 }
 
@@ -75,11 +75,20 @@ pub SiteSize is store.Row {
   fn upgrade(take old: Loads) -> SiteSize { SiteSize { loads: old } }
 }
 
-// One day's count, on the scale of the latest day's sample.
+spec fn most_page_loads(window: [DaySample]) -> Int {
+  claim every day in window { day.sample.page_loads <= result }
+  claim window.is_empty() or any day in window { day.sample.page_loads == result }
+
+  last = window.last() else return 0
+  max(most_page_loads(window[..window.size - 1]), last.sample.page_loads)
+}
+
+// One day's count, on the scale of the window's largest sample. So no count is scaled down, which
+// could round two sites to one size.
 spec fn scaled(loads: Int, window: [DaySample], at: Int) -> Int {
   opaque
   day = window.get(at) else return 0
-  (loads * window[0].sample.page_loads).ceil_div(day.sample.page_loads)
+  (loads * most_page_loads(window)).ceil_div(day.sample.page_loads)
 }
 
 // Of two days with the same count, the later one is the peak.
@@ -151,6 +160,7 @@ fn busiest(window: [DaySample], loads: [Loads]) -> SiteSize {
     and result.loads == scaled(loads[result.peak], window, result.peak)
   claim every at in 0..window.size { is_ahead_of(result, at, scaled(loads[at], window, at)) }
 
+  scale = window.map(day => day.sample.page_loads).max() else panic("the window has a day")
   var size = SiteSize {}
   for at, day in window {
     invariant if at == 0 {
@@ -163,7 +173,7 @@ fn busiest(window: [DaySample], loads: [Loads]) -> SiteSize {
       is_ahead_of(size, other, scaled(loads[other], window, other))
     }
 
-    on_day = loads[at].mul_div(window[0].sample.page_loads, day.sample.page_loads, :ceiling)
+    on_day = loads[at].mul_div(scale, day.sample.page_loads, :ceiling)
       else panic("a site has no more loads than its sample")
     if on_day > size.loads { size = SiteSize { loads: on_day, peak: at } }
   }

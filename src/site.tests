@@ -46,14 +46,16 @@ fn size_over(days: [(Int, Int)]) -> (Int, Int) {
 }
 
 test "a size is the largest count once they're scaled and rounded up, and its peak is the latest" {
-  expect size_over([(5, 100), (20, 300), (12, 1000)]) == (7, 1)
-  expect size_over([(5, 100), (19, 300), (20, 300)]) == (7, 1)
-  expect size_over([(7, 100), (20, 300)]) == (7, 0)
+  expect size_over([(5, 100), (20, 300), (12, 1000)]) == (67, 1)
+  expect size_over([(5, 100), (19, 300), (13, 200), (20, 300)]) == (20, 2)
+  expect size_over([(7, 100), (21, 300)]) == (21, 0)
   expect size_over([(0, 100), (0, 300)]) == (0, 0)
 }
 
-test "the largest and smallest samples scale to each other" {
+test "the smallest sample is scaled to the largest, whichever is later" {
   most = 1_000_000_000_000
   expect size_over([(0, most), (most - 1, most), (1, 1)]) == (most, 2)
   expect size_over([(0, 1), (1, most)]) == (1, 1)
+  expect size_over([(0, 1), (most - 1, most)]) == (most - 1, 1)
+  expect size_over([(1, 1), (most - 1, most)]) == (most, 0)
 }

@@ -20,7 +20,9 @@ import ./throttle { unlimited }
 import ./site { SiteSize }
 import ./state { database }
 import ./trial { Trial }
-import ./window_scenes { delete_day, expect_busy_day_counts, measured, rates, send }
+import ./window_scenes {
+  delete_day, expect_busy_day_counts, expect_tiny_day_is_harmless, measured, rates, send,
+}
 
 fn save_old_throttle() {
   with saved_state.Store = saved_state_disk.open(database) {
@@ -97,6 +99,43 @@ test "a start shares out what an earlier build held back for an ended enrollment
       kill()
       start(["OLD_DATA=1"])
       expect ask(id, "small.com", 120, 999_999) == "granted"
+    },
+  )
+}
+
+// What was saved when counts were scaled to the latest day's sample, and that had one page load.
+fn save_tiny_sizes() {
+  with saved_state.Store = saved_state_disk.open(database) {
+    database.change(rules.no_caller(), (state, _) => {
+      for key in state.sizes.all().keys() { state.sizes.put(key, SiteSize { loads: 1, peak: 1 }) }
+      _ = state.throttles.update("portals", row => { row.allowance = 444_444 })
+    })
+  }
+}
+
+fn main_after_tiny_sizes() -> u8 {
+  if Env.get("OLD_DATA") is not none {
+    save_tiny_sizes() catch _ { return 1 }
+  }
+
+  main.main()
+}
+
+test "a start scales an earlier build's sizes to the largest sample" with scenarios {
+  scenarios.run(
+    main_after_tiny_sizes,
+    settings: ["ADMIN_NAME=team", "ADMIN_PASSWORD=team password"],
+    () => {
+      (team, ann) = (log_in("team"), sign_up("ann"))
+      _ = open_trial(team, "portals")
+      set_window(team, 7)
+      for name in ["a.com", "b.com"] { _ = enroll(ann, "domain", name) }
+      _ = send(team, 1, 8000, 1000)
+      _ = send_sample(team, "2027-02-02", [], page_loads: 1)
+
+      kill()
+      start(["OLD_DATA=1"])
+      expect_tiny_day_is_harmless(team)
     },
   )
 }

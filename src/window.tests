@@ -133,15 +133,33 @@ test "different days' peaks aren't added together" with scenarios {
   })
 }
 
-test "counts are scaled to the latest day's sample, however large" with scenarios {
+test "counts are scaled to the window's largest sample, however large" with scenarios {
   with_week((team, _) => {
     _ = send(team, 1, 20_000, 3000, 3_000_000)
     _ = send(team, 2, 5000, 500)
-    expect sizes(team) == [6667, 1000] and rates(team) == [450_000, million]
+    expect sizes(team) == [20_000, 3000] and rates(team) == [450_000, million]
 
     _ = send(team, 1, 2_000_000_000, 300_000_000, 300_000_000_000)
     _ = send(team, 2, 5_000_000_000, 500_000_000, 1_000_000_000_000)
     expect sizes(team) == [6_666_666_667, 1_000_000_000] and rates(team) == [450_000, million]
+  })
+}
+
+test "the scale follows the largest sample as days leave the window" with scenarios {
+  with_week((team, _) => {
+    _ = send(team, 1, 8000, 1000)
+    _ = send(team, 2, 2000, 500, 2_000_000)
+    _ = send(team, 3, 1000, 250, 500_000)
+    expect sizes(team) == [16_000, 2000] and rates(team) == [375_000, million]
+    expect listed(team) == ["a.com 16000 2027-02-01 375000"]
+    expect throttle(team).int_at("full_use_up_to") == 6000
+
+    expect delete_day(team, 2).status() == 204
+    expect sizes(team) == [8000, 1000] and rates(team) == [375_000, million]
+    expect throttle(team).int_at("full_use_up_to") == 3000
+
+    set_window(team, 1)
+    expect sizes(team) == [1000, 250] and rates(team) == [million, million]
   })
 }
 
