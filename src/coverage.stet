@@ -10,10 +10,11 @@ pub spec fn Grant.covers(self, row: Row) -> Bool {
   @scope.covers(row.page, row.scripts) and @span.first <= row.release <= @span.last
 }
 
-// A trial's grants, indexed so that the work for a row doesn't grow with their number.
+// A trial's grants, indexed so that the work for a row doesn't grow with their number. It borrows
+// their hosts, which can take 25 MB.
 pub type Coverage {
-  scopes: Map<Text, List<Scope>> = Map(),  // by their host's name
-  spans: Map<Scope, List<Span>> = Map(),
+  scopes: Map<Str, List<read Scope>> = Map(),  // by their host's name
+  spans: Map<read Scope, List<Span>> = Map(),
 }
 
 pub spec fn Coverage.holds(self, grant: Grant) -> Bool {
@@ -21,7 +22,7 @@ pub spec fn Coverage.holds(self, grant: Grant) -> Bool {
 }
 
 pub spec fn Coverage.lists(self, enrolled: Scope) -> Bool {
-  @scopes.get(Text(enrolled.host)) is some(scopes) and scopes.has(enrolled)
+  @scopes.get(Str(enrolled.host)) is some(scopes) and scopes.has(enrolled)
 }
 
 pub fn Coverage.new(grants: [Grant]) -> Coverage {
@@ -35,12 +36,14 @@ pub fn Coverage.new(grants: [Grant]) -> Coverage {
 }
 
 fn Coverage.add(edit self, grant: Grant) {
+  from grant
+
   claim every other: Grant { @holds(other) == (other == grant or (old self).holds(other)) }
   claim every other: Scope {
     @lists(other) == (other == grant.scope or (old self).lists(other))
   }
 
-  @scopes.get_or_insert(Text(grant.scope.host), []).push_unique(grant.scope)
+  @scopes.get_or_insert(Str(grant.scope.host), []).push_unique(grant.scope)
   @spans.get_or_insert(grant.scope, []).push_unique(grant.span)
 }
 

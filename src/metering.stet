@@ -372,8 +372,7 @@ fn live_sizes(state: State, feature: Str, window: [DaySample]) -> Map<Scope, Sit
     }
   }
 
-  rows = state.enrollments.all_with_key(it => it.feature, feature).values()
-  scopes = rows.filter_map(row => if row.is_live() { row.scope } else { none })
+  scopes = from_each(state, feature, row => if row.is_live() { row.scope } else { none })
   suffixes = names_in(state.suffixes)
   proof names_settle_sizes(window, state.suffixes, suffixes)
   sizes_in(window, scopes, suffixes)
@@ -398,8 +397,13 @@ fn grants(state: State, feature: Str, trial: Trial, counts: fn(Enrollment) -> Bo
     }
   }
 
-  rows = state.enrollments.all_with_key(it => it.feature, feature).values()
-  rows.filter_map(row => if counts(row) { row.grant_in(trial) } else { none })
+  from_each(state, feature, row => if counts(row) { row.grant_in(trial) } else { none })
+}
+
+// Like `filter_map` on a trial's enrollments, without first copying them all.
+fn from_each<T: Owned>(state: State, feature: Str, pick: fn(Enrollment) -> T?) -> List<T> {
+  ids = state.enrollments.all_with_key(it => it.feature, feature).keys()
+  ids.filter_map(id => pick(state.enrollments.get(id) else panic("the index has only ids of rows")))
 }
 
 fn size_key(feature: Str, enrolled: Scope) -> (Text, Text, Host) {

@@ -181,12 +181,12 @@ fn busiest(window: [DaySample], loads: [Loads]) -> SiteSize {
   size
 }
 
-fn count_loads(sample: Sample, sites: [Str], suffixes: Suffixes) -> Map<Text, Loads> {
+fn count_loads(sample: Sample, sites: [Str], suffixes: Suffixes) -> Map<Str, Loads> {
   claim every site in sites {
     result.get(site) is some(count) and count == true_size(site, sample.rows, suffixes)
   }
 
-  var counts: Map<Text, Loads> = Map.of(sites, site => (Text(site), 0))
+  var counts: Map<Str, Loads> = Map.of(sites, site => (site, 0))
   for at, row in sample.rows {
     invariant every site, count in counts { count == true_size(site, sample.rows[..at], suffixes) }
 
@@ -205,7 +205,7 @@ fn sites_of(row: Row, suffixes: Suffixes) -> Set<Str> {
   sites
 }
 
-fn add_to_each(edit sizes: Map<Text, Loads>, sites: Set<Str>, loads: Int) {
+fn add_to_each(edit sizes: Map<Str, Loads>, sites: Set<Str>, loads: Int) {
   claim every site: Text { sizes.has(site) == (old sizes).has(site) }
   claim every site, size in sizes {
     size == (old sizes)[site] + if sites.has(site) { loads } else { 0 }

@@ -217,10 +217,10 @@ fn move_week_back(edit state: State, feature: Str, last: Int) {
       }
     }
 
-    if state.archived_samples.get((feature, number)) is some(returning) {
-      state.earlier_samples.put((feature, number), returning)
-      state.archived_samples.remove((feature, number))
-    }
+    // A `get` would hold a second copy of the sample, since removing a row on disk reads it again.
+    key = (Text(feature), number)
+    _ = state.archived_samples.update(key, returning => state.earlier_samples.put(key, returning))
+    state.archived_samples.remove(key)
   }
 
   latest = state.earlier_samples.get((feature, last)) else panic("that day has a sample")
