@@ -25,6 +25,8 @@ None.
 13. A deleted sample leaves the throttle as if its day had never been sent, even if it was the latest.
 14. Of two sites that peak on the same day, the one with fewer loads has the smaller size, however small
     any sample is.
+15. With the memory that README.md allows, the team can send each day's sample, and take back one with
+    a wrong date.
 
 ## Other rules
 

@@ -21,6 +21,8 @@
 //   limits a trial's enrollments.
 // - Feedback takes the memory that samples need. Its table is on disk, and test/memory.stet sends,
 //   reads and deletes more of it than the server could hold.
+// - Long hosts take the memory that sending or deleting a sample needs. Sizes are saved by id, and
+//   test/sample_memory.stet draws the hosts and samples that need the most.
 // - Someone renews or extends a site without feedback, or one piece serves twice. `State.rules` and
 //   feedback_rules.stet.
 // - A feature is on past the trial's last release. `State.rules`, and the claim on `checks.answer`

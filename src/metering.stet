@@ -89,7 +89,7 @@ pub fn record_sample(
   keep_sample(edit state, feature, DaySample { day, sample: Frozen.of(sample) })
   if is_before_window(state, feature, day) { return measured }
 
-  _ = state.sizes.remove_range(:under(feature))
+  _ = state.site_sizes.remove_range(:under(feature))
   choose_throttle(edit state, feature, trial)
   measured
 }
@@ -111,7 +111,7 @@ pub fn delete_sample(edit state: State, feature: Str, trial: Trial, day: time.Da
   claim if is_sound(old state) { chooses_where_needed(old state, state) }
   claim if state.samples.row(feature) is none {
     state.throttles.row(feature) is none
-      and every row: Enrollment { row.feature != feature or size_stored(state, row).loads == 0 }
+      and every id: Text { size_stored(state, feature, id).loads == 0 }
   }
 
   was_before_window = is_before_window(state, feature, day)
@@ -120,18 +120,18 @@ pub fn delete_sample(edit state: State, feature: Str, trial: Trial, day: time.Da
   if was_before_window { return }
 
   // If no sample is left, nothing takes the place of these.
-  _ = state.sizes.remove_range(:under(feature))
+  _ = state.site_sizes.remove_range(:under(feature))
   state.throttles.remove(feature)
   choose_throttle(edit state, feature, trial)
 }
 
 spec fn only_throttles_differ(after: State, before: State) -> Bool {
-  identical(after, State { ..before, sizes: after.sizes, throttles: after.throttles })
+  identical(after, State { ..before, site_sizes: after.site_sizes, throttles: after.throttles })
 }
 
 spec fn leaves_alone(feature: Str, after: State, before: State) -> Bool {
-  after.throttles.row(feature) == before.throttles.row(feature) and every row: Enrollment {
-    row.feature != feature or size_stored(after, row) == size_stored(before, row)
+  after.throttles.row(feature) == before.throttles.row(feature) and every id: Text {
+    size_stored(after, feature, id) == size_stored(before, feature, id)
   }
 }
 
@@ -154,13 +154,7 @@ pub fn choose_throttle(edit state: State, feature: Str, trial: Trial) {
   window = read_window(state, feature)
   if window.is_empty() { return }
   sizes = live_sizes(state, feature, window)
-  for enrolled, size in sizes {
-    invariant every one, measured in sizes {
-      _rest.has(one) or stored_size(state, feature, one) == measured
-    }
-
-    store_size(edit state, feature, enrolled, size)
-  }
+  store_sizes(edit state, feature, sizes)
 
   live = grants(state, feature, trial, row => row.is_live())
   Plan { allowance, days } = plan(window, live, sizes, trial.ceiling)
@@ -195,7 +189,7 @@ pub fn add_enrollment(edit state: State, id: Str, row: Enrollment) {
 
   spec before = state
   state.enroll(id, row)
-  make_room_for(edit state, row)
+  make_room_for(edit state, id, row)
   prove every other: Text { other == row.feature or has_same_use(before, state, other) }
   prove is_chosen(state, row.feature) or covers_no_row(state, row.feature, row.scope)
   prove has_same_use(before, state, row.feature) or is_chosen(state, row.feature)
@@ -203,18 +197,21 @@ pub fn add_enrollment(edit state: State, id: Str, row: Enrollment) {
 
 // Fits a new or renewed enrollment into the budget, so that a large site doesn't have full use
 // until the next sample. Most sites aren't in the samples, and leave the throttle alone.
-pub fn make_room_for(edit state: State, row: Enrollment) {
+pub fn make_room_for(edit state: State, id: Str, row: Enrollment) {
+  proved require state.enrollments.row(id) == row
   claim only_throttles_differ(state, old state) and only_changes(row.feature, state, old state)
-  claim every id: Text {
-    if state.enrollments.row(id) is some(one)
+  claim every key: Text {
+    if state.enrollments.row(key) is some(one)
         and one.is_live_in(row.feature)
         and state.samples.row(row.feature) is not none {
       is_site_size(
-        size_stored(state, one),
+        size_stored(state, row.feature, key),
         one.scope.host,
         window_of(state, row.feature),
         state.suffixes,
-      ) or (one.scope != row.scope and size_stored(state, one) == size_stored(old state, one))
+      )
+        or (key != id
+          and size_stored(state, row.feature, key) == size_stored(old state, row.feature, key))
     }
   }
 
@@ -222,8 +219,9 @@ pub fn make_room_for(edit state: State, row: Enrollment) {
     is_chosen(state, row.feature)
       or (state.throttles.row(row.feature) == (old state).throttles.row(row.feature)
         and covers_no_row(state, row.feature, row.scope)
-        and every one: Enrollment {
-          one.scope == row.scope or size_stored(state, one) == size_stored(old state, one)
+        and every key: Text {
+          key == id
+            or size_stored(state, row.feature, key) == size_stored(old state, row.feature, key)
         })
   }
 
@@ -246,8 +244,8 @@ pub fn make_room_for(edit state: State, row: Enrollment) {
       covered_loads_are_in_site(row.scope, loads, suffixes)
     }
 
-    // An ended enrollment may have left a size here, from when its host was in another site.
-    store_size(edit state, row.feature, row.scope, SiteSize {})
+    // This saves nothing, but a proof doesn't know that a new id has no size yet.
+    store_size(edit state, row.feature, id, SiteSize {})
   }
 }
 
@@ -406,42 +404,68 @@ fn from_each<T: Owned>(state: State, feature: Str, pick: fn(Enrollment) -> T?) -
   ids.filter_map(id => pick(state.enrollments.get(id) else panic("the index has only ids of rows")))
 }
 
-fn size_key(feature: Str, enrolled: Scope) -> (Text, Text, Host) {
-  (feature, enrolled.kind.name, enrolled.host)
+pub fn stored_size(state: State, feature: Str, id: Str) -> SiteSize {
+  state.site_sizes.get((feature, id)) else SiteSize {}
 }
 
-pub fn stored_size(state: State, feature: Str, enrolled: Scope) -> SiteSize {
-  state.sizes.get(size_key(feature, enrolled)) else SiteSize {}
-}
-
-fn store_size(edit state: State, feature: Str, enrolled: Scope, size: SiteSize) {
-  claim every one: Scope {
-    stored_size(state, feature, one)
-      == if one == enrolled { size } else { stored_size(old state, feature, one) }
+fn store_size(edit state: State, feature: Str, id: Str, size: SiteSize) {
+  claim every other: Text {
+    size_stored(state, feature, other)
+      == if other == id { size } else { size_stored(old state, feature, other) }
   }
 
   claim only_changes(feature, state, old state)
 
-  if stored_size(state, feature, enrolled) == size { return }
-  key = size_key(feature, enrolled)
-  if size == SiteSize {} { state.sizes.remove(key) } else { state.sizes.put(key, size) }
+  if stored_size(state, feature, id) == size { return }
+  key = (Text(feature), Text(id))
+  if size == SiteSize {} { state.site_sizes.remove(key) } else { state.site_sizes.put(key, size) }
 }
 
-pub fn size_of(state: State, row: Enrollment) -> Loads {
-  claim result == size_stored(state, row).loads
+// Gives each of the trial's enrollments the size of its scope, if there's one for it.
+fn store_sizes(edit state: State, feature: Str, sizes: Map<Scope, SiteSize>) {
+  claim only_changes(feature, state, old state)
+  claim identical(state, State { ..old state, site_sizes: state.site_sizes })
+  claim every id: Text {
+    if state.enrollments.row(id)?.feature == feature { is_sized(state, feature, id, sizes) }
+  }
 
-  stored_size(state, row.feature, row.scope).loads
+  ids = state.enrollments.all_with_key(it => it.feature, feature).keys()
+  for at, id in ids {
+    invariant every done in ids[..at] { is_sized(state, feature, done, sizes) }
+
+    row = state.enrollments.get(id) else panic("the index has only ids of rows")
+    if sizes.get(row.scope) is some(size) { store_size(edit state, feature, id, size) }
+  }
 }
 
-pub fn rate_of(state: State, row: Enrollment) -> Rate {
-  claim result == rate_stored(state, row)
+spec fn is_sized(state: State, feature: Str, id: Str, sizes: Map<Scope, SiteSize>) -> Bool {
+  if state.enrollments.row(id) is some(row) and sizes.get(row.scope) is some(size) {
+    size_stored(state, feature, id) == size
+  } else {
+    true
+  }
+}
 
-  rate_for(size_of(state, row), state.throttles.get(row.feature)?.allowance else unlimited)
+pub fn size_of(state: State, feature: Str, id: Str) -> Loads {
+  claim result == size_stored(state, feature, id).loads
+
+  stored_size(state, feature, id).loads
+}
+
+pub fn rate_of(state: State, feature: Str, id: Str) -> Rate {
+  claim result == rate_stored(state, feature, id)
+
+  rate_for(size_of(state, feature, id), state.throttles.get(feature)?.allowance else unlimited)
 }
 
 // Whatever is stored, no enrollment is throttled harder than a larger one in the same trial.
-pub proof fn larger_sites_are_throttled_first(state: State, small: Enrollment, large: Enrollment) {
-  claim if small.feature == large.feature and size_of(state, small) <= size_of(state, large) {
-    rate_of(state, small) >= rate_of(state, large)
+pub proof fn larger_sites_are_throttled_first(
+  state: State,
+  feature: Text,
+  small: Text,
+  large: Text,
+) {
+  claim if size_of(state, feature, small) <= size_of(state, feature, large) {
+    rate_of(state, feature, small) >= rate_of(state, feature, large)
   }
 }

@@ -2,7 +2,6 @@
 // no difference how the site divides its enrollments.
 part proofs/site
 
-import server/store
 import ./host { Host }
 import ./sample { DaySample, Loads, Row, Sample }
 import ./scope { Scope }
@@ -68,12 +67,6 @@ pub spec fn site_size(host: Host, rows: [Row], suffixes: Suffixes) -> Int {
 // A site's loads on its busiest day, scaled to the window's largest sample. `peak` is that day's
 // position in the window, which is newest first.
 pub data SiteSize { loads: Loads = 0, peak: Size = 0 }
-
-// Version 1 had just the loads, of the latest day.
-pub SiteSize is store.Row {
-  version = 2
-  fn upgrade(take old: Loads) -> SiteSize { SiteSize { loads: old } }
-}
 
 spec fn most_page_loads(window: [DaySample]) -> Int {
   claim every day in window { day.sample.page_loads <= result }

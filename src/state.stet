@@ -81,12 +81,13 @@ pub type State {
   // the window back onto any of them.
   pub archived_samples: store.Table<(Text, Int), DaySample, store.OnDisk> = store.Table(),
 
-  // The size of each enrolled scope's site in its trial's window, by feature, kind and host. A size
-  // of 0 has no row.
-  pub sizes: store.Table<(Text, Text, Host), SiteSize> = store.Table(),
+  // The size of each enrollment's site in its trial's window, by feature and id. A size of 0 has no
+  // row. One sample can rewrite them all, so their keys are short whatever their hosts are.
+  pub site_sizes: store.Table<(Text, Text), SiteSize> = store.Table(),
 }
 
-pub State is store.Tables
+// An earlier build saved sizes by host. The start works them out again.
+pub State is store.Tables { removed = ["sizes"] }
 
 pub const database = saved_state.Database<State>.new()
 
@@ -106,7 +107,7 @@ pub State is saved_state.Stored {
       earlier_samples,
       archived_samples,
       throttles: _,
-      sizes: _,
+      site_sizes: _,
     } = after
 
     is_team = tx.role >= team_role

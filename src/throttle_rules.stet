@@ -40,13 +40,18 @@ pub spec fn has_true_sizes(state: State, feature: Str, suffixes: SuffixTable) ->
     if state.enrollments.row(id) is some(row)
         and row.is_live_in(feature)
         and state.samples.row(feature) is not none {
-      is_site_size(size_stored(state, row), row.scope.host, window_of(state, feature), suffixes)
+      is_site_size(
+        size_stored(state, feature, id),
+        row.scope.host,
+        window_of(state, feature),
+        suffixes,
+      )
     }
   }
 }
 
-pub spec fn size_stored(state: State, row: Enrollment) -> SiteSize {
-  state.sizes.row((row.feature, row.scope.kind.name, row.scope.host)) else SiteSize {}
+pub spec fn size_stored(state: State, feature: Str, id: Str) -> SiteSize {
+  state.site_sizes.row((feature, id)) else SiteSize {}
 }
 
 pub spec fn is_site_size(
@@ -65,8 +70,8 @@ pub spec fn allowance_stored(state: State, feature: Str) -> Allowance {
   state.throttles.row(feature)?.allowance else unlimited
 }
 
-pub spec fn rate_stored(state: State, row: Enrollment) -> Int {
-  rate_for(size_stored(state, row).loads, allowance_stored(state, row.feature))
+pub spec fn rate_stored(state: State, feature: Str, id: Str) -> Int {
+  rate_for(size_stored(state, feature, id).loads, allowance_stored(state, feature))
 }
 
 // However their owners divide their enrollments, no site has a lower rate than one that's as large.
@@ -88,7 +93,7 @@ pub proof fn small_sites_are_throttled_last(
         or (is_size_in(small_size, small.scope.host, window_of(state, small.feature), suffixes)
           and is_size_in(large_size, large.scope.host, window_of(state, small.feature), suffixes)
           and small_size.loads <= large_size.loads)) {
-    rate_stored(state, small) >= rate_stored(state, large)
+    rate_stored(state, small.feature, small_id) >= rate_stored(state, large.feature, large_id)
   }
 }
 
@@ -126,17 +131,17 @@ spec fn best_offer(
   allowance: Allowance,
 ) -> Int {
   claim result >= 0
-  claim every (_, row) in entries {
-    offer(state, row, feature, trial, loads, allowance) <= result
+  claim every (id, row) in entries {
+    offer(state, id, row, feature, trial, loads, allowance) <= result
   }
 
-  claim result == 0 or any (_, row) in entries {
-    offer(state, row, feature, trial, loads, allowance) == result
+  claim result == 0 or any (id, row) in entries {
+    offer(state, id, row, feature, trial, loads, allowance) == result
   }
 
-  (_, last) = entries.last() else return 0
+  (last_id, last) = entries.last() else return 0
   max(
-    offer(state, last, feature, trial, loads, allowance),
+    offer(state, last_id, last, feature, trial, loads, allowance),
     best_offer(state, entries[..entries.size - 1], feature, trial, loads, allowance),
   )
 }
@@ -144,6 +149,7 @@ spec fn best_offer(
 // The rate that one enrollment gives to these loads.
 spec fn offer(
   state: State,
+  id: Str,
   row: Enrollment,
   feature: Str,
   trial: Trial,
@@ -151,7 +157,7 @@ spec fn offer(
   allowance: Allowance,
 ) -> Int {
   if row.is_live_in(feature) and row.covers(trial, loads) {
-    rate_for(size_stored(state, row).loads, allowance)
+    rate_for(size_stored(state, feature, id).loads, allowance)
   } else {
     0
   }
@@ -195,7 +201,7 @@ spec fn keeps_use_of(one: State, other: State, feature: Str) -> Bool {
           other.enrollments.row(id) is some(kept)
             and kept.is_live_in(feature)
             and kept.covers(trial, loads)
-            and size_stored(other, kept) == size_stored(one, row)
+            and size_stored(other, feature, id) == size_stored(one, feature, id)
         }
       }
     }

@@ -1,5 +1,5 @@
-// Starts the server on data from earlier builds. The one that sized each enrollment by itself saved
-// the same rows as this one, so those are written out here.
+// Starts the server on data from earlier builds. Where only their rules for sizes differed, their
+// figures are written into this one's tables.
 import time
 import server/rules
 import server/saved_state
@@ -27,11 +27,15 @@ import ./window_scenes {
 fn save_old_throttle() {
   with saved_state.Store = saved_state_disk.open(database) {
     database.change(rules.no_caller(), (state, _) => {
-      for name in ["www.big.com", "m.big.com", "shop.big.com"] {
-        state.sizes.put(("portals", "host", host_named(name)), SiteSize { loads: 1000 })
+      for (id, row) in state.enrollments.all().to_list() {
+        name = Str(row.scope.host)
+        if name is "www.big.com" | "m.big.com" | "shop.big.com" {
+          state.site_sizes.put(("portals", id), SiteSize { loads: 1000 })
+        } else if name == "new.big.com" {
+          state.site_sizes.remove(("portals", id))
+        }
       }
 
-      state.sizes.remove(("portals", "host", host_named("new.big.com")))
       _ = state.throttles.update("portals", row => { row.allowance = 1_000_000_499 })
     })
   }
@@ -107,7 +111,10 @@ test "a start shares out what an earlier build held back for an ended enrollment
 fn save_tiny_sizes() {
   with saved_state.Store = saved_state_disk.open(database) {
     database.change(rules.no_caller(), (state, _) => {
-      for key in state.sizes.all().keys() { state.sizes.put(key, SiteSize { loads: 1, peak: 1 }) }
+      for key in state.site_sizes.all().keys() {
+        state.site_sizes.put(key, SiteSize { loads: 1, peak: 1 })
+      }
+
       _ = state.throttles.update("portals", row => { row.allowance = 444_444 })
     })
   }

@@ -24,13 +24,13 @@ spec fn best_in(state: State, feature: Str, trial: Trial, loads: Row, allowance:
   claim result >= 0
   claim every id: Text {
     if state.enrollments.row(id) is some(row) {
-      offer(state, row, feature, trial, loads, allowance) <= result
+      offer(state, id, row, feature, trial, loads, allowance) <= result
     }
   }
 
   claim result == 0 or any id: Text {
     state.enrollments.row(id) is some(row)
-      and offer(state, row, feature, trial, loads, allowance) == result
+      and offer(state, id, row, feature, trial, loads, allowance) == result
   }
 
   best_offer(state, state.enrollments.entries(), feature, trial, loads, allowance)
@@ -70,7 +70,7 @@ pub spec fn is_planned_from(
 ) -> Bool {
   (every id: Text {
     if state.enrollments.row(id) is some(row) and row.is_live_in(feature) {
-      sizes.get(row.scope) == size_stored(state, row)
+      sizes.get(row.scope) == size_stored(state, feature, id)
         and if row.grant_in(trial) is some(grant) { grants.has(grant) } else { true }
     }
   })

@@ -37,7 +37,7 @@ fn answer(state: State, id: Str, asked: Question) -> Answer {
         and row.scope.covers(asked.page, asked.script)
         and row.span.first <= asked.release <= row.span.last
         and asked.release <= trial.span.last
-        and asked.bucket < rate_stored(state, row))
+        and asked.bucket < rate_stored(state, row.feature, id))
   }
 
   row = error.found(state.enrollments.get(id))
@@ -48,6 +48,6 @@ fn answer(state: State, id: Str, asked: Question) -> Answer {
     bucket: asked.bucket,
   }
 
-  reason = decide(state.trial_of(row), row, metering.rate_of(state, row), load)
+  reason = decide(state.trial_of(row), row, metering.rate_of(state, row.feature, id), load)
   Answer { feature: row.feature, enabled: reason is :granted, reason }
 }

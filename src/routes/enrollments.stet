@@ -82,7 +82,7 @@ fn list_in_trial(
     Page(rows.page(wanted.from, wanted.limit, (id, row) => {
       EnrollmentView {
         ..view(state, id, row),
-        sampled_loads: metering.size_of(state, row),
+        sampled_loads: metering.size_of(state, feature, id),
         owner: row.owner,
       }
     }))
@@ -103,7 +103,7 @@ fn renew(caller: SignedIn<Text>, request: Request, id: Str) -> Response {
     }
 
     state.enrollments.put(id, row)
-    metering.make_room_for(edit state, row)
+    metering.make_room_for(edit state, id, row)
     http.json_of(200, view(state, id, row))
   })
 }

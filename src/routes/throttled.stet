@@ -33,7 +33,7 @@ fn throttled_sites(state: State, feature: Str) -> Ranking {
   for entry in state.enrollments.all_with_key(it => it.feature, feature) {
     row = entry.value()
     if not row.is_live() { continue }
-    size = metering.stored_size(state, feature, row.scope)
+    size = metering.stored_size(state, feature, entry.key())
     rate_ppm = rate_for(size.loads, throttle.allowance)
     if rate_ppm == million { continue }
 

@@ -33,7 +33,7 @@ pub data EnrollmentView {
 pub EnrollmentView is Json
 
 pub fn view(state: State, id: Str, row: Enrollment) -> EnrollmentView {
-  claim result.rate_ppm == if row.ending is none { rate_stored(state, row) } else { 0 }
+  claim result.rate_ppm == if row.ending is none { rate_stored(state, row.feature, id) } else { 0 }
   claim result.owner is none
 
   trial = state.trial_of(row)
@@ -46,7 +46,7 @@ pub fn view(state: State, id: Str, row: Enrollment) -> EnrollmentView {
     last_release: min(row.span.last, trial.span.last),
     status: row.status(trial, state.current_release),
     has_feedback: state.has_feedback(id, row),
-    rate_ppm: if row.is_live() { metering.rate_of(state, row) } else { 0 },
+    rate_ppm: if row.is_live() { metering.rate_of(state, row.feature, id) } else { 0 },
   }
 }
 
