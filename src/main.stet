@@ -53,7 +53,15 @@ import ./routes/trials
 import ./routes/usage
 import ./state { database, team_role }
 
+// How long a request may take, including its wait for other writes.
+const time_limit = 30s
+
 fn add_routes(edit router: http.Router<Text>) {
+  // No route is cut off before it could have used the CPU time that it's given.
+  claim before http.Router.with(_, options, _) {
+    (options.cpu else 0s) <= (options.time_limit else time_limit)
+  }
+
   accounts.add_routes(edit router)
   trials.add_routes(edit router)
   suffixes.add_routes(edit router)
@@ -77,6 +85,7 @@ fn main() {
 
   http_config = http.Config {
     max_body: 65_536,
+    time_limit,
     calls_per_tenant: 32,  // so that one account can't fill the queue of writes
     staff_role: team_role,
     logged_params: ["feature", "id", "suffix"],
