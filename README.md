@@ -42,9 +42,16 @@ times are for a full trial with a window of 7:
 Deleting a day in the window takes about as long as sending one, and up to 8 s if a whole week of the
 largest samples comes back from the archive.
 
-A page of throttled sites takes 0.1 to 0.3 s. A request may use 60 s of CPU time, which a suffix has to
-share among all the trials that it regroups. Clearing up after an account may use only 10 s for each
-trial. If a slow machine can't do that, narrow the window until the account's enrollments have gone.
+A page of throttled sites takes 0.1 to 0.3 s. **A request has 60 s by the clock,** including any wait for
+other writes. Past that, a write gets 503 and changes nothing.
+
+Listing or removing a suffix has to share its 60 s among all the trials that it regroups, which is
+enough for about ten at the table's slowest. If it's refused, set `window_days` to 1 in the heaviest
+trials, send it again, and then widen each window. No sample is lost, but meanwhile those trials are
+throttled by their latest day alone.
+
+Clearing up after an account may use only 10 s of CPU time for each trial. If a slow machine can't do
+that, narrow the window until the account's enrollments have gone.
 
 ```sh
 api=127.0.0.1:8080

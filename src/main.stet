@@ -19,6 +19,7 @@
 //   `State.rules` has every route prove.
 // - Strangers enroll so much that the team can't send a sample or change a trial. `State.rules`
 //   limits a trial's enrollments.
+// - A request of the team's is cut off sooner than README.md says. The claim on `add_routes`.
 // - Feedback takes the memory that samples need. Its table is on disk, and test/memory.stet sends,
 //   reads and deletes more of it than the server could hold.
 // - Long hosts take the memory that sending or deleting a sample needs. Sizes are saved by id, and
@@ -54,7 +55,7 @@ import ./routes/usage
 import ./state { database, team_role }
 
 // How long a request may take, including its wait for other writes.
-const time_limit = 30s
+const time_limit = 60s
 
 fn add_routes(edit router: http.Router<Text>) {
   // No route is cut off before it could have used the CPU time that it's given.
@@ -86,6 +87,7 @@ fn main() {
   http_config = http.Config {
     max_body: 65_536,
     time_limit,
+    queue_timeout: 30s,    // which would otherwise be as long as `time_limit`
     calls_per_tenant: 32,  // so that one account can't fill the queue of writes
     staff_role: team_role,
     logged_params: ["feature", "id", "suffix"],
