@@ -27,6 +27,8 @@ None.
     any sample is.
 15. With the memory that README.md allows, the team can send each day's sample, and take back one with
     a wrong date.
+16. However many owners are writing, the team can still send its samples and remove an account, and every
+    enrollment that's accepted has its right rate at once.
 
 ## Other rules
 

@@ -45,6 +45,11 @@ largest samples comes back from the archive.
 A page of throttled sites takes 0.1 to 0.3 s. **A request has 60 s by the clock,** including any wait for
 other writes. Past that, a write gets 503 and changes nothing.
 
+**The team goes first.** Owners who enroll, renew, withdraw or give feedback wait in a line of their
+own, and at most two of those changes are ever ahead of one of the team's. An owner whose turn doesn't
+come in 30 s gets 503 `unavailable`. The line holds up to 384 requests for each 512 MB of memory, and
+the next gets 429 `too_many`. Neither changes anything, so the request can be sent again.
+
 Listing or removing a suffix has to share its 60 s among all the trials that it regroups, which is
 enough for about ten at the table's slowest. If it's refused, set `window_days` to 1 in the heaviest
 trials, send it again, and then widen each window. No sample is lost, but meanwhile those trials are

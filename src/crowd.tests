@@ -4,10 +4,10 @@ import tasks
 import server/scenarios { Reply, set_disk_fault, TestClient }
 import ./fixtures { row_of }
 import ./sample { Row }
-import ./scenes { enroll, give_feedback, send_sample, set_release, sign_up, with_trial }
+import ./scenes { enroll, give_feedback, refusal, send_sample, set_release, sign_up, with_trial }
 
-// Add any new route of an owner's that can choose a throttle.
-type OwnersWrite = enroll | renew | withdraw
+// Add any new route by which an owner writes.
+type OwnersWrite = enroll | renew | withdraw | give_feedback
 type Crowd = List<OwnersWrite> where 10 <= it.size <= 16
 
 type TeamsWrite = send_sample | delete_sample | change_trial | list_suffix | revoke | remove_account
@@ -35,6 +35,7 @@ fn Owner.send(self, write: OwnersWrite) -> Reply {
     :enroll => enroll(@client, "host", "www.{@site}")
     :renew => @client.post("/enrollments/{@id}/renew", "")
     :withdraw => @client.post("/enrollments/{@id}/withdraw", "")
+    :give_feedback => give_feedback(@client, @id)
   }
 }
 
@@ -74,5 +75,25 @@ test "whatever a crowd of owners is waiting to write, the team goes ahead of it"
 
     // Two may be ahead of it, and two more may be saved along with it.
     expect served.count(at => at < teams_turn + 100ms) <= 4
+  })
+}
+
+test "an owner whose turn doesn't come is refused, and can enroll once it's quiet" with scenarios {
+  with_trial((team, _) => {
+    owners = gather(team, 40).map(it => Owner { ..it, client: it.client.with_timeout(2m) })
+    set_disk_fault(:slow(3s))
+    replies = tasks.map_index(owners.size, max_tasks: owners.size, i => owners[i].send(:enroll))
+    set_disk_fault(:ok)
+
+    expect replies.any(reply => reply.status() == 503)
+    for i, reply in replies {
+      if reply.status() == 201 {
+        expect reply.int_at("rate_ppm") == 100_000
+        expect refusal(owners[i].send(:enroll)) == "409 already_enrolled"
+      } else {
+        expect refusal(reply) == "503 unavailable"
+        expect owners[i].send(:enroll).int_at("rate_ppm") == 100_000
+      }
+    }
   })
 }

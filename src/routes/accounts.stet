@@ -8,8 +8,10 @@ import ../metering
 import ../state { database, State, team_role }
 
 pub fn add_routes(edit router: http.Router<Text>) {
-  router.write("POST /logout", log_out)
   router.write("DELETE /accounts/:id", remove)
+
+  // A time limit of its own keeps this out of the team's slots (see turns.stet).
+  router.with(http.Options { time_limit: 60s }, group => { group.write("POST /logout", log_out) })
 
   // These hash a password, so they get a longer time limit.
   router.with(members.slow, group => {

@@ -5,6 +5,7 @@ import server/http { Created, Reply, Request, Response, SignedIn, Staff }
 import server/verbs { Verbs }
 import ./paging { Page, Paging }
 import ./refusals
+import ./turns
 import ./views { EnrollmentView, own_page, own_view, view }
 import ../access
 import ../enrollment { Ending, Enrollment, first_span }
@@ -17,10 +18,13 @@ import ../state { database, State }
 import ../trial { Feature }
 
 pub fn add_routes(edit router: http.Router<Text>) {
-  router.with(http.Options { cpu: metering.cpu_limit, memory: metering.memory_limit }, group => {
+  router.with(turns.options, group => {
     group.write("POST /trials/:feature/enrollments", create)
     group.write("POST /enrollments/:id/renew", renew)
     group.write("POST /enrollments/:id/withdraw", withdraw)
+  })
+
+  router.with(http.Options { cpu: metering.cpu_limit, memory: metering.memory_limit }, group => {
     group.write("POST /enrollments/:id/revoke", revoke)
   })
 
@@ -47,7 +51,7 @@ fn create(
   }
 
   scope = Scope { kind: new.kind, host: new.host }
-  database.write(request, caller, (state, tx) => {
+  turns.write(request, caller, (state, tx) => {
     trial = error.found(state.trials.get(feature))
     held = state.spans_held(tx.user_id, feature, scope.host)
     span = first_span(
@@ -90,7 +94,7 @@ fn list_in_trial(
 }
 
 fn renew(caller: SignedIn<Text>, request: Request, id: Str) -> Response {
-  database.write(request, caller, (state, tx) => {
+  turns.write(request, caller, (state, tx) => {
     var row = access.own_enrollment(state, tx.user_id, id)
     has_feedback = state.has_feedback(id, row)
     row.span = renewed_span(
@@ -109,7 +113,7 @@ fn renew(caller: SignedIn<Text>, request: Request, id: Str) -> Response {
 }
 
 fn withdraw(caller: SignedIn<Text>, request: Request, id: Str) -> Response {
-  database.write(request, caller, (state, tx) => {
+  turns.write(request, caller, (state, tx) => {
     row = access.own_enrollment(state, tx.user_id, id)
     end(edit state, id, row, Ending { cause: :withdrawn, at: tx.now })
   })
