@@ -19,7 +19,7 @@ either is full, so allow this much for each full trial, of 100,000 enrollments:
 | | Measured, with the longest hosts and feedback | Allow |
 |-|-|-|
 | Memory (`STET_MEMORY`), with small samples | 140 MB, however much feedback there is | 512 MB |
-| Memory, with a week of samples of 50,000 short rows | 220 MB | 512 MB |
+| Memory, with a week of samples of 50,000 short rows | 300 MB while one is sent or deleted | 512 MB |
 | Memory, with a week of the largest samples | 2.4 GB while another arrives, and 3 GB while the whole week is archived | 4 GB |
 | Disk for feedback | 1 GB for each term's | 3 GB for each term |
 | Disk for each archived sample | 1.4 MB with 50,000 short rows. The largest are sent as 16 MiB | 3 times that |
@@ -29,6 +29,8 @@ Every trial keeps its latest week of samples in memory, whatever its window, and
 Older ones are archived on disk until they're deleted, so the disk's use grows with each day. It needs
 its margin because what's replaced or deleted takes room until its files are merged or rewritten.
 An earlier build can't open the data once this one has started on it, so take a backup first.
+The first start on an earlier build's data saves every size afresh. If that fails because memory is
+full, raise `STET_MEMORY` and start it again.
 
 Choosing a throttle goes through every sample in the window, and other writes wait meanwhile. These
 times are for a full trial with a window of 7:
@@ -237,7 +239,7 @@ src/throttle_rules.stet and src/window.stet.
   call. Neither has an `owner` or a `sampled_loads`, but rates can give a size away (see NOTES.md).
 
 **Where the proofs stop.** They cover calls that return, so a valid sample or deletion can still be
-refused for lack of memory or time (REVIEWS.md has two cases). They trust the store and the sign-in,
+refused for lack of memory or time. They trust the store and the sign-in,
 and use the code's own definition of which pages each kind of enrollment covers, which is tested.
 
 Data that an earlier build saved is taken to keep the rules, except that its sizes and throttles are
@@ -263,6 +265,11 @@ budget have no such second check.
 - That only the team can remove someone else's account, and that it's signed out at once. The sign-in
   library checks the caller's role on every call, and package.stet forbids the way around that.
 - That the text of feedback doesn't take the memory that samples need (test/memory.stet).
+- That the team can send and delete samples with the memory that's allowed above
+  (test/sample_memory.stet).
+- That a crowd of owners doesn't hold the team up, and that a write that's refused its turn changes
+  nothing (src/crowd.tests and test/strangers.stet).
+- That a request really gets its 60 s. What's proved is only that no route has less time than CPU time.
 - That the start goes through every trial, that clearing up after an account runs to its end, that each
   host has one spelling, and surviving crashes and races.
 
@@ -273,6 +280,10 @@ only a few, so use `--thorough`. The gate doesn't run the scripts in slow/:
 - week.stet sends a full trial eight days of the largest samples, twice, with 4 GB of memory. It
   also deletes days, which brings the archived ones back.
 - feedback.stet sends 400 MB of feedback to a server with 512 MB.
+- long_hosts.stet sends a full trial two months of short rows with 512 MB, and takes back a wrong date.
+- sample_memory.stet does that for ten days with 448 MB, and the hosts and rows that need the most.
+- strangers.stet runs a half-full trial while 250 accounts keep enrolling.
+- many_trials.stet lists and removes a suffix that regroups 16 of the slowest trials.
 - full_trial.stet fills a trial, and makes room by removing an account.
 
 To run one:
