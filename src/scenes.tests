@@ -36,6 +36,15 @@ pub fn with_trial(scene: fn(TestClient, TestClient)) {
   })
 }
 
+// The same with a window of 7. It's also given the id of the owner's enrollment of the domain
+// a.com.
+pub fn with_enrollment(scene: fn(TestClient, TestClient, Str)) {
+  with_trial((team, ann) => {
+    set_window(team, 7)
+    scene(team, ann, enroll(ann, "domain", "a.com").text_at("id"))
+  })
+}
+
 pub fn set_release(team: TestClient, release: Int) {
   expect team.put("/release", json.object().put("release", release).finish()).status() == 200
 }
@@ -52,6 +61,11 @@ pub fn enroll(
   if first_release is some(first) { body = body.put("first_release", first) }
   if last_release is some(last) { body = body.put("last_release", last) }
   owner.post("/trials/{feature}/enrollments", body.finish())
+}
+
+// The first and last release of the enrollment in a reply.
+pub fn span_in(reply: Reply) -> (Int, Int) {
+  (reply.int_at("first_release"), reply.int_at("last_release"))
 }
 
 // Asks as a browser would, and returns the reason that it's given.

@@ -1,7 +1,10 @@
 import tasks
 import server/scenarios { anonymous, becomes_true, kill, main_host, start, TestClient, wait }
 import ../fixtures { row_of }
-import ../scenes { enroll, give_feedback, refusal, send_sample, sign_up, with_trial }
+import ../scenes {
+  enroll, give_feedback, refusal, send_sample, set_release, sign_up, span_in, with_enrollment,
+  with_trial,
+}
 
 fn owner_at(team: TestClient, position: Int) -> Text {
   team.get("/trials/portals/enrollments").text_at("items.{position}.owner")
@@ -103,5 +106,42 @@ test "the team can remove an account whose feedback has filled the disk" with sc
     expect becomes_true(1m, () => give_feedback(eve, id, "a".repeat(10_000)).status() == 507)
     expect team.delete(path).status() == 204
     expect becomes_true(1m, () => counts(team) == [0, 0])
+  })
+}
+
+test "logging out ends just that session, even after a restart" with scenarios {
+  with_enrollment((_, ann, _) => {
+    second = scenes.log_in("ann")
+    expect ann.post("/logout", "").status() == 204
+    for _ in 0..2 {
+      expect ann.get("/enrollments").status() == 401 and second.get("/enrollments").status() == 200
+      kill()
+      start([])
+    }
+  })
+}
+
+test "an account that takes a removed one's name starts afresh" with scenarios {
+  with_enrollment((team, ann, id) => {
+    set_release(team, 124)
+    expect team.delete("/accounts/{owner_at(team, 0)}").status() == 204
+    expect becomes_true(10s, () => counts(team) == [0, 0])
+    expect anonymous().get("/check/{id}?page=a.com&release=120&bucket=0").status() == 404
+
+    new_ann = sign_up("ann")
+    expect ann.get("/enrollments").status() == 401
+    expect new_ann.get("/enrollments").int_at("items.size") == 0
+    expect span_in(enroll(new_ann, "domain", "a.com")) == (124, 127)
+  })
+}
+
+test "the team's last account can close itself, and a new name gives it another" with scenarios {
+  with_trial((team, _) => {
+    expect team.delete("/me").status() == 204
+    expect team.get("/trials/portals/usage").status() == 401
+
+    kill()
+    start(["ADMIN_NAME=lead", "ADMIN_PASSWORD=lead password"])
+    expect scenes.log_in("lead").get("/trials/portals/usage").status() == 200
   })
 }

@@ -1,5 +1,5 @@
 import server/scenarios { anonymous }
-import ../scenes { ask, enroll, with_trial }
+import ../scenes { ask, enroll, span_in, with_enrollment, with_trial }
 
 test "a token works for its own site and releases, until it's withdrawn" with scenarios {
   with_trial((_, ann) => {
@@ -29,5 +29,34 @@ test "cutting a trial short cuts its enrollments short" with scenarios {
     expect team.patch("/trials/portals", `{"last_release":121}`).status() == 200
     expect ask(id, "a.com", 121) == "granted" and ask(id, "a.com", 122) == "wrong_release"
     expect ann.get("/enrollments/{id}").int_at("last_release") == 121
+  })
+}
+
+test "an upcoming enrollment has expired for as long as its trial ends before it" with scenarios {
+  with_enrollment((team, ann, _) => {
+    made = enroll(ann, "domain", "b.com", first_release: 124)
+    id = made.text_at("id")
+    expect made.text_at("status") == "upcoming" and span_in(made) == (124, 127)
+    expect ask(id, "b.com", 124) == "granted"
+
+    _ = team.patch("/trials/portals", `{"last_release":122}`)
+    cut = ann.get("/enrollments/{id}")
+    expect cut.text_at("status") == "expired" and span_in(cut) == (124, 122)
+    expect ask(id, "b.com", 124) == "wrong_release"
+
+    _ = team.patch("/trials/portals", `{"last_release":130}`)
+    expect ann.get("/enrollments/{id}").body == made.body
+    expect ask(id, "b.com", 124) == "granted"
+  })
+}
+
+test "a check takes any spelling of a page, but needs a bucket and a known token" with scenarios {
+  with_enrollment((_, _, id) => {
+    expect ask(id, "WWW.A.com.", 120, 999_999) == "granted"
+    for bucket in ["&bucket=1000000", "&bucket=-1", ""] {
+      expect anonymous().get("/check/{id}?page=a.com&release=120{bucket}").status() == 400
+    }
+
+    expect anonymous().get("/check/unknown?page=a.com&release=120&bucket=0").status() == 404
   })
 }

@@ -1,7 +1,8 @@
 import tasks
-import server/scenarios { becomes_true, kill, Reply, start, TestClient }
+import server/scenarios { becomes_true, kill, start, TestClient }
 import ../scenes {
-  ask, enroll, give_feedback, open_trial, refusal, set_release, sign_up, with_trial,
+  ask, enroll, give_feedback, open_trial, refusal, set_release, sign_up, span_in, with_enrollment,
+  with_trial,
 }
 
 test "each renewal takes new feedback, and the last one stops with the trial" with scenarios {
@@ -45,10 +46,6 @@ test "withdrawing and enrolling again doesn't skip feedback" with scenarios {
     _ = give_feedback(ann, id)
     expect enroll(ann, "domain", "a.com").int_at("last_release") == 127
   })
-}
-
-fn span_in(reply: Reply) -> (Int, Int) {
-  (reply.int_at("first_release"), reply.int_at("last_release"))
 }
 
 fn has_feedback(owner: TestClient, id: Str) -> Bool {
@@ -162,5 +159,33 @@ test "closing an account deletes its enrollments and feedback" with scenarios {
     expect ann.delete("/me").status() == 204
     expect becomes_true(10s, () => team.get("/trials/portals/feedback").int_at("items.size") == 0)
     expect team.get("/trials/portals/enrollments").int_at("items.size") == 0
+  })
+}
+
+test "feedback may have 10,000 bytes, however few characters that is" with scenarios {
+  with_enrollment((team, ann, id) => {
+    longest = "é".repeat(5_000)
+    expect give_feedback(ann, id, longest).status() == 204
+    expect give_feedback(ann, id, longest + "a").status() == 400
+
+    given = team.get("/trials/portals/feedback")
+    expect given.int_at("items.size") == 1 and given.text_at("items.0.text") == longest
+    expect given.text_at("items.0.enrollment") == id and given.text_at("items.0.host") == "a.com"
+    expect given.int_at("items.0.through_release") == 123
+  })
+}
+
+test "a shorter term applies to new enrollments and renewals, and cuts none short" with scenarios {
+  with_enrollment((team, ann, id) => {
+    expect team.patch("/trials/portals", `{"term_releases":2}`).status() == 200
+    expect span_in(ann.get("/enrollments/{id}")) == (120, 123)
+    expect refusal(enroll(ann, "domain", "b.com", last_release: 122)) == "400 span_too_long"
+    expect span_in(enroll(ann, "domain", "b.com")) == (120, 121)
+
+    _ = give_feedback(ann, id)
+    set_release(team, 121)
+    expect refusal(ann.post("/enrollments/{id}/renew", "")) == "409 too_early"
+    set_release(team, 122)
+    expect span_in(ann.post("/enrollments/{id}/renew", "")) == (120, 124)
   })
 }

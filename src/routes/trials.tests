@@ -1,5 +1,5 @@
 import server/scenarios { anonymous, kill, start }
-import ../scenes { log_in, open_trial, refusal, sign_up, with_server }
+import ../scenes { log_in, open_trial, refusal, sign_up, with_enrollment, with_server }
 
 test "the team opens one trial for a feature, and it outlasts a crash" with scenarios {
   with_server(() => {
@@ -70,5 +70,14 @@ test "a trial's window is 1 to 7 days, and 1 by default" with scenarios {
     expect kept.int_at("window_days") == 7 and kept.int_at("ceiling_ppm") == 5000
     expect team.post("/trials", new + `"window_days":3}`).status() == 201
     expect anonymous().get("/trials/popups").int_at("window_days") == 3
+  })
+}
+
+test "only the team is told that an unknown trial has no lists" with scenarios {
+  with_enrollment((team, ann, _) => {
+    for list in ["enrollments", "feedback", "usage", "throttle"] {
+      expect team.get("/trials/q/{list}").status() == 404
+      expect ann.get("/trials/q/{list}").status() == 403
+    }
   })
 }

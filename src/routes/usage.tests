@@ -1,7 +1,9 @@
+import json
 import server/scenarios { anonymous, kill, start, wait }
 import ../fixtures { row_of }
 import ../scenes {
-  ask, column, enroll, open_trial, refusal, send_sample, set_release, set_window, with_trial,
+  ask, column, enroll, open_trial, refusal, send_sample, set_release, set_window, with_enrollment,
+  with_trial,
 }
 import ../window_scenes {
   delete_day, listed, measured, rates, send, shares, sizes, throttle, with_week,
@@ -43,6 +45,34 @@ test "a sample that can't be true is refused" with scenarios {
     }
 
     expect team.get("/trials/portals/usage").int_at("items.size") == 0
+  })
+}
+
+// Its rows are JSON, so that they can be ones that a `Sample` can't hold.
+fn sample_with(rows: [Text]) -> Text { `{"page_loads":1000000,"rows":[` + rows.join(",") + "]}" }
+
+fn row_with(page: Str, used: Int, script_count: Size = 0) -> Text {
+  scripts = List.filled_by(script_count, i => "c{i}.org")
+  json.object()
+    .put("page", page)
+    .put("scripts", scripts)
+    .put("release", 120)
+    .put("used", used)
+    .finish()
+}
+
+test "too many scripts or rows, or one bad page, refuses a whole sample" with scenarios {
+  with_enrollment((team, _, _) => {
+    path = "/trials/portals/usage/2025-01-01"
+    expect team.put(path, sample_with([row_with("a.com", 8000, script_count: 100)])).status() == 200
+
+    good = row_with("a.com", 1)
+    expect team.put(path, sample_with([row_with("a.com", 1, script_count: 101)])).status() == 400
+    expect team.put(path, sample_with(List.filled(50_001, good))).status() == 400
+    expect team.put(path, sample_with([good, row_with("[::1]", 1)])).status() == 400
+
+    expect team.get("/trials/portals/usage").int_at("items.0.share_ppm") == 8000
+    expect sizes(team) == [8000] and rates(team) == [500_000]
   })
 }
 
