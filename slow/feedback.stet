@@ -1,21 +1,20 @@
 // With 512 MB, 40 accounts send 400 MB of feedback. Samples must still be accepted, and the team
 // must be able to read every text. README.md says how to run this.
-import exec
 import ../test/support/crowd { expect_texts, join_and_enroll, send_feedback, send_small_sample }
-import ../test/support/driver { open_trial, signed_in, start }
+import ../test/support/driver { open_trial, signed_in }
+import ../test/support/server { Server }
 
 fn main() {
-  var server = start(memory: "512M")
+  var server = Server.start(memory: "512M")
   team = signed_in("/login", "team")
   open_trial(team, "portals")
   send_feedback(join_and_enroll(40))
   send_small_sample(team)
   expect_texts(team, 40_000)
 
-  _ = exec.stop(server, :kill, 0s)
-  server = start(memory: "512M")
+  server.kill_and_restart()
   send_small_sample(team)
   expect_texts(team, 40_000)
-  _ = exec.stop(server, :term, 10s)
+  _ = server.stop()
   Console.print("passed")
 }

@@ -1,10 +1,10 @@
 // Strangers enroll all that they can, with the longest hosts, and the team must still be able to
 // run its trials. This takes some minutes, so the gate doesn't run it. README.md says how to.
-import exec
 import json { Json }
 import tasks
 import web
-import ../test/support/driver { call, open_trial, signed_in, start }
+import ../test/support/driver { call, open_trial, signed_in }
+import ../test/support/server { Server }
 
 data Enrollment is Json { id: Text, rate_ppm: Int }
 data Row { page: Text, scripts: List<Text> = [], release: Int = 120, used: Int }
@@ -55,7 +55,7 @@ fn expect_rate(owner: web.Client, id: Str, expected: Int) {
 }
 
 fn main() {
-  var server = start()
+  var server = Server.start()
   (team, ann, bo) =
     (signed_in("/login", "team"), signed_in("/join", "ann"), signed_in("/join", "bo"))
   eves = List.filled_by(strangers, i => signed_in("/join", "eve{i}"))
@@ -88,9 +88,8 @@ fn main() {
   _ = tasks.sleep(30s)
   for id in anns { expect_rate(ann, id, 25_000) }
 
-  _ = exec.stop(server, :kill, 0s)
-  server = start()
+  server.kill_and_restart()
   for id in anns { expect_rate(ann, id, 25_000) }
-  _ = exec.stop(server, :term, 10s)
+  _ = server.stop()
   Console.print("passed")
 }

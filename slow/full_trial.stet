@@ -1,11 +1,11 @@
 // Strangers fill a trial, and the team makes room by removing one of their accounts. README.md says
 // how to run this.
-import exec
 import json { Json }
-import tasks
 import web
 import ../test/support/crowd { join_and_enroll }
-import ../test/support/driver { call, open_trial, signed_in, start }
+import ../test/support/driver { call, open_trial, signed_in }
+import ../test/support/server { Server }
+import ../test/support/timing { wait_until }
 
 data Enrollment is Json { owner: Text }
 data Enrollments is Json { items: List<Enrollment> }
@@ -21,7 +21,7 @@ fn enrolls(owner: web.Client) -> Bool {
 }
 
 fn main() {
-  var server = start(memory: "512M")
+  server = Server.start(memory: "512M")
   (team, ann) = (signed_in("/login", "team"), signed_in("/join", "ann"))
   open_trial(team, "portals")
   _ = join_and_enroll(100)
@@ -29,12 +29,8 @@ fn main() {
 
   stranger = team.get_json<Enrollments>("/trials/portals/enrollments").items[0].owner
   _ = team.request("/accounts/{stranger}", call("DELETE", ""))
-  deadline = Clock.monotonic() + 30s
-  while not enrolls(ann) {
-    if Clock.monotonic() > deadline { panic("no room was freed") }
-    _ = tasks.sleep(100ms)
-  }
+  wait_until("there's room", 30s, () => enrolls(ann))
 
-  _ = exec.stop(server, :term, 10s)
+  _ = server.stop()
   Console.print("passed")
 }

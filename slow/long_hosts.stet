@@ -1,10 +1,10 @@
 // A full trial of the longest hosts is sent months of short rows, with the memory that README.md
 // allows. This takes some minutes, so the gate doesn't run it.
-import exec
 import json { Json }
 import tasks
 import web
-import ../test/support/driver { signed_in, start }
+import ../test/support/driver { signed_in }
+import ../test/support/server { Server }
 import ../test/support/short_rows { delete, expect_week_to, january, open_week, sample_of, send }
 
 data Days is Json { items: List<json.RawJson> }
@@ -25,7 +25,7 @@ fn send_january(team: web.Client, used: fn(Int) -> Int) {
 }
 
 fn main() {
-  var server = start(memory)
+  var server = Server.start(memory)
   team = signed_in("/login", "team")
   _ = open_week(team, 100, List.filled_by(100_000, n => "{long_name}s{n}.com"))
 
@@ -33,10 +33,7 @@ fn main() {
   for day in 1..=10 { send(team, january(day), sample) }
   for restarts in [false, true] {
     send(team, "2026-01-01", sample)
-    if restarts {
-      _ = exec.stop(server, :term, 10s)
-      server = start(memory)
-    }
+    if restarts { server.restart() }
 
     delete(team, "2026-01-01")
     expect_week_to(team, 10)
@@ -46,6 +43,6 @@ fn main() {
   send_january(team, _ => 15)
   send_january(team, n => 1 + n % 15)
 
-  _ = exec.stop(server, :term, 10s)
+  _ = server.stop()
   Console.print("passed")
 }

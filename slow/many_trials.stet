@@ -1,9 +1,10 @@
 // A suffix regroups 16 trials of the slowest samples. That takes about 37 s where the last of a
 // week's samples takes 3 s. Setting them up takes some minutes, so the gate doesn't run this.
-import exec
 import json { Json }
 import web
-import ../test/support/driver { call, open_trial, signed_in, start }
+import ../test/support/driver { call, open_trial, signed_in }
+import ../test/support/server { Server }
+import ../test/support/timing { timed }
 
 data Row { page: Text, release: Int = 120, used: Int }
 data Sample is Json { page_loads: Int, rows: List<Row> }
@@ -19,15 +20,13 @@ fn enroll(owner: web.Client, feature: Str, kind: Str, host: Str) {
 
 // Fails unless it's accepted, and leaves these suffixes listed.
 fn edit_list(team: web.Client, method: Literal, expected: [Text]) {
-  began = Clock.monotonic()
-  _ = team.request("/suffixes/host.com", call(method, ""))
-  Console.print("{method} took {(Clock.monotonic() - began).ms()} ms")
+  _ = timed(method, () => team.request("/suffixes/host.com", call(method, "")))
   listed = team.get_json<Suffixes>("/suffixes").items.map(it => it.suffix)
   if listed != expected { panic("the list has {listed}") }
 }
 
 fn main() {
-  var server = start("12G")
+  server = Server.start("12G")
   (team, eve) = (signed_in("/login", "team"), signed_in("/join", "eve"))
   deepest = Row { page: "a.".repeat(max_labels - 1) + "eve.com", used: 1 }
   rows = List.filled(49_999, deepest) + [Row { page: "x.host.com", used: 8000 }]
@@ -51,6 +50,6 @@ fn main() {
   edit_list(team, "PUT", ["host.com"])
   edit_list(team, "DELETE", [])
 
-  _ = exec.stop(server, :term, 10s)
+  _ = server.stop()
   Console.print("passed")
 }

@@ -1,10 +1,11 @@
 // A full trial is sent a week of the largest samples, with the memory that README.md asks for, and
 // the team must still be able to run it. This takes some minutes, so the gate doesn't run it.
-import exec
 import json { Json }
 import tasks
 import web
-import ../test/support/driver { call, open_trial, signed_in, start }
+import ../test/support/driver { call, open_trial, signed_in }
+import ../test/support/server { Server }
+import ../test/support/timing { timed, wait_until }
 
 data Enrollment is Json { id: Text, rate_ppm: Int }
 data Row { page: Text, scripts: List<Text> = [], release: Int = 120, used: Int }
@@ -25,11 +26,8 @@ fn enroll(owner: web.Client, kind: Str, host: Str) -> Text {
 }
 
 // Fails unless it's accepted.
-fn timed(team: web.Client, method: Literal, path: Url, body: Str = "") -> web.Response {
-  began = Clock.monotonic()
-  reply = team.request(path, call(method, body))
-  Console.print("{method} {Str(path)} took {(Clock.monotonic() - began).ms()} ms")
-  reply
+fn send_timed(team: web.Client, method: Literal, path: Url, body: Str = "") -> web.Response {
+  timed("{method} {Str(path)}", () => team.request(path, call(method, body)))
 }
 
 // Sends eight samples of nearly 16 MiB. big.com is busy only on the second of those days.
@@ -38,7 +36,7 @@ fn send_eight_days(team: web.Client, first_day: Int, row_at: fn(Int) -> Row) {
   for day in first_day..first_day + 8 {
     big = Row { page: "big.com", used: if day == first_day + 1 { 80_000 } else { 1 } }
     body = json.encode(Sample { page_loads: 1_000_000, rows: copy rows + [big] })
-    _ = timed(team, "PUT", "/trials/portals/usage/2020-01-{day.zero_pad(2)}", body)
+    _ = send_timed(team, "PUT", "/trials/portals/usage/2020-01-{day.zero_pad(2)}", body)
   }
 }
 
@@ -55,14 +53,14 @@ fn expect_rate(owner: web.Client, id: Str, expected: Int) {
 // back.
 fn take_back_wrong_date(team: web.Client, owner: web.Client, id: Str) {
   rate = rate_of(owner, id)
-  _ = timed(team, "PUT", "/trials/portals/usage/2021-01-01", `{"page_loads":1,"rows":[]}`)
+  _ = send_timed(team, "PUT", "/trials/portals/usage/2021-01-01", `{"page_loads":1,"rows":[]}`)
   expect_rate(owner, id, 1_000_000)
-  _ = timed(team, "DELETE", "/trials/portals/usage/2021-01-01")
+  _ = send_timed(team, "DELETE", "/trials/portals/usage/2021-01-01")
   expect_rate(owner, id, rate)
 }
 
 fn main() {
-  var server = start(memory)
+  var server = Server.start(memory)
   (team, ann, bo, eve) = (
     signed_in("/login", "team"),
     signed_in("/join", "ann"),
@@ -90,7 +88,7 @@ fn main() {
   )
 
   // These take the most memory. The budget is 4,000 loads, and then 8.
-  _ = timed(team, "PATCH", "/trials/portals", `{"window_days":7}`)
+  _ = send_timed(team, "PATCH", "/trials/portals", `{"window_days":7}`)
   send_eight_days(team, 1, i => Row {
     page: "s{i}.com",
     scripts: List.filled(67, Text("a")),
@@ -98,24 +96,21 @@ fn main() {
   })
 
   expect_rate(ann, big, 50_000)
-  _ = timed(team, "PATCH", "/trials/portals", `{"ceiling_ppm":10}`)
+  _ = send_timed(team, "PATCH", "/trials/portals", `{"ceiling_ppm":10}`)
   expect_rate(ann, big, 100)
-  _ = timed(team, "PATCH", "/trials/portals", `{"window_days":6}`)
+  _ = send_timed(team, "PATCH", "/trials/portals", `{"window_days":6}`)
   expect_rate(ann, big, 1_000_000)
-  _ = timed(team, "PATCH", "/trials/portals", `{"window_days":7}`)
-  _ = timed(team, "PUT", "/suffixes/s0.com")
+  _ = send_timed(team, "PATCH", "/trials/portals", `{"window_days":7}`)
+  _ = send_timed(team, "PUT", "/suffixes/s0.com")
 
-  sites = json.decode<Sites>(timed(team, "GET", "/trials/portals/throttle/sites?limit=2").body)
+  sites = json.decode<Sites>(send_timed(team, "GET", "/trials/portals/throttle/sites?limit=2").body)
   expected = [
     Site { site: "big.com", sampled_loads: 80_000, peak_day: "2020-01-02" },
     Site { site: "s1.com", sampled_loads: 15, peak_day: "2020-01-08" },
   ]
   if sites.items != expected { panic("the list of sites is wrong") }
 
-  _ = exec.stop(server, :kill, 0s)
-  began = Clock.monotonic()
-  server = start(memory)
-  Console.print("a start took {(Clock.monotonic() - began).ms()} ms")
+  timed("a restart", () => server.kill_and_restart())
   expect_rate(ann, big, 100)
   take_back_wrong_date(team, ann, big)
 
@@ -126,23 +121,22 @@ fn main() {
     Row { page, scripts: if i == 0 { ["widgets.com"] } else { [] }, used: 1 }
   })
 
-  _ = timed(team, "PATCH", "/trials/portals", `{"ceiling_ppm":5000}`)
+  _ = send_timed(team, "PATCH", "/trials/portals", `{"ceiling_ppm":5000}`)
   expect_rate(ann, big, 24_994)
   take_back_wrong_date(team, ann, big)
 
   // Clearing up after an account has less CPU time than a request does.
   _ = bo.request("/me", call("DELETE", `{"password":"a long password"}`))
-  deadline = Clock.monotonic() + 1m
-  while rate_of(ann, big) == 24_994 and Clock.monotonic() < deadline { _ = tasks.sleep(100ms) }
+  wait_until("Bo's share is freed", 1m, () => rate_of(ann, big) != 24_994)
   expect_rate(ann, big, 25_000)
 
   // The window moves back a day at a time, until it has just the first eight days' samples.
   for day in reverse 9..17 {
-    _ = timed(team, "DELETE", "/trials/portals/usage/2020-01-{day.zero_pad(2)}")
+    _ = send_timed(team, "DELETE", "/trials/portals/usage/2020-01-{day.zero_pad(2)}")
   }
 
   expect_rate(ann, big, 50_000)
 
-  _ = exec.stop(server, :term, 10s)
+  _ = server.stop()
   Console.print("passed")
 }

@@ -1,11 +1,11 @@
 // One account sends more feedback than the server has memory. Samples must be accepted throughout
 // the life of that text: as it's sent, renewed on, read, opened after a crash, and deleted.
-import exec
 import json { Json }
-import tasks
 import web
 import ./support/crowd { expect_texts, for_each, join_and_enroll, send_feedback, send_small_sample }
-import ./support/driver { call, open_trial, signed_in, start }
+import ./support/driver { call, open_trial, signed_in }
+import ./support/server { Server }
+import ./support/timing { wait_until }
 
 data Enrollments is Json { items: List<json.RawJson> }
 
@@ -19,7 +19,7 @@ fn has_enrollments(team: web.Client) -> Bool {
 }
 
 fn main() {
-  var server = start(memory)
+  var server = Server.start(memory)
   team = signed_in("/login", "team")
   open_trial(team, "portals")
   _ = team.request("/trials/portals", call("PATCH", `{"term_releases":1}`))
@@ -35,19 +35,16 @@ fn main() {
     send_small_sample(team)
   }
 
-  _ = exec.stop(server, :kill, 0s)
-  server = start(memory)
+  server.kill_and_restart()
   expect_texts(team, 1_000 * terms)
   send_small_sample(team)
 
   _ = owners[0].client.request("/me", call("DELETE", `{"password":"a long password"}`))
-  deadline = Clock.monotonic() + 2m
-  while has_enrollments(team) {
-    if Clock.monotonic() > deadline { panic("the account wasn't deleted") }
+  wait_until("the account is deleted", 2m, pause: 10ms, () => {
     send_small_sample(team)
-    _ = tasks.sleep(10ms)
-  }
+    not has_enrollments(team)
+  })
 
   expect_texts(team, 0)
-  _ = exec.stop(server, :term, 10s)
+  _ = server.stop()
 }

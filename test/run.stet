@@ -1,9 +1,9 @@
 // Runs the built server on real sockets and files, with the largest samples that it accepts.
-import exec
 import json { Json }
 import unix
 import web
-import ./support/driver { call, open_trial, signed_in, start }
+import ./support/driver { call, open_trial, signed_in }
+import ./support/server { Server }
 
 data Enrollment is Json { id: Text, host: Text, rate_ppm: Int }
 data Row { page: Text, scripts: List<Text>, release: Int, used: Int }
@@ -44,7 +44,7 @@ fn send_largest_sample(team: web.Client, subdomain: Str, scripts: List<Text>) {
 }
 
 fn main() {
-  var server = start(log: :inherit)
+  var server = Server.start(shows_log: true)
   (team, ann, bo) =
     (signed_in("/login", "team"), signed_in("/join", "ann"), signed_in("/join", "bo"))
   open_trial(team, "portals")
@@ -56,8 +56,7 @@ fn main() {
 
   // Everything is really on the disk. Each site gets 4 of the budget's 4,000 loads, and asks
   // for 50.
-  _ = exec.stop(server, :kill, 0s)
-  server = start(log: :inherit)
+  server.kill_and_restart()
   if not has_rate(ann, sites[0], 80_000) { panic("the throttle is lost") }
   if enroll(bo, "script", "widgets.com").rate_ppm != 80 { panic("the sample is lost") }
 
@@ -72,7 +71,7 @@ fn main() {
   if not has_rate(bo, unsampled, 80_080) { panic("the sites weren't joined") }
 
   // On Windows, :term is a kill.
-  stopped = exec.stop(server, :term, 10s)
+  stopped = server.stop()
   if stopped is not :exited(0) and Process.system() is not :windows {
     panic("the server didn't stop cleanly")
   }

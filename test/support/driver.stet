@@ -1,30 +1,10 @@
-// Starts and calls the built server, for the scripts in test/ and slow/.
-import exec
+// Calls the built server, for the scripts in test/ and slow/.
 import json { Json }
 import settings
 import web
 
 data Login is Json { name: Text, password: Text }
 data Joined is Json { token: Text }
-
-// Starts the server, and waits until it says that it's ready. `memory` is its limit, as in "512M".
-pub fn start(memory: Setting = "8G", take log: exec.Stdio = :default) -> exec.Child {
-  program = settings.program("PROGRAM") else panic("PROGRAM isn't set")
-  options = exec.Start {
-    settings: [
-      exec.EnvVar { name: "ADMIN_NAME", value: "team" },
-      exec.EnvVar { name: "ADMIN_PASSWORD", value: "a long password" },
-      exec.EnvVar { name: "STET_MEMORY", value: memory },
-    ],
-    output: :pipe,
-    error: log,
-    overrides: exec.any_environment(),
-  }
-
-  :started(server) = exec.start(program, options) else panic("the server didn't start")
-  if Exec.stream(server, :output)?.next() is none { panic("the server didn't start") }
-  server
-}
 
 pub fn signed_in(path: Url, name: Str) -> web.Client {
   url = settings.url("URL") else panic("URL isn't set")

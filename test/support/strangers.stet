@@ -1,10 +1,11 @@
 // Strangers keep enrolling sampled sites, and each of those chooses the throttle again.
-import exec
 import json { Json }
 import tasks
 import web
-import ./driver { call, signed_in, start }
+import ./driver { call, signed_in }
+import ./server { Server }
 import ./short_rows { delete, expect_week_to, january, open_week, sample_of, send }
+import ./timing { timed }
 
 data Enrollment is Json { id: Text, host: Text, rate_ppm: Int }
 
@@ -42,13 +43,6 @@ fn keep_enrolling(owner: web.Client, first: Size, step: Size, sites: Size) -> Li
   accepted
 }
 
-fn in_time<E>(what: Str, work: fn() fails E) {
-  began = Clock.monotonic()
-  work()
-  taken = Clock.monotonic() - began
-  if taken > max_wait { panic("{what} took {taken}") }
-}
-
 fn all_enrollments(team: web.Client) -> List<Listed> {
   var cursor = "", all = List<Listed>()
   loop {
@@ -60,19 +54,25 @@ fn all_enrollments(team: web.Client) -> List<Listed> {
 
 fn run_trial(team: web.Client, sample: Str, to_remove: Listed) {
   _ = tasks.sleep(3s)
-  in_time("a sample", () => send(team, january(8), sample))
+  timed("a sample", max_wait, () => send(team, january(8), sample))
   expect_week_to(team, 8)
-  in_time("a deletion", () => delete(team, january(8)))
-  in_time("a login", () => _ = signed_in("/login", "team"))
-  in_time(
+  timed("a deletion", max_wait, () => delete(team, january(8)))
+  timed("a login", max_wait, () => _ = signed_in("/login", "team"))
+  timed(
     "a change",
+    max_wait,
     () => _ = team.request("/trials/portals", call("PATCH", `{"ceiling_ppm":4000}`)),
   )
-  in_time(
+  timed(
     "revoking",
+    max_wait,
     () => _ = team.request("/enrollments/{to_remove.id}/revoke", call("POST", "")),
   )
-  in_time("a removal", () => _ = team.request("/accounts/{to_remove.owner}", call("DELETE", "")))
+  timed(
+    "a removal",
+    max_wait,
+    () => _ = team.request("/accounts/{to_remove.owner}", call("DELETE", "")),
+  )
 }
 
 // Whether the host is in one of the first account's sites.
@@ -84,7 +84,7 @@ fn is_first_accounts(host: Str) -> Bool {
 
 // Each account has its share of the sites enrolled, and keeps `open_requests` going for more.
 pub fn expect_team_to_get_through(sites: Size, open_requests: Size, memory: Setting) {
-  var server = start(memory)
+  server = Server.start(memory)
   team = signed_in("/login", "team")
   owners = open_week(team, accounts, List.filled_by(sites, n => "s{n}.com"))
   sample = sample_of(0, 50_000, used: _ => 15)
@@ -111,5 +111,5 @@ pub fn expect_team_to_get_through(sites: Size, open_requests: Size, memory: Sett
   if saved.sorted() != expected.sorted() { panic("what's saved isn't what was accepted") }
   if saved.is_empty() { panic("no owner got a turn") }
 
-  _ = exec.stop(server, :term, 10s)
+  _ = server.stop()
 }

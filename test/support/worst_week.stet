@@ -1,8 +1,8 @@
 // Draws the hosts and short rows that need the most memory: no two hosts have a long label in
 // common, every site is in the week, and each day changes every size.
-import exec
 import random
-import ./driver { signed_in, start }
+import ./driver { signed_in }
+import ./server { Server }
 import ./short_rows { delete, expect_week_to, january, open_week, sample_of, send }
 
 fn longest_host(edit rng: random.Rng, site: Int) -> Text {
@@ -19,7 +19,7 @@ fn draw_sample(edit rng: random.Rng, day: Int, rows: Size) -> Text {
 // Fails unless the team can send each day's sample, and take back one with a wrong date, also after
 // a restart. Each sample has half of the sites.
 pub fn expect_to_fit(sites: Size, memory: Setting) {
-  var server = start(memory), rng = random.new(1)
+  var server = Server.start(memory), rng = random.new(1)
   team = signed_in("/login", "team")
   _ = open_week(team, sites / 200, List.filled_by(sites, site => longest_host(edit rng, site)))
 
@@ -29,14 +29,11 @@ pub fn expect_to_fit(sites: Size, memory: Setting) {
 
   for restarts in [false, true] {
     send(team, "2026-01-01", draw_sample(edit rng, 11, sites / 2))
-    if restarts {
-      _ = exec.stop(server, :term, 10s)
-      server = start(memory)
-    }
+    if restarts { server.restart() }
 
     delete(team, "2026-01-01")
     expect_week_to(team, 10)
   }
 
-  _ = exec.stop(server, :term, 10s)
+  _ = server.stop()
 }
