@@ -3,7 +3,7 @@
 import json { Json }
 import tasks
 import web
-import ../test/support/driver { call, open_trial, signed_in }
+import ../test/support/client { call, open_trial, signed_in }
 import ../test/support/server { Server }
 
 data Enrollment is Json { id: Text, rate_ppm: Int }

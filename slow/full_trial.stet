@@ -2,8 +2,8 @@
 // how to run this.
 import json { Json }
 import web
+import ../test/support/client { call, open_trial, signed_in }
 import ../test/support/crowd { join_and_enroll }
-import ../test/support/driver { call, open_trial, signed_in }
 import ../test/support/server { Server }
 import ../test/support/timing { wait_until }
 

@@ -2,7 +2,7 @@
 // week's samples takes 3 s. Setting them up takes some minutes, so the gate doesn't run this.
 import json { Json }
 import web
-import ../test/support/driver { call, open_trial, signed_in }
+import ../test/support/client { call, open_trial, signed_in }
 import ../test/support/server { Server }
 import ../test/support/timing { timed }
 

@@ -2,26 +2,14 @@
 import json { Json }
 import unix
 import web
-import ./support/driver { call, open_trial, signed_in }
+import ./support/client {
+  enroll, Enrollment, join, log_in_as_team, max_rows, open_trial, Row, sample_of, send, send_sample,
+}
 import ./support/server { Server }
 
-data Enrollment is Json { id: Text, host: Text, rate_ppm: Int }
-data Row { page: Text, scripts: List<Text>, release: Int, used: Int }
-data Sample is Json { page_loads: Int, rows: List<Row> }
-data Usage is Json { used: Int }
 data Answer is Json { reason: Text }
 
-const max_rows = 50_000
 const max_enrollments = 1_000
-
-fn send(api: web.Client, method: Literal, path: Url, body: Str) -> web.Response {
-  api.request(path, call(method, body))
-}
-
-fn enroll(owner: web.Client, kind: Str, host: Str) -> Enrollment {
-  body = json.object().put("kind", kind).put("host", host).finish()
-  owner.post_json<Enrollment>("/trials/portals/enrollments", body)
-}
 
 // Asks as a browser would, on each side of the rate.
 fn has_rate(api: web.Client, site: Enrollment, rate: Int) -> Bool {
@@ -34,20 +22,17 @@ fn has_rate(api: web.Client, site: Enrollment, rate: Int) -> Bool {
 // Each row is one load of a page under one of the enrolled domains, out of a million.
 fn send_largest_sample(team: web.Client, subdomain: Str, scripts: List<Text>) {
   rows = List.filled_by(max_rows, i => {
-    page = "{subdomain}.site{i % max_enrollments}.com"
-    Row { page, scripts, release: 120, used: 1 }
+    Row { page: "{subdomain}.site{i % max_enrollments}.com", scripts, used: 1 }
   })
 
-  body = json.encode(Sample { page_loads: 1_000_000, rows })
-  reply = send(team, "PUT", "/trials/portals/usage/2020-01-01", body)
-  if json.decode<Usage>(reply.body).used != max_rows { panic("the loads were miscounted") }
+  used = send_sample(team, "2020-01-01", sample_of(rows))
+  if used != max_rows { panic("the loads were miscounted") }
 }
 
 fn main() {
   var server = Server.start(shows_log: true)
-  (team, ann, bo) =
-    (signed_in("/login", "team"), signed_in("/join", "ann"), signed_in("/join", "bo"))
-  open_trial(team, "portals")
+  (team, ann, bo) = (log_in_as_team(), join("ann"), join("bo"))
+  open_trial(team)
   sites = List.filled_by(max_enrollments, i => enroll(ann, "domain", "site{i}.com"))
 
   // Each is nearly 16 MiB. The first takes the most memory, and the second the most time.
@@ -61,13 +46,13 @@ fn main() {
   if enroll(bo, "script", "widgets.com").rate_ppm != 80 { panic("the sample is lost") }
 
   // This revokes one of the 1,000 sites, and the rest share its loads.
-  _ = send(team, "PUT", "/suffixes/site0.com", "")
+  send(team, "PUT", "/suffixes/site0.com")
   unsampled = enroll(bo, "host", "b.site0.com")
   if unsampled.rate_ppm != 1_000_000 or not has_rate(ann, sites[1], 80_080) {
     panic("the site wasn't split")
   }
 
-  _ = send(team, "DELETE", "/suffixes/site0.com", "")
+  send(team, "DELETE", "/suffixes/site0.com")
   if not has_rate(bo, unsampled, 80_080) { panic("the sites weren't joined") }
 
   // On Windows, :term is a kill.

@@ -2,53 +2,57 @@
 import json { Json }
 import tasks
 import web
-import ./driver { call, open_trial, signed_in }
+import ./client {
+  change_trial, delete_sample, enroll, join, open_trial, Row, send_sample, set_release,
+}
+import ./server { Server }
 
-data Enrollment is Json { id: Text }
-data Row { page: Text, scripts: List<Text>?, release: Int = 120, used: Int }
-data Sample is Json { page_loads: Int, rows: List<Row> }
 data Day is Json { day: Text }
 data Throttle is Json { days: List<Day> }
 
 // Opens "portals" with a window of 7, and has these accounts take turns to enroll each host.
 pub fn open_week(team: web.Client, accounts: Size, hosts: [Text]) -> List<web.Client> {
-  open_trial(team, "portals")
-  _ = team.request("/release", call("PUT", `{"release":120}`))
-  _ = team.request("/trials/portals", call("PATCH", `{"window_days":7}`))
-  owners = tasks.map_index(accounts, max_tasks: 4, i => signed_in("/join", "owner{i}"))
-  _ = tasks.map_index(hosts.size, max_tasks: 16, n => {
-    body = json.object().put("kind", "host").put("host", hosts[n]).finish()
-    owners[n % accounts].post_json<Enrollment>("/trials/portals/enrollments", body).id
-  })
-
+  open_trial(team)
+  set_release(team, 120)
+  change_trial(team, "window_days", 7)
+  owners = tasks.map_index(accounts, max_tasks: 4, i => join("owner{i}"))
+  _ = tasks.map_index(
+    hosts.size,
+    max_tasks: 16,
+    n => _ = enroll(owners[n % accounts], "host", hosts[n]),
+  )
   owners
 }
 
-// Its rows are for `count` sites from `first` on, and `used` gives each one's loads.
-pub fn sample_of(
+// The rows for `count` sites from `first` on. `used` gives each one's loads.
+pub fn site_rows(
   first: Int,
   count: Size,
   scripts: List<Text>? = none,
-  page_loads: Int = 1_000_000,
   used: fn(Int) -> Int,
-) -> Text {
-  rows =
-    List.filled_by(count, i => Row { page: "s{first + i}.com", scripts, used: used(first + i) })
-  json.encode(Sample { page_loads, rows })
+) -> List<Row> {
+  List.filled_by(count, i => Row { page: "s{first + i}.com", scripts, used: used(first + i) })
 }
 
 pub fn january(day: Int) -> Text { "2025-01-{day.zero_pad(2)}" }
 
-// These two fail unless they're accepted.
-pub fn send(team: web.Client, day: Str, sample: Str) {
-  _ = team.request("/trials/portals/usage/{day}", call("PUT", sample))
-}
-
-pub fn delete(team: web.Client, day: Str) {
-  _ = team.request("/trials/portals/usage/{day}", call("DELETE", ""))
-}
-
 pub fn expect_week_to(team: web.Client, last_day: Int) {
   days = team.get_json<Throttle>("/trials/portals/throttle").days.map(it => it.day)
   if days != List.filled_by(7, back => january(last_day - back)) { panic("the window has {days}") }
+}
+
+// Sends a sample a year late and deletes it, and then does so again with a restart in between. Each
+// time, the window has to move back to end on `last_day`.
+pub fn expect_to_take_back_wrong_date(
+  edit server: Server,
+  team: web.Client,
+  last_day: Int,
+  next_sample: fn() -> Text,
+) {
+  for restarts in [false, true] {
+    _ = send_sample(team, "2026-01-01", next_sample())
+    if restarts { server.restart() }
+    delete_sample(team, "2026-01-01")
+    expect_week_to(team, last_day)
+  }
 }

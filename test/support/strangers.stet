@@ -1,17 +1,14 @@
 // Strangers keep enrolling sampled sites, and each of those chooses the throttle again.
-import json { Json }
+import json
 import tasks
 import web
-import ./driver { call, signed_in }
+import ./client {
+  change_trial, delete_sample, Enrollment, for_each_item, log_in_as_team, max_rows, remove_owner_of,
+  sample_of, send, send_sample, try_enroll,
+}
 import ./server { Server }
-import ./short_rows { delete, expect_week_to, january, open_week, sample_of, send }
+import ./short_rows { expect_week_to, january, open_week, site_rows }
 import ./timing { timed }
-
-data Enrollment is Json { id: Text, host: Text, rate_ppm: Int }
-
-data Listed is Json { id: Text, host: Text, owner: Text, sampled_loads: Int, rate_ppm: Int }
-
-data Page is Json { items: List<Listed>, next: Text? }
 
 const accounts = 250
 const max_wait = 10s
@@ -22,9 +19,7 @@ fn keep_enrolling(owner: web.Client, first: Size, step: Size, sites: Size) -> Li
   until = Clock.monotonic() + 10s
   var accepted = List<Text>(), site = first
   while site < sites and Clock.monotonic() < until {
-    body = json.object().put("kind", "host").put("host", "www.s{site}.com").finish()
-    :response(reply) = owner.send("/trials/portals/enrollments", call("POST", body))
-      else panic("an owner got no reply")
+    reply = try_enroll(owner, "host", "www.s{site}.com")
     match reply.status {
       201 => {
         made = json.decode<Enrollment>(reply.body)
@@ -43,36 +38,21 @@ fn keep_enrolling(owner: web.Client, first: Size, step: Size, sites: Size) -> Li
   accepted
 }
 
-fn all_enrollments(team: web.Client) -> List<Listed> {
-  var cursor = "", all = List<Listed>()
-  loop {
-    page = team.get_json<Page>("/trials/portals/enrollments?limit=200&from={cursor}")
-    all.extend(page.items)
-    cursor = page.next else return all
-  }
+fn all_enrollments(team: web.Client) -> List<Enrollment> {
+  var all = List<Enrollment>()
+  for_each_item<Enrollment>(team, "/trials/portals/enrollments", one => all.push(one))
+  all
 }
 
-fn run_trial(team: web.Client, sample: Str, to_remove: Listed) {
+fn run_trial(team: web.Client, sample: Str, to_remove: Enrollment) {
   _ = tasks.sleep(3s)
-  timed("a sample", max_wait, () => send(team, january(8), sample))
+  timed("a sample", max_wait, () => _ = send_sample(team, january(8), sample))
   expect_week_to(team, 8)
-  timed("a deletion", max_wait, () => delete(team, january(8)))
-  timed("a login", max_wait, () => _ = signed_in("/login", "team"))
-  timed(
-    "a change",
-    max_wait,
-    () => _ = team.request("/trials/portals", call("PATCH", `{"ceiling_ppm":4000}`)),
-  )
-  timed(
-    "revoking",
-    max_wait,
-    () => _ = team.request("/enrollments/{to_remove.id}/revoke", call("POST", "")),
-  )
-  timed(
-    "a removal",
-    max_wait,
-    () => _ = team.request("/accounts/{to_remove.owner}", call("DELETE", "")),
-  )
+  timed("a deletion", max_wait, () => delete_sample(team, january(8)))
+  timed("a login", max_wait, () => _ = log_in_as_team())
+  timed("a change", max_wait, () => change_trial(team, "ceiling_ppm", 4000))
+  timed("revoking", max_wait, () => send(team, "POST", "/enrollments/{to_remove.id}/revoke"))
+  timed("a removal", max_wait, () => remove_owner_of(team, to_remove))
 }
 
 // Whether the host is in one of the first account's sites.
@@ -85,10 +65,10 @@ fn is_first_accounts(host: Str) -> Bool {
 // Each account has its share of the sites enrolled, and keeps `open_requests` going for more.
 pub fn expect_team_to_get_through(sites: Size, open_requests: Size, memory: Setting) {
   server = Server.start(memory)
-  team = signed_in("/login", "team")
+  team = log_in_as_team()
   owners = open_week(team, accounts, List.filled_by(sites, n => "s{n}.com"))
-  sample = sample_of(0, 50_000, used: _ => 15)
-  for day in 1..=7 { send(team, january(day), sample) }
+  sample = sample_of(site_rows(0, max_rows, _ => 15))
+  for day in 1..=7 { _ = send_sample(team, january(day), sample) }
   to_remove = all_enrollments(team).first_where(it => it.host == "s0.com") else panic("it's gone")
 
   crowd = accounts * open_requests
