@@ -2,19 +2,18 @@
 // how to run this.
 import json { Json }
 import web
-import ../test/support/client { call, open_trial, signed_in }
+import ../test/support/client {
+  Enrollment, first_page, join, log_in_as_team, open_trial, remove_owner_of, try_enroll,
+}
 import ../test/support/crowd { join_and_enroll }
 import ../test/support/server { Server }
 import ../test/support/timing { wait_until }
 
-data Enrollment is Json { owner: Text }
-data Enrollments is Json { items: List<Enrollment> }
 data Refusal is Json { error: Text }
 
 // Returns false if the trial is full.
 fn enrolls(owner: web.Client) -> Bool {
-  request = call("POST", `{"kind":"host","host":"a.com"}`)
-  :response(reply) = owner.send("/trials/portals/enrollments", request) else panic("no reply")
+  reply = try_enroll(owner, "host", "a.com")
   if reply.status == 201 { return true }
   if reply.status == 409 and json.decode<Refusal>(reply.body).error == "trial_full" { return false }
   panic("an enrollment got {reply.status}")
@@ -22,13 +21,12 @@ fn enrolls(owner: web.Client) -> Bool {
 
 fn main() {
   server = Server.start(memory: "512M")
-  (team, ann) = (signed_in("/login", "team"), signed_in("/join", "ann"))
-  open_trial(team, "portals")
+  (team, ann) = (log_in_as_team(), join("ann"))
+  open_trial(team)
   _ = join_and_enroll(100)
   if enrolls(ann) { panic("the trial isn't full") }
 
-  stranger = team.get_json<Enrollments>("/trials/portals/enrollments").items[0].owner
-  _ = team.request("/accounts/{stranger}", call("DELETE", ""))
+  remove_owner_of(team, first_page<Enrollment>(team, "/trials/portals/enrollments")[0])
   wait_until("there's room", 30s, () => enrolls(ann))
 
   _ = server.stop()

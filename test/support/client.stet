@@ -6,10 +6,13 @@ import web
 
 pub const max_rows = 50_000
 
+// How many names from eve.com down, such as a.a.eve.com, the slowest samples' pages are under.
+pub const max_labels = 119
+
 // In front of a site's name, this makes a host about as long as one can be.
 pub const long_labels: Text = ("a".repeat(58) + ".").repeat(4)
 
-pub fn call(method: Literal, body: Str) -> web.Request {
+fn call(method: Literal, body: Str) -> web.Request {
   web.Request { method, body: :bytes("application/json", body.bytes) }
 }
 
@@ -23,7 +26,7 @@ const password = "a long password"
 
 data Session is Json { token: Text }
 
-pub fn signed_in(path: Url, name: Str) -> web.Client {
+fn signed_in(path: Url, name: Str) -> web.Client {
   url = settings.url("URL") else panic("URL isn't set")
   var client = web.Client { site: web.site(url), timeout: 120s }
   body = json.object().put("name", name).put("password", password).finish()
@@ -103,6 +106,15 @@ pub fn enroll(owner: web.Client, kind: Str, host: Str, feature: Str = "portals")
   reply = try_enroll(owner, kind, host, feature)
   if reply.status != 201 { panic("an enrollment got {reply.status}") }
   json.decode<Enrollment>(reply.body)
+}
+
+pub fn rate_of(owner: web.Client, id: Str) -> Int {
+  owner.get_json<Enrollment>("/enrollments/{id}").rate_ppm
+}
+
+pub fn expect_rate(owner: web.Client, id: Str, expected: Int) {
+  rate = rate_of(owner, id)
+  if rate != expected { panic("the rate is {rate}, and should be {expected}") }
 }
 
 // Samples
