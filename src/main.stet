@@ -50,14 +50,12 @@ import ./routes/accounts
 import ./routes/checks
 import ./routes/enrollments
 import ./routes/feedback
+import ./routes/limits { time_limit }
 import ./routes/suffixes
 import ./routes/throttled
 import ./routes/trials
 import ./routes/usage
 import ./state { database, team_role }
-
-// How long a request may take, including its wait for other writes.
-const time_limit = 60s
 
 fn add_routes(edit router: http.Router<Text>) {
   // No route is cut off before it could have used the CPU time that it's given.

@@ -23,10 +23,6 @@ import ./window {
   keep_sample, read_window, window_of,
 }
 
-// The limits for a route that may go through a week of the largest samples, in a full trial.
-pub const cpu_limit = 60s
-pub const memory_limit = 1 << 30
-
 // Whether the loads are covered by some enrollment in the trial that hadn't ended before that day.
 spec fn is_counted(state: State, feature: Str, trial: Trial, day: time.Date, loads: Row) -> Bool {
   any id: Text {

@@ -4,6 +4,7 @@ import server/account
 import server/http { Anyone, NoLimit, Request, Response, SignedIn, Staff }
 import server/members
 import server/verbs { Verbs }
+import ./limits
 import ../metering
 import ../state { database, State, team_role }
 
@@ -11,10 +12,12 @@ pub fn add_routes(edit router: http.Router<Text>) {
   router.write("DELETE /accounts/:id", remove)
 
   // A time limit of its own keeps this out of the team's slots (see turns.stet).
-  router.with(http.Options { time_limit: 60s }, group => { group.write("POST /logout", log_out) })
+  router.with(http.Options { time_limit: limits.time_limit }, group => {
+    group.write("POST /logout", log_out)
+  })
 
-  // These hash a password, so they get a longer time limit.
-  router.with(members.slow, group => {
+  // These hash a password, so they may have to wait in a queue.
+  router.with(http.Options { ..members.slow, time_limit: limits.time_limit }, group => {
     group.write("POST /join", join)
     group.write("POST /login", log_in)
     group.write("DELETE /me", leave)

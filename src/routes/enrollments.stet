@@ -3,6 +3,7 @@ import error
 import json { Json }
 import server/http { Created, Reply, Request, Response, SignedIn, Staff }
 import server/verbs { Verbs }
+import ./limits
 import ./paging { Page, Paging }
 import ./refusals
 import ./turns
@@ -24,9 +25,7 @@ pub fn add_routes(edit router: http.Router<Text>) {
     group.write("POST /enrollments/:id/withdraw", withdraw)
   })
 
-  router.with(http.Options { cpu: metering.cpu_limit, memory: metering.memory_limit }, group => {
-    group.write("POST /enrollments/:id/revoke", revoke)
-  })
+  router.with(limits.heavy, group => { group.write("POST /enrollments/:id/revoke", revoke) })
 
   router.read("GET /trials/:feature/enrollments", list_in_trial)
   router.read("GET /enrollments", list_own)

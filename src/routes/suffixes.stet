@@ -3,6 +3,7 @@
 import json { Json }
 import server/http { Anyone, Request, Response, Staff }
 import server/verbs { Verbs }
+import ./limits
 import ./paging { Page, Paging }
 import ../host { Host }
 import ../metering
@@ -11,8 +12,8 @@ import ../state { database }
 pub fn add_routes(edit router: http.Router<Text>) {
   router.read("GET /suffixes", list)
 
-  // These may go through every trial's samples, so they get the most CPU time that a route can.
-  router.with(http.Options { cpu: 60s, memory: metering.memory_limit }, group => {
+  // These may go through every trial's samples.
+  router.with(limits.heavy, group => {
     group.write("PUT /suffixes/:suffix", add)
     group.write("DELETE /suffixes/:suffix", remove)
   })

@@ -5,6 +5,7 @@ import time
 import server/http { Request, Staff }
 import server/store
 import server/verbs { Verbs }
+import ./limits
 import ./paging { Page, Paging }
 import ../metering
 import ../sample { million }
@@ -15,9 +16,7 @@ import ../trial { Feature }
 
 pub fn add_routes(edit router: http.Router<Text>) {
   // Each page goes through all of the trial's enrollments.
-  router.with(http.Options { cpu: metering.cpu_limit, memory: metering.memory_limit }, group => {
-    group.read("GET /trials/:feature/throttle/sites", list)
-  })
+  router.with(limits.heavy, group => { group.read("GET /trials/:feature/throttle/sites", list) })
 }
 
 data SiteView is Json { site: Text, sampled_loads: Int, peak_day: time.Date, rate_ppm: Int }

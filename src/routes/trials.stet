@@ -3,6 +3,7 @@ import error
 import json { Json }
 import server/http { Anyone, Created, Reply, Request, Response, Staff }
 import server/verbs { Verbs }
+import ./limits
 import ./paging { Page, Paging }
 import ../metering
 import ../releases { Release, Span }
@@ -15,9 +16,7 @@ pub fn add_routes(edit router: http.Router<Text>) {
   router.read("GET /trials", list)
   router.write("POST /trials", open)
   router.read("GET /trials/:feature", show)
-  router.with(http.Options { cpu: metering.cpu_limit, memory: metering.memory_limit }, group => {
-    group.write("PATCH /trials/:feature", change)
-  })
+  router.with(limits.heavy, group => { group.write("PATCH /trials/:feature", change) })
 }
 
 data ReleaseBody is Json { release: Release }

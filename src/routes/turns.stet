@@ -4,7 +4,7 @@ import error
 import server/http { Request, Response, SignedIn }
 import server/saved_state
 import server/slots
-import ../metering
+import ./limits
 import ../state { database, State }
 
 // The most owners' changes that the team can find ahead of it. With two, one is worked out while
@@ -12,15 +12,11 @@ import ../state { database, State }
 const max_in_store = 2
 
 // This leaves half of a request's time for its change.
-const max_wait = 30s
+const max_wait = limits.time_limit / 2
 
 // A route that calls `write` needs these. Its own `time_limit` makes a request a "long call", so it
 // waits without one of the slots that the team's requests and browsers' checks need.
-pub const options = http.Options {
-  time_limit: 2 * max_wait,
-  cpu: metering.cpu_limit,
-  memory: metering.memory_limit,
-}
+pub const options = http.Options { ..limits.heavy, time_limit: limits.time_limit }
 
 // Use this in place of `database.write` for any change of an owner's. Even quick ones would fill
 // the team's slots while they waited behind a slow one.

@@ -4,6 +4,7 @@ import json { Json }
 import time
 import server/http { Request, Response, Staff }
 import server/verbs { Verbs }
+import ./limits
 import ./paging { Page, Paging }
 import ../coverage { Usage }
 import ../metering
@@ -17,14 +18,11 @@ pub fn add_routes(edit router: http.Router<Text>) {
   router.read("GET /trials/:feature/throttle", show_throttle)
 
   // A body full of short script names takes many times its size once it's read.
-  router.with(
-    http.Options { max_body: 16 << 20, memory: metering.memory_limit, cpu: metering.cpu_limit },
-    group => { group.write("PUT /trials/:feature/usage/:day", record) },
-  )
-
-  router.with(http.Options { cpu: metering.cpu_limit, memory: metering.memory_limit }, group => {
-    group.write("DELETE /trials/:feature/usage/:day", delete)
+  router.with(http.Options { ..limits.heavy, max_body: 16 << 20 }, group => {
+    group.write("PUT /trials/:feature/usage/:day", record)
   })
+
+  router.with(limits.heavy, group => { group.write("DELETE /trials/:feature/usage/:day", delete) })
 }
 
 data UsageView is Json {
