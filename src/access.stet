@@ -1,8 +1,16 @@
-// Who may reach an enrollment. Someone else's gets 404, as if it didn't exist.
+// Finds the trial or the enrollment that a request names, or refuses it with 404.
 import error
 import ./enrollment { Enrollment }
 import ./state { State }
+import ./trial { Trial }
 
+pub fn known_trial(state: State, feature: Str) -> Trial {
+  claim if succeeds { state.trials.row(feature) == result }
+
+  error.found(state.trials.get(feature))
+}
+
+// Someone else's is refused as if it didn't exist.
 pub fn own_enrollment(state: State, user_id: Str, id: Str) -> Enrollment {
   claim succeeds == (state.enrollments.row(id) is some(row) and row.owner == user_id)
   claim if succeeds {

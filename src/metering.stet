@@ -224,7 +224,7 @@ pub fn make_room_for(edit state: State, id: Str, row: Enrollment) {
   suffixes = names_in(state.suffixes)
   own_site = site_of(row.scope.host, suffixes)
   if has_row(state, row.feature, loads => is_in_site(loads, own_site, suffixes)) {
-    choose_throttle(edit state, row.feature, state.trial_of(row))
+    choose_throttle(edit state, row.feature, state.trial_of(row.feature))
   } else {
     spec window = window_of(state, row.feature)
     proof names_settle_sizes(window, state.suffixes, suffixes)
@@ -252,7 +252,7 @@ pub fn share_out(edit state: State, ended: Enrollment) {
     or (identical(state, old state) and covers_no_row(state, ended.feature, ended.scope))
 
   if has_row(state, ended.feature, loads => ended.scope.covers(loads.page, loads.scripts)) {
-    choose_throttle(edit state, ended.feature, state.trial_of(ended))
+    choose_throttle(edit state, ended.feature, state.trial_of(ended.feature))
   }
 }
 
@@ -353,8 +353,7 @@ pub fn refresh_throttle(edit state: State, feature: Str) {
   claim has_true_sizes(state, feature, state.suffixes)
   claim state.samples.row(feature) is none or is_chosen(state, feature)
 
-  trial = state.trials.get(feature) else panic("a trial is never removed")
-  choose_throttle(edit state, feature, trial)
+  choose_throttle(edit state, feature, state.trial_of(feature))
 }
 
 // The size of each live enrollment's site, even if its trial now ends before it starts.

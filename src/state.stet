@@ -265,8 +265,9 @@ pub spec fn State.avoids_suffixes(self) -> Bool {
 
 pub proof fn new_state_avoids_suffixes() { claim State {}.avoids_suffixes() }
 
-pub fn State.trial_of(self, row: Enrollment) -> Trial {
-  @trials.get(row.feature) else panic("a trial is never removed")
+// The trial that a saved row belongs to. For one that a request names, use `access.known_trial`.
+pub fn State.trial_of(self, feature: Str) -> Trial {
+  @trials.get(feature) else panic("a trial is never removed")
 }
 
 spec fn State.are_all_in_site(
@@ -363,7 +364,7 @@ fn State.feedback_for(self, new: Enrollment, siblings: [(Text, Enrollment)]) -> 
   if not extends(siblings.map(((_, row)) => row.span), new.span) { return none }
   (id, row) = siblings.first_where(((id, row)) => @has_feedback(id, row))
     else fail Refusal.overlap_needs_feedback
-  if new.span.last > @current_release + @trial_of(new).term { fail Refusal.too_early }
+  if new.span.last > @current_release + @trial_of(new.feature).term { fail Refusal.too_early }
   (row.feature, id, row.span.last)
 }
 

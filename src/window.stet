@@ -287,17 +287,12 @@ spec fn ending_with(
   later + [first]
 }
 
-fn window_days(state: State, feature: Str) -> WindowDays {
-  trial = state.trials.get(feature) else panic("a trial is never removed")
-  trial.window
-}
-
 pub fn read_window(state: State, feature: Str) -> List<DaySample> {
   claim identical(result[..], window_of(state, feature))
 
   latest = state.samples.get(feature) else return []
   var window: List<DaySample> = [latest]
-  for back in 1..window_days(state, feature) {
+  for back in 1..state.trial_of(feature).window {
     invariant identical(window[..], ending_with(latest, state.earlier_samples, feature, back))
 
     if state.earlier_samples.get((feature, latest.day.day_number() - back)) is some(one) {
@@ -310,5 +305,5 @@ pub fn read_window(state: State, feature: Str) -> List<DaySample> {
 
 pub fn is_before_window(state: State, feature: Str, day: time.Date) -> Bool {
   latest = state.samples.get(feature) else return false
-  day.day_number() <= latest.day.day_number() - window_days(state, feature)
+  day.day_number() <= latest.day.day_number() - state.trial_of(feature).window
 }

@@ -42,7 +42,7 @@ fn clean_up(edit state: State, member_id: Str, now: Moment) -> Bool {
   }
 
   state.withdraw_all(member_id, live.feature, now)
-  metering.choose_throttle(edit state, live.feature, state.trial_of(live))
+  metering.choose_throttle(edit state, live.feature, state.trial_of(live.feature))
   true
 }
 

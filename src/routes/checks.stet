@@ -48,6 +48,6 @@ fn answer(state: State, id: Str, asked: Question) -> Answer {
     bucket: asked.bucket,
   }
 
-  reason = decide(state.trial_of(row), row, metering.rate_of(state, row.feature, id), load)
+  reason = decide(state.trial_of(row.feature), row, metering.rate_of(state, row.feature, id), load)
   Answer { feature: row.feature, enabled: reason is :granted, reason }
 }

@@ -51,7 +51,7 @@ fn create(
 
   scope = Scope { kind: new.kind, host: new.host }
   turns.write(request, caller, (state, tx) => {
-    trial = error.found(state.trials.get(feature))
+    trial = access.known_trial(state, feature)
     held = state.spans_held(tx.user_id, feature, scope.host)
     span = first_span(
       trial, state.current_release, new.first_release, new.last_release, held,
@@ -80,7 +80,7 @@ fn list_in_trial(
   wanted: Paging,
 ) -> Page<EnrollmentView> {
   database.read(request, state => {
-    if not state.trials.has(feature) { fail error.not_found() }
+    _ = access.known_trial(state, feature)
     rows = state.enrollments.all_with_key(it => it.feature, feature)
     Page(rows.page(wanted.from, wanted.limit, (id, row) => {
       EnrollmentView {
@@ -97,7 +97,7 @@ fn renew(caller: SignedIn<Text>, request: Request, id: Str) -> Response {
     var row = access.own_enrollment(state, tx.user_id, id)
     has_feedback = state.has_feedback(id, row)
     row.span = renewed_span(
-      state.trial_of(row),
+      state.trial_of(row.feature),
       state.current_release,
       row,
       has_feedback,

@@ -1,5 +1,4 @@
 // The routes by which site owners give feedback, and the team reads it.
-import error
 import json { Json }
 import server/http { Request, Response, SignedIn, Staff }
 import server/verbs { Verbs }
@@ -36,7 +35,7 @@ data FeedbackView is Json {
 
 fn list(_: Staff<Text>, request: Request, feature: Feature, wanted: Paging) -> Page<FeedbackView> {
   database.read(request, state => {
-    if not state.trials.has(feature) { fail error.not_found() }
+    _ = access.known_trial(state, feature)
     rows = state.feedback.all().under(feature)
     page = rows.page(wanted.from, wanted.limit, ((_, id, through_release), given) => {
       row = state.enrollments.get(id) else panic("feedback is removed with its enrollment")

@@ -1,5 +1,4 @@
 // The route by which the team sees which sites are throttled.
-import error
 import json { Json }
 import time
 import server/http { Request, Staff }
@@ -7,6 +6,7 @@ import server/store
 import server/verbs { Verbs }
 import ./limits
 import ./paging { Page, Paging }
+import ../access
 import ../metering
 import ../sample { million }
 import ../site { site_of }
@@ -51,7 +51,7 @@ fn throttled_sites(state: State, feature: Str) -> Ranking {
 
 fn list(_: Staff<Text>, request: Request, feature: Feature, wanted: Paging) -> Page<SiteView> {
   database.read(request, state => {
-    if not state.trials.has(feature) { fail error.not_found() }
+    _ = access.known_trial(state, feature)
     ranking = throttled_sites(state, feature)
     Page(ranking.all().under(feature).page<SiteView>(wanted.from, wanted.limit, (_, site) => site))
   })

@@ -5,6 +5,7 @@ import server/http { Anyone, Created, Reply, Request, Response, Staff }
 import server/verbs { Verbs }
 import ./limits
 import ./paging { Page, Paging }
+import ../access
 import ../metering
 import ../releases { Release, Span }
 import ../state { database }
@@ -62,7 +63,7 @@ fn list(_: Anyone, request: Request, wanted: Paging) -> Page<TrialBody> {
 }
 
 fn show(_: Anyone, feature: Feature) -> TrialBody {
-  TrialBody(feature, error.found(database.state().trials.get(feature)))
+  TrialBody(feature, access.known_trial(database.state(), feature))
 }
 
 fn span_of(first: Release, last: Release) -> Span {
@@ -105,7 +106,7 @@ fn change(
   changes: TrialChanges,
 ) -> Response {
   database.write(request, caller, (state, _) => {
-    was = error.found(state.trials.get(feature))
+    was = access.known_trial(state, feature)
     trial = Trial {
       description: changes.description else was.description,
       span: span_of(was.span.first, changes.last_release else was.span.last),

@@ -6,6 +6,7 @@ import server/http { Request, Response, Staff }
 import server/verbs { Verbs }
 import ./limits
 import ./paging { Page, Paging }
+import ../access
 import ../coverage { Usage }
 import ../metering
 import ../sample { million, Sample }
@@ -53,7 +54,7 @@ fn record(
   sample: Sample,
 ) -> Response {
   database.write(request, caller, (state, tx) => {
-    trial = error.found(state.trials.get(feature))
+    trial = access.known_trial(state, feature)
     error.check(day <= time.date(tx.now), "that day hasn't begun yet in UTC", code: "future_day")
     http.json_of(200, view(day, metering.record_sample(edit state, feature, trial, day, sample)))
   })
@@ -61,7 +62,7 @@ fn record(
 
 fn delete(caller: Staff<Text>, request: Request, feature: Feature, day: time.Date) -> Response {
   database.write(request, caller, (state, _) => {
-    trial = error.found(state.trials.get(feature))
+    trial = access.known_trial(state, feature)
 
     // An earlier build may have kept the day's figures, and not its rows.
     if not state.usage.has((feature, day)) { fail error.not_found() }
@@ -72,7 +73,7 @@ fn delete(caller: Staff<Text>, request: Request, feature: Feature, day: time.Dat
 
 fn list(_: Staff<Text>, request: Request, feature: Feature, wanted: Paging) -> Page<UsageView> {
   database.read(request, state => {
-    if not state.trials.has(feature) { fail error.not_found() }
+    _ = access.known_trial(state, feature)
     rows = state.usage.all().under(feature).reversed()
     Page(rows.page(wanted.from, wanted.limit, ((_, day), measured) => view(day, measured)))
   })

@@ -36,7 +36,7 @@ pub fn view(state: State, id: Str, row: Enrollment) -> EnrollmentView {
   claim result.rate_ppm == if row.ending is none { rate_stored(state, row.feature, id) } else { 0 }
   claim result.owner is none
 
-  trial = state.trial_of(row)
+  trial = state.trial_of(row.feature)
   EnrollmentView {
     id,
     feature: row.feature,
