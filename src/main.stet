@@ -10,7 +10,7 @@
 // - A tiny sample makes a small site as large as a big one. `site.sizes_tell_sites_apart`.
 // - A throttle lets too much through on any day of the window, or cuts more than it must.
 //   throttle_rules.stet again. A change that can add use, free some, regroup sites or move the
-//   window isn't proved unless it calls `metering.choose_throttle`.
+//   window isn't proved unless it calls `budget.choose_throttle`.
 // - The throttle depends on the order in which different days' samples arrive. The claims in
 //   window.stet, and the model in fairness.tests.
 // - An owner deletes a sample, or a deletion changes another day's figures or another trial.
@@ -45,7 +45,7 @@ import server/members
 import server/rules
 import server/saved_state
 import server/saved_state_disk
-import ./metering
+import ./budget
 import ./routes/accounts
 import ./routes/checks
 import ./routes/enrollments
@@ -101,10 +101,7 @@ fn main() {
   with saved_state.Store = saved_state_disk.open(database, store_options) {
     members.add_admin_from_env("ADMIN_NAME", "ADMIN_PASSWORD", database)
     for feature in database.state().samples.all().keys() {
-      database.change(
-        rules.no_caller(),
-        (state, _) => metering.refresh_throttle(edit state, feature),
-      )
+      database.change(rules.no_caller(), (state, _) => budget.refresh_throttle(edit state, feature))
     }
 
     cores.each(config.core_count(port), _ => {

@@ -215,3 +215,18 @@ pub spec fn chooses_where_needed(before: State, after: State) -> Bool {
       and (has_same_use(before, after, feature) or is_chosen(after, feature))
   }
 }
+
+// The next three say which sizes and throttles a function leaves as they were.
+pub spec fn only_throttles_differ(after: State, before: State) -> Bool {
+  identical(after, State { ..before, site_sizes: after.site_sizes, throttles: after.throttles })
+}
+
+pub spec fn leaves_alone(feature: Str, after: State, before: State) -> Bool {
+  after.throttles.row(feature) == before.throttles.row(feature) and every id: Text {
+    size_stored(after, feature, id) == size_stored(before, feature, id)
+  }
+}
+
+pub spec fn only_changes(feature: Str, after: State, before: State) -> Bool {
+  every other: Text { other == feature or leaves_alone(other, after, before) }
+}

@@ -1,4 +1,4 @@
-// Why metering.stet may leave a throttle alone after an enrollment or a change to the suffix list.
+// Why budget.stet may leave a throttle alone after an enrollment or a change to the suffix list.
 part of site
 
 // `site_of` as a recursion, so that lemmas can go by induction.

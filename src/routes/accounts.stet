@@ -5,7 +5,7 @@ import server/http { Anyone, NoLimit, Request, Response, SignedIn, Staff }
 import server/members
 import server/verbs { Verbs }
 import ./limits
-import ../metering
+import ../budget
 import ../state { database, State, team_role }
 
 pub fn add_routes(edit router: http.Router<Text>) {
@@ -42,7 +42,7 @@ fn clean_up(edit state: State, member_id: Str, now: Moment) -> Bool {
   }
 
   state.withdraw_all(member_id, live.feature, now)
-  metering.choose_throttle(edit state, live.feature, state.trial_of(live.feature))
+  budget.choose_throttle(edit state, live.feature, state.trial_of(live.feature))
   true
 }
 

@@ -5,8 +5,8 @@ import json { Json }
 import server/http { Anyone }
 import server/verbs { Verbs }
 import ../host { Host }
-import ../metering
 import ../releases { Release }
+import ../site_sizes
 import ../state { database, State }
 import ../throttle_rules { rate_stored }
 import ../verdict { Bucket, decide, PageLoad, Verdict }
@@ -48,6 +48,7 @@ fn answer(state: State, id: Str, asked: Question) -> Answer {
     bucket: asked.bucket,
   }
 
-  reason = decide(state.trial_of(row.feature), row, metering.rate_of(state, row.feature, id), load)
+  reason =
+    decide(state.trial_of(row.feature), row, site_sizes.rate_of(state, row.feature, id), load)
   Answer { feature: row.feature, enabled: reason is :granted, reason }
 }

@@ -9,12 +9,13 @@ import ./refusals
 import ./turns
 import ./views { EnrollmentView, own_page, own_view, view }
 import ../access
+import ../budget
 import ../enrollment { Ending, Enrollment, first_span }
 import ../host { Host }
-import ../metering
 import ../releases { Release }
 import ../renewal { renewed_span }
 import ../scope { Kind, Scope }
+import ../site_sizes
 import ../state { database, State }
 import ../trial { Feature }
 
@@ -60,7 +61,7 @@ fn create(
     }
 
     (id, row) = (tx.new_id(), Enrollment { owner: tx.user_id, feature, scope, span })
-    metering.add_enrollment(edit state, id, row) catch refusal { fail refusals.to_error(refusal) }
+    budget.add_enrollment(edit state, id, row) catch refusal { fail refusals.to_error(refusal) }
     Created(view(state, id, row)).respond()
   })
 }
@@ -85,7 +86,7 @@ fn list_in_trial(
     Page(rows.page(wanted.from, wanted.limit, (id, row) => {
       EnrollmentView {
         ..view(state, id, row),
-        sampled_loads: metering.size_of(state, feature, id),
+        sampled_loads: site_sizes.size_of(state, feature, id),
         owner: row.owner,
       }
     }))
@@ -106,7 +107,7 @@ fn renew(caller: SignedIn<Text>, request: Request, id: Str) -> Response {
     }
 
     state.enrollments.put(id, row)
-    metering.make_room_for(edit state, id, row)
+    budget.make_room_for(edit state, id, row)
     http.json_of(200, view(state, id, row))
   })
 }
@@ -130,7 +131,7 @@ fn end(edit state: State, id: Str, take row: Enrollment, ending: Ending) -> Resp
   if row.is_live() {
     row.end(ending)
     state.enrollments.put(id, row)
-    metering.share_out(edit state, row)
+    budget.share_out(edit state, row)
   }
 
   http.json_of(200, view(state, id, row))

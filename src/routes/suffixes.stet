@@ -5,8 +5,8 @@ import server/http { Anyone, Request, Response, Staff }
 import server/verbs { Verbs }
 import ./limits
 import ./paging { Page, Paging }
+import ../budget
 import ../host { Host }
-import ../metering
 import ../state { database }
 
 pub fn add_routes(edit router: http.Router<Text>) {
@@ -34,7 +34,7 @@ fn add(caller: Staff<Text>, request: Request, suffix: Host) -> Response {
   database.write(request, caller, (state, tx) => {
     before = copy state.suffixes
     revoked_in = state.list_suffix(suffix, tx.now)
-    metering.regroup_sites(edit state, suffix, before, revoked_in)
+    budget.regroup_sites(edit state, suffix, before, revoked_in)
     http.json_of(200, Listed { suffix, revoked_enrollments: revoked_in.size })
   })
 }
@@ -43,7 +43,7 @@ fn remove(caller: Staff<Text>, request: Request, suffix: Host) -> Response {
   database.write(request, caller, (state, _) => {
     before = copy state.suffixes
     state.suffixes.remove(suffix)
-    metering.regroup_sites(edit state, suffix, before)
+    budget.regroup_sites(edit state, suffix, before)
     http.empty(204)
   })
 }

@@ -7,9 +7,9 @@ import server/verbs { Verbs }
 import ./limits
 import ./paging { Page, Paging }
 import ../access
-import ../metering
 import ../sample { million }
 import ../site { site_of }
+import ../site_sizes
 import ../state { database, names_in, State }
 import ../throttle { rate_for }
 import ../trial { Feature }
@@ -32,7 +32,7 @@ fn throttled_sites(state: State, feature: Str) -> Ranking {
   for entry in state.enrollments.all_with_key(it => it.feature, feature) {
     row = entry.value()
     if not row.is_live() { continue }
-    size = metering.stored_size(state, feature, entry.key())
+    size = site_sizes.stored_size(state, feature, entry.key())
     rate_ppm = rate_for(size.loads, throttle.allowance)
     if rate_ppm == million { continue }
 

@@ -6,7 +6,7 @@ import server/verbs { Verbs }
 import ./limits
 import ./paging { Page, Paging }
 import ../access
-import ../metering
+import ../budget
 import ../releases { Release, Span }
 import ../state { database }
 import ../trial { Ceiling, Description, Feature, Term, Trial, WindowDays }
@@ -116,7 +116,7 @@ fn change(
     }
 
     state.trials.put(feature, trial)
-    metering.choose_throttle(edit state, feature, trial)
+    budget.choose_throttle(edit state, feature, trial)
     http.json_of(200, TrialBody(feature, trial))
   })
 }

@@ -5,10 +5,10 @@ import ./paging { Page, Paging }
 import ../access
 import ../enrollment { Enrollment, Status }
 import ../host { Host }
-import ../metering
 import ../releases { Release }
 import ../renewal { Feedback }
 import ../scope { Kind }
+import ../site_sizes
 import ../state { State }
 import ../throttle_rules { rate_stored }
 
@@ -46,7 +46,7 @@ pub fn view(state: State, id: Str, row: Enrollment) -> EnrollmentView {
     last_release: min(row.span.last, trial.span.last),
     status: row.status(trial, state.current_release),
     has_feedback: state.has_feedback(id, row),
-    rate_ppm: if row.is_live() { metering.rate_of(state, row.feature, id) } else { 0 },
+    rate_ppm: if row.is_live() { site_sizes.rate_of(state, row.feature, id) } else { 0 },
   }
 }
 
