@@ -14,7 +14,7 @@ import ./throttle { Plan, plan }
 import ./throttle_rules {
   choices_carry_over, chooses_where_needed, has_same_use, has_true_sizes, is_chosen,
   is_planned_from, is_site_size, is_sound, leaves_alone, names_settle_sizes, only_changes,
-  only_throttles_differ, predicts_as_planned, size_stored,
+  only_throttles_differ, predicts_as_planned, stored_size_spec,
 }
 import ./trial { Trial }
 import ./trial_enrollments { grants }
@@ -70,7 +70,7 @@ pub fn add_enrollment(edit state: State, id: Str, row: Enrollment) {
 
   spec before = state
   state.enroll(id, row)
-  make_room_for(edit state, id, row)
+  fit_into_budget(edit state, id, row)
   prove every other: Text { other == row.feature or has_same_use(before, state, other) }
   prove is_chosen(state, row.feature) or covers_no_row(state, row.feature, row.scope)
   prove has_same_use(before, state, row.feature) or is_chosen(state, row.feature)
@@ -78,7 +78,7 @@ pub fn add_enrollment(edit state: State, id: Str, row: Enrollment) {
 
 // Fits a new or renewed enrollment into the budget, so that a large site doesn't have full use
 // until the next sample. Most sites aren't in the samples, and leave the throttle alone.
-pub fn make_room_for(edit state: State, id: Str, row: Enrollment) {
+pub fn fit_into_budget(edit state: State, id: Str, row: Enrollment) {
   proved require state.enrollments.row(id) == row
   claim only_throttles_differ(state, old state) and only_changes(row.feature, state, old state)
   claim every key: Text {
@@ -86,13 +86,14 @@ pub fn make_room_for(edit state: State, id: Str, row: Enrollment) {
         and one.is_live_in(row.feature)
         and state.samples.row(row.feature) is not none {
       is_site_size(
-        size_stored(state, row.feature, key),
+        stored_size_spec(state, row.feature, key),
         one.scope.host,
         window_of(state, row.feature),
         state.suffixes,
       )
         or (key != id
-          and size_stored(state, row.feature, key) == size_stored(old state, row.feature, key))
+          and stored_size_spec(state, row.feature, key)
+            == stored_size_spec(old state, row.feature, key))
     }
   }
 
@@ -102,7 +103,8 @@ pub fn make_room_for(edit state: State, id: Str, row: Enrollment) {
         and covers_no_row(state, row.feature, row.scope)
         and every key: Text {
           key == id
-            or size_stored(state, row.feature, key) == size_stored(old state, row.feature, key)
+            or stored_size_spec(state, row.feature, key)
+              == stored_size_spec(old state, row.feature, key)
         })
   }
 

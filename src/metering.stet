@@ -4,7 +4,7 @@ import ./budget { choose_throttle }
 import ./coverage { is_covered, measure, Usage }
 import ./sample { DaySample, Row, Sample }
 import ./state { State }
-import ./throttle_rules { chooses_where_needed, is_sound, only_changes, size_stored }
+import ./throttle_rules { chooses_where_needed, is_sound, only_changes, stored_size_spec }
 import ./trial { Trial }
 import ./trial_enrollments { grants }
 import ./window {
@@ -95,7 +95,7 @@ pub fn delete_sample(edit state: State, feature: Str, trial: Trial, day: time.Da
   claim if is_sound(old state) { chooses_where_needed(old state, state) }
   claim if state.samples.row(feature) is none {
     state.throttles.row(feature) is none
-      and every id: Text { size_stored(state, feature, id).loads == 0 }
+      and every id: Text { stored_size_spec(state, feature, id).loads == 0 }
   }
 
   was_before_window = is_before_window(state, feature, day)

@@ -1,10 +1,12 @@
 // Works out the size of each enrollment's site, stores it, and reads it and its rate back.
-import ./sample { DaySample, Loads }
+import ./sample { DaySample }
 import ./scope { Scope }
 import ./site { SiteSize, sizes_in }
 import ./state { names_in, State }
 import ./throttle { Rate, rate_for, unlimited }
-import ./throttle_rules { is_site_size, names_settle_sizes, only_changes, rate_stored, size_stored }
+import ./throttle_rules {
+  is_site_size, names_settle_sizes, only_changes, stored_rate_spec, stored_size_spec,
+}
 import ./trial_enrollments { from_each }
 
 // The size of each live enrollment's site, even if its trial now ends before it starts.
@@ -23,13 +25,22 @@ pub fn live_sizes(state: State, feature: Str, window: [DaySample]) -> Map<Scope,
 }
 
 pub fn stored_size(state: State, feature: Str, id: Str) -> SiteSize {
+  claim result == stored_size_spec(state, feature, id)
+
   state.site_sizes.get((feature, id)) else SiteSize {}
+}
+
+pub fn stored_rate(state: State, feature: Str, id: Str) -> Rate {
+  claim result == stored_rate_spec(state, feature, id)
+
+  allowance = state.throttles.get(feature)?.allowance else unlimited
+  rate_for(stored_size(state, feature, id).loads, allowance)
 }
 
 pub fn store_size(edit state: State, feature: Str, id: Str, size: SiteSize) {
   claim every other: Text {
-    size_stored(state, feature, other)
-      == if other == id { size } else { size_stored(old state, feature, other) }
+    stored_size_spec(state, feature, other)
+      == if other == id { size } else { stored_size_spec(old state, feature, other) }
   }
 
   claim only_changes(feature, state, old state)
@@ -58,32 +69,8 @@ pub fn store_sizes(edit state: State, feature: Str, sizes: Map<Scope, SiteSize>)
 
 spec fn is_sized(state: State, feature: Str, id: Str, sizes: Map<Scope, SiteSize>) -> Bool {
   if state.enrollments.row(id) is some(row) and sizes.get(row.scope) is some(size) {
-    size_stored(state, feature, id) == size
+    stored_size_spec(state, feature, id) == size
   } else {
     true
-  }
-}
-
-pub fn size_of(state: State, feature: Str, id: Str) -> Loads {
-  claim result == size_stored(state, feature, id).loads
-
-  stored_size(state, feature, id).loads
-}
-
-pub fn rate_of(state: State, feature: Str, id: Str) -> Rate {
-  claim result == rate_stored(state, feature, id)
-
-  rate_for(size_of(state, feature, id), state.throttles.get(feature)?.allowance else unlimited)
-}
-
-// Whatever is stored, no enrollment is throttled harder than a larger one in the same trial.
-pub proof fn larger_sites_are_throttled_first(
-  state: State,
-  feature: Text,
-  small: Text,
-  large: Text,
-) {
-  claim if size_of(state, feature, small) <= size_of(state, feature, large) {
-    rate_of(state, feature, small) >= rate_of(state, feature, large)
   }
 }

@@ -28,7 +28,8 @@ pub fn rate_for(size: Loads, allowance: Allowance) -> Rate {
   if size * million <= allowance { million } else { allowance / size }
 }
 
-pub proof fn small_sites_come_last(small: Loads, large: Loads, allowance: Allowance) {
+// This is just arithmetic. The rule on sites is `throttle_rules.small_sites_are_throttled_last`.
+pub proof fn rate_falls_as_size_grows(small: Loads, large: Loads, allowance: Allowance) {
   require small <= large
   claim rate_for(small, allowance) >= rate_for(large, allowance)
 }

@@ -41,17 +41,13 @@ pub spec fn has_true_sizes(state: State, feature: Str, suffixes: SuffixTable) ->
         and row.is_live_in(feature)
         and state.samples.row(feature) is not none {
       is_site_size(
-        size_stored(state, feature, id),
+        stored_size_spec(state, feature, id),
         row.scope.host,
         window_of(state, feature),
         suffixes,
       )
     }
   }
-}
-
-pub spec fn size_stored(state: State, feature: Str, id: Str) -> SiteSize {
-  state.site_sizes.row((feature, id)) else SiteSize {}
 }
 
 pub spec fn is_site_size(
@@ -66,16 +62,22 @@ pub spec fn is_site_size(
   }
 }
 
-pub spec fn allowance_stored(state: State, feature: Str) -> Allowance {
+// How claims read the tables. `stored_size` and `stored_rate` in site_sizes.stet are the code, and
+// are proved to agree.
+pub spec fn stored_size_spec(state: State, feature: Str, id: Str) -> SiteSize {
+  state.site_sizes.row((feature, id)) else SiteSize {}
+}
+
+pub spec fn stored_allowance_spec(state: State, feature: Str) -> Allowance {
   state.throttles.row(feature)?.allowance else unlimited
 }
 
-pub spec fn rate_stored(state: State, feature: Str, id: Str) -> Int {
-  rate_for(size_stored(state, feature, id).loads, allowance_stored(state, feature))
+pub spec fn stored_rate_spec(state: State, feature: Str, id: Str) -> Int {
+  rate_for(stored_size_spec(state, feature, id).loads, stored_allowance_spec(state, feature))
 }
 
-// However their owners divide their enrollments, no site has a lower rate than one that's as large.
-// So all of a site's live enrollments have one rate.
+// The brief's rule on small sites. However their owners divide their enrollments, no site has a
+// lower rate than one that's as large. So all of a site's live enrollments have one rate.
 pub proof fn small_sites_are_throttled_last(
   state: State,
   small_id: Text,
@@ -93,7 +95,8 @@ pub proof fn small_sites_are_throttled_last(
         or (is_size_in(small_size, small.scope.host, window_of(state, small.feature), suffixes)
           and is_size_in(large_size, large.scope.host, window_of(state, small.feature), suffixes)
           and small_size.loads <= large_size.loads)) {
-    rate_stored(state, small.feature, small_id) >= rate_stored(state, large.feature, large_id)
+    stored_rate_spec(state, small.feature, small_id)
+      >= stored_rate_spec(state, large.feature, large_id)
   }
 }
 
@@ -157,7 +160,7 @@ spec fn offer(
   allowance: Allowance,
 ) -> Int {
   if row.is_live_in(feature) and row.covers(trial, loads) {
-    rate_for(size_stored(state, feature, id).loads, allowance)
+    rate_for(stored_size_spec(state, feature, id).loads, allowance)
   } else {
     0
   }
@@ -166,7 +169,7 @@ spec fn offer(
 // Any higher allowance than the stored one would pass the budget.
 pub spec fn wastes_nothing(state: State, feature: Str) -> Bool {
   every higher: Allowance {
-    if higher > allowance_stored(state, feature) { not fits_budget(state, feature, higher) }
+    if higher > stored_allowance_spec(state, feature) { not fits_budget(state, feature, higher) }
   }
 }
 
@@ -180,7 +183,7 @@ spec fn has_same_terms(before: State, after: State, feature: Str) -> Bool {
 // The throttle is just what the window calls for.
 pub spec fn is_chosen(state: State, feature: Str) -> Bool {
   state.throttles.row(feature)?.day == state.samples.row(feature)?.day
-    and fits_budget(state, feature, allowance_stored(state, feature))
+    and fits_budget(state, feature, stored_allowance_spec(state, feature))
     and wastes_nothing(state, feature)
 }
 
@@ -201,7 +204,7 @@ spec fn keeps_use_of(one: State, other: State, feature: Str) -> Bool {
           other.enrollments.row(id) is some(kept)
             and kept.is_live_in(feature)
             and kept.covers(trial, loads)
-            and size_stored(other, feature, id) == size_stored(one, feature, id)
+            and stored_size_spec(other, feature, id) == stored_size_spec(one, feature, id)
         }
       }
     }
@@ -223,7 +226,7 @@ pub spec fn only_throttles_differ(after: State, before: State) -> Bool {
 
 pub spec fn leaves_alone(feature: Str, after: State, before: State) -> Bool {
   after.throttles.row(feature) == before.throttles.row(feature) and every id: Text {
-    size_stored(after, feature, id) == size_stored(before, feature, id)
+    stored_size_spec(after, feature, id) == stored_size_spec(before, feature, id)
   }
 }
 

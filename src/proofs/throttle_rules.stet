@@ -70,7 +70,7 @@ pub spec fn is_planned_from(
 ) -> Bool {
   (every id: Text {
     if state.enrollments.row(id) is some(row) and row.is_live_in(feature) {
-      sizes.get(row.scope) == size_stored(state, feature, id)
+      sizes.get(row.scope) == stored_size_spec(state, feature, id)
         and if row.grant_in(trial) is some(grant) { grants.has(grant) } else { true }
     }
   })

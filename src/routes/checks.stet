@@ -8,7 +8,7 @@ import ../host { Host }
 import ../releases { Release }
 import ../site_sizes
 import ../state { database, State }
-import ../throttle_rules { rate_stored }
+import ../throttle_rules { stored_rate_spec }
 import ../verdict { Bucket, decide, PageLoad, Verdict }
 
 pub fn add_routes(edit router: http.Router<Text>) { router.read("GET /check/:id", check_load) }
@@ -37,7 +37,7 @@ fn answer(state: State, id: Str, asked: Question) -> Answer {
         and row.scope.covers(asked.page, asked.script)
         and row.span.first <= asked.release <= row.span.last
         and asked.release <= trial.span.last
-        and asked.bucket < rate_stored(state, row.feature, id))
+        and asked.bucket < stored_rate_spec(state, row.feature, id))
   }
 
   row = error.found(state.enrollments.get(id))
@@ -49,6 +49,6 @@ fn answer(state: State, id: Str, asked: Question) -> Answer {
   }
 
   reason =
-    decide(state.trial_of(row.feature), row, site_sizes.rate_of(state, row.feature, id), load)
+    decide(state.trial_of(row.feature), row, site_sizes.stored_rate(state, row.feature, id), load)
   Answer { feature: row.feature, enabled: reason is :granted, reason }
 }

@@ -86,7 +86,7 @@ fn list_in_trial(
     Page(rows.page(wanted.from, wanted.limit, (id, row) => {
       EnrollmentView {
         ..view(state, id, row),
-        sampled_loads: site_sizes.size_of(state, feature, id),
+        sampled_loads: site_sizes.stored_size(state, feature, id).loads,
         owner: row.owner,
       }
     }))
@@ -107,7 +107,7 @@ fn renew(caller: SignedIn<Text>, request: Request, id: Str) -> Response {
     }
 
     state.enrollments.put(id, row)
-    budget.make_room_for(edit state, id, row)
+    budget.fit_into_budget(edit state, id, row)
     http.json_of(200, view(state, id, row))
   })
 }

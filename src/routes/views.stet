@@ -10,7 +10,7 @@ import ../renewal { Feedback }
 import ../scope { Kind }
 import ../site_sizes
 import ../state { State }
-import ../throttle_rules { rate_stored }
+import ../throttle_rules { stored_rate_spec }
 
 pub data EnrollmentView {
   id: Text,
@@ -33,7 +33,8 @@ pub data EnrollmentView {
 pub EnrollmentView is Json
 
 pub fn view(state: State, id: Str, row: Enrollment) -> EnrollmentView {
-  claim result.rate_ppm == if row.ending is none { rate_stored(state, row.feature, id) } else { 0 }
+  claim result.rate_ppm
+    == if row.ending is none { stored_rate_spec(state, row.feature, id) } else { 0 }
   claim result.owner is none
 
   trial = state.trial_of(row.feature)
@@ -46,7 +47,7 @@ pub fn view(state: State, id: Str, row: Enrollment) -> EnrollmentView {
     last_release: min(row.span.last, trial.span.last),
     status: row.status(trial, state.current_release),
     has_feedback: state.has_feedback(id, row),
-    rate_ppm: if row.is_live() { site_sizes.rate_of(state, row.feature, id) } else { 0 },
+    rate_ppm: if row.is_live() { site_sizes.stored_rate(state, row.feature, id) } else { 0 },
   }
 }
 
