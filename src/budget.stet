@@ -37,7 +37,7 @@ pub fn choose_throttle(edit state: State, feature: Str, trial: Trial) {
   sizes = live_sizes(state, feature, window)
   store_sizes(edit state, feature, sizes)
 
-  live = grants(state, feature, trial, row => row.is_live())
+  live = grants(state, feature, trial, enrollment => enrollment.is_live())
   Plan { allowance, days } = plan(window, live, sizes, trial.ceiling)
   expected_ppm = days.map(day => day.expected_ppm).max() else panic("the window has a day")
   next = Throttle { day: window[0].day, allowance, expected_ppm, days }
@@ -52,8 +52,8 @@ fn has_row(state: State, feature: Str, is_wanted: fn(Row) -> Bool) -> Bool {
 }
 
 spec fn covers_no_row(state: State, feature: Str, one: Scope) -> Bool {
-  every loads: Row {
-    if is_sampled(loads, window_of(state, feature)) { not one.covers(loads.page, loads.scripts) }
+  every row: Row {
+    if is_sampled(row, window_of(state, feature)) { not one.covers(row.page, row.scripts) }
   }
 }
 
@@ -64,71 +64,77 @@ spec fn covers_no_suffix(state: State, one: Scope) -> Bool {
 }
 
 // Enrolls, and fits the enrollment into its trial's budget.
-pub fn add_enrollment(edit state: State, id: Str, row: Enrollment) {
-  require Str(row.scope.host).has('.')
+pub fn add_enrollment(edit state: State, id: Str, enrollment: Enrollment) {
+  require Str(enrollment.scope.host).has('.')
   claim if succeeds and is_sound(old state) { chooses_where_needed(old state, state) }
 
   spec before = state
-  state.enroll(id, row)
-  fit_into_budget(edit state, id, row)
-  prove every other: Text { other == row.feature or has_same_use(before, state, other) }
-  prove is_chosen(state, row.feature) or covers_no_row(state, row.feature, row.scope)
-  prove has_same_use(before, state, row.feature) or is_chosen(state, row.feature)
+  state.enroll(id, enrollment)
+  fit_into_budget(edit state, id, enrollment)
+  prove every other: Text {
+    other == enrollment.feature or has_same_use(before, state, other)
+  }
+
+  prove is_chosen(state, enrollment.feature)
+    or covers_no_row(state, enrollment.feature, enrollment.scope)
+  prove has_same_use(before, state, enrollment.feature) or is_chosen(state, enrollment.feature)
 }
 
 // Fits a new or renewed enrollment into the budget, so that a large site doesn't have full use
 // until the next sample. Most sites aren't in the samples, and leave the throttle alone.
-pub fn fit_into_budget(edit state: State, id: Str, row: Enrollment) {
-  proved require state.enrollments.row(id) == row
-  claim only_throttles_differ(state, old state) and only_changes(row.feature, state, old state)
+pub fn fit_into_budget(edit state: State, id: Str, enrollment: Enrollment) {
+  proved require state.enrollments.row(id) == enrollment
+  claim only_throttles_differ(state, old state)
+    and only_changes(enrollment.feature, state, old state)
   claim every key: Text {
     if state.enrollments.row(key) is some(one)
-        and one.is_live_in(row.feature)
-        and state.samples.row(row.feature) is not none {
+        and one.is_live_in(enrollment.feature)
+        and state.samples.row(enrollment.feature) is not none {
       is_site_size(
-        stored_size_spec(state, row.feature, key),
+        stored_size_spec(state, enrollment.feature, key),
         one.scope.host,
-        window_of(state, row.feature),
+        window_of(state, enrollment.feature),
         state.suffixes,
       )
         or (key != id
-          and stored_size_spec(state, row.feature, key)
-            == stored_size_spec(old state, row.feature, key))
+          and stored_size_spec(state, enrollment.feature, key)
+            == stored_size_spec(old state, enrollment.feature, key))
     }
   }
 
-  claim if Str(row.scope.host).has('.') and covers_no_suffix(state, row.scope) {
-    is_chosen(state, row.feature)
-      or (state.throttles.row(row.feature) == (old state).throttles.row(row.feature)
-        and covers_no_row(state, row.feature, row.scope)
+  claim if Str(enrollment.scope.host).has('.') and covers_no_suffix(state, enrollment.scope) {
+    is_chosen(state, enrollment.feature)
+      or (state.throttles.row(enrollment.feature) == (old state).throttles.row(enrollment.feature)
+        and covers_no_row(state, enrollment.feature, enrollment.scope)
         and every key: Text {
           key == id
-            or stored_size_spec(state, row.feature, key)
-              == stored_size_spec(old state, row.feature, key)
+            or stored_size_spec(state, enrollment.feature, key)
+              == stored_size_spec(old state, enrollment.feature, key)
         })
   }
 
+  Enrollment { feature, scope, .. } = enrollment
   suffixes = names_in(state.suffixes)
-  own_site = site_of(row.scope.host, suffixes)
-  if has_row(state, row.feature, loads => is_in_site(loads, own_site, suffixes)) {
-    choose_throttle(edit state, row.feature, state.trial_of(row.feature))
+  own_site = site_of(scope.host, suffixes)
+  if has_row(state, feature, row => is_in_site(row, own_site, suffixes)) {
+    choose_throttle(edit state, feature, state.trial_of(feature))
   } else {
-    spec window = window_of(state, row.feature)
+    spec window = window_of(state, feature)
     proof names_settle_sizes(window, state.suffixes, suffixes)
-    prove every day in window { site_size(row.scope.host, day.sample.rows, suffixes) == 0 }
-    prove window.is_empty() or is_size_in(SiteSize {}, row.scope.host, window, suffixes)
+    prove every day in window { site_size(scope.host, day.sample.rows, suffixes) == 0 }
+    prove window.is_empty() or is_size_in(SiteSize {}, scope.host, window, suffixes)
     prove every day in window {
-      every loads in day.sample.rows {
-        if Str(row.scope.host).has('.') and covers_no_suffix(state, row.scope) {
-          not row.scope.covers(loads.page, loads.scripts)
+      every row in day.sample.rows {
+        if Str(scope.host).has('.') and covers_no_suffix(state, scope) {
+          not scope.covers(row.page, row.scripts)
         }
       }
     } by {
-      covered_loads_are_in_site(row.scope, loads, suffixes)
+      covered_loads_are_in_site(scope, row, suffixes)
     }
 
     // This saves nothing, but a proof doesn't know that a new id has no size yet.
-    store_size(edit state, row.feature, id, SiteSize {})
+    store_size(edit state, feature, id, SiteSize {})
   }
 }
 
@@ -138,7 +144,7 @@ pub fn share_out(edit state: State, ended: Enrollment) {
   claim (has_true_sizes(state, ended.feature, state.suffixes) and is_chosen(state, ended.feature))
     or (identical(state, old state) and covers_no_row(state, ended.feature, ended.scope))
 
-  if has_row(state, ended.feature, loads => ended.scope.covers(loads.page, loads.scripts)) {
+  if has_row(state, ended.feature, row => ended.scope.covers(row.page, row.scripts)) {
     choose_throttle(edit state, ended.feature, state.trial_of(ended.feature))
   }
 }

@@ -92,10 +92,10 @@ pub fn Enrollment.span_in(self, trial: Trial) -> Span? {
 }
 
 // Whether a sample's row is of its pages or scripts, in a release that both it and its trial have.
-pub spec fn Enrollment.covers(self, trial: Trial, loads: Row) -> Bool {
-  @scope.covers(loads.page, loads.scripts)
-    and @span.first <= loads.release <= @span.last
-    and loads.release <= trial.span.last
+pub spec fn Enrollment.covers(self, trial: Trial, row: Row) -> Bool {
+  @scope.covers(row.page, row.scripts)
+    and @span.first <= row.release <= @span.last
+    and row.release <= trial.span.last
 }
 
 pub fn Enrollment.grant_in(self, trial: Trial) -> Grant? {

@@ -2,7 +2,7 @@
 // prove these, so a route that gives releases away isn't proved. None of it runs.
 import ./enrollment { Enrollment }
 import ./host { Host }
-import ./site { order_changes_no_sites, site_of, Suffixes }
+import ./site { grouping_ignores_order, site_of, Suffixes }
 import ./state { are_names_in, State, SuffixTable }
 
 pub spec fn share_a_site(one: Host, other: Host, suffixes: SuffixTable) -> Bool {
@@ -92,7 +92,7 @@ pub proof fn names_settle_sites(suffixes: SuffixTable, names: Suffixes) {
           and site_of(other, others) == site_of(other, names)
       }
     } by {
-      order_changes_no_sites(names, others)
+      grouping_ignores_order(names, others)
     }
   }
 }

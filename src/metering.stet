@@ -11,13 +11,13 @@ import ./window {
   forget_sample, is_before_window, is_filed, is_kept, keep_sample, keeps_other_days, saved_on,
 }
 
-// Whether the loads are covered by some enrollment in the trial that hadn't ended before that day.
-spec fn is_counted(state: State, feature: Str, trial: Trial, day: time.Date, loads: Row) -> Bool {
+// Whether the row is covered by some enrollment in the trial that hadn't ended before that day.
+spec fn is_counted(state: State, feature: Str, trial: Trial, day: time.Date, row: Row) -> Bool {
   any id: Text {
-    state.enrollments.row(id) is some(row)
-      and row.feature == feature
-      and not (row.ending is some(ending) and time.date(ending.at) < day)
-      and row.covers(trial, loads)
+    state.enrollments.row(id) is some(enrollment)
+      and enrollment.feature == feature
+      and not (enrollment.ending is some(ending) and time.date(ending.at) < day)
+      and enrollment.covers(trial, row)
   }
 }
 
@@ -34,7 +34,7 @@ fn usage_on(state: State, feature: Str, trial: Trial, day: time.Date, sample: Sa
     0
   })
 
-  counted = grants(state, feature, trial, row => not row.ended_before(day))
+  counted = grants(state, feature, trial, enrollment => not enrollment.ended_before(day))
   prove every row in sample.rows {
     if is_covered(row, counted) { is_counted(state, feature, trial, day, row) }
   }

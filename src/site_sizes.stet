@@ -12,13 +12,15 @@ import ./trial_enrollments { from_each }
 // The size of each live enrollment's site, even if its trial now ends before it starts.
 pub fn live_sizes(state: State, feature: Str, window: [DaySample]) -> Map<Scope, SiteSize> {
   claim every id: Text {
-    if state.enrollments.row(id) is some(row) and row.feature == feature and row.is_live() {
-      result.get(row.scope) is some(size)
-        and is_site_size(size, row.scope.host, window, state.suffixes)
+    if state.enrollments.row(id) is some(enrollment)
+        and enrollment.feature == feature
+        and enrollment.is_live() {
+      result.get(enrollment.scope) is some(size)
+        and is_site_size(size, enrollment.scope.host, window, state.suffixes)
     }
   }
 
-  scopes = from_each(state, feature, row => if row.is_live() { row.scope } else { none })
+  scopes = from_each(state, feature, it => if it.is_live() { it.scope } else { none })
   suffixes = names_in(state.suffixes)
   proof names_settle_sizes(window, state.suffixes, suffixes)
   sizes_in(window, scopes, suffixes)
@@ -62,13 +64,13 @@ pub fn store_sizes(edit state: State, feature: Str, sizes: Map<Scope, SiteSize>)
   for at, id in ids {
     invariant every done in ids[..at] { is_sized(state, feature, done, sizes) }
 
-    row = state.enrollments.get(id) else panic("the index has only ids of rows")
-    if sizes.get(row.scope) is some(size) { store_size(edit state, feature, id, size) }
+    enrollment = state.enrollments.get(id) else panic("the index has only ids of rows")
+    if sizes.get(enrollment.scope) is some(size) { store_size(edit state, feature, id, size) }
   }
 }
 
 spec fn is_sized(state: State, feature: Str, id: Str, sizes: Map<Scope, SiteSize>) -> Bool {
-  if state.enrollments.row(id) is some(row) and sizes.get(row.scope) is some(size) {
+  if state.enrollments.row(id) is some(enrollment) and sizes.get(enrollment.scope) is some(size) {
     stored_size_spec(state, feature, id) == size
   } else {
     true

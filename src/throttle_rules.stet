@@ -8,7 +8,7 @@ import ./enrollment { Enrollment }
 import ./host { Host }
 import ./sample { DaySample, Row }
 import ./scope { Scope }
-import ./site { is_size_in, order_changes_no_size, SiteSize, Suffixes }
+import ./site { daily_counts_ignore_order, is_size_in, SiteSize, Suffixes }
 import ./state { are_names_in, State, SuffixTable }
 import ./throttle { Allowance, best_rate, loads_let_through, rate_for, unlimited }
 import ./trial { Trial }
@@ -22,8 +22,8 @@ pub spec fn is_sound(state: State) -> Bool {
 
 spec fn is_well_formed(state: State) -> Bool {
   (every id: Text {
-    if state.enrollments.row(id) is some(row) and row.ending is none {
-      Str(row.scope.host).has('.')
+    if state.enrollments.row(id) is some(enrollment) and enrollment.ending is none {
+      Str(enrollment.scope.host).has('.')
     }
   })
     and every feature: Text {
@@ -37,12 +37,12 @@ pub proof fn new_state_is_sound() { claim is_sound(State {}) }
 // The size that's stored for each live enrollment is its site's, in the trial's window.
 pub spec fn has_true_sizes(state: State, feature: Str, suffixes: SuffixTable) -> Bool {
   every id: Text {
-    if state.enrollments.row(id) is some(row)
-        and row.is_live_in(feature)
+    if state.enrollments.row(id) is some(enrollment)
+        and enrollment.is_live_in(feature)
         and state.samples.row(feature) is not none {
       is_site_size(
         stored_size_spec(state, feature, id),
-        row.scope.host,
+        enrollment.scope.host,
         window_of(state, feature),
         suffixes,
       )
@@ -120,8 +120,8 @@ spec fn predicted_use(
   allowance: Allowance,
 ) -> Int {
   opaque
-  rows.sum(loads => {
-    (loads.used + loads.throttled) * best_in(state, feature, trial, loads, allowance)
+  rows.sum(row => {
+    (row.used + row.throttled) * best_in(state, feature, trial, row, allowance)
   })
 }
 
@@ -130,36 +130,36 @@ spec fn best_offer(
   entries: [(Text, Enrollment)],
   feature: Str,
   trial: Trial,
-  loads: Row,
+  row: Row,
   allowance: Allowance,
 ) -> Int {
   claim result >= 0
-  claim every (id, row) in entries {
-    offer(state, id, row, feature, trial, loads, allowance) <= result
+  claim every (id, enrollment) in entries {
+    offer(state, id, enrollment, feature, trial, row, allowance) <= result
   }
 
-  claim result == 0 or any (id, row) in entries {
-    offer(state, id, row, feature, trial, loads, allowance) == result
+  claim result == 0 or any (id, enrollment) in entries {
+    offer(state, id, enrollment, feature, trial, row, allowance) == result
   }
 
   (last_id, last) = entries.last() else return 0
   max(
-    offer(state, last_id, last, feature, trial, loads, allowance),
-    best_offer(state, entries[..entries.size - 1], feature, trial, loads, allowance),
+    offer(state, last_id, last, feature, trial, row, allowance),
+    best_offer(state, entries[..entries.size - 1], feature, trial, row, allowance),
   )
 }
 
-// The rate that one enrollment gives to these loads.
+// The rate that one enrollment gives to a row's loads.
 spec fn offer(
   state: State,
   id: Str,
-  row: Enrollment,
+  enrollment: Enrollment,
   feature: Str,
   trial: Trial,
-  loads: Row,
+  row: Row,
   allowance: Allowance,
 ) -> Int {
-  if row.is_live_in(feature) and row.covers(trial, loads) {
+  if enrollment.is_live_in(feature) and enrollment.covers(trial, row) {
     rate_for(stored_size_spec(state, feature, id).loads, allowance)
   } else {
     0
@@ -196,14 +196,14 @@ pub spec fn has_same_use(before: State, after: State, feature: Str) -> Bool {
 
 spec fn keeps_use_of(one: State, other: State, feature: Str) -> Bool {
   every id: Text {
-    if one.enrollments.row(id) is some(row)
-        and row.is_live_in(feature)
+    if one.enrollments.row(id) is some(enrollment)
+        and enrollment.is_live_in(feature)
         and one.trials.row(feature) is some(trial) {
-      every loads: Row {
-        if is_sampled(loads, window_of(one, feature)) and row.covers(trial, loads) {
+      every row: Row {
+        if is_sampled(row, window_of(one, feature)) and enrollment.covers(trial, row) {
           other.enrollments.row(id) is some(kept)
             and kept.is_live_in(feature)
-            and kept.covers(trial, loads)
+            and kept.covers(trial, row)
             and stored_size_spec(other, feature, id) == stored_size_spec(one, feature, id)
         }
       }

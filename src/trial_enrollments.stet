@@ -11,24 +11,24 @@ pub fn grants(
   counts: fn(Enrollment) -> Bool,
 ) -> List<Grant> {
   claim every id: Text {
-    if state.enrollments.row(id) is some(row)
-        and row.feature == feature
-        and counts(row)
-        and row.grant_in(trial) is some(grant) {
+    if state.enrollments.row(id) is some(enrollment)
+        and enrollment.feature == feature
+        and counts(enrollment)
+        and enrollment.grant_in(trial) is some(grant) {
       result.has(grant)
     }
   }
 
   claim every grant in result {
     any id: Text {
-      state.enrollments.row(id) is some(row)
-        and row.feature == feature
-        and counts(row)
-        and row.grant_in(trial) == grant
+      state.enrollments.row(id) is some(enrollment)
+        and enrollment.feature == feature
+        and counts(enrollment)
+        and enrollment.grant_in(trial) == grant
     }
   }
 
-  from_each(state, feature, row => if counts(row) { row.grant_in(trial) } else { none })
+  from_each(state, feature, it => if counts(it) { it.grant_in(trial) } else { none })
 }
 
 // Like `filter_map` on a trial's enrollments, without first copying them all.

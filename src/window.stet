@@ -261,10 +261,10 @@ pub spec fn window_of(state: State, feature: Str) -> [DaySample] {
   ending_with(latest, state.earlier_samples, feature, days_of(state, feature))
 }
 
-// Whether these loads are in any of the window's samples.
-pub spec fn is_sampled(loads: Row, window: [DaySample]) -> Bool {
+// Whether the row is in any of the window's samples.
+pub spec fn is_sampled(row: Row, window: [DaySample]) -> Bool {
   any day in window {
-    any row in day.sample.rows { identical(row, loads) }
+    any sampled in day.sample.rows { identical(sampled, row) }
   }
 }
 

@@ -109,23 +109,24 @@ proof fn stays_in_or_out(row: Row, host: Host, suffix: Host, before: Suffixes, a
   }
 }
 
-proof fn order_changes_no_site(name: Str, one: Suffixes, other: Suffixes) {
+// To a proof, sets with the same names in another order are different values. These three say that
+// the order of the suffixes makes no difference, and each rests on the one before.
+proof fn site_from_ignores_order(name: Str, one: Suffixes, other: Suffixes) {
   decreases name.size
   require every suffix: Text { one.has(suffix) == other.has(suffix) }
   claim site_from(name, one) == site_from(name, other)
 
-  if name.cut('.').1 is some(parent) { order_changes_no_site(parent, one, other) }
+  if name.cut('.').1 is some(parent) { site_from_ignores_order(parent, one, other) }
 }
 
-// To a proof, sets with the same names in another order are different values.
-pub proof fn order_changes_no_sites(one: Suffixes, other: Suffixes) {
+pub proof fn grouping_ignores_order(one: Suffixes, other: Suffixes) {
   require every suffix: Text { one.has(suffix) == other.has(suffix) }
   claim every name: Host { site_of(name, one) == site_of(name, other) } by {
-    order_changes_no_site(Str(name), one, other)
+    site_from_ignores_order(Str(name), one, other)
   }
 }
 
-pub proof fn order_changes_no_size(
+pub proof fn daily_counts_ignore_order(
   host: Host,
   window: [DaySample],
   one: Suffixes,
@@ -136,5 +137,5 @@ pub proof fn order_changes_no_size(
     site_size(host, day.sample.rows, one) == site_size(host, day.sample.rows, other)
   }
 
-  order_changes_no_sites(one, other)
+  grouping_ignores_order(one, other)
 }

@@ -13,27 +13,27 @@ pub proof fn names_settle_sizes(window: [DaySample], suffixes: SuffixTable, name
         is_size_in(size, host, window, others) == is_size_in(size, host, window, names)
       }
     } by {
-      order_changes_no_size(host, window, names, others)
+      daily_counts_ignore_order(host, window, names, others)
     }
   }
 }
 
-spec fn best_in(state: State, feature: Str, trial: Trial, loads: Row, allowance: Allowance) -> Int {
+spec fn best_in(state: State, feature: Str, trial: Trial, row: Row, allowance: Allowance) -> Int {
   opaque
 
   claim result >= 0
   claim every id: Text {
-    if state.enrollments.row(id) is some(row) {
-      offer(state, id, row, feature, trial, loads, allowance) <= result
+    if state.enrollments.row(id) is some(enrollment) {
+      offer(state, id, enrollment, feature, trial, row, allowance) <= result
     }
   }
 
   claim result == 0 or any id: Text {
-    state.enrollments.row(id) is some(row)
-      and offer(state, id, row, feature, trial, loads, allowance) == result
+    state.enrollments.row(id) is some(enrollment)
+      and offer(state, id, enrollment, feature, trial, row, allowance) == result
   }
 
-  best_offer(state, state.enrollments.entries(), feature, trial, loads, allowance)
+  best_offer(state, state.enrollments.entries(), feature, trial, row, allowance)
 }
 
 // The stored enrollments and sizes predict what `throttle.plan` did from its own.
@@ -52,11 +52,11 @@ pub proof fn predicts_as_planned(
         == day.sample.rows.sum(row => loads_let_through(row, grants, sizes, allowance))
     }
   } by {
-    prove every loads in day.sample.rows {
-      (loads.used + loads.throttled) * best_in(state, feature, trial, loads, allowance)
-        == loads_let_through(loads, grants, sizes, allowance)
+    prove every row in day.sample.rows {
+      (row.used + row.throttled) * best_in(state, feature, trial, row, allowance)
+        == loads_let_through(row, grants, sizes, allowance)
     } by {
-      offers_as_planned(state, feature, trial, loads, allowance, grants, sizes)
+      offers_as_planned(state, feature, trial, row, allowance, grants, sizes)
     }
   }
 }
@@ -69,16 +69,16 @@ pub spec fn is_planned_from(
   sizes: Map<Scope, SiteSize>,
 ) -> Bool {
   (every id: Text {
-    if state.enrollments.row(id) is some(row) and row.is_live_in(feature) {
-      sizes.get(row.scope) == stored_size_spec(state, feature, id)
-        and if row.grant_in(trial) is some(grant) { grants.has(grant) } else { true }
+    if state.enrollments.row(id) is some(enrollment) and enrollment.is_live_in(feature) {
+      sizes.get(enrollment.scope) == stored_size_spec(state, feature, id)
+        and if enrollment.grant_in(trial) is some(grant) { grants.has(grant) } else { true }
     }
   })
     and every grant in grants {
       any id: Text {
-        state.enrollments.row(id) is some(row)
-          and row.is_live_in(feature)
-          and row.grant_in(trial) == grant
+        state.enrollments.row(id) is some(enrollment)
+          and enrollment.is_live_in(feature)
+          and enrollment.grant_in(trial) == grant
       }
     }
 }
@@ -87,14 +87,13 @@ proof fn offers_as_planned(
   state: State,
   feature: Str,
   trial: Trial,
-  loads: Row,
+  row: Row,
   allowance: Allowance,
   grants: [Grant],
   sizes: Map<Scope, SiteSize>,
 ) {
   require is_planned_from(state, feature, trial, grants, sizes)
-  claim best_in(state, feature, trial, loads, allowance)
-    == best_rate(loads, grants, sizes, allowance)
+  claim best_in(state, feature, trial, row, allowance) == best_rate(row, grants, sizes, allowance)
 }
 
 proof fn budget_carries_over(before: State, after: State, feature: Text, allowance: Allowance) {
@@ -106,9 +105,9 @@ proof fn budget_carries_over(before: State, after: State, feature: Text, allowan
       predicted_use(after, feature, trial, day.sample.rows, allowance)
         == predicted_use(before, feature, trial, day.sample.rows, allowance)
     } by {
-      prove every loads in day.sample.rows {
-        best_in(after, feature, trial, loads, allowance)
-          == best_in(before, feature, trial, loads, allowance)
+      prove every row in day.sample.rows {
+        best_in(after, feature, trial, row, allowance)
+          == best_in(before, feature, trial, row, allowance)
       }
     }
   }
