@@ -3,17 +3,18 @@ import server/scenarios { TestClient, becomes_true, kill, start }
 import ./fixtures { row_of }
 import ./sample { million, Row }
 import ./scenes {
-  ask, column, enroll, give_feedback, open_trial, send_sample, set_release, sign_up, with_trial,
+  ask, enroll, give_feedback, open_trial, send_sample, set_release, sign_up, with_trial,
 }
+import ./window_scenes { rates, sizes, throttle }
 
-fn percents(team: TestClient) -> List<Int> { column(team, "rate_ppm").map(rate => rate / 10_000) }
+fn percents(team: TestClient) -> List<Int> { rates(team).map(rate => rate / 10_000) }
 
 test "a large site is throttled for as long as it asks for too much" with scenarios {
   with_trial((team, ann) => {
     big = enroll(ann, "host", "big.com").text_at("id")
     small = enroll(ann, "host", "small.com").text_at("id")
     _ = send_sample(team, "2027-02-25", [row_of("big.com", 6000), row_of("small.com", 1000)])
-    expect team.get("/trials/portals/throttle").body
+    expect throttle(team).body
       == `{"day":"2027-02-25","full_use_up_to":3000,"expected_share_ppm":4000,"days":[{"day":"2027-02-25","expected_share_ppm":4000}]}`
     expect ask(big, "big.com", 120, 499_999) == "granted"
     expect ask(big, "big.com", 120, 500_000) == "throttled"
@@ -74,7 +75,7 @@ test "however an enrollment ends, what it frees is shared out at once" with scen
     }
 
     expect ask(small, "small.com", 120, 999_999) == "granted"
-    expect team.get("/trials/portals/throttle").body
+    expect throttle(team).body
       == `{"day":"2027-02-28","full_use_up_to":null,"expected_share_ppm":3000,"days":[{"day":"2027-02-28","expected_share_ppm":3000}]}`
   })
 }
@@ -88,13 +89,13 @@ test "closing an account frees what it used in every trial, even across a crash"
       _ = enroll(ann, "host", "a.com", feature)
       for kind in ["host", "domain"] { _ = enroll(eve, kind, "b.com", feature) }
       _ = send_sample(team, "2027-02-28", [row_of("a.com", 4000), row_of("b.com", 4000)], feature)
-      expect column(team, "rate_ppm", feature) == [500_000, 500_000, 500_000]
+      expect rates(team, feature) == [500_000, 500_000, 500_000]
     }
 
     expect eve.delete("/me").status() == 204
     kill()
     start([])
-    expect becomes_true(1m, () => features.all(it => column(team, "rate_ppm", it) == [million]))
+    expect becomes_true(1m, () => features.all(it => rates(team, it) == [million]))
   })
 }
 
@@ -142,9 +143,9 @@ test "a large site with several hosts is throttled before a small one" with scen
     for name in ["big.com", "small.com"] { _ = enroll(ann, "domain", name) }
     expect send_sample(team, "2027-02-28", big_and_small()).int_at("share_ppm") == 4500
 
-    expect column(team, "rate_ppm") == [833_333, 833_333, 833_333, 833_333, million]
-    expect column(team, "sampled_loads") == [3000, 3000, 3000, 3000, 1500]
-    expect team.get("/trials/portals/throttle").body
+    expect rates(team) == [833_333, 833_333, 833_333, 833_333, million]
+    expect sizes(team) == [3000, 3000, 3000, 3000, 1500]
+    expect throttle(team).body
       == `{"day":"2027-02-28","full_use_up_to":2500,"expected_share_ppm":4000,"days":[{"day":"2027-02-28","expected_share_ppm":4000}]}`
     expect ask(ids[1], "m.big.com", 120, 833_332) == "granted"
     expect ask(ids[1], "m.big.com", 120, 833_333) == "throttled"
@@ -156,7 +157,7 @@ test "a site's hosts have one rate, whoever enrolled them" with scenarios {
     for i, name in big_hosts { _ = enroll(sign_up("owner{i}"), "host", name) }
     _ = enroll(ann, "domain", "small.com")
     _ = send_sample(team, "2027-02-28", big_and_small())
-    expect column(team, "rate_ppm") == [833_333, 833_333, 833_333, million]
+    expect rates(team) == [833_333, 833_333, 833_333, million]
   })
 }
 
@@ -170,8 +171,8 @@ test "a site's pages and scripts add up, and a load with both counts once" with 
       row_of("other.org", 4000, ["cdn.big.com"]),
       row_of("small.com", 1500),
     ])
-    expect column(team, "sampled_loads") == [5000, 5000, 1500]
-    expect column(team, "rate_ppm") == [500_000, 500_000, million]
+    expect sizes(team) == [5000, 5000, 1500]
+    expect rates(team) == [500_000, 500_000, million]
   })
 }
 
@@ -184,15 +185,15 @@ test "a throttled site's pages get the feature through small sites' scripts" wit
     rows = scripts.map(name => row_of("big.com", 150, [name])) + [row_of("mid.com", 2000)]
     _ = send_sample(team, "2027-02-28", rows)
 
-    expect column(team, "sampled_loads")[0] == 3000
-    expect column(team, "rate_ppm") == [333_333, 500_000] + List.filled(20, million)
-    expect team.get("/trials/portals/throttle").int_at("expected_share_ppm") == 4000
+    expect sizes(team)[0] == 3000
+    expect rates(team) == [333_333, 500_000] + List.filled(20, million)
+    expect throttle(team).int_at("expected_share_ppm") == 4000
     question = "page=big.com&script=c0.pages.net&release=120&bucket=999999"
     expect ann.get("/check/{ids[0]}?{question}").text_at("reason") == "granted"
 
     // README.md suggests this.
     for id in ids { _ = team.post("/enrollments/{id}/revoke", "") }
-    expect column(team, "rate_ppm")[..2] == [666_666, million]
+    expect rates(team)[..2] == [666_666, million]
   })
 }
 
@@ -203,8 +204,8 @@ test "hosts that aren't enrolled count toward a site's size, but not the share" 
     rows = [row_of("shop.big.com", 2000), row_of("www.big.com", 6000), row_of("small.com", 3000)]
     usage = send_sample(team, "2027-02-28", rows)
     expect usage.int_at("uncovered") == 6000 and usage.int_at("share_ppm") == 5000
-    expect column(team, "sampled_loads") == [8000, 3000]
-    expect column(team, "rate_ppm") == [500_000, million]
+    expect sizes(team) == [8000, 3000]
+    expect rates(team) == [500_000, million]
 
     // A host that the sample didn't see has its site's rate from the start.
     expect enroll(ann, "host", "new.big.com").int_at("rate_ppm") == 500_000
@@ -218,7 +219,7 @@ test "an enrollment has its site's rate even if the trial now ends before it sta
     _ = enroll(sign_up("bo"), "host", "m.big.com", first_release: 124)
     _ = team.patch("/trials/portals", `{"last_release":123}`)
     _ = send_sample(team, "2027-02-28", [row_of("www.big.com", 8000)])
-    expect column(team, "rate_ppm") == [500_000, 500_000]
+    expect rates(team) == [500_000, 500_000]
   })
 }
 
@@ -231,19 +232,17 @@ test "removing or listing a suffix regroups sites at once, in every trial" with 
     for feature in features {
       for name in ["u.pages.io", "v.pages.io"] { _ = enroll(ann, "host", name, feature) }
       _ = send_sample(team, "2027-02-28", rows, feature)
-      expect column(team, "rate_ppm", feature) == [500_000, million]
+      expect rates(team, feature) == [500_000, million]
     }
 
     _ = team.delete("/suffixes/pages.io")
     for feature in features {
-      expect column(team, "sampled_loads", feature) == [7000, 7000]
-      expect column(team, "rate_ppm", feature) == [571_428, 571_428]
+      expect sizes(team, feature) == [7000, 7000]
+      expect rates(team, feature) == [571_428, 571_428]
     }
 
     _ = team.put("/suffixes/pages.io", "")
-    for feature in features {
-      expect column(team, "rate_ppm", feature) == [500_000, million]
-    }
+    for feature in features { expect rates(team, feature) == [500_000, million] }
   })
 }
 
@@ -257,8 +256,8 @@ test "the longest suffix decides a host's site" with scenarios {
     ]
     for row in rows { _ = enroll(ann, "host", Str(row.page)) }
     _ = send_sample(team, "2027-02-28", rows)
-    expect column(team, "sampled_loads") == [4000, 4000, 1000]
-    expect column(team, "rate_ppm") == [750_000, 750_000, million]
+    expect sizes(team) == [4000, 4000, 1000]
+    expect rates(team) == [750_000, 750_000, million]
   })
 }
 

@@ -4,8 +4,12 @@ import server/scenarios { Reply, TestClient, anonymous, as_user }
 import ./main
 import ./sample { Row, Sample }
 
-pub fn with_server(scene: fn()) {
-  scenarios.run(main.main, settings: ["ADMIN_NAME=team", "ADMIN_PASSWORD=team password"], scene)
+pub fn with_server(scene: fn()) { with_program(main.main, [], scene) }
+
+// The same for a program that wraps the server's `main`, and has settings of its own.
+pub fn with_program(program: concurrent fn() -> u8, settings: [Str], scene: fn()) {
+  team: List<Str> = ["ADMIN_NAME=team", "ADMIN_PASSWORD=team password"]
+  scenarios.run(program, settings: team + settings, scene)
 }
 
 pub fn sign_up(name: Str) -> TestClient {

@@ -1,4 +1,5 @@
-// Helpers for the scenes in which a.com and b.com are sampled over several days.
+// Helpers that read a trial's sizes, rates and throttle, and that sample a.com and b.com over
+// several days.
 import server/scenarios { Reply, TestClient }
 import ./fixtures { row_of }
 import ./sample { million }
@@ -23,8 +24,14 @@ pub fn delete_day(client: TestClient, day: Int) -> Reply {
   client.delete("/trials/portals/usage/2027-02-{day.zero_pad(2)}")
 }
 
-pub fn sizes(team: TestClient) -> List<Int> { column(team, "sampled_loads") }
-pub fn rates(team: TestClient) -> List<Int> { column(team, "rate_ppm") }
+pub fn sizes(team: TestClient, feature: Str = "portals") -> List<Int> {
+  column(team, "sampled_loads", feature)
+}
+
+pub fn rates(team: TestClient, feature: Str = "portals") -> List<Int> {
+  column(team, "rate_ppm", feature)
+}
+
 pub fn throttle(team: TestClient) -> Reply { team.get("/trials/portals/throttle") }
 
 fn by_day(shown: Reply, list: Str, field: Str) -> List<(Int, Int)> {

@@ -2,7 +2,7 @@ import json
 import server/scenarios { anonymous, kill, start, wait }
 import ../fixtures { row_of }
 import ../scenes {
-  ask, column, enroll, open_trial, refusal, send_sample, set_release, set_window, with_enrollment,
+  ask, enroll, open_trial, refusal, send_sample, set_release, set_window, with_enrollment,
   with_trial,
 }
 import ../window_scenes {
@@ -141,7 +141,7 @@ test "deleting a day that's long past changes no other day, and no other trial" 
     expect delete_day(team, 10).status() == 204
     expect throttle(team).status() == 404
     expect measured(team, "popups") == [(10, 9000), (1, 10_000)]
-    expect column(team, "rate_ppm", "popups") == [375_000, million]
+    expect rates(team, "popups") == [375_000, million]
   })
 }
 
