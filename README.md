@@ -264,11 +264,11 @@ budget have no such second check.
   says whose a token is or whether it has feedback.
 - That only the team can remove someone else's account, and that it's signed out at once. The sign-in
   library checks the caller's role on every call, and package.stet forbids the way around that.
-- That the text of feedback doesn't take the memory that samples need (test/memory.stet).
+- That the text of feedback doesn't take the memory that samples need (test/feedback_memory.stet).
 - That the team can send and delete samples with the memory that's allowed above
   (test/sample_memory.stet).
 - That a crowd of owners doesn't hold the team up, and that a write that's refused its turn changes
-  nothing (src/crowd.tests and test/strangers.stet).
+  nothing (src/routes/owners_line.tests and test/owners_line.stet).
 - That a request really gets its 60 s. What's proved is only that no route has less time than CPU time.
 - That the start goes through every trial, that clearing up after an account runs to its end, that each
   host has one spelling, and surviving crashes and races.
@@ -279,10 +279,10 @@ only a few, so use `--thorough`. The gate doesn't run the scripts in slow/:
 - flood.stet checks that the team can still run three full trials with the largest samples.
 - week.stet sends a full trial eight days of the largest samples, twice, with 4 GB of memory. It
   also deletes days, which brings the archived ones back.
-- feedback.stet sends 400 MB of feedback to a server with 512 MB.
+- feedback_memory.stet sends 400 MB of feedback to a server with 512 MB.
 - long_hosts.stet sends a full trial two months of short rows with 512 MB, and takes back a wrong date.
 - sample_memory.stet does that for ten days with 448 MB, and the hosts and rows that need the most.
-- strangers.stet runs a half-full trial while 250 accounts keep enrolling.
+- owners_line.stet runs a half-full trial while 250 accounts keep enrolling.
 - many_trials.stet lists and removes a suffix that regroups 16 of the slowest trials.
 - full_trial.stet fills a trial, and makes room by removing an account.
 

@@ -5,7 +5,7 @@ import web
 import ../test/support/client {
   Enrollment, first_page, join, log_in_as_team, open_trial, remove_owner_of, try_enroll,
 }
-import ../test/support/crowd { join_and_enroll }
+import ../test/support/long_feedback { join_and_enroll }
 import ../test/support/server { Server }
 import ../test/support/timing { wait_until }
 

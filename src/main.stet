@@ -20,10 +20,10 @@
 // - Strangers enroll so much that the team can't send a sample or change a trial. `State.rules`
 //   limits a trial's enrollments.
 // - A request of the team's is cut off sooner than README.md says. The claim on `add_routes`.
-// - Feedback takes the memory that samples need. Its table is on disk, and test/memory.stet sends,
-//   reads and deletes more of it than the server could hold.
-// - Strangers write so often that the team doesn't get a turn. routes/turns.stet, which crowd.tests
-//   and test/strangers.stet try.
+// - Feedback takes the memory that samples need. Its table is on disk, and
+//   test/feedback_memory.stet sends, reads and deletes more of it than the server could hold.
+// - Strangers write so often that the team doesn't get a turn. routes/owners_line.stet, which its
+//   own tests and test/owners_line.stet try.
 // - Long hosts take the memory that sending or deleting a sample needs. Sizes are saved by id, and
 //   test/sample_memory.stet draws the hosts and samples that need the most.
 // - Someone renews or extends a site without feedback, or one piece serves twice. `State.rules` and

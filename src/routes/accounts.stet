@@ -11,7 +11,7 @@ import ../state { database, State, team_role }
 pub fn add_routes(edit router: http.Router<Text>) {
   router.write("DELETE /accounts/:id", remove)
 
-  // A time limit of its own keeps this out of the team's slots (see turns.stet).
+  // A time limit of its own keeps this out of the team's slots (see owners_line.stet).
   router.with(http.Options { time_limit: limits.time_limit }, group => {
     group.write("POST /logout", log_out)
   })

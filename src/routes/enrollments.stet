@@ -4,9 +4,9 @@ import json { Json }
 import server/http { Created, Reply, Request, Response, SignedIn, Staff }
 import server/verbs { Verbs }
 import ./limits
+import ./owners_line
 import ./paging { Page, Paging }
 import ./refusals
-import ./turns
 import ./views { EnrollmentView, own_page, own_view, view }
 import ../access
 import ../budget
@@ -20,7 +20,7 @@ import ../state { database, State }
 import ../trial { Feature }
 
 pub fn add_routes(edit router: http.Router<Text>) {
-  router.with(turns.options, group => {
+  router.with(owners_line.options, group => {
     group.write("POST /trials/:feature/enrollments", create)
     group.write("POST /enrollments/:id/renew", renew)
     group.write("POST /enrollments/:id/withdraw", withdraw)
@@ -51,7 +51,7 @@ fn create(
   }
 
   scope = Scope { kind: new.kind, host: new.host }
-  turns.write(request, caller, (state, tx) => {
+  owners_line.write(request, caller, (state, tx) => {
     trial = access.known_trial(state, feature)
     held = state.spans_held(tx.user_id, feature, scope.host)
     span = first_span(
@@ -94,7 +94,7 @@ fn list_in_trial(
 }
 
 fn renew(caller: SignedIn<Text>, request: Request, id: Str) -> Response {
-  turns.write(request, caller, (state, tx) => {
+  owners_line.write(request, caller, (state, tx) => {
     var row = access.own_enrollment(state, tx.user_id, id)
     has_feedback = state.has_feedback(id, row)
     row.span = renewed_span(
@@ -113,7 +113,7 @@ fn renew(caller: SignedIn<Text>, request: Request, id: Str) -> Response {
 }
 
 fn withdraw(caller: SignedIn<Text>, request: Request, id: Str) -> Response {
-  turns.write(request, caller, (state, tx) => {
+  owners_line.write(request, caller, (state, tx) => {
     row = access.own_enrollment(state, tx.user_id, id)
     end(edit state, id, row, Ending { cause: :withdrawn, at: tx.now })
   })

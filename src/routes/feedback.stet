@@ -2,8 +2,8 @@
 import json { Json }
 import server/http { Request, Response, SignedIn, Staff }
 import server/verbs { Verbs }
+import ./owners_line
 import ./paging { Page, Paging }
-import ./turns
 import ../access
 import ../host { Host }
 import ../renewal { Feedback, FeedbackText }
@@ -11,14 +11,14 @@ import ../state { database }
 import ../trial { Feature }
 
 pub fn add_routes(edit router: http.Router<Text>) {
-  router.with(turns.options, group => { group.write("PUT /enrollments/:id/feedback", give) })
+  router.with(owners_line.options, group => { group.write("PUT /enrollments/:id/feedback", give) })
   router.read("GET /trials/:feature/feedback", list)
 }
 
 data NewFeedback is Json { text: FeedbackText }
 
 fn give(caller: SignedIn<Text>, request: Request, id: Str, new: NewFeedback) -> Response {
-  turns.write(request, caller, (state, tx) => {
+  owners_line.write(request, caller, (state, tx) => {
     row = access.own_enrollment(state, tx.user_id, id)
     state.give_feedback(id, row, Feedback { text: new.text, given_at: tx.now })
     http.empty(204)

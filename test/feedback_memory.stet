@@ -4,7 +4,9 @@ import ./support/client {
   change_trial, close_account, Enrollment, first_page, log_in_as_team, open_trial, send,
   set_release,
 }
-import ./support/crowd { expect_texts, for_each, join_and_enroll, send_feedback, send_small_sample }
+import ./support/long_feedback {
+  expect_texts, for_each, join_and_enroll, send_feedback, send_small_sample,
+}
 import ./support/server { Server }
 import ./support/timing { wait_until }
 

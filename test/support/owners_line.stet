@@ -1,4 +1,5 @@
-// Strangers keep enrolling sampled sites, and each of those chooses the throttle again.
+// Fills the owners' line (src/routes/owners_line.stet) while the team runs a trial. The owners keep
+// enrolling sampled sites, and each of those chooses the throttle again.
 import json
 import tasks
 import web

@@ -1,7 +1,9 @@
 // With 512 MB, 40 accounts send 400 MB of feedback. Samples must still be accepted, and the team
 // must be able to read every text. README.md says how to run this.
 import ../test/support/client { log_in_as_team, open_trial }
-import ../test/support/crowd { expect_texts, join_and_enroll, send_feedback, send_small_sample }
+import ../test/support/long_feedback {
+  expect_texts, join_and_enroll, send_feedback, send_small_sample,
+}
 import ../test/support/server { Server }
 
 fn main() {

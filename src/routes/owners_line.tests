@@ -2,9 +2,9 @@
 // disk instead, since work takes no time in a test.
 import tasks
 import server/scenarios { Reply, set_disk_fault, TestClient }
-import ./fixtures { row_of }
-import ./sample { Row }
-import ./scenes { enroll, give_feedback, refusal, send_sample, set_release, sign_up, with_trial }
+import ../fixtures { row_of }
+import ../sample { Row }
+import ../scenes { enroll, give_feedback, refusal, send_sample, set_release, sign_up, with_trial }
 
 // Add any new route by which an owner writes.
 type OwnersWrite = enroll | renew | withdraw | give_feedback
