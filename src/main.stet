@@ -2,38 +2,48 @@
 // routes/ has the handlers, state.stet has the stored data, and the other modules make the
 // decisions.
 //
-// What must never happen, and what stops it:
+// What must never happen, and what stops it.
+//
+// The brief's four rules:
 // - A page load counts twice. The claims on `coverage.measure` and `metering.record_sample`.
 // - An enrollment covers a shared suffix. `State.rules`, which is proved for every route.
 // - A small site's enrollments are throttled while a larger site's aren't, however either divides
-//   its own. throttle_rules.stet, which `State.rules` has every route prove.
+//   its own. `throttle_rules.small_sites_are_throttled_last`, whose premise `State.rules` has every
+//   route prove.
+// - A renewal, or anything else, turns a feature on past the trial's last release. `State.rules`,
+//   and the claim on `checks.answer` for a trial that's cut short.
+//
+// Sizes and the throttle:
 // - A tiny sample makes a small site as large as a big one. `site.sizes_tell_sites_apart`.
 // - A throttle lets too much through on any day of the window, or cuts more than it must.
-//   throttle_rules.stet again. A change that can add use, free some, regroup sites or move the
-//   window isn't proved unless it calls `budget.choose_throttle`.
+//   throttle_rules.stet. A change that can add use, free some, regroup sites or move the window
+//   isn't proved unless it calls `budget.choose_throttle`.
 // - The throttle depends on the order in which different days' samples arrive. The claims in
 //   window.stet, and the model in fairness.tests.
-// - An owner deletes a sample, or a deletion changes another day's figures or another trial.
-//   `State.rules`, and the claims on `metering.delete_sample`.
 // - Deleting the latest sample leaves an earlier day out of the window. `window.is_filed`, which
 //   `State.rules` has every route prove.
-// - Strangers enroll so much that the team can't send a sample or change a trial. `State.rules`
-//   limits a trial's enrollments.
-// - A request of the team's is cut off sooner than README.md says. The claim on `add_routes`.
-// - Feedback takes the memory that samples need. Its table is on disk, and
-//   test/feedback_memory.stet sends, reads and deletes more of it than the server could hold.
-// - Strangers write so often that the team doesn't get a turn. routes/owners_line.stet, which its
-//   own tests and test/owners_line.stet try.
-// - Long hosts take the memory that sending or deleting a sample needs. Sizes are saved by id, and
-//   test/sample_memory.stet draws the hosts and samples that need the most.
+//
+// Feedback and access:
 // - Someone renews or extends a site without feedback, or one piece serves twice. `State.rules` and
 //   feedback_rules.stet.
-// - A feature is on past the trial's last release. `State.rules`, and the claim on `checks.answer`
-//   for a trial that's cut short.
 // - An owner changes or sees another's enrollment. `State.rules`, access.stet and
 //   routes/views.stet.
+// - An owner deletes a sample, or a deletion changes another day's figures or another trial.
+//   `State.rules`, and the claims on `metering.delete_sample`.
 // - An owner removes another's account, or a removal deletes someone else's rows. The limits in
 //   package.stet, and `State.rules`.
+//
+// Memory and time:
+// - Strangers enroll so much that the team can't send a sample or change a trial. `State.rules`
+//   limits a trial's enrollments.
+// - Strangers write so often that the team doesn't get a turn. routes/owners_line.stet, which its
+//   own tests and test/owners_line.stet try.
+// - Feedback takes the memory that samples need. Its table is on disk, and
+//   test/feedback_memory.stet sends, reads and deletes more of it than the server could hold.
+// - Long hosts take the memory that sending or deleting a sample needs. Sizes are saved by id, and
+//   test/sample_memory.stet draws the hosts and samples that need the most.
+// - A request of the team's is cut off sooner than README.md says. routes/limits.stet, and the
+//   claim on `add_routes`.
 
 import cores
 import settings
