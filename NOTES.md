@@ -41,8 +41,7 @@ None.
   cover it, and removing it doesn't bring them back.
 - Moving a trial's last release earlier cuts its enrollments short. Moving it back restores them.
 - The current release is 1 until the team sets it, and may be set back to mend a mistake.
-- An enrollment is live until it's withdrawn or revoked, even if it has expired. After that its size
-  isn't kept up to date.
+- Once an enrollment is withdrawn or revoked, its size isn't kept up to date.
 
 ### Feedback and renewal
 
@@ -59,8 +58,6 @@ None.
 - Days are in UTC, and a future day's sample is refused. A day's second sample replaces its first.
   One for a day before the window is measured, and leaves the throttle alone.
 - A sample with no rows is still a sampled day.
-- A day whose rows an earlier build dropped keeps its figures in the usage list, and the throttle skips
-  it until it's sent again. So if a deletion leaves only such days, nobody is throttled.
 - Loads that no enrollment covers are reported as `uncovered`, and aren't in the share.
 - Rates are rounded down.
 - If small sites alone would pass 80% of the ceiling, they're throttled too, once every larger one is.
